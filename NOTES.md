@@ -1,0 +1,20 @@
+# Notes
+
+## Open questions about the spec
+- **What are "divisions into groups"?** The groups' sizes could be given or free, so the package has
+  both: `groupings` and `partitions`. In both, groups have no names, and swapping two whole groups
+  of the same size isn't a new arrangement. Named groups are `orderings_with_repeats` of the names.
+- **What is "the documented order"?** SPEC.md gives none. Every arrangement is a list of numbers,
+  and the order is the dictionary order of those lists. Indexes start at 0.
+- **Is the total itself "beyond the total"?** It's taken to be, since indexes start at 0.
+
+## Rules that must always hold
+1. If I unrank an index and rank the arrangement, I get my index back, and the other way round too.
+2. Index 0 is the first arrangement in dictionary order, and each next index is the very next one,
+   whether I unrank it or step to it.
+3. The total counts every arrangement once. Swapping identical items never makes a new one.
+4. An index that isn't below the total is rejected, and so is a list that isn't an arrangement.
+   Neither is ever answered with some other arrangement or index.
+5. When I split the work, every index goes to exactly one worker, and no worker has more than one
+   index more than another.
+6. All of this is exact, even when the indexes run to thousands of digits.

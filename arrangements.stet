@@ -1,0 +1,3 @@
+// Converts permutations, selections and groupings to and from their exact positions in order.
+
+pub module
