@@ -1,0 +1,113 @@
+// Arithmetic between a long number and single words, in place and in one pass.
+//
+// A long number is a list of 64-bit limbs with the lowest first, as in a big.Nat, but it may have
+// zeros at the top.
+
+// Two bits of the word are left free, so that `is_product_less` can work in an i128.
+pub const max_word = 1 << 62
+
+pub type Word = Int where 0 <= it <= max_word
+pub type Factor = Int where 1 <= it <= max_word
+
+// Returns the product, or none if it doesn't fit in a word.
+pub inline fn joined(a: Factor, b: Factor) -> Factor? {
+  claim result == if a * b <= max_word { some(a * b) } else { none }
+
+  product = i128(a) * b
+  if product <= max_word { Int(product) } else { none }
+}
+
+// Returns the low and high limbs of a * b + c.
+pub inline fn wide_mul_add(a: u64, b: u64, c: u64) -> (u64, u64) {
+  low = a *% b +% c
+  (low, a.mul_high(b) +% u64(low < c))
+}
+
+// Removes the zeros at the top.
+pub fn trim(edit number: List<u64>) {
+  while number.last() == 0 { number.pop() }
+}
+
+// Sets number to number * factor + addend.
+pub fn mul_add(edit number: List<u64>, factor: Factor, addend: Word) {
+  var carry = u64(addend)
+  for edit limb in number { (limb, carry) = wide_mul_add(limb, u64(factor), carry) }
+  if carry != 0 { number.push(carry) }
+}
+
+// Divides a long number by an odd word from the bottom up, with two multiplications for each limb
+// and no division. For a number of n limbs it gives the q for which q * odd is that number modulo
+// 2^(64 n). So q times some factor is right whenever the true answer is a whole number of n limbs,
+// even if the division alone would leave a remainder.
+type OddDivision { odd: u64, inverse: u64, borrow: u64 = 0 }
+
+inline fn OddDivision.new(odd: u64) -> OddDivision {
+  // This start is right in its low 5 bits, and each round of Newton's method doubles that.
+  var inverse = (odd *% 3) ^ 2
+  for _ in 0..4 { inverse = inverse *% (2 -% odd *% inverse) }
+  OddDivision { odd, inverse }
+}
+
+inline fn OddDivision.next_limb(edit self, limb: u64) -> u64 {
+  quotient = (limb -% @borrow) *% @inverse
+  @borrow = quotient.mul_high(@odd) +% u64(limb < @borrow)
+  quotient
+}
+
+// Returns one limb of number >> shift.
+inline fn shifted_limb(number: [u64], at: Size, shift: Int) -> u64 {
+  require at < number.size, 0 <= shift < 64
+
+  above = if at + 1 < number.size { number[at + 1] } else { 0 }
+  (number[at] >> shift) | ((above <<% 1) <<% (63 - shift))
+}
+
+pub type Direction = add | subtract
+
+// In one pass, adds or subtracts count * index_factor / divisor to or from index, and sets count to
+// count * count_factor / divisor. Both divisions have to be exact, and both results have to fit.
+pub inline fn rescale(
+  edit count: [u64],
+  count_factor: Factor,
+  edit index: [u64],
+  index_factor: Word,
+  divisor: Factor,
+  direction: Direction,
+) {
+  require count.size == index.size
+
+  // Once the common twos are gone, any that the divisor still has must divide count.
+  common_twos = (count_factor | index_factor | divisor).trailing_zeros()
+  count_by = u64(count_factor >> common_twos)
+  index_by = u64(index_factor >> common_twos)
+  shift = divisor.trailing_zeros() - common_twos
+  var division = OddDivision(u64(divisor >> divisor.trailing_zeros()))
+
+  // Subtracting from a number is adding to its complement.
+  flip = if direction is :subtract { u64.max_value() } else { 0 }
+  var count_carry: u64 = 0, index_carry: u64 = 0
+  for at in 0..count.size {
+    unit = division.next_limb(shifted_limb(count, at, shift))
+    (count[at], count_carry) = wide_mul_add(unit, count_by, count_carry)
+    (low, high) = wide_mul_add(unit, index_by, index_carry)
+    sum = (index[at] ^ flip) +% low
+    index_carry = high +% u64(sum < low)
+    index[at] = sum ^ flip
+  }
+}
+
+// Returns true if a * a_factor < b * b_factor. It reads from the top, and unless the two are very
+// close, it stops after a limb or two.
+pub fn is_product_less(a: [u64], a_factor: Word, b: [u64], b_factor: Word) -> Bool {
+  var difference: i128 = 0
+  for at in reverse 0..max(a.size, b.size) {
+    a_part = i128(a.get(at) else 0) * a_factor
+    b_part = i128(b.get(at) else 0) * b_factor
+    difference = difference * (1 << 64) + a_part - b_part
+
+    // The lower limbs are worth less than one factor here, so they can't make up a larger gap.
+    if difference.abs() >= max_word { break }
+  }
+
+  difference < 0
+}

@@ -1,0 +1,60 @@
+import big { Nat }
+
+fn nat(word: Word) -> Nat { Nat.from_u64(u64(word)) }
+
+test "mul_add agrees with big" (limbs: List<u64>, factor: Factor, addend: Word) {
+  var number = copy limbs
+  mul_add(edit number, factor, addend)
+  expect Nat.from_limbs(number) == Nat.from_limbs(limbs).mul(nat(factor)).add(nat(addend))
+}
+
+// The three factors share `common`, so count itself needn't be a multiple of the divisor.
+type Half = Int where 1 <= it <= 1 << 31
+
+test "rescale agrees with big" (unit: List<u64>, start: List<u64>, parts: [Half; 4]) {
+  [common, divisor, count_factor, index_factor] = parts
+  times = multiples(unit, [divisor, count_factor, index_factor])
+  size = max(unit.size, start.size) + 1
+  low_index = Nat.from_limbs(start).low_limbs(size)
+  high_index = Nat.from_limbs(start).add(times[2]).low_limbs(size)
+
+  direction = each(Direction.all)
+  (before, after) = if direction is :add {
+    (low_index, high_index)
+  } else {
+    (high_index, low_index)
+  }
+
+  var count = times[0].low_limbs(size), index = copy before
+  rescale(
+    edit count,
+    count_factor * common,
+    edit index,
+    index_factor * common,
+    divisor * common,
+    direction,
+  )
+
+  expect count == times[1].low_limbs(size) and index == after
+}
+
+fn multiples(unit: [u64], factors: [Half]) -> List<Nat> {
+  factors.map(factor => Nat.from_limbs(unit).mul(nat(factor)))
+}
+
+test "is_product_less agrees with big" (a: List<u64>, p: Word, b: List<u64>, q: Word) {
+  order = Nat.from_limbs(a).mul(nat(p)).compare(Nat.from_limbs(b).mul(nat(q)))
+  expect is_product_less(a, p, b, q) == (order < 0)
+}
+
+test "products that differ only at the bottom are told apart" (x: List<u64>, p: Factor, q: Factor) {
+  a = Nat.from_limbs(x).mul(nat(q))
+  b = Nat.from_limbs(x).mul(nat(p))
+  expect not is_product_less(a.limbs, p, b.limbs, q)
+  expect is_product_less(a.limbs, p, b.add(nat(1)).limbs, q)
+  expect not is_product_less(a.add(nat(1)).limbs, p, b.limbs, q)
+}
+
+expect joined(1 << 31, 1 << 31) == max_word
+expect joined(1 << 31, (1 << 31) + 1) is none
+expect joined(max_word, max_word) is none
