@@ -1,0 +1,105 @@
+// Converts between an index and the choices that lead to its arrangement.
+//
+// An arrangement is made one choice at a time, and each choice keeps a simple fraction of the
+// arrangements that were still possible. Neighboring fractions are multiplied together for as long
+// as they fit in a word, so one pass over the long numbers serves several choices.
+import big { Nat }
+import ./words { Factor, Word }
+
+// One choice, or several in a row. If the arrangements that were possible are cut into `whole`
+// equal parts, it passes over the first `below` of them, and keeps the next `weight`.
+pub data Step { below: Word, weight: Factor, whole: Factor } where below + weight <= whole
+
+const no_choice = Step { below: 0, weight: 1, whole: 1 }
+
+// Returns the step that has the effect of this one and then `next`, if it fits in a word.
+inline fn Step.then(self, next: Step) -> Step? {
+  whole = try words.joined(@whole, next.whole)
+  Step { below: @below * next.whole + @weight * next.below, weight: @weight * next.weight, whole }
+}
+
+// Ranks an arrangement from its last choice back to its first, so the numbers start short and grow.
+// `count` is how many ways there were to make the choices seen so far, and `index` is the position
+// of this way among them. Neither includes `pending` yet.
+pub type Ranker { index: List<u64> = [0], count: List<u64> = [1], pending: Step = no_choice }
+
+pub fn Ranker.new() -> Ranker { Ranker {} }
+
+pub inline fn Ranker.prepend(edit self, step: Step) {
+  @pending = step.then(@pending) else {
+    @flush()
+    step
+  }
+}
+
+fn Ranker.flush(edit self) {
+  Step { below, weight, whole } = replace(edit @pending, no_choice)
+  if @count.last() != 0 {
+    @count.push(0)
+    @index.push(0)
+  }
+
+  words.rescale(edit @count, whole, edit @index, below, weight, :add)
+}
+
+pub fn Ranker.index(take self) -> Nat {
+  @flush()
+  Nat.from_limbs(@index)
+}
+
+// Returns the number of arrangements, which is the same whichever one was ranked.
+pub fn Ranker.total(take self) -> Nat {
+  @flush()
+  Nat.from_limbs(@count)
+}
+
+// Makes the `length` choices that lead to the arrangement at `index`. The first has a `whole` of
+// `length`, and each next one has one less. `choose` is given the part that the index falls in and
+// that `whole`, and returns the step that keeps that part.
+pub inline fn unrank(total: Nat, index: Nat, length: Size, choose: fn(Word, Factor) -> Step) {
+  var count = copy total.limbs, offset = index.low_limbs(total.limbs.size), left = length
+  while left > 0 {
+    // The wholes don't depend on the choices, so a batch's product is known before it's chosen.
+    var whole: Factor = left, end = left - 1
+    while end > 0 and words.joined(whole, end) is some(product) {
+      whole = product
+      end -= 1
+    }
+
+    // Every boundary in this batch is a multiple of 1/whole, so one word decides all its choices.
+    part = part_of(offset, count, whole)
+    var below = 0, weight = whole
+    while left > end {
+      unit = weight / left
+      step = choose((part - below) / unit, left)
+      below += step.below * unit
+      weight = step.weight * unit
+      left -= 1
+    }
+
+    words.rescale(edit count, weight, edit offset, below, whole, :subtract)
+    words.trim(edit count)
+    offset.truncate(count.size)
+  }
+}
+
+// Returns offset * whole / count, rounded down. The offset is below the count, and has as many
+// limbs.
+fn part_of(offset: [u64], count: [u64], whole: Factor) -> Word {
+  // This guess rounds the offset down and the count up, so it's never too high.
+  shift = count[count.size - 1].leading_zeros()
+  top_offset = top_bits(offset, shift)
+  var (guess, _) =
+    top_offset.mul_high(u64(whole)).div_wide(top_offset *% u64(whole), top_bits(count, shift) + 1)
+
+  while not words.is_product_less(offset, whole, count, Int(guess) + 1) { guess += 1 }
+  Int(guess)
+}
+
+// Returns the highest 63 bits of the number, after passing over `shift` bits at its top.
+fn top_bits(number: [u64], shift: Int) -> u64 {
+  require 0 <= shift < 64
+
+  second = if number.size > 1 { number[number.size - 2] } else { 0 }
+  ((number[number.size - 1] << shift) | ((second >> 1) >> (63 - shift))) >> 1
+}
