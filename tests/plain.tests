@@ -1,0 +1,53 @@
+// Slow and obvious versions, written from the definitions. They call none of the package's code.
+import big { Nat }
+
+pub fn nat(n: Int) -> Nat { Nat.from_u64(u64(n)) }
+
+// Returns every list of `length` numbers below `base`, in dictionary order.
+pub fn all_lists(length: Int, base: Int) -> List<List<Int>> {
+  var lists: List<List<Int>> = [[]]
+  for _ in 0..length {
+    lists = lists.flat_map(start => List.filled_by(base, number => start + [number]))
+  }
+
+  lists
+}
+
+// Returns how many times each number below `kinds` appears.
+pub fn tally(list: [Int], kinds: Int) -> List<Int> {
+  List.filled_by(kinds, kind => list.count(number => number == kind))
+}
+
+pub fn factorial(n: Int) -> Nat {
+  var product = nat(1)
+  for factor in 1..=n { product = product.mul(nat(factor)) }
+  product
+}
+
+pub fn quotient(a: Nat, b: Nat) -> Nat { (a.div_rem(b) else panic("division by zero")).quotient }
+
+// Counts the arrangements that come before this one, given how many begin with any list.
+pub fn rank(arrangement: [Int], count_starting_with: fn([Int]) -> Nat) -> Nat {
+  var before = Nat.zero()
+  for at, number in arrangement {
+    for lower in 0..number {
+      before = before.add(count_starting_with(arrangement[..at] + [lower]))
+    }
+  }
+
+  before
+}
+
+pub fn is_ordering(counts: [Int], list: [Int]) -> Bool {
+  list.size == counts.sum() and tally(list, counts.size) == counts
+}
+
+pub fn count_orderings(counts: [Int], start: [Int]) -> Nat {
+  var count = factorial(counts.sum() - start.size)
+  for kind, used in tally(start, counts.size) {
+    if used > counts[kind] { return Nat.zero() }
+    count = quotient(count, factorial(counts[kind] - used))
+  }
+
+  count
+}
