@@ -6,9 +6,10 @@
 pub module
 
 import big { Nat }
+import ./families/permutations
 import ./families/repeats
 
-type Family = repeats(List<Int>)
+type Family = orderings | repeats(List<Int>)
 
 // All the arrangements of one shape. Each is a list of `length` numbers.
 pub type Space { family: Family, pub readonly length: Size, pub readonly total: Nat }
@@ -27,6 +28,11 @@ NotAnArrangement is Shown {
   fn text(self) -> Text { "the list isn't one of the arrangements" }
 }
 
+// The orderings of the items 0 to size - 1. For 3, they run from [0, 1, 2] to [2, 1, 0].
+pub fn orderings(size: Size) -> Space {
+  Space { family: :orderings, length: size, total: permutations.total(size) }
+}
+
 // The orderings of counts[0] zeros, counts[1] ones, and so on. For [2, 1], they're [0, 0, 1],
 // [0, 1, 0] and [1, 0, 0].
 pub fn orderings_with_repeats(counts: [Int]) -> Space {
@@ -38,6 +44,7 @@ pub fn orderings_with_repeats(counts: [Int]) -> Space {
 // Returns true if the list is one of this space's arrangements.
 pub fn Space.has(self, arrangement: [Int]) -> Bool {
   arrangement.size == @length and match @family {
+    :orderings => permutations.has(@length, arrangement)
     :repeats(counts) => repeats.has(counts, arrangement)
   }
 }
@@ -48,6 +55,7 @@ pub fn Space.rank(self, arrangement: [Int]) -> Nat fails NotAnArrangement {
 
   if not @has(arrangement) { fail NotAnArrangement {} }
   match @family {
+    :orderings => permutations.rank(arrangement)
     :repeats(counts) => repeats.rank(counts, arrangement)
   }
 }
@@ -58,6 +66,7 @@ pub fn Space.unrank(self, index: Nat) -> List<Int> fails IndexOutOfRange {
 
   if index.compare(@total) >= 0 { fail IndexOutOfRange {} }
   match @family {
+    :orderings => permutations.unrank(@length, @total, index)
     :repeats(counts) => repeats.unrank(counts, @total, index)
   }
 }
