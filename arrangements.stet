@@ -6,10 +6,11 @@
 pub module
 
 import big { Nat }
+import ./families/combinations
 import ./families/permutations
 import ./families/repeats
 
-type Family = orderings | repeats(List<Int>)
+type Family = orderings | repeats(List<Int>) | selections(Size)
 
 // All the arrangements of one shape. Each is a list of `length` numbers.
 pub type Space { family: Family, pub readonly length: Size, pub readonly total: Nat }
@@ -41,11 +42,18 @@ pub fn orderings_with_repeats(counts: [Int]) -> Space {
   Space { family: :repeats(copy counts), length: counts.sum(), total: repeats.total(counts) }
 }
 
+// The ways to choose `chosen` of the items 0 to size - 1. Each lists its items in rising order, so
+// for 2 of 3, they're [0, 1], [0, 2] and [1, 2].
+pub fn selections(size: Size, chosen: Size) -> Space {
+  Space { family: :selections(size), length: chosen, total: combinations.total(size, chosen) }
+}
+
 // Returns true if the list is one of this space's arrangements.
 pub fn Space.has(self, arrangement: [Int]) -> Bool {
   arrangement.size == @length and match @family {
     :orderings => permutations.has(@length, arrangement)
     :repeats(counts) => repeats.has(counts, arrangement)
+    :selections(size) => combinations.has(size, arrangement)
   }
 }
 
@@ -57,6 +65,7 @@ pub fn Space.rank(self, arrangement: [Int]) -> Nat fails NotAnArrangement {
   match @family {
     :orderings => permutations.rank(arrangement)
     :repeats(counts) => repeats.rank(counts, arrangement)
+    :selections(size) => combinations.rank(size, arrangement)
   }
 }
 
@@ -68,5 +77,6 @@ pub fn Space.unrank(self, index: Nat) -> List<Int> fails IndexOutOfRange {
   match @family {
     :orderings => permutations.unrank(@length, @total, index)
     :repeats(counts) => repeats.unrank(counts, @total, index)
+    :selections(size) => combinations.unrank(size, @length, @total, index)
   }
 }

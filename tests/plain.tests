@@ -51,3 +51,20 @@ pub fn count_orderings(counts: [Int], start: [Int]) -> Nat {
 
   count
 }
+
+pub fn binomial(n: Int, k: Int) -> Nat {
+  if k > n { return Nat.zero() }
+  var product = nat(1)
+  for taken in 0..k { product = product.mul(nat(n - taken)) }
+  quotient(product, factorial(k))
+}
+
+pub fn is_selection(size: Int, list: [Int]) -> Bool {
+  list.is_sorted() and Set.of(list).size == list.size and list.all(item => 0 <= item < size)
+}
+
+pub fn count_selections(size: Int, chosen: Int, start: [Int]) -> Nat {
+  last = start.last() else return binomial(size, chosen)
+  if start[..start.size - 1].any(item => item >= last) or last >= size { return Nat.zero() }
+  binomial(size - 1 - last, chosen - start.size)
+}

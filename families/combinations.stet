@@ -1,0 +1,57 @@
+// Selections of `chosen` of the items 0 to size - 1, each listed in rising order.
+//
+// Each item in turn is taken or passed over. With m items left, of which r are still to be taken,
+// r/m of the selections take the next one, and those come first.
+import big { Nat }
+import ../counting/steps { Ranker, Step }
+
+inline fn step(is_taken: Bool, wanted: Int, left: Int) -> Step {
+  if is_taken {
+    Step { below: 0, weight: wanted, whole: left }
+  } else {
+    Step { below: wanted, weight: left - wanted, whole: left }
+  }
+}
+
+pub fn total(size: Size, chosen: Size) -> Nat {
+  if chosen > size { return Nat.zero() }
+
+  // Choosing what to take is the same as choosing what to leave, so count whichever is fewer.
+  fewer = min(chosen, size - chosen)
+  var ranker = Ranker()
+  for wanted in 1..=fewer { ranker.prepend(step(true, wanted, size - fewer + wanted)) }
+  ranker.total()
+}
+
+pub fn has(size: Size, selection: [Int]) -> Bool {
+  var lowest = 0
+  for item in selection {
+    if not (lowest <= item < size) { return false }
+    lowest = item + 1
+  }
+
+  true
+}
+
+pub fn rank(size: Size, selection: [Int]) -> Nat {
+  var ranker = Ranker()
+  for at, item in reverse selection {
+    wanted = selection.size - at
+    ranker.prepend(step(true, wanted, size - item))
+    gap_start = if at == 0 { 0 } else { selection[at - 1] + 1 }
+    for passed in reverse gap_start..item { ranker.prepend(step(false, wanted, size - passed)) }
+  }
+
+  ranker.index()
+}
+
+pub fn unrank(size: Size, chosen: Size, total: Nat, index: Nat) -> List<Int> {
+  var selection = List<Int>()
+  steps.unrank(total, index, size, (part, left) => {
+    wanted = chosen - selection.size
+    if part < wanted { selection.push(size - left) }
+    step(part < wanted, wanted, left)
+  })
+
+  selection
+}
