@@ -65,7 +65,7 @@ pub fn Space.rank(self, arrangement: [Int]) -> Nat fails NotAnArrangement {
   match @family {
     :orderings => permutations.rank(arrangement)
     :repeats(counts) => repeats.rank(counts, arrangement)
-    :selections(size) => combinations.rank(size, arrangement)
+    :selections(size) => combinations.rank(size, @total, arrangement)
   }
 }
 

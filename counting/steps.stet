@@ -88,18 +88,10 @@ pub inline fn unrank(total: Nat, index: Nat, length: Size, choose: fn(Word, Fact
 fn part_of(offset: [u64], count: [u64], whole: Factor) -> Word {
   // This guess rounds the offset down and the count up, so it's never too high.
   shift = count[count.size - 1].leading_zeros()
-  top_offset = top_bits(offset, shift)
-  var (guess, _) =
-    top_offset.mul_high(u64(whole)).div_wide(top_offset *% u64(whole), top_bits(count, shift) + 1)
+  top_offset = words.top_bits(offset, shift)
+  var (guess, _) = top_offset.mul_high(u64(whole))
+    .div_wide(top_offset *% u64(whole), words.top_bits(count, shift) + 1)
 
   while not words.is_product_less(offset, whole, count, Int(guess) + 1) { guess += 1 }
   Int(guess)
-}
-
-// Returns the highest 63 bits of the number, after passing over `shift` bits at its top.
-fn top_bits(number: [u64], shift: Int) -> u64 {
-  require 0 <= shift < 64
-
-  second = if number.size > 1 { number[number.size - 2] } else { 0 }
-  ((number[number.size - 1] << shift) | ((second >> 1) >> (63 - shift))) >> 1
 }

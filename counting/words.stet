@@ -28,6 +28,14 @@ pub fn trim(edit number: List<u64>) {
   while number.last() == 0 { number.pop() }
 }
 
+// Returns the highest 63 bits of the number, after passing over `shift` bits at its top.
+pub fn top_bits(number: [u64], shift: Int) -> u64 {
+  require 0 <= shift < 64
+
+  second = if number.size > 1 { number[number.size - 2] } else { 0 }
+  ((number[number.size - 1] << shift) | ((second >> 1) >> (63 - shift))) >> 1
+}
+
 // Sets number to number * factor + addend.
 pub fn mul_add(edit number: List<u64>, factor: Factor, addend: Word) {
   var carry = u64(addend)
@@ -60,6 +68,22 @@ inline fn shifted_limb(number: [u64], at: Size, shift: Int) -> u64 {
 
   above = if at + 1 < number.size { number[at + 1] } else { 0 }
   (number[at] >> shift) | ((above <<% 1) <<% (63 - shift))
+}
+
+// Sets number to number * factor / divisor, which has to be a whole number.
+pub fn scale(edit number: List<u64>, factor: Factor, divisor: Factor) {
+  // Once the common twos are gone, any that the divisor still has must divide the number.
+  common_twos = (factor | divisor).trailing_zeros()
+  by = u64(factor >> common_twos)
+  shift = divisor.trailing_zeros() - common_twos
+  var division = OddDivision(u64(divisor >> divisor.trailing_zeros())), carry: u64 = 0
+  number.push(0)
+  for at in 0..number.size {
+    unit = division.next_limb(shifted_limb(number, at, shift))
+    (number[at], carry) = wide_mul_add(unit, by, carry)
+  }
+
+  trim(edit number)
 }
 
 pub type Direction = add | subtract

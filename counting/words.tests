@@ -8,8 +8,15 @@ test "mul_add agrees with big" (limbs: List<u64>, factor: Factor, addend: Word) 
   expect Nat.from_limbs(number) == Nat.from_limbs(limbs).mul(nat(factor)).add(nat(addend))
 }
 
-// The three factors share `common`, so count itself needn't be a multiple of the divisor.
+// The factors share `common`, so the long number itself needn't be a multiple of the divisor.
 type Half = Int where 1 <= it <= 1 << 31
+
+test "scale agrees with big" (unit: List<u64>, common: Half, factor: Half, divisor: Half) {
+  times = multiples(unit, [divisor, factor])
+  var number = copy times[0].limbs
+  scale(edit number, factor * common, divisor * common)
+  expect number == times[1].limbs
+}
 
 test "rescale agrees with big" (unit: List<u64>, start: List<u64>, parts: [Half; 4]) {
   [common, divisor, count_factor, index_factor] = parts

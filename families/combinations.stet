@@ -4,6 +4,7 @@
 // r/m of the selections take the next one, and those come first.
 import big { Nat }
 import ../counting/steps { Ranker, Step }
+import ./sparse_combinations
 
 inline fn step(is_taken: Bool, wanted: Int, left: Int) -> Step {
   if is_taken {
@@ -33,7 +34,32 @@ pub fn has(size: Size, selection: [Int]) -> Bool {
   true
 }
 
-pub fn rank(size: Size, selection: [Int]) -> Nat {
+// Going item by item costs a step for each of the `size` items. Going by the gaps costs about
+// chosen^2 / 2 cheaper steps, and a few passes for each chosen item. They take the same time here.
+fn is_sparse(size: Size, chosen: Size) -> Bool { size / (chosen / 8 + 20) >= chosen }
+
+// Turns a count of the earlier selections into a count of the later ones, or back.
+fn mirrored(total: Nat, index: Nat) -> Nat {
+  total.checked_sub(index.add(Nat.from_u64(1))) else panic("the index isn't below the total")
+}
+
+pub fn rank(size: Size, total: Nat, selection: [Int]) -> Nat {
+  if is_sparse(size, selection.size) {
+    mirrored(total, sparse_combinations.count_later(size, selection))
+  } else {
+    dense_rank(size, selection)
+  }
+}
+
+pub fn unrank(size: Size, chosen: Size, total: Nat, index: Nat) -> List<Int> {
+  if is_sparse(size, chosen) {
+    sparse_combinations.with_later(size, chosen, mirrored(total, index))
+  } else {
+    dense_unrank(size, chosen, total, index)
+  }
+}
+
+fn dense_rank(size: Size, selection: [Int]) -> Nat {
   var ranker = Ranker()
   for at, item in reverse selection {
     wanted = selection.size - at
@@ -45,7 +71,7 @@ pub fn rank(size: Size, selection: [Int]) -> Nat {
   ranker.index()
 }
 
-pub fn unrank(size: Size, chosen: Size, total: Nat, index: Nat) -> List<Int> {
+fn dense_unrank(size: Size, chosen: Size, total: Nat, index: Nat) -> List<Int> {
   var selection = List<Int>()
   steps.unrank(total, index, size, (part, left) => {
     wanted = chosen - selection.size

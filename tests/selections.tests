@@ -23,3 +23,33 @@ test "long selections agree with the binomial formula" (extra: u8, pick: u8, see
   space = arrangements.selections(size, chosen)
   checks.expect_counts(space, seed, start => plain.count_selections(size, chosen, start))
 }
+
+test "a few of many items agree with the binomial formula" (extra: u8, pick: u8, seed: u32) {
+  size = 300 + Int(extra)
+  chosen = Int(pick % 12)
+  space = arrangements.selections(size, chosen)
+  checks.expect_counts(space, seed, start => plain.count_selections(size, chosen, start))
+}
+
+test "selections from a vast number of items are exact" (size: Size, pick: u8, seed: u32) {
+  items = each(size, Size.largest())
+  chosen = min(Int(pick % 40), items)
+  space = arrangements.selections(items, chosen)
+  expect space.total == plain.binomial(items, chosen)
+
+  last = try space.total.checked_sub(nat(1))
+  expect space.unrank(nat(0)) == List.filled_by(chosen, at => at)
+  expect space.unrank(last) == List.filled_by(chosen, at => items - chosen + at)
+
+  index = checks.some_index(space.total, seed)
+  selection = space.unrank(index)
+  expect plain.is_selection(items, selection) and space.rank(selection) == index
+
+  // A later selection agrees with this one up to some place, and takes all the rest from above it.
+  var later = nat(0)
+  for at, item in selection {
+    later = later.add(plain.binomial(items - 1 - item, chosen - at))
+  }
+
+  expect index.add(later) == last
+}
