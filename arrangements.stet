@@ -9,8 +9,9 @@ import big { Nat }
 import ./families/combinations
 import ./families/permutations
 import ./families/repeats
+import ./families/sized_groups
 
-type Family = orderings | repeats(List<Int>) | selections(Size)
+type Family = orderings | repeats(List<Int>) | selections(Size) | groupings(List<Int>)
 
 // All the arrangements of one shape. Each is a list of `length` numbers.
 pub type Space { family: Family, pub readonly length: Size, pub readonly total: Nat }
@@ -48,12 +49,23 @@ pub fn selections(size: Size, chosen: Size) -> Space {
   Space { family: :selections(size), length: chosen, total: combinations.total(size, chosen) }
 }
 
+// The ways to divide items into unnamed groups of these sizes. Each lists the group of item 0, then
+// of item 1, and so on. Groups are numbered from the smallest up, and those of one size in the
+// order of their first items. For [2, 2], they're [0, 0, 1, 1], [0, 1, 0, 1] and [0, 1, 1, 0].
+pub fn groupings(sizes: [Int]) -> Space {
+  require sizes.all(size => size >= 1)
+
+  rising = sizes.sorted()
+  Space { length: rising.sum(), total: sized_groups.total(rising), family: :groupings(rising) }
+}
+
 // Returns true if the list is one of this space's arrangements.
 pub fn Space.has(self, arrangement: [Int]) -> Bool {
   arrangement.size == @length and match @family {
     :orderings => permutations.has(@length, arrangement)
     :repeats(counts) => repeats.has(counts, arrangement)
     :selections(size) => combinations.has(size, arrangement)
+    :groupings(sizes) => sized_groups.has(sizes, arrangement)
   }
 }
 
@@ -66,6 +78,7 @@ pub fn Space.rank(self, arrangement: [Int]) -> Nat fails NotAnArrangement {
     :orderings => permutations.rank(arrangement)
     :repeats(counts) => repeats.rank(counts, arrangement)
     :selections(size) => combinations.rank(size, @total, arrangement)
+    :groupings(sizes) => sized_groups.rank(sizes, arrangement)
   }
 }
 
@@ -78,5 +91,6 @@ pub fn Space.unrank(self, index: Nat) -> List<Int> fails IndexOutOfRange {
     :orderings => permutations.unrank(@length, @total, index)
     :repeats(counts) => repeats.unrank(counts, @total, index)
     :selections(size) => combinations.unrank(size, @length, @total, index)
+    :groupings(sizes) => sized_groups.unrank(sizes, @total, index)
   }
 }

@@ -68,3 +68,30 @@ pub fn count_selections(size: Int, chosen: Int, start: [Int]) -> Nat {
   if start[..start.size - 1].any(item => item >= last) or last >= size { return Nat.zero() }
   binomial(size - 1 - last, chosen - start.size)
 }
+
+// Of two groups with the same size, the one with the lower number has to appear first.
+fn twins_are_in_order(sizes: [Int], list: [Int]) -> Bool {
+  for at, group in list {
+    for earlier in 0..group {
+      if sizes[earlier] == sizes[group] and not list[..at].has(earlier) { return false }
+    }
+  }
+
+  true
+}
+
+pub fn is_grouping(sizes: [Int], list: [Int]) -> Bool {
+  is_ordering(sizes, list) and twins_are_in_order(sizes, list)
+}
+
+// Counts the ways as if the groups had names, and divides by the ways to swap unused twins.
+pub fn count_groupings(sizes: [Int], start: [Int]) -> Nat {
+  if not twins_are_in_order(sizes, start) { return Nat.zero() }
+  var count = count_orderings(sizes, start), unused = Map<Int, Int>()
+  for group, size in sizes {
+    if not start.has(group) { unused.increment(size) }
+  }
+
+  for _, twins in unused { count = quotient(count, factorial(twins)) }
+  count
+}

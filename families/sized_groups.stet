@@ -1,0 +1,86 @@
+// Divisions into groups of given sizes. A grouping lists each item's group, and group g has
+// sizes[g] items. The sizes are in rising order, so groups of one size are neighbors. Those *twins*
+// are interchangeable, so they're always numbered in the order of their first items.
+//
+// With m items left, a group that has begun and has room for w more gets the next item in w/m of
+// the groupings. Of the twins that haven't begun, only the first may, and it stands for all their
+// room.
+import big { Nat }
+import ../counting/steps { Ranker, Step }
+import ../counting/weights { Weights }
+import ./repeats
+
+fn follows_twin(sizes: [Int], group: Int) -> Bool {
+  0 < group < sizes.size and sizes[group - 1] == sizes[group]
+}
+
+// Moves weight from a group to its next twin, or back if the amount is negative.
+fn pass_on(edit weights: Weights, group: Int, amount: Int) {
+  _ = weights.add(group, -amount)
+  _ = weights.add(group + 1, amount)
+}
+
+// Returns each group's weight before any item is placed.
+fn starting_weights(sizes: [Int]) -> List<Int> {
+  var room = copy sizes
+  for group in reverse 1..sizes.size {
+    if follows_twin(sizes, group) { room[group - 1] += replace(edit room[group], 0) }
+  }
+
+  room
+}
+
+pub fn total(sizes: [Int]) -> Nat {
+  var ranker = Ranker(), whole = 0, twins = 0
+  for group, size in sizes {
+    twins = if follows_twin(sizes, group) { twins + 1 } else { 1 }
+    for room in 1..=size {
+      whole += 1
+      ranker.prepend(Step {
+        below: 0,
+        weight: if room == size { twins * size } else { room },
+        whole,
+      })
+    }
+  }
+
+  ranker.total()
+}
+
+pub fn has(sizes: [Int], grouping: [Int]) -> Bool {
+  if not repeats.has(sizes, grouping) { return false }
+  var has_begun = List.filled(sizes.size, false)
+  for group in grouping {
+    if follows_twin(sizes, group) and not has_begun[group - 1] { return false }
+    has_begun[group] = true
+  }
+
+  true
+}
+
+pub fn rank(sizes: [Int], grouping: [Int]) -> Nat {
+  var ranker = Ranker(), weights = Weights(List.filled(sizes.size, 0))
+  for at, group in reverse grouping {
+    below = weights.add(group, 1)
+    if weights.of(group) == sizes[group] and follows_twin(sizes, group + 1) {
+      pass_on(edit weights, group, -weights.of(group + 1))
+    }
+
+    ranker.prepend(Step { below, weight: weights.of(group), whole: grouping.size - at })
+  }
+
+  ranker.index()
+}
+
+pub fn unrank(sizes: [Int], total: Nat, index: Nat) -> List<Int> {
+  var grouping = List<Int>(), weights = Weights(starting_weights(sizes))
+  steps.unrank(total, index, sizes.sum(), (part, whole) => {
+    (group, below) = weights.draw(part)
+    grouping.push(group)
+    weight = weights.of(group) + 1
+    if weight > sizes[group] { pass_on(edit weights, group, weight - sizes[group]) }
+    Step { below, weight, whole }
+  })
+
+  grouping
+}
