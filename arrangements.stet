@@ -7,11 +7,17 @@ pub module
 
 import big { Nat }
 import ./families/combinations
+import ./families/free_groups
 import ./families/permutations
 import ./families/repeats
 import ./families/sized_groups
 
-type Family = orderings | repeats(List<Int>) | selections(Size) | groupings(List<Int>)
+type Family =
+  | orderings
+  | repeats(List<Int>)
+  | selections(Size)
+  | groupings(List<Int>)
+  | partitions(free_groups.Table)
 
 // All the arrangements of one shape. Each is a list of `length` numbers.
 pub type Space { family: Family, pub readonly length: Size, pub readonly total: Nat }
@@ -59,6 +65,14 @@ pub fn groupings(sizes: [Int]) -> Space {
   Space { length: rising.sum(), total: sized_groups.total(rising), family: :groupings(rising) }
 }
 
+// The ways to divide the items 0 to size - 1 into `fewest` to `most` unnamed groups, of any sizes.
+// Each lists the group of item 0, then of item 1, and so on. Groups are numbered in the order of
+// their first items. For 3 items in 2 groups, they're [0, 0, 1], [0, 1, 0] and [0, 1, 1].
+pub fn partitions(size: Size, fewest: Size, most: Size) -> Space {
+  counts = free_groups.Table(size, fewest, most, free_groups.default_table_bytes)
+  Space { length: size, total: counts.total(), family: :partitions(counts) }
+}
+
 // Returns true if the list is one of this space's arrangements.
 pub fn Space.has(self, arrangement: [Int]) -> Bool {
   arrangement.size == @length and match @family {
@@ -66,6 +80,7 @@ pub fn Space.has(self, arrangement: [Int]) -> Bool {
     :repeats(counts) => repeats.has(counts, arrangement)
     :selections(size) => combinations.has(size, arrangement)
     :groupings(sizes) => sized_groups.has(sizes, arrangement)
+    :partitions(counts) => counts.has(arrangement)
   }
 }
 
@@ -79,6 +94,7 @@ pub fn Space.rank(self, arrangement: [Int]) -> Nat fails NotAnArrangement {
     :repeats(counts) => repeats.rank(counts, arrangement)
     :selections(size) => combinations.rank(size, @total, arrangement)
     :groupings(sizes) => sized_groups.rank(sizes, arrangement)
+    :partitions(counts) => counts.rank(arrangement)
   }
 }
 
@@ -92,5 +108,6 @@ pub fn Space.unrank(self, index: Nat) -> List<Int> fails IndexOutOfRange {
     :repeats(counts) => repeats.unrank(counts, @total, index)
     :selections(size) => combinations.unrank(size, @length, @total, index)
     :groupings(sizes) => sized_groups.unrank(sizes, @total, index)
+    :partitions(counts) => counts.unrank(index)
   }
 }

@@ -23,6 +23,24 @@ pub inline fn wide_mul_add(a: u64, b: u64, c: u64) -> (u64, u64) {
   (low, a.mul_high(b) +% u64(low < c))
 }
 
+pub type Direction = add | subtract
+
+// Adds or subtracts a * b + carry, and returns what's carried to, or borrowed from, the next limb.
+inline fn add_to_limb(edit limb: u64, a: u64, b: u64, carry: u64, direction: Direction) -> u64 {
+  (low, high) = wide_mul_add(a, b, carry)
+  before = limb
+  match direction {
+    :add => {
+      limb = before +% low
+      high +% u64(limb < low)
+    }
+    :subtract => {
+      limb = before -% low
+      high +% u64(before < low)
+    }
+  }
+}
+
 // Removes the zeros at the top.
 pub fn trim(edit number: List<u64>) {
   while number.last() == 0 { number.pop() }
@@ -70,6 +88,36 @@ inline fn shifted_limb(number: [u64], at: Size, shift: Int) -> u64 {
   (number[at] >> shift) | ((above <<% 1) <<% (63 - shift))
 }
 
+// Adds other * factor to number.
+pub fn add_multiple(edit number: List<u64>, other: [u64], factor: Word) {
+  number.grow_to(max(number.size, other.size) + 1, 0)
+  accumulate(edit number, other, factor, :add)
+  trim(edit number)
+}
+
+// Subtracts other * factor from number, which has to be at least that large. `other` mustn't have
+// zeros at its top.
+pub fn subtract_multiple(edit number: List<u64>, other: [u64], factor: Word) {
+  if factor == 0 { return }
+  accumulate(edit number, other, factor, :subtract)
+  trim(edit number)
+}
+
+inline fn accumulate(edit number: [u64], other: [u64], factor: Word, direction: Direction) {
+  require other.size <= number.size
+
+  var carry: u64 = 0
+  for at, limb in other {
+    carry = add_to_limb(edit number[at], limb, u64(factor), carry, direction)
+  }
+
+  var at = other.size
+  while carry != 0 {
+    carry = add_to_limb(edit number[at], 0, 0, carry, direction)
+    at += 1
+  }
+}
+
 // Sets number to number * factor / divisor, which has to be a whole number.
 pub fn scale(edit number: List<u64>, factor: Factor, divisor: Factor) {
   // Once the common twos are gone, any that the divisor still has must divide the number.
@@ -85,8 +133,6 @@ pub fn scale(edit number: List<u64>, factor: Factor, divisor: Factor) {
 
   trim(edit number)
 }
-
-pub type Direction = add | subtract
 
 // In one pass, adds or subtracts count * index_factor / divisor to or from index, and sets count to
 // count * count_factor / divisor. Both divisions have to be exact, and both results have to fit.
@@ -107,16 +153,11 @@ pub inline fn rescale(
   shift = divisor.trailing_zeros() - common_twos
   var division = OddDivision(u64(divisor >> divisor.trailing_zeros()))
 
-  // Subtracting from a number is adding to its complement.
-  flip = if direction is :subtract { u64.max_value() } else { 0 }
   var count_carry: u64 = 0, index_carry: u64 = 0
   for at in 0..count.size {
     unit = division.next_limb(shifted_limb(count, at, shift))
     (count[at], count_carry) = wide_mul_add(unit, count_by, count_carry)
-    (low, high) = wide_mul_add(unit, index_by, index_carry)
-    sum = (index[at] ^ flip) +% low
-    index_carry = high +% u64(sum < low)
-    index[at] = sum ^ flip
+    index_carry = add_to_limb(edit index[at], unit, index_by, index_carry, direction)
   }
 }
 

@@ -8,6 +8,23 @@ test "mul_add agrees with big" (limbs: List<u64>, factor: Factor, addend: Word) 
   expect Nat.from_limbs(number) == Nat.from_limbs(limbs).mul(nat(factor)).add(nat(addend))
 }
 
+test "adding and subtracting a multiple agree with big" (a: List<u64>, b: List<u64>, factor: Word) {
+  other = Nat.from_limbs(b)
+  var number = copy a
+  add_multiple(edit number, other.limbs, factor)
+  expect number == Nat.from_limbs(a).add(other.mul(nat(factor))).limbs
+  subtract_multiple(edit number, other.limbs, factor)
+  expect number == Nat.from_limbs(a).limbs
+}
+
+test "a carry and a borrow run the whole length of a number" {
+  var number = List.filled(3, u64.max_value())
+  add_multiple(edit number, [1], 1)
+  expect number == [0, 0, 0, 1]
+  subtract_multiple(edit number, [1], 1)
+  expect number == List.filled(3, u64.max_value())
+}
+
 // The factors share `common`, so the long number itself needn't be a multiple of the divisor.
 type Half = Int where 1 <= it <= 1 << 31
 

@@ -25,27 +25,25 @@ fn falling_product(top: Int, count: Int) -> List<u64> {
 
 // Returns the number of selections that come after this one.
 pub fn count_later(size: Size, selection: [Int]) -> Nat {
-  var scaled = Nat.zero()
+  var scaled = List<u64>()
   for at, item in reverse selection {
     wanted = selection.size - at
-    var limbs = take scaled.limbs
-    words.mul_add(edit limbs, wanted, 0)
-    scaled = Nat { limbs }.add(Nat { limbs: falling_product(size - 1 - item, wanted) })
+    words.mul_add(edit scaled, wanted, 0)
+    words.add_multiple(edit scaled, falling_product(size - 1 - item, wanted), 1)
   }
 
-  (scaled.div_rem(permutations.total(selection.size)) else panic("a factorial is 0")).quotient
+  division = Nat { limbs: scaled }.div_rem(permutations.total(selection.size))
+  (division else panic("a factorial is 0")).quotient
 }
 
 // Returns the selection that has `later` others after it.
 pub fn with_later(size: Size, chosen: Size, later: Nat) -> List<Int> {
-  var selection = List<Int>(), scaled = later.mul(permutations.total(chosen))
+  var selection = List<Int>(), scaled = later.mul(permutations.total(chosen)).limbs
   for wanted in reverse 1..=chosen {
-    (after, term) = largest_term(scaled.limbs, wanted)
+    (after, term) = largest_term(scaled, wanted)
     selection.push(size - 1 - after)
-    rest = scaled.checked_sub(Nat { limbs: term }) else panic("a term is above its limit")
-    var limbs = take rest.limbs
-    words.scale(edit limbs, 1, wanted)
-    scaled = Nat { limbs }
+    words.subtract_multiple(edit scaled, term, 1)
+    words.scale(edit scaled, 1, wanted)
   }
 
   selection

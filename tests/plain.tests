@@ -95,3 +95,22 @@ pub fn count_groupings(sizes: [Int], start: [Int]) -> Nat {
   for _, twins in unused { count = quotient(count, factorial(twins)) }
   count
 }
+
+// The groups have to appear in the order 0, 1, 2 and so on.
+pub fn is_partition(fewest: Int, most: Int, list: [Int]) -> Bool {
+  groups = Set.of(list).keys()
+  groups == List.filled_by(groups.size, group => group) and fewest <= groups.size <= most
+}
+
+// Returns the number of ways to finish a partition, by the items left and then the groups begun.
+pub fn ways_to_finish(size: Int, fewest: Int, most: Int) -> List<List<Nat>> {
+  var ways: List<List<Nat>> = [List.filled_by(size + 1, begun => nat(Int(fewest <= begun <= most)))]
+  for left in 1..=size {
+    after = ways[left - 1]
+    ways.push(
+      List.filled_by(after.size - 1, begun => after[begun].mul(nat(begun)).add(after[begun + 1]))
+    )
+  }
+
+  ways
+}
