@@ -6,6 +6,7 @@
 pub module
 
 import big { Nat }
+import ./counting/ranges
 import ./families/combinations
 import ./families/free_groups
 import ./families/permutations
@@ -21,6 +22,9 @@ type Family =
 
 // All the arrangements of one shape. Each is a list of `length` numbers.
 pub type Space { family: Family, pub readonly length: Size, pub readonly total: Nat }
+
+// The indexes from `start` up to but not including `end`.
+pub type Range = ranges.Range
 
 // The index isn't below the space's total.
 pub data IndexOutOfRange {}
@@ -110,4 +114,48 @@ pub fn Space.unrank(self, index: Nat) -> List<Int> fails IndexOutOfRange {
     :groupings(sizes) => sized_groups.unrank(sizes, @total, index)
     :partitions(counts) => counts.unrank(index)
   }
+}
+
+// Returns the range that `split(parts)` has at position `part`, without working out the others.
+pub fn Space.share(self, part: Size, parts: Size) -> Range {
+  require part < parts
+  claim result.start.value() == ranges.boundary(@total.value(), part, parts)
+  claim result.end.value() == ranges.boundary(@total.value(), part + 1, parts)
+
+  ranges.share(@total, part, parts)
+}
+
+// Cuts the indexes into `parts` ranges, in order. If there are more parts than arrangements, some
+// of the ranges are empty.
+pub fn Space.split(self, parts: Size) -> List<Range> {
+  require parts >= 1
+  claim result.size == parts
+  claim every part, range in result { range == @share(part, parts) }
+
+  // Every index is in some range, and no range has anything else.
+  claim every index: Int {
+    (0 <= index < @total.value()) == any range in result { range.holds(index) }
+  }
+
+  // No index is in two, since each range ends before any later one starts.
+  claim every later in 0..parts {
+    every earlier in 0..later { result[earlier].end.value() <= result[later].start.value() }
+  }
+
+  claim every a in result {
+    every b in result { a.exact_size() <= b.exact_size() + 1 }
+  }
+
+  shares = List.filled_by(parts, part => @share(part, parts))
+  prove every index in 0..@total.value() {
+    any range in shares { range.holds(index) }
+  } by {
+    ranges.no_gaps(shares, index)
+  }
+
+  prove every part, range in shares { 0 <= range.exact_size() - @total.value() / parts <= 1 } by {
+    ranges.share_is_even(@total.value(), part, parts)
+  }
+
+  shares
 }
