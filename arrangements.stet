@@ -12,6 +12,8 @@ import ./families/free_groups
 import ./families/permutations
 import ./families/repeats
 import ./families/sized_groups
+import ./stepping/successors
+import ./stepping/walks
 
 type Family =
   | orderings
@@ -26,7 +28,10 @@ pub type Space { family: Family, pub readonly length: Size, pub readonly total: 
 // The indexes from `start` up to but not including `end`.
 pub type Range = ranges.Range
 
-// The index isn't below the space's total.
+// Goes through a range's arrangements in order. See `Space.walk`.
+pub type Walk = walks.Walk
+
+// An index isn't below the space's total.
 pub data IndexOutOfRange {}
 
 IndexOutOfRange is Shown {
@@ -158,4 +163,24 @@ pub fn Space.split(self, parts: Size) -> List<Range> {
   }
 
   shares
+}
+
+// Starts a walk through the range's arrangements. That costs one unrank, and each step after it
+// only rewrites the end of the list.
+//
+//     var walk = space.walk(range)
+//     while walk.advance() { try_out(walk.current) }
+pub fn Space.walk(self, range: Range) -> Walk fails IndexOutOfRange {
+  claim fails == (range.end.value() > @total.value())
+
+  if range.end.compare(@total) > 0 { fail IndexOutOfRange {} }
+  first = if range.start.compare(range.end) < 0 { @unrank(range.start) } else { [] }
+  stepper: successors.Stepper = match @family {
+    :orderings | :repeats(_) => :orderings
+    :selections(size) => :selections(size)
+    :groupings(sizes) => successors.for_groupings(sizes, first)
+    :partitions(counts) => successors.for_partitions(counts.fewest, counts.most, first)
+  }
+
+  walks.over(range, stepper, first)
 }

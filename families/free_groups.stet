@@ -18,7 +18,12 @@ pub const default_table_bytes = 32 << 20
 type Column = List<List<u64>>
 
 // columns[j][m] is ways(m, j), or columns[j] is empty if it wasn't kept.
-pub type Table { size: Size, fewest: Size, most: Size, columns: List<Column> }
+pub type Table {
+  size: Size,
+  pub readonly fewest: Size,
+  pub readonly most: Size,
+  columns: List<Column>,
+}
 
 pub fn Table.new(size: Size, fewest: Size, most_asked: Size, table_bytes: Size) -> Table {
   most = min(most_asked, size)

@@ -10,7 +10,7 @@ import ../counting/steps { Ranker, Step }
 import ../counting/weights { Weights }
 import ./repeats
 
-fn follows_twin(sizes: [Int], group: Int) -> Bool {
+pub fn follows_twin(sizes: [Int], group: Int) -> Bool {
   0 < group < sizes.size and sizes[group - 1] == sizes[group]
 }
 

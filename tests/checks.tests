@@ -1,5 +1,5 @@
 // What has to hold of every space, whatever its family.
-import arrangements { IndexOutOfRange, NotAnArrangement, Space }
+import arrangements { IndexOutOfRange, NotAnArrangement, Range, Space }
 import big { Nat }
 import random
 import ./plain { nat }
@@ -7,7 +7,7 @@ import ./plain { nat }
 // Tries every list of `length` numbers below `base`, and expects the space to hold just those that
 // pass `belongs`, in the same order.
 pub fn expect_exactly(space: Space, length: Int, base: Int, belongs: fn([Int]) -> Bool) {
-  var index = 0
+  var index = 0, listed = List<List<Int>>()
   for list in plain.all_lists(length, base) {
     if belongs(list) {
       expect space.rank(list) == nat(index) and space.unrank(nat(index)) == list
@@ -15,6 +15,7 @@ pub fn expect_exactly(space: Space, length: Int, base: Int, belongs: fn([Int]) -
       for at in 0..length { expect not space.has(list[..at] + [-1] + list[at + 1..]) }
       if length > 0 { expect not space.has(list[..length - 1]) }
       index += 1
+      listed.push(list)
     } else {
       expect space.rank(list) fails NotAnArrangement {}
     }
@@ -24,6 +25,27 @@ pub fn expect_exactly(space: Space, length: Int, base: Int, belongs: fn([Int]) -
   for beyond in [nat(index), nat(index + 1), nat(1).shl(64)] {
     expect space.unrank(beyond) fails IndexOutOfRange {}
   }
+
+  for parts in [1, 3, index + 1] {
+    expect space.split(parts).flat_map(range => walked(space, range)) == listed
+  }
+}
+
+fn walked(space: Space, range: Range) -> List<List<Int>> {
+  var walk = space.walk(range), visited = List<List<Int>>()
+  while walk.advance() { visited.push(walk.current) }
+  visited
+}
+
+// Expects a short walk from this index to visit what unranking gives.
+pub fn expect_walk(space: Space, start: Nat) {
+  var expected = List<List<Int>>(), end = start
+  while expected.size < 6 and end != space.total {
+    expected.push(space.unrank(end))
+    end = end.add(nat(1))
+  }
+
+  expect walked(space, Range { start, end }) == expected
 }
 
 // Returns some index that's below the total.
@@ -50,5 +72,6 @@ pub fn expect_counts(space: Space, seed: u32, count_starting_with: fn([Int]) -> 
   if boundary.checked_sub(nat(1)) is some(before) {
     previous = space.unrank(before)
     expect previous[..prefix.size] < prefix and space.rank(previous) == before
+    expect_walk(space, before)
   }
 }

@@ -44,6 +44,7 @@ test "selections from a vast number of items are exact" (size: Size, pick: u8, s
   index = checks.some_index(space.total, seed)
   selection = space.unrank(index)
   expect plain.is_selection(items, selection) and space.rank(selection) == index
+  checks.expect_walk(space, index)
 
   // A later selection agrees with this one up to some place, and takes all the rest from above it.
   var later = nat(0)
