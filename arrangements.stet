@@ -12,6 +12,7 @@ import ./families/free_groups
 import ./families/permutations
 import ./families/repeats
 import ./families/sized_groups
+import ./items/groups
 import ./stepping/successors
 import ./stepping/walks
 
@@ -90,6 +91,17 @@ pub fn Space.has(self, arrangement: [Int]) -> Bool {
     :selections(size) => combinations.has(size, arrangement)
     :groupings(sizes) => sized_groups.has(sizes, arrangement)
     :partitions(counts) => counts.has(arrangement)
+  }
+}
+
+// Rewrites an arrangement in the one form that `rank` accepts. A selection's items may be in any
+// order, and the groups of a grouping or a partition may have any numbers as their names.
+pub fn Space.normalize(self, arrangement: [Int]) -> List<Int> {
+  match @family {
+    :orderings | :repeats(_) => copy arrangement
+    :selections(_) => arrangement.sorted()
+    :groupings(_) => groups.numbered(groups.by_name(arrangement).sorted_by(group => group.size))
+    :partitions(_) => groups.numbered(groups.by_name(arrangement))
   }
 }
 
@@ -184,3 +196,7 @@ pub fn Space.walk(self, range: Range) -> Walk fails IndexOutOfRange {
 
   walks.over(range, stepper, first)
 }
+
+// Returns the items in each group of a grouping or a partition, with the groups in the order of
+// their first items. For [1, 0, 1], that's [[0, 2], [1]].
+pub fn members(arrangement: [Int]) -> List<List<Int>> { groups.by_name(arrangement) }
