@@ -13,6 +13,7 @@ import ./families/permutations
 import ./families/repeats
 import ./families/sized_groups
 import ./items/groups
+import ./items/kinds
 import ./stepping/successors
 import ./stepping/walks
 
@@ -31,6 +32,9 @@ pub type Range = ranges.Range
 
 // Goes through a range's arrangements in order. See `Space.walk`.
 pub type Walk = walks.Walk
+
+// Numbers a caller's own items, giving equal ones the same number, for `orderings_with_repeats`.
+pub type Kinds<T: Owned + Ordered + Equal + Copy> = kinds.Kinds<T>
 
 // An index isn't below the space's total.
 pub data IndexOutOfRange {}

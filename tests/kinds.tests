@@ -1,0 +1,28 @@
+import arrangements { Kinds }
+import random
+import ./plain { nat }
+
+test "MISSISSIPPI's place among its anagrams" {
+  letters = Kinds<u8>.of("MISSISSIPPI")
+  space = arrangements.orderings_with_repeats(letters.counts)
+  expect letters.counts == [4, 1, 2, 4] and space.total == nat(34_650)
+  expect space.rank(try letters.numbers("MISSISSIPPI")) == nat(13_736)
+  expect letters.items(space.unrank(nat(0))).utf8() == "IIIIMPPSSSS"
+  expect letters.numbers(each("A", "N", "Z")) is none
+}
+
+type Call = open | close | flush
+
+test "an ordering of items depends on their values, and not on which copy is where" (
+  calls: List<Call>,
+  seed: u32,
+) {
+  names: List<Text> = calls.map(call => "{call.name}")
+  var shuffled = copy names, rng = random.new(seed)
+  rng.shuffle(edit shuffled)
+  kinds = Kinds<Text>.of(shuffled)
+  space = arrangements.orderings_with_repeats(kinds.counts)
+  index = space.rank(try kinds.numbers(names))
+  expect kinds.items(space.unrank(index)) == names
+  expect kinds.items(space.unrank(nat(0))) == names.sorted()
+}
