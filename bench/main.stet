@@ -1,0 +1,67 @@
+// Times each family on spaces whose totals have thousands of digits, and on two small ones.
+import arrangements { Range, Space }
+import big { Nat }
+import extra/timing
+
+const walk_steps = 1_000_000
+
+fn microseconds(report: timing.Report, name: Str) -> F64 {
+  (report.get(name) else panic("{name} wasn't timed")).median() / 1000.0
+}
+
+fn nanoseconds_per_step(space: Space, start: Nat) -> F64 {
+  var walk = space.walk(Range { start, end: start.add(Nat.from_u64(walk_steps)) })
+  started = Clock.monotonic()
+  while walk.advance() {}
+  elapsed = Clock.monotonic() - started
+
+  // Using the last arrangement keeps the steps from being optimized away.
+  if not space.has(walk.current) { panic("the walk left its space") }
+  F64(elapsed.micros()) * 1000.0 / F64(walk_steps)
+}
+
+fn print_row(name: Str, cells: [Text]) {
+  Console.print(name.pad_end(32) + cells.map(cell => cell.pad_start(11)).join(""))
+}
+
+fn measure(name: Str, make: fn() -> Space) {
+  started = Clock.monotonic()
+  space = make()
+  setup = Clock.monotonic() - started
+
+  // A large prime number of parts gives indexes with no pattern in their choices.
+  indexes = List.filled_by(16, at => space.share(61_803 * (at + 1), 1_000_003).start)
+  index_inputs = timing.inputs(indexes)
+  arrangement_inputs = timing.inputs(indexes.map(index => space.unrank(index)))
+  report = timing.run(timing.Options { time_per_case: 200ms, rounds: 10 }, (edit bench) => {
+    bench.time("rank", arrangement_inputs, arrangement => space.rank(arrangement))
+    bench.time("unrank", index_inputs, index => space.unrank(index))
+  })
+
+  print_row(name, [
+    "{space.total.decimal().size}",
+    "{setup.micros()}",
+    microseconds(report, "rank").to_fixed(1),
+    microseconds(report, "unrank").to_fixed(1),
+    nanoseconds_per_step(space, indexes[0]).to_fixed(1),
+  ])
+}
+
+fn main() {
+  print_row("", ["digits", "setup us", "rank us", "unrank us", "step ns"])
+  for size in [52, 1_000, 3_000, 30_000] {
+    measure("orderings of {size}", () => arrangements.orderings(size))
+  }
+
+  measure("4 kinds, 1250 of each", () => arrangements.orderings_with_repeats([1_250; 4]))
+  measure("256 kinds, 8 of each", () => arrangements.orderings_with_repeats([8; 256]))
+  for (size, chosen) in [(49, 6), (10_000, 5_000), (100_000, 1_000), (1_000_000_000, 400)] {
+    measure("{chosen} of {size}", () => arrangements.selections(size, chosen))
+  }
+
+  measure("300 groups of 5", () => arrangements.groupings([5; 300]))
+  measure("3000 items in 10 groups", () => arrangements.partitions(3_000, 10, 10))
+  for size in [1_000, 2_000] {
+    measure("{size} items in any groups", () => arrangements.partitions(size, 1, size))
+  }
+}
