@@ -60,11 +60,7 @@ pub inline fn unrank(total: Nat, index: Nat, length: Size, choose: fn(Word, Fact
   var count = copy total.limbs, offset = index.low_limbs(total.limbs.size), left = length
   while left > 0 {
     // The wholes don't depend on the choices, so a batch's product is known before it's chosen.
-    var whole: Factor = left, end = left - 1
-    while end > 0 and words.joined(whole, end) is some(product) {
-      whole = product
-      end -= 1
-    }
+    (whole, end) = words.falling_batch(left)
 
     // Every boundary in this batch is a multiple of 1/whole, so one word decides all its choices.
     part = part_of(offset, count, whole)

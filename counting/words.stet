@@ -17,6 +17,18 @@ pub inline fn joined(a: Factor, b: Factor) -> Factor? {
   if product <= max_word { Int(product) } else { none }
 }
 
+// Multiplies top, top - 1 and so on, for as long as that fits in a word. Returns the product, and
+// the first number that it left out, which is 0 if it got all the way down.
+pub inline fn falling_batch(top: Factor) -> (Factor, Word) {
+  var product = top, next: Word = top - 1
+  while next > 0 and joined(product, next) is some(longer) {
+    product = longer
+    next -= 1
+  }
+
+  (product, next)
+}
+
 // Returns the low and high limbs of a * b + c.
 pub inline fn wide_mul_add(a: u64, b: u64, c: u64) -> (u64, u64) {
   low = a *% b +% c
@@ -56,9 +68,15 @@ pub fn top_bits(number: [u64], shift: Int) -> u64 {
 
 // Sets number to number * factor + addend.
 pub fn mul_add(edit number: List<u64>, factor: Factor, addend: Word) {
-  var carry = u64(addend)
-  for edit limb in number { (limb, carry) = wide_mul_add(limb, u64(factor), carry) }
+  carry = mul_add_limbs(edit number, factor, addend)
   if carry != 0 { number.push(carry) }
+}
+
+// Like mul_add, but it returns what doesn't fit in the limbs.
+pub inline fn mul_add_limbs(edit limbs: [u64], factor: Factor, addend: Word) -> u64 {
+  var carry = u64(addend)
+  for edit limb in limbs { (limb, carry) = wide_mul_add(limb, u64(factor), carry) }
+  carry
 }
 
 // Divides a long number by an odd word from the bottom up, with two multiplications for each limb

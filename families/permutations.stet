@@ -33,6 +33,30 @@ pub fn rank(ordering: [Int]) -> Nat {
   from_digits(ordering.size, [], at => unused.add(ordering[at], -1))
 }
 
+// Dividing the index by each radix would be several times slower than multiplying. So this makes
+// one long division, for the fraction (index + 1/2) / total, and then each multiplication of that
+// fraction carries a batch of digits out at its top.
+//
+// The fraction always keeps 64 more bits than the digits that are left need. So each rounding loses
+// under 2^-64 of an index, and all of them together can't use up the 1/2 that was added.
 pub fn unrank(size: Size, total: Nat, index: Nat) -> List<Int> {
-  repeats.unrank(List.filled(size, 1), total, index)
+  limbs = total.limbs.size + 1
+  middle = Nat.from_limbs(List.filled(limbs - 1, u64(0)) + [u64(1) << 63] + index.limbs)
+  var fraction = (middle.div_rem(total) else panic("a factorial is 0")).quotient.low_limbs(limbs)
+
+  var ordering = List<Int>(), unused = Weights(List.filled(size, 1)), left = size, used_bits = 0
+  ordering.reserve(size)
+  while left > 0 {
+    var (whole, end) = words.falling_batch(left)
+    var digits = Int(words.mul_add_limbs(edit fraction[used_bits / 64..], whole, 0))
+    used_bits += whole.bit_width() - 1
+    while left > end {
+      whole /= left
+      ordering.push(unused.draw(digits / whole).0)
+      digits %= whole
+      left -= 1
+    }
+  }
+
+  ordering
 }
