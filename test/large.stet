@@ -1,0 +1,69 @@
+// Tries every family on totals with thousands of digits.
+//
+// The expected numbers came from a separate program in Python, which made one choice at a time with
+// Python's own big integers. They're kept modulo a prime, to be short.
+import arrangements { Range, Space }
+import big { Nat }
+
+const prime = 1_000_000_007
+const walk_steps = 1_000
+
+data Expected { digits: Int, total: Int, arrangement: Int }
+data Mismatch { space: Text, what: Text }
+
+fn fingerprint(arrangement: [Int]) -> Int {
+  var hash = 0
+  for number in arrangement { hash = (hash * 31 + number) % prime }
+  hash
+}
+
+// Returns what's wrong with the space, if anything.
+fn mismatch(space: Space, expected: Expected) -> Str? {
+  division = space.total.div_rem(Nat.from_u64(prime)) else panic("the prime is 0")
+  if space.total.decimal().size != expected.digits { return "the total's length" }
+  if division.remainder != Nat.from_u64(u64(expected.total)) { return "the total" }
+
+  start = space.share(3_141, 10_007).start
+  if fingerprint(space.unrank(start)) != expected.arrangement { return "the arrangement" }
+
+  last = space.total.checked_sub(Nat.from_u64(1)) else return "an empty space"
+  for index in [Nat.zero(), start, last] {
+    if space.rank(space.unrank(index)) != index { return "a round trip" }
+  }
+
+  // Each walk has to end just where unranking says, even the one that runs up to the total.
+  steps = Nat.from_u64(walk_steps)
+  for first in [Nat.zero(), start, last.checked_sub(steps) else return "a small space"] {
+    var walk = space.walk(Range { start: first, end: first.add(steps).add(Nat.from_u64(1)) })
+    while walk.advance() {}
+    if walk.current != space.unrank(first.add(steps)) { return "a walk" }
+  }
+
+  none
+}
+
+fn try_space(name: Str, space: Space, digits: Int, total: Int, arrangement: Int) {
+  if mismatch(space, Expected { digits, total, arrangement }) is some(what) {
+    fail Mismatch { space: name, what }
+  }
+}
+
+fn main() {
+  try_space("3000 items", arrangements.orderings(3_000), 9_131, 341_406_877, 291_673_230)
+  try_space("30000 items", arrangements.orderings(30_000), 121_288, 548_996_970, 174_061_805)
+
+  even_kinds = arrangements.orderings_with_repeats([1_250; 4])
+  try_space("4 kinds", even_kinds, 3_005, 243_789_345, 236_315_100)
+  uneven_kinds = arrangements.orderings_with_repeats(List.filled_by(100, kind => kind))
+  try_space("100 kinds", uneven_kinds, 9_359, 204_232_349, 833_886_434)
+
+  try_space("half", arrangements.selections(10_000, 5_000), 3_009, 2_413_012, 751_276_829)
+  try_space("400", arrangements.selections(1_000_000_000, 400), 2_732, 843_431_030, 287_624_564)
+  try_space("200", arrangements.selections(Size.largest(), 200), 2_997, 455_788_854, 202_230_125)
+
+  sizes = List.filled(150, 5) + List.filled(100, 2) + List.filled(3, 40)
+  try_space("253 groups", arrangements.groupings(sizes), 1_872, 367_247_130, 411_927_978)
+
+  try_space("10 groups", arrangements.partitions(3_000, 10, 10), 2_994, 469_338_962, 161_176_640)
+  try_space("any groups", arrangements.partitions(1_200, 1, 1_200), 2_391, 89_571_704, 970_678_765)
+}
