@@ -18,3 +18,12 @@
 5. When I split the work, every index goes to exactly one worker, and no worker has more than one
    index more than another.
 6. All of this is exact, even when the indexes run to thousands of digits.
+
+## Other rules
+- A shape that can't be met, such as 3 of 2 items, isn't an error. Its total is 0, and it rejects
+  every index.
+- No items have one arrangement, the empty list, unless `partitions` is asked for at least one group.
+- A count of 0 in `orderings_with_repeats` is allowed, and that number never appears.
+- Part p of n starts at total × p / n, rounded down. With more parts than arrangements, some are empty.
+- An empty range can be walked if it doesn't end above the total. It visits nothing.
+- `Kinds` numbers its items in sorted order, so orderings of them are in the items' dictionary order.
