@@ -3,6 +3,7 @@
 // Each family raises the last number that can be raised, the *pivot*, by as little as it can, and
 // makes all that follows as low as it can. There has to be a next arrangement.
 import ../families/sized_groups
+import ./bursts { Burst }
 
 // What a family has to know, beyond the arrangement, to find the next one.
 pub type Stepper = orderings | selections(Size) | groupings(Groupings) | partitions(Partitions)
@@ -13,6 +14,24 @@ pub inline fn Stepper.advance(edit self, edit arrangement: [Int]) {
     :selections(size) => next_selection(size, edit arrangement)
     :groupings(groupings) => groupings.advance(edit arrangement)
     :partitions(partitions) => partitions.advance(edit arrangement)
+  }
+}
+
+// Plans a burst of the steps that follow this arrangement, and returns how many there are.
+pub inline fn Stepper.plan(self, arrangement: [Int], edit burst: Burst) -> Int {
+  match self {
+    :orderings => {
+      tail = arrangement.last_items(bursts.tail_size)
+      steps = burst.plan_tail_orderings(arrangement)
+      if steps == 0 and tail.first() == tail.last() { burst.plan_slide(arrangement) } else { steps }
+    }
+    :selections(size) => burst.plan_selections(size, arrangement)
+    :groupings(groupings) => {
+      if groupings.has_free_tail(arrangement) { burst.plan_tail_orderings(arrangement) } else { 0 }
+    }
+    :partitions(partitions) => {
+      burst.plan_count(arrangement, partitions.highest_group(arrangement.size - 1))
+    }
   }
 }
 
@@ -33,7 +52,8 @@ fn next_selection(size: Size, edit selection: [Int]) {
   for at in pivot + 1..selection.size { selection[at] = selection[at - 1] + 1 }
 }
 
-// `first_items` has the first item of each group in the current grouping.
+// `first_items` has the first item of each group in the current grouping. A burst may move one
+// within the tail and not record that, but only if its group's next twin doesn't exist.
 pub type Groupings { sizes: List<Int>, first_items: List<Int> }
 
 pub fn for_groupings(sizes: [Int], grouping: [Int]) -> Stepper {
@@ -43,8 +63,14 @@ pub fn for_groupings(sizes: [Int], grouping: [Int]) -> Stepper {
 }
 
 // A group can't begin before its earlier twin has.
-fn Groupings.may_take(self, group: Int, item: Int) -> Bool {
-  not sized_groups.follows_twin(@sizes, group) or @first_items[group - 1] < item
+inline fn Groupings.may_take(self, group: Int, item: Int) -> Bool {
+  group == 0 or @first_items[group - 1] < item or not sized_groups.follows_twin(@sizes, group)
+}
+
+// Returns true if every ordering of the tail is a grouping too.
+inline fn Groupings.has_free_tail(self, grouping: [Int]) -> Bool {
+  start = grouping.size - bursts.tail_size
+  start >= 0 and grouping[start..].all(group => @may_take(group, start))
 }
 
 fn Groupings.advance(edit self, edit grouping: [Int]) {
@@ -78,9 +104,11 @@ pub fn for_partitions(fewest: Size, most: Size, partition: [Int]) -> Stepper {
   :partitions(Partitions { fewest, most, begun })
 }
 
+inline fn Partitions.highest_group(self, item: Int) -> Int { min(@begun[item], @most - 1) }
+
 fn Partitions.advance(edit self, edit partition: [Int]) {
   var pivot = partition.size - 1
-  while partition[pivot] == min(@begun[pivot], @most - 1) { pivot -= 1 }
+  while partition[pivot] == @highest_group(pivot) { pivot -= 1 }
   partition[pivot] += 1
   for item in pivot + 1..partition.size {
     begun = max(@begun[item - 1], partition[item - 1] + 1)

@@ -1,5 +1,6 @@
-import arrangements { IndexOutOfRange, Range }
+import arrangements { IndexOutOfRange, Range, Space }
 import big { Nat }
+import ./checks
 import ./plain { nat }
 
 test "a walk stops at the end of its range, and stays there" {
@@ -24,4 +25,36 @@ test "what's left is counted across a word's boundary" {
     expect walk.rest() == Range { start: nat(index), end }
     expect walk.advance() and walk.current == space.unrank(nat(index))
   }
+}
+
+// Between them, these have each kind of burst, and tails that allow none.
+fn space_to_walk(pick: u8) -> Space {
+  match pick % 12 {
+    0 => arrangements.orderings(9)
+    1 => arrangements.orderings_with_repeats([4, 3, 0, 5, 2])
+    2 => arrangements.orderings_with_repeats([30, 2])
+    3 => arrangements.orderings_with_repeats([2, 30])
+    4 => arrangements.orderings_with_repeats([2, 25, 1, 1])
+    5 => arrangements.selections(30, 15)
+    6 => arrangements.selections(19, 5)
+    7 => arrangements.selections(40, 3)
+    8 => arrangements.groupings([5, 5, 5])
+    9 => arrangements.groupings([1, 1, 2, 2, 2, 3, 4])
+    10 => arrangements.partitions(12, 7, 8)
+    else => arrangements.partitions(12, 1, 12)
+  }
+}
+
+test "a long walk visits what unranking gives, wherever it starts and ends" (seed: u32, steps: u8) {
+  space = space_to_walk(u8(each(0..12)))
+  var index = checks.some_index(try space.total.checked_sub(nat(steps)), seed)
+  end = index.add(nat(steps))
+  var walk = space.walk(Range { start: index, end })
+  while index != end {
+    expect walk.advance() and walk.current == space.unrank(index)
+    index = index.add(nat(1))
+    expect walk.rest() == Range { start: index, end }
+  }
+
+  expect not walk.advance()
 }
