@@ -1,0 +1,261 @@
+// Exact multiplication of long numbers by single words, eight digits at a time.
+//
+// A number here is a list of 48-bit *digits*, the lowest first, that fills whole *rows* of eight.
+// Each digit is a whole number in an F64, since floats have the widest multiplication that vectors
+// offer. Nothing is ever lost to rounding: one fused multiply-add gives a product's high half, and
+// a second gives exactly what the first left out.
+//
+// Digits may be negative, and a little too large, so a carry only ever moves one place. A *tight*
+// digit's size is at most 2^47 + 64, and a *loose* one's at most 2^50. Digits are tight unless a
+// function says otherwise.
+//
+// Whatever is carried out of the top is dropped. So in a list as long as `size_for` says, a result
+// that fits is right even if the numbers that led to it didn't.
+import big { Nat }
+
+pub const bits = 48
+pub const base = F64(1 << bits)
+pub const lanes = 8
+pub const limbs_in_row = lanes * bits / 64
+pub const max_word = 1 << 47
+
+pub type Row = [F64; lanes]
+
+// Floats near this one are `base` apart, so adding it rounds a number to a multiple of `base`.
+const rounder = 1.5 * F64(1 << 52) * base
+
+// The high halves of this many products stay within reach of `rounder`, and a digit's whole sum
+// stays below 2^53.
+const max_products = 30
+
+// Returns how many digits a number of this many bits needs. With two bits to spare, only one number
+// of tight digits has the right remainder.
+pub fn size_for(bit_length: Int) -> Size { ((bit_length + 1) / (lanes * bits) + 1) * lanes }
+
+// Returns how many digits there are, apart from zeros at the top.
+pub inline fn used(number: [F64]) -> Size {
+  (number.find_last_where(digit => digit != 0.0) else -1) + 1
+}
+
+pub inline fn row_at(number: [F64], at: Int) -> Row {
+  var row = [0.0; lanes]
+  source = number[at..at + lanes]
+  for lane in 0..lanes { row[lane] = source[lane] }
+  row
+}
+
+pub inline fn set_row(edit number: [F64], at: Int, row: Row) {
+  edit target = number[at..at + lanes]
+  for lane in 0..lanes { target[lane] = row[lane] }
+}
+
+// A row of sums, each split into the part that stays in its place and the part that's carried.
+pub data Halves { low: Row, high: Row }
+
+pub inline fn Halves.new() -> Halves { Halves { low: [0.0; lanes], high: [rounder; lanes] } }
+
+inline fn Halves.of(row: Row) -> Halves {
+  var halves = Halves()
+  for lane in 0..lanes {
+    halves.high[lane] = row[lane] + rounder
+    halves.low[lane] = row[lane] - (halves.high[lane] - rounder)
+  }
+
+  halves
+}
+
+pub inline fn Halves.of_product(row: Row, word: F64) -> Halves {
+  var halves = Halves()
+  for lane in 0..lanes {
+    halves.high[lane] = row[lane].mul_add(word, rounder)
+    halves.low[lane] = row[lane].mul_add(word, rounder - halves.high[lane])
+  }
+
+  halves
+}
+
+pub inline fn Halves.add_product(edit self, row: Row, word: F64) {
+  for lane in 0..lanes {
+    high = row[lane].mul_add(word, @high[lane])
+    @low[lane] += row[lane].mul_add(word, @high[lane] - high)
+    @high[lane] = high
+  }
+}
+
+// Returns the row with each carry moved up a place. `carries` links it to the row below, and starts
+// as zeros.
+pub inline fn Halves.carried(self, edit carries: Row) -> Row {
+  var own = [0.0; lanes], row = [0.0; lanes]
+  for lane in 0..lanes { own[lane] = rounder - @high[lane] }
+  for lane in 0..lanes {
+    row[lane] = if lane == 0 { carries[lanes - 1] } else { own[lane - 1] }
+  }
+
+  for lane in 0..lanes { row[lane] = row[lane].mul_add(-1.0 / base, @low[lane]) }
+  carries = own
+  row
+}
+
+// Sets the number to as much of these limbs as it has room for.
+pub simd fn load(edit number: [F64], limbs: [u64]) {
+  var carries = [0.0; lanes], from = 0
+  for at in 0..number.size by lanes {
+    var window = [u64(0); lanes]
+    if from + lanes <= limbs.size {
+      for lane in 0..lanes { window[lane] = limbs[from + lane] }
+    } else if from < limbs.size {
+      for lane in 0..limbs_in_row { window[lane] = limbs.get(from + lane) else 0 }
+    }
+
+    set_row(edit number, at, Halves.of(unpacked(window)).carried(edit carries))
+    from += limbs_in_row
+  }
+}
+
+// Cuts the first six limbs into digits from 0 to 2^48 - 1.
+inline fn unpacked(limbs: [u64; lanes]) -> Row {
+  var low = [u64(0); lanes], high = [u64(0); lanes], row = [0.0; lanes]
+  for lane in 0..lanes { low[lane] = limbs[lane * bits / 64] }
+  for lane in 0..lanes { high[lane] = limbs[lane * bits / 64 + 1] }
+  for lane in 0..lanes {
+    shift = lane * bits % 64
+    digit = ((low[lane] >> shift) | ((high[lane] <<% 1) <<% (63 - shift))) & ((1 << bits) - 1)
+
+    // These are the bits of 2^52 + digit. Most vector units can't convert a u64 directly.
+    row[lane] = F64.from_bits(digit | 0x4330_0000_0000_0000) - F64(1 << 52)
+  }
+
+  row
+}
+
+pub fn from_limbs(limbs: [u64], size: Size) -> List<F64> {
+  var number = List.filled(size, 0.0)
+  load(edit number, limbs)
+  number
+}
+
+// Writes three limbs for each four digits, which may be loose.
+pub fn store(number: [F64], edit limbs: [u64]) {
+  var carry = 0
+  for group in 0..number.size / 4 {
+    source = number[4 * group..4 * group + 4]
+    var parts = [u64(0); 4]
+    for at in 0..4 {
+      carry += source[at].to_int() else panic("a digit is out of range")
+      parts[at] = u64(carry & ((1 << bits) - 1))
+      carry >>= bits
+    }
+
+    edit target = limbs[3 * group..3 * group + 3]
+    for at in 0..3 {
+      target[at] = (parts[at] >> (16 * at)) | (parts[at + 1] <<% (bits - 16 * at))
+    }
+  }
+}
+
+// The number mustn't be negative.
+pub fn to_nat(number: [F64]) -> Nat {
+  var limbs = List.filled(number.size / 4 * 3, u64(0))
+  store(number, edit limbs)
+  while limbs.last() == 0 { limbs.pop() }
+  Nat { limbs }
+}
+
+// Multiplies the number by a word. Its digits may be loose, and are left loose.
+pub inline fn multiply(edit number: [F64], word: F64) {
+  var carries = [0.0; lanes], at: Size = 0
+  while at + lanes <= number.size {
+    set_row(edit number, at, Halves.of_product(row_at(number, at), word).carried(edit carries))
+    at += lanes
+  }
+}
+
+// Adds sign * other, where the sign is 1 or -1. Both may start loose, and `other` may be shorter.
+pub inline fn add(edit sum: [F64], other: [F64], sign: F64) {
+  var carries = [0.0; lanes], at: Size = 0
+  while at + lanes <= sum.size {
+    var row = row_at(sum, at)
+    if at + lanes <= other.size {
+      added = row_at(other, at)
+      for lane in 0..lanes { row[lane] = added[lane].mul_add(sign, row[lane]) }
+    }
+
+    set_row(edit sum, at, Halves.of(row).carried(edit carries))
+    at += lanes
+  }
+}
+
+pub inline fn tighten(edit number: [F64]) { add(edit number, [], 1.0) }
+
+// What one row of a sum of products passes to the next: its high halves, and then the small carries
+// that leave the digits tight.
+type Carries { large: Row, small: Row }
+
+inline fn Carries.new() -> Carries { Carries { large: [0.0; lanes], small: [0.0; lanes] } }
+
+inline fn Carries.add(edit self, edit sum: [F64], at: Int, products: Halves) {
+  var row = products.carried(edit @large)
+  before = row_at(sum, at)
+  for lane in 0..lanes { row[lane] += before[lane] }
+  set_row(edit sum, at, Halves.of(row).carried(edit @small))
+}
+
+// A number with a row of zeros at each end, so that it can be read at any offset.
+pub type Padded { all: List<F64> = [] }
+
+pub fn Padded.new() -> Padded { Padded {} }
+
+// Makes it a zero of this many digits.
+pub fn Padded.reset(edit self, size: Size) {
+  @all.clear()
+  @all.grow_to(size + 2 * lanes, 0.0)
+}
+
+pub inline fn Padded.number(self) -> edit [F64] { @all[lanes..@all.size - lanes] }
+
+// Adds long * short. Each digit of `short` is a word that `long` is multiplied by, and one pass
+// serves up to `max_products` of them.
+//
+// The product's lowest `skipped` digits aren't worked out, and the sum starts above them. What they
+// would have carried is lost, which is less than short.size * base.
+pub fn add_product(edit sum: [F64], long: Padded, short: [F64], skipped: Size = 0) {
+  lowest = short.find_where(digit => digit != 0.0) else return
+  end = min(used(short), skipped + sum.size)
+  for first in lowest..end by max_products {
+    words = short[first..min(first + max_products, end)]
+    add_shifted(edit sum, long.all, words, Shift(first - skipped))
+  }
+}
+
+type Shift = Int where -Size.largest() <= it <= Size.largest()
+
+// Adds long * short * base^shift.
+simd fn add_shifted(edit sum: [F64], padded: [F64], short: [F64], shift: Shift) {
+  var carries = Carries(), at: Size = max(shift, 0) / lanes * lanes
+  while at + lanes <= sum.size {
+    // Two sums are kept, since each product has to wait for the one before it in its sum.
+    var even = Halves(), odd = Halves()
+    start = max(0, at - shift + 2 * lanes + 1 - padded.size)
+    end = min(short.size, at - shift + lanes)
+    if start < end {
+      words = short[start..end]
+      window = padded[at - shift + lanes + 1 - end..][..words.size + lanes - 1]
+      var from: Size = 0
+      while from + 1 < words.size {
+        even.add_product(row_at(window, from), words[words.size - 1 - from])
+        odd.add_product(row_at(window, from + 1), words[words.size - 2 - from])
+        from += 2
+      }
+
+      if from < words.size { even.add_product(row_at(window, from), words[0]) }
+    }
+
+    for lane in 0..lanes {
+      even.low[lane] += odd.low[lane]
+      even.high[lane] += odd.high[lane] - rounder
+    }
+
+    carries.add(edit sum, at, even)
+    at += lanes
+  }
+}
