@@ -6,6 +6,7 @@
 pub module
 
 import big { Nat }
+import ./counting/radix { Radix }
 import ./counting/ranges
 import ./families/combinations
 import ./families/free_groups
@@ -18,7 +19,7 @@ import ./stepping/successors
 import ./stepping/walks
 
 type Family =
-  | orderings
+  | orderings(Radix)
   | repeats(List<Int>)
   | selections(Size)
   | groupings(List<Int>)
@@ -52,7 +53,8 @@ NotAnArrangement is Shown {
 
 // The orderings of the items 0 to size - 1. For 3, they run from [0, 1, 2] to [2, 1, 0].
 pub fn orderings(size: Size) -> Space {
-  Space { family: :orderings, length: size, total: permutations.total(size) }
+  base = permutations.factorial_base(size)
+  Space { length: size, total: base.total, family: :orderings(base) }
 }
 
 // The orderings of counts[0] zeros, counts[1] ones, and so on. For [2, 1], they're [0, 0, 1],
@@ -90,7 +92,7 @@ pub fn partitions(size: Size, fewest: Size, most: Size) -> Space {
 // Returns true if the list is one of this space's arrangements.
 pub fn Space.has(self, arrangement: [Int]) -> Bool {
   arrangement.size == @length and match @family {
-    :orderings => permutations.has(@length, arrangement)
+    :orderings(_) => permutations.has(arrangement)
     :repeats(counts) => repeats.has(counts, arrangement)
     :selections(size) => combinations.has(size, arrangement)
     :groupings(sizes) => sized_groups.has(sizes, arrangement)
@@ -102,7 +104,7 @@ pub fn Space.has(self, arrangement: [Int]) -> Bool {
 // order, and the groups of a grouping or a partition may have any numbers as their names.
 pub fn Space.normalize(self, arrangement: [Int]) -> List<Int> {
   match @family {
-    :orderings | :repeats(_) => copy arrangement
+    :orderings(_) | :repeats(_) => copy arrangement
     :selections(_) => arrangement.sorted()
     :groupings(_) => groups.numbered(groups.by_name(arrangement).sorted_by(group => group.size))
     :partitions(_) => groups.numbered(groups.by_name(arrangement))
@@ -115,7 +117,7 @@ pub fn Space.rank(self, arrangement: [Int]) -> Nat fails NotAnArrangement {
 
   if not @has(arrangement) { fail NotAnArrangement {} }
   match @family {
-    :orderings => permutations.rank(arrangement)
+    :orderings(base) => permutations.rank(base, arrangement)
     :repeats(counts) => repeats.rank(counts, arrangement)
     :selections(size) => combinations.rank(size, @total, arrangement)
     :groupings(sizes) => sized_groups.rank(sizes, arrangement)
@@ -129,7 +131,7 @@ pub fn Space.unrank(self, index: Nat) -> List<Int> fails IndexOutOfRange {
 
   if index.compare(@total) >= 0 { fail IndexOutOfRange {} }
   match @family {
-    :orderings => permutations.unrank(@length, @total, index)
+    :orderings(base) => permutations.unrank(base, @length, index)
     :repeats(counts) => repeats.unrank(counts, @total, index)
     :selections(size) => combinations.unrank(size, @length, @total, index)
     :groupings(sizes) => sized_groups.unrank(sizes, @total, index)
@@ -192,7 +194,7 @@ pub fn Space.walk(self, range: Range) -> Walk fails IndexOutOfRange {
   if range.end.compare(@total) > 0 { fail IndexOutOfRange {} }
   first = if range.start.compare(range.end) < 0 { @unrank(range.start) } else { [] }
   stepper: successors.Stepper = match @family {
-    :orderings | :repeats(_) => :orderings
+    :orderings(_) | :repeats(_) => :orderings
     :selections(size) => :selections(size)
     :groupings(sizes) => successors.for_groupings(sizes, first)
     :partitions(counts) => successors.for_partitions(counts.fewest, counts.most, first)

@@ -32,6 +32,11 @@ const max_products = 30
 // of tight digits has the right remainder.
 pub fn size_for(bit_length: Int) -> Size { ((bit_length + 1) / (lanes * bits) + 1) * lanes }
 
+// Converts a whole number that was kept in an F64.
+pub inline fn to_int(number: F64) -> Int {
+  number.to_int() else panic("a float isn't a whole number")
+}
+
 // Returns how many digits there are, apart from zeros at the top.
 pub inline fn used(number: [F64]) -> Size {
   (number.find_last_where(digit => digit != 0.0) else -1) + 1
@@ -134,6 +139,10 @@ pub fn from_limbs(limbs: [u64], size: Size) -> List<F64> {
   number
 }
 
+pub fn from_nat(number: Nat) -> List<F64> {
+  from_limbs(number.limbs, size_for(number.bit_length()))
+}
+
 // Writes three limbs for each four digits, which may be loose.
 pub fn store(number: [F64], edit limbs: [u64]) {
   var carry = 0
@@ -141,7 +150,7 @@ pub fn store(number: [F64], edit limbs: [u64]) {
     source = number[4 * group..4 * group + 4]
     var parts = [u64(0); 4]
     for at in 0..4 {
-      carry += source[at].to_int() else panic("a digit is out of range")
+      carry += to_int(source[at])
       parts[at] = u64(carry & ((1 << bits) - 1))
       carry >>= bits
     }

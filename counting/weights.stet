@@ -1,47 +1,111 @@
 // A weight for each kind of item, laid end to end. Finding or changing one takes log(kinds) steps.
+//
+// Weights count the items of a list, so they're far below 2^53, and an F64 holds them exactly.
+// That's the form in which long numbers are multiplied by them.
+import arrays
 
-// A complete binary tree, whose root is node 1 and whose leaves are the kinds. Node n has the
-// children 2n and 2n + 1, and `left[n]` is the weight under the first.
-pub type Weights { left: List<Int>, leaves: List<Int> }
+const fan_bits = 3
+const fan = 1 << fan_bits
 
-pub fn Weights.new(weights: [Int]) -> Weights {
-  width = 1 << max(weights.size - 1, 0).bit_width()
-  var sums = List.filled(2 * width, 0)
-  sums[width..width + weights.size].copy_from(weights)
-  for node in reverse 1..width { sums[node] = sums[2 * node] + sums[2 * node + 1] }
-  Weights { left: List.filled_by(width, node => sums[2 * node]), leaves: copy weights }
+// The total weight of the children before each of a node's children. It's one vector.
+type Node = [F64; fan]
+
+// For each child, a 1 for those that come after it.
+const later_children: [Node; fan] = arrays.filled_by(child => ones_after(child))
+
+fn ones_after(child: Int) -> Node { arrays.filled_by(other => F64(Int(other > child))) }
+
+type Shift = Int where 0 <= it < 60
+
+// A tree whose leaves are the kinds. The root is node 0, and node n's first child is n * fan + 1.
+// A kind shifted right by `top_shift` is the root's child that it's under.
+pub type Weights {
+  nodes: List<Node>,
+  top_shift: Shift,
+  first_leaf: Size,
+  pub readonly leaves: List<F64>,
 }
 
-pub fn Weights.of(self, kind: Int) -> Int { @leaves[kind] }
+pub fn Weights.new(weights: [Int]) -> Weights {
+  top_shift = max(max(weights.size - 1, 0).bit_width() - 1, 0) / fan_bits * fan_bits
+  leaves = weights.map(weight => F64(weight))
+  var first = (1 << top_shift) / (fan - 1), sums = copy leaves
+  var nodes = List<Node>.filled(first + leaves.size.ceil_div(fan), [0.0; fan])
+  for _ in 0..=top_shift by fan_bits {
+    for node in 0..sums.size.ceil_div(fan) {
+      var sum = 0.0
+      for child, edit before in nodes[first + node] {
+        before = sum
+        sum += sums.get(node * fan + child) else 0.0
+      }
+
+      sums[node] = sum
+    }
+
+    sums.truncate(sums.size.ceil_div(fan))
+    first /= fan
+  }
+
+  Weights { nodes, top_shift, first_leaf: (fan << top_shift) / (fan - 1), leaves }
+}
 
 // Changes a kind's weight, and returns the total weight of the kinds before it.
-pub inline fn Weights.add(edit self, kind: Int, change: Int) -> Int {
+pub inline fn Weights.add(edit self, kind: Int, change: F64) -> F64 {
   @leaves[kind] += change
-  var node = @left.size + kind, below = 0
-  while node > 1 {
-    is_right = node & 1
-    node >>= 1
-    below += @left[node] & -is_right
-    @left[node] += change & (is_right - 1)
+  var node = 0, below = 0.0, shift: Int = @top_shift
+  while shift >= 0 {
+    child = (kind >> shift) & (fan - 1)
+    var before = copy @nodes[node]
+    below += before[child]
+    for other in 0..fan { before[other] += change * later_children[child][other] }
+    @nodes[node] = before
+    node = node * fan + 1 + child
+    shift -= fan_bits
   }
 
   below
 }
 
-// Finds the kind whose weight covers `position`, and takes 1 from that weight. Returns the kind,
-// and the total weight of the kinds before it.
-pub inline fn Weights.draw(edit self, position: Int) -> (Int, Int) {
-  var node = 1, rest = position
-  while node < @left.size {
-    // The way down can't be predicted, so it's chosen with a mask and not a branch.
-    left = @left[node]
-    is_right = Int(rest >= left)
-    @left[node] = left - 1 + is_right
-    rest -= left & -is_right
-    node = 2 * node + is_right
+inline fn child_at(before: Node, position: F64, unit: F64) -> Int {
+  var reached: u32 = 0
+  for child in 0..fan {
+    reached |= if before[child] * unit <= position { u32(1) << child } else { 0 }
   }
 
-  kind = node - @left.size
-  @leaves[kind] -= 1
-  (kind, position - rest)
+  reached.count_ones() - 1
+}
+
+// Returns the kind whose weight covers position / unit, and the total weight of the kinds before
+// it. If rounding takes that past a weight's end, the kind may have no weight, or not exist.
+pub inline fn Weights.find(self, position: F64, unit: F64) -> (Int, F64) {
+  var node = 0, rest = position, below = 0.0
+  while node < @nodes.size {
+    child = child_at(@nodes[node], rest, unit)
+    below += @nodes[node][child]
+    rest -= @nodes[node][child] * unit
+    node = node * fan + 1 + child
+  }
+
+  (node - @first_leaf, below)
+}
+
+// Finds the kind whose weight covers `position`, and takes 1 from that weight. Returns the kind,
+// and how far into its weight the position was.
+pub inline fn Weights.draw(edit self, position: F64) -> (Int, F64) {
+  var node = 0, rest = position
+  while node < @nodes.size {
+    var before = copy @nodes[node]
+    child = child_at(before, rest, 1.0)
+    skipped = @nodes[node][child]
+    for other in 0..fan {
+      before[other] -= if before[other] > rest { 1.0 } else { 0.0 }
+    }
+
+    @nodes[node] = before
+    rest -= skipped
+    node = node * fan + 1 + child
+  }
+
+  @leaves[node - @first_leaf] -= 1.0
+  (node - @first_leaf, rest)
 }

@@ -1,62 +1,84 @@
 // Orderings of the distinct items 0 to size - 1.
 //
-// Each item is one digit of the index in the factorial base: the number of unused items below it.
+// Each item is one figure of the index in the factorial base: the number of unused items below it.
 import big { Nat }
+import ../counting/digits { to_int }
+import ../counting/radix { Radix }
 import ../counting/weights { Weights }
-import ../counting/words { Factor }
-import ./repeats
 
-// Returns the number whose digits these are. The first is below `size`, the next is below
-// size - 1, and so on. As many digits as fit in a word go into each pass.
-inline fn from_digits(size: Size, take start: List<u64>, digit_at: fn(Int) -> Int) -> Nat {
-  var batch = 0, whole: Factor = 1
-  for at in 0..size {
-    radix = size - at
-    whole = words.joined(whole, radix) else {
-      words.mul_add(edit start, whole, replace(edit batch, 0))
-      radix
-    }
+// Items are kept track of in packs, each of which has a word of bits or a vector of bytes.
+const pack_size = 64
 
-    batch = batch * radix + digit_at(at)
+pub fn factorial_base(size: Size) -> Radix { Radix(size, size, 1) }
+
+pub fn has(ordering: [Int]) -> Bool {
+  var is_seen = List.filled(ordering.size, u8(0))
+  for item in ordering {
+    edit mark = is_seen.get(item) else return false
+    mark = 1
   }
 
-  words.mul_add(edit start, whole, batch)
-  Nat { limbs: start }
+  not is_seen.has(0)
 }
 
-pub fn total(size: Size) -> Nat { from_digits(size, [1], _ => 0) }
+// Returns a weight for each pack. The last one may count items that don't exist, which no figure
+// reaches.
+fn full_packs(size: Size) -> Weights { Weights(List.filled(size.ceil_div(pack_size), pack_size)) }
 
-pub fn has(size: Size, ordering: [Int]) -> Bool { repeats.has(List.filled(size, 1), ordering) }
-
-pub fn rank(ordering: [Int]) -> Nat {
-  var unused = Weights(List.filled(ordering.size, 1))
-  from_digits(ordering.size, [], at => unused.add(ordering[at], -1))
+// Removes an item from its pack, and returns how many unused ones there were below it.
+inline fn remove_item(edit unused: u64, item: Int) -> Int {
+  bit = u64(1) << (item & (pack_size - 1))
+  unused ^= bit
+  (unused & (bit - 1)).count_ones()
 }
 
-// Dividing the index by each radix would be several times slower than multiplying. So this makes
-// one long division, for the fraction (index + 1/2) / total, and then each multiplication of that
-// fraction carries a batch of digits out at its top.
-//
-// The fraction always keeps 64 more bits than the digits that are left need. So each rounding loses
-// under 2^-64 of an index, and all of them together can't use up the 1/2 that was added.
-pub fn unrank(size: Size, total: Nat, index: Nat) -> List<Int> {
-  limbs = total.limbs.size + 1
-  middle = Nat.from_limbs(List.filled(limbs - 1, u64(0)) + [u64(1) << 63] + index.limbs)
-  var fraction = (middle.div_rem(total) else panic("a factorial is 0")).quotient.low_limbs(limbs)
+pub simd fn rank(base: Radix, ordering: [Int]) -> Nat {
+  if ordering.size <= pack_size {
+    var pack = u64.max_value(), few = [0; pack_size]
+    for at, item in ordering { few[at] = remove_item(edit pack, item) }
+    return base.value(few[..ordering.size])
+  }
 
-  var ordering = List<Int>(), unused = Weights(List.filled(size, 1)), left = size, used_bits = 0
-  ordering.reserve(size)
-  while left > 0 {
-    var (whole, end) = words.falling_batch(left)
-    var digits = Int(words.mul_add_limbs(edit fraction[used_bits / 64..], whole, 0))
-    used_bits += whole.bit_width() - 1
-    while left > end {
-      whole /= left
-      ordering.push(unused.draw(digits / whole).0)
-      digits %= whole
-      left -= 1
-    }
+  var weights = full_packs(ordering.size), figures = copy ordering
+  var packs = List.filled(weights.leaves.size, u64.max_value())
+  for edit item in figures {
+    pack = item / pack_size
+    item = to_int(weights.add(pack, -1.0)) + remove_item(edit packs[pack], item)
+  }
+
+  base.value(figures)
+}
+
+pub simd fn unrank(base: Radix, size: Size, index: Nat) -> List<Int> {
+  var ordering = List.filled(size, 0)
+  base.expand(index, edit ordering)
+
+  var full = [u8(0); pack_size]
+  for place in 0..pack_size { full[place] = u8(place) }
+  if size <= pack_size {
+    for edit item in ordering { item = remove_at(edit full, item) }
+    return ordering
+  }
+
+  var weights = full_packs(size)
+  var packs = List.filled(weights.leaves.size, full)
+  for edit item in ordering {
+    (pack, position) = weights.draw(F64(item))
+    item = pack * pack_size + remove_at(edit packs[pack], to_int(position))
   }
 
   ordering
+}
+
+// Removes and returns one of a pack's unused items, which are listed in order.
+inline fn remove_at(edit unused: [u8; pack_size], position: Int) -> Int {
+  item = unused[position]
+  from = u8(position)
+  var next = [u8(0); pack_size]
+  for place in 0..pack_size { next[place] = unused[(place + 1) % pack_size] }
+  for place in 0..pack_size {
+    unused[place] = if u8(place) >= from { next[place] } else { unused[place] }
+  }
+
+  item
 }

@@ -2,6 +2,7 @@
 //
 // With m items left, of which w are of one kind, w/m of the orderings put that kind next.
 import big { Nat }
+import ../counting/digits { to_int }
 import ../counting/steps { Ranker, Step }
 import ../counting/weights { Weights }
 
@@ -30,8 +31,8 @@ pub fn has(counts: [Int], ordering: [Int]) -> Bool {
 pub fn rank(counts: [Int], ordering: [Int]) -> Nat {
   var ranker = Ranker(), weights = Weights(List.filled(counts.size, 0))
   for at, kind in reverse ordering {
-    below = weights.add(kind, 1)
-    ranker.prepend(Step { below, weight: weights.of(kind), whole: ordering.size - at })
+    below = to_int(weights.add(kind, 1.0))
+    ranker.prepend(Step { below, weight: to_int(weights.leaves[kind]), whole: ordering.size - at })
   }
 
   ranker.index()
@@ -40,9 +41,10 @@ pub fn rank(counts: [Int], ordering: [Int]) -> Nat {
 pub fn unrank(counts: [Int], total: Nat, index: Nat) -> List<Int> {
   var ordering = List<Int>(), weights = Weights(counts)
   steps.unrank(total, index, counts.sum(), (part, whole) => {
-    (kind, below) = weights.draw(part)
+    (kind, into) = weights.draw(F64(part))
+    below = part - to_int(into)
     ordering.push(kind)
-    Step { below, weight: weights.of(kind) + 1, whole }
+    Step { below, weight: to_int(weights.leaves[kind]) + 1, whole }
   })
 
   ordering

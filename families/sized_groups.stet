@@ -6,6 +6,7 @@
 // the groupings. Of the twins that haven't begun, only the first may, and it stands for all their
 // room.
 import big { Nat }
+import ../counting/digits { to_int }
 import ../counting/steps { Ranker, Step }
 import ../counting/weights { Weights }
 import ./repeats
@@ -16,8 +17,8 @@ pub fn follows_twin(sizes: [Int], group: Int) -> Bool {
 
 // Moves weight from a group to its next twin, or back if the amount is negative.
 fn pass_on(edit weights: Weights, group: Int, amount: Int) {
-  _ = weights.add(group, -amount)
-  _ = weights.add(group + 1, amount)
+  _ = weights.add(group, F64(-amount))
+  _ = weights.add(group + 1, F64(amount))
 }
 
 // Returns each group's weight before any item is placed.
@@ -61,12 +62,12 @@ pub fn has(sizes: [Int], grouping: [Int]) -> Bool {
 pub fn rank(sizes: [Int], grouping: [Int]) -> Nat {
   var ranker = Ranker(), weights = Weights(List.filled(sizes.size, 0))
   for at, group in reverse grouping {
-    below = weights.add(group, 1)
-    if weights.of(group) == sizes[group] and follows_twin(sizes, group + 1) {
-      pass_on(edit weights, group, -weights.of(group + 1))
+    below = to_int(weights.add(group, 1.0))
+    if to_int(weights.leaves[group]) == sizes[group] and follows_twin(sizes, group + 1) {
+      pass_on(edit weights, group, -to_int(weights.leaves[group + 1]))
     }
 
-    ranker.prepend(Step { below, weight: weights.of(group), whole: grouping.size - at })
+    ranker.prepend(Step { below, weight: to_int(weights.leaves[group]), whole: grouping.size - at })
   }
 
   ranker.index()
@@ -75,9 +76,10 @@ pub fn rank(sizes: [Int], grouping: [Int]) -> Nat {
 pub fn unrank(sizes: [Int], total: Nat, index: Nat) -> List<Int> {
   var grouping = List<Int>(), weights = Weights(starting_weights(sizes))
   steps.unrank(total, index, sizes.sum(), (part, whole) => {
-    (group, below) = weights.draw(part)
+    (group, into) = weights.draw(F64(part))
+    below = part - to_int(into)
     grouping.push(group)
-    weight = weights.of(group) + 1
+    weight = to_int(weights.leaves[group]) + 1
     if weight > sizes[group] { pass_on(edit weights, group, weight - sizes[group]) }
     Step { below, weight, whole }
   })

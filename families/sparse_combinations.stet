@@ -6,7 +6,6 @@
 // wanted!, so that working it out takes only multiplications.
 import big { Nat }
 import ../counting/words { Factor }
-import ./permutations
 
 // Returns top * (top - 1) * …, with `count` factors.
 fn falling_product(top: Int, count: Int) -> List<u64> {
@@ -23,6 +22,8 @@ fn falling_product(top: Int, count: Int) -> List<u64> {
   product
 }
 
+fn factorial(count: Int) -> Nat { Nat { limbs: falling_product(count, count) } }
+
 // Returns the number of selections that come after this one.
 pub fn count_later(size: Size, selection: [Int]) -> Nat {
   var scaled = List<u64>()
@@ -32,13 +33,13 @@ pub fn count_later(size: Size, selection: [Int]) -> Nat {
     words.add_multiple(edit scaled, falling_product(size - 1 - item, wanted), 1)
   }
 
-  division = Nat { limbs: scaled }.div_rem(permutations.total(selection.size))
+  division = Nat { limbs: scaled }.div_rem(factorial(selection.size))
   (division else panic("a factorial is 0")).quotient
 }
 
 // Returns the selection that has `later` others after it.
 pub fn with_later(size: Size, chosen: Size, later: Nat) -> List<Int> {
-  var selection = List<Int>(), scaled = later.mul(permutations.total(chosen)).limbs
+  var selection = List<Int>(), scaled = later.mul(factorial(chosen)).limbs
   for wanted in reverse 1..=chosen {
     (after, term) = largest_term(scaled, wanted)
     selection.push(size - 1 - after)

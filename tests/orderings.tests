@@ -1,4 +1,5 @@
 import arrangements
+import random
 import ./checks
 import ./plain { nat }
 
@@ -32,4 +33,16 @@ test "the first and last orderings go up and down" {
   last = try space.total.checked_sub(nat(1))
   expect space.unrank(nat(0)) == rising and space.rank(rising) == nat(0)
   expect space.unrank(last) == rising.reversed() and space.rank(rising.reversed()) == last
+}
+
+test "an ordering of hundreds has the index that its inversions give" (pick: u16, seed: u32) {
+  size = Int(pick % 700)
+  var ordering = List.filled_by(size, item => item), rng = random.new(seed), index = nat(0)
+  rng.shuffle(edit ordering)
+  for at, item in ordering {
+    index = index.mul(nat(size - at)).add(nat(ordering[at..].count(later => later < item)))
+  }
+
+  space = arrangements.orderings(size)
+  expect space.rank(ordering) == index and space.unrank(index) == ordering
 }
