@@ -6,9 +6,11 @@
 pub module
 
 import big { Nat }
+import ./counting/paths { Paths }
 import ./counting/radix { Radix }
 import ./counting/ranges
-import ./families/combinations
+import ./families/bags { Bag }
+import ./families/combinations { Selections }
 import ./families/free_groups
 import ./families/permutations
 import ./families/repeats
@@ -20,9 +22,9 @@ import ./stepping/walks
 
 type Family =
   | orderings(Radix)
-  | repeats(List<Int>)
-  | selections(Size)
-  | groupings(List<Int>)
+  | repeats(List<Int>, Paths<Bag>)
+  | selections(Selections)
+  | groupings(List<Int>, Paths<Bag>)
   | partitions(free_groups.Table)
 
 // All the arrangements of one shape. Each is a list of `length` numbers.
@@ -62,13 +64,15 @@ pub fn orderings(size: Size) -> Space {
 pub fn orderings_with_repeats(counts: [Int]) -> Space {
   require counts.all(count => count >= 0)
 
-  Space { family: :repeats(copy counts), length: counts.sum(), total: repeats.total(counts) }
+  all = repeats.paths_for(counts)
+  Space { length: counts.sum(), total: all.total, family: :repeats(copy counts, all) }
 }
 
 // The ways to choose `chosen` of the items 0 to size - 1. Each lists its items in rising order, so
 // for 2 of 3, they're [0, 1], [0, 2] and [1, 2].
 pub fn selections(size: Size, chosen: Size) -> Space {
-  Space { family: :selections(size), length: chosen, total: combinations.total(size, chosen) }
+  all = Selections(size, chosen)
+  Space { length: chosen, total: all.total, family: :selections(all) }
 }
 
 // The ways to divide items into unnamed groups of these sizes. Each lists the group of item 0, then
@@ -78,7 +82,8 @@ pub fn groupings(sizes: [Int]) -> Space {
   require sizes.all(size => size >= 1)
 
   rising = sizes.sorted()
-  Space { length: rising.sum(), total: sized_groups.total(rising), family: :groupings(rising) }
+  all = sized_groups.paths_for(rising)
+  Space { length: rising.sum(), total: all.total, family: :groupings(rising, all) }
 }
 
 // The ways to divide the items 0 to size - 1 into `fewest` to `most` unnamed groups, of any sizes.
@@ -93,9 +98,9 @@ pub fn partitions(size: Size, fewest: Size, most: Size) -> Space {
 pub fn Space.has(self, arrangement: [Int]) -> Bool {
   arrangement.size == @length and match @family {
     :orderings(_) => permutations.has(arrangement)
-    :repeats(counts) => repeats.has(counts, arrangement)
-    :selections(size) => combinations.has(size, arrangement)
-    :groupings(sizes) => sized_groups.has(sizes, arrangement)
+    :repeats(counts, _) => repeats.has(counts, arrangement)
+    :selections(all) => combinations.has(all.size, arrangement)
+    :groupings(sizes, _) => sized_groups.has(sizes, arrangement)
     :partitions(counts) => counts.has(arrangement)
   }
 }
@@ -104,9 +109,9 @@ pub fn Space.has(self, arrangement: [Int]) -> Bool {
 // order, and the groups of a grouping or a partition may have any numbers as their names.
 pub fn Space.normalize(self, arrangement: [Int]) -> List<Int> {
   match @family {
-    :orderings(_) | :repeats(_) => copy arrangement
+    :orderings(_) | :repeats(_, _) => copy arrangement
     :selections(_) => arrangement.sorted()
-    :groupings(_) => groups.numbered(groups.by_name(arrangement).sorted_by(group => group.size))
+    :groupings(_, _) => groups.numbered(groups.by_name(arrangement).sorted_by(group => group.size))
     :partitions(_) => groups.numbered(groups.by_name(arrangement))
   }
 }
@@ -118,9 +123,8 @@ pub fn Space.rank(self, arrangement: [Int]) -> Nat fails NotAnArrangement {
   if not @has(arrangement) { fail NotAnArrangement {} }
   match @family {
     :orderings(base) => permutations.rank(base, arrangement)
-    :repeats(counts) => repeats.rank(counts, arrangement)
-    :selections(size) => combinations.rank(size, @total, arrangement)
-    :groupings(sizes) => sized_groups.rank(sizes, arrangement)
+    :repeats(_, all) | :groupings(_, all) => all.rank(arrangement)
+    :selections(all) => all.rank(arrangement)
     :partitions(counts) => counts.rank(arrangement)
   }
 }
@@ -132,9 +136,8 @@ pub fn Space.unrank(self, index: Nat) -> List<Int> fails IndexOutOfRange {
   if index.compare(@total) >= 0 { fail IndexOutOfRange {} }
   match @family {
     :orderings(base) => permutations.unrank(base, @length, index)
-    :repeats(counts) => repeats.unrank(counts, @total, index)
-    :selections(size) => combinations.unrank(size, @length, @total, index)
-    :groupings(sizes) => sized_groups.unrank(sizes, @total, index)
+    :repeats(_, all) | :groupings(_, all) => all.unrank(index)
+    :selections(all) => all.unrank(index)
     :partitions(counts) => counts.unrank(index)
   }
 }
@@ -194,9 +197,9 @@ pub fn Space.walk(self, range: Range) -> Walk fails IndexOutOfRange {
   if range.end.compare(@total) > 0 { fail IndexOutOfRange {} }
   first = if range.start.compare(range.end) < 0 { @unrank(range.start) } else { [] }
   stepper: successors.Stepper = match @family {
-    :orderings(_) | :repeats(_) => :orderings
-    :selections(size) => :selections(size)
-    :groupings(sizes) => successors.for_groupings(sizes, first)
+    :orderings(_) | :repeats(_, _) => :orderings
+    :selections(all) => :selections(all.size)
+    :groupings(sizes, _) => successors.for_groupings(sizes, first)
     :partitions(counts) => successors.for_partitions(counts.fewest, counts.most, first)
   }
 

@@ -1,9 +1,10 @@
 // Converts between an index and the choices that lead to its arrangement.
 //
-// An arrangement is made one choice at a time, and each choice keeps a simple fraction of the
-// arrangements that were still possible. Neighboring fractions are multiplied together for as long
-// as they fit in a word, so one pass over the long numbers serves several choices.
+// Neighboring choices' fractions are multiplied together for as long as they fit in a word, so one
+// pass over the long numbers serves several choices.
 import big { Nat }
+import ./choices { Choice, Chooser }
+import ./digits { to_int }
 import ./words { Factor, Word }
 
 // One choice, or several in a row. If the arrangements that were possible are cut into `whole`
@@ -11,6 +12,10 @@ import ./words { Factor, Word }
 pub data Step { below: Word, weight: Factor, whole: Factor } where below + weight <= whole
 
 const no_choice = Step { below: 0, weight: 1, whole: 1 }
+
+inline fn Step.of(choice: Choice, left: Factor) -> Step {
+  Step { below: to_int(choice.below), weight: to_int(choice.weight), whole: left }
+}
 
 // Returns the step that has the effect of this one and then `next`, if it fits in a word.
 inline fn Step.then(self, next: Step) -> Step? {
@@ -53,11 +58,30 @@ pub fn Ranker.total(take self) -> Nat {
   Nat.from_limbs(@count)
 }
 
-// Makes the `length` choices that lead to the arrangement at `index`. The first has a `whole` of
-// `length`, and each next one has one less. `choose` is given the part that the index falls in and
-// that `whole`, and returns the step that keeps that part.
-pub inline fn unrank(total: Nat, index: Nat, length: Size, choose: fn(Word, Factor) -> Step) {
-  var count = copy total.limbs, offset = index.low_limbs(total.limbs.size), left = length
+pub simd fn rank<C: Chooser>(take chooser: C, choices: Size, arrangement: [Int]) -> Nat {
+  var batches = List<Step>(), batch = no_choice
+  for left in reverse 1..=choices {
+    step = Step.of(chooser.follow(arrangement), left)
+    batch = batch.then(step) else {
+      batches.push(batch)
+      step
+    }
+  }
+
+  var ranker = Ranker { pending: batch }
+  for earlier in reverse batches { ranker.prepend(earlier) }
+  ranker.index()
+}
+
+// Makes the choices that lead to the arrangement at `index`.
+pub simd fn unrank<C: Chooser>(
+  take chooser: C,
+  choices: Size,
+  total: Nat,
+  index: Nat,
+  edit arrangement: [Int],
+) {
+  var count = copy total.limbs, offset = index.low_limbs(total.limbs.size), left = choices
   while left > 0 {
     // The wholes don't depend on the choices, so a batch's product is known before it's chosen.
     (whole, end) = words.falling_batch(left)
@@ -67,7 +91,9 @@ pub inline fn unrank(total: Nat, index: Nat, length: Size, choose: fn(Word, Fact
     var below = 0, weight = whole
     while left > end {
       unit = weight / left
-      step = choose((part - below) / unit, left)
+      choice = chooser.find(F64((part - below) / unit), 1.0)
+      chooser.make(choice, edit arrangement)
+      step = Step.of(choice, left)
       below += step.below * unit
       weight = step.weight * unit
       left -= 1

@@ -17,6 +17,24 @@ test "part_of is exact on a boundary, and just below it" (unit: List<u64>, part:
 }
 
 // With a weight of 1 at each step, the choices are the index's digits in the factorial base.
+type Figures { at: Int = 0 }
+
+Figures is Chooser {
+  fn find(self, position: F64, _unit: F64) -> Choice {
+    Choice { number: to_int(position), below: position, weight: 1.0 }
+  }
+
+  fn make(edit self, choice: Choice, edit figures: [Int]) {
+    figures[@at] = choice.number
+    @at += 1
+  }
+
+  fn follow(edit self, figures: [Int]) -> Choice {
+    @at += 1
+    @find(F64(figures[@at - 1]), 1.0)
+  }
+}
+
 test "digits in the factorial base go there and back" (seeds: [u8; 60]) {
   length = seeds.size
   digits = List.filled_by(length, at => Int(seeds[at]) % (length - at))
@@ -29,11 +47,7 @@ test "digits in the factorial base go there and back" (seeds: [u8; 60]) {
 
   expect ranker.index() == expected and ranker.total() == total
 
-  var found = List<Int>()
-  unrank(total, expected, length, (part, whole) => {
-    found.push(part)
-    Step { below: part, weight: 1, whole }
-  })
-
-  expect found == digits
+  var found = List.filled(length, 0)
+  unrank(Figures {}, length, total, expected, edit found)
+  expect found == digits and rank(Figures {}, length, digits) == expected
 }

@@ -89,23 +89,35 @@ pub inline fn Weights.find(self, position: F64, unit: F64) -> (Int, F64) {
   (node - @first_leaf, below)
 }
 
-// Finds the kind whose weight covers `position`, and takes 1 from that weight. Returns the kind,
-// and how far into its weight the position was.
-pub inline fn Weights.draw(edit self, position: F64) -> (Int, F64) {
-  var node = 0, rest = position
-  while node < @nodes.size {
-    var before = copy @nodes[node]
-    child = child_at(before, rest, 1.0)
-    skipped = @nodes[node][child]
-    for other in 0..fan {
-      before[other] -= if before[other] > rest { 1.0 } else { 0.0 }
+// For each position in turn, finds the kind whose weight covers it, and takes 1 from that weight.
+// It writes the kind, and changes the position to how far into that weight it was.
+//
+// It goes a level at a time, so that one search doesn't have to wait for another's end.
+pub inline fn Weights.draw_all(take self, edit positions: [F64], edit kinds: [Int]) {
+  require kinds.size == positions.size
+
+  var root = copy @nodes[0]
+  for at, edit position in positions { kinds[at] = draw_child(edit root, edit position) }
+
+  var first = 1
+  while first < @first_leaf {
+    edit level = @nodes[first..]
+    for at, edit position in positions {
+      kinds[at] = kinds[at] * fan + draw_child(edit level[kinds[at]], edit position)
     }
 
-    @nodes[node] = before
-    rest -= skipped
-    node = node * fan + 1 + child
+    first = first * fan + 1
+  }
+}
+
+inline fn draw_child(edit before: Node, edit position: F64) -> Int {
+  var after = [0.0; fan]
+  for other in 0..fan {
+    after[other] = before[other] - (if before[other] > position { 1.0 } else { 0.0 })
   }
 
-  @leaves[node - @first_leaf] -= 1.0
-  (node - @first_leaf, rest)
+  child = child_at(before, position, 1.0)
+  position -= before[child]
+  before = after
+  child
 }

@@ -60,11 +60,11 @@ pub simd fn unrank(base: Radix, size: Size, index: Nat) -> List<Int> {
     return ordering
   }
 
-  var weights = full_packs(size)
-  var packs = List.filled(weights.leaves.size, full)
-  for edit item in ordering {
-    (pack, position) = weights.draw(F64(item))
-    item = pack * pack_size + remove_at(edit packs[pack], to_int(position))
+  var positions = ordering.map(figure => F64(figure))
+  full_packs(size).draw_all(edit positions, edit ordering)
+  var packs = List.filled(size.ceil_div(pack_size), full)
+  for at, edit item in ordering {
+    item = item * pack_size + remove_at(edit packs[item], to_int(positions[at]))
   }
 
   ordering

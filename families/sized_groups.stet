@@ -6,19 +6,13 @@
 // the groupings. Of the twins that haven't begun, only the first may, and it stands for all their
 // room.
 import big { Nat }
-import ../counting/digits { to_int }
+import ../counting/paths { Paths }
 import ../counting/steps { Ranker, Step }
-import ../counting/weights { Weights }
+import ./bags { Bag }
 import ./repeats
 
 pub fn follows_twin(sizes: [Int], group: Int) -> Bool {
   0 < group < sizes.size and sizes[group - 1] == sizes[group]
-}
-
-// Moves weight from a group to its next twin, or back if the amount is negative.
-fn pass_on(edit weights: Weights, group: Int, amount: Int) {
-  _ = weights.add(group, F64(-amount))
-  _ = weights.add(group + 1, F64(amount))
 }
 
 // Returns each group's weight before any item is placed.
@@ -31,7 +25,7 @@ fn starting_weights(sizes: [Int]) -> List<Int> {
   room
 }
 
-pub fn total(sizes: [Int]) -> Nat {
+fn total(sizes: [Int]) -> Nat {
   var ranker = Ranker(), whole = 0, twins = 0
   for group, size in sizes {
     twins = if follows_twin(sizes, group) { twins + 1 } else { 1 }
@@ -59,30 +53,6 @@ pub fn has(sizes: [Int], grouping: [Int]) -> Bool {
   true
 }
 
-pub fn rank(sizes: [Int], grouping: [Int]) -> Nat {
-  var ranker = Ranker(), weights = Weights(List.filled(sizes.size, 0))
-  for at, group in reverse grouping {
-    below = to_int(weights.add(group, 1.0))
-    if to_int(weights.leaves[group]) == sizes[group] and follows_twin(sizes, group + 1) {
-      pass_on(edit weights, group, -to_int(weights.leaves[group + 1]))
-    }
-
-    ranker.prepend(Step { below, weight: to_int(weights.leaves[group]), whole: grouping.size - at })
-  }
-
-  ranker.index()
-}
-
-pub fn unrank(sizes: [Int], total: Nat, index: Nat) -> List<Int> {
-  var grouping = List<Int>(), weights = Weights(starting_weights(sizes))
-  steps.unrank(total, index, sizes.sum(), (part, whole) => {
-    (group, into) = weights.draw(F64(part))
-    below = part - to_int(into)
-    grouping.push(group)
-    weight = to_int(weights.leaves[group]) + 1
-    if weight > sizes[group] { pass_on(edit weights, group, weight - sizes[group]) }
-    Step { below, weight, whole }
-  })
-
-  grouping
+pub fn paths_for(sizes: [Int]) -> Paths<Bag> {
+  Paths<Bag>(Bag(sizes, starting_weights(sizes)), sizes.sum(), sizes.sum(), total(sizes))
 }
