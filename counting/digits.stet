@@ -32,6 +32,20 @@ const max_products = 30
 // of tight digits has the right remainder.
 pub fn size_for(bit_length: Int) -> Size { ((bit_length + 1) / (lanes * bits) + 1) * lanes }
 
+// Makes the number a zero of this many digits. A row that straddles two cache lines is much slower
+// to store and load again, and the allocator aligns a list whose capacity is a power of two.
+pub fn reset(edit number: List<F64>, size: Size, room_to_grow: Size = 0) {
+  number.clear()
+  number.reserve_exact(1 << max(size + room_to_grow - 1, 0).bit_width())
+  number.grow_to(size, 0.0)
+}
+
+pub fn zero(size: Size) -> List<F64> {
+  var number = List<F64>()
+  reset(edit number, size)
+  number
+}
+
 // Converts a whole number that was kept in an F64.
 pub inline fn to_int(number: F64) -> Int {
   number.to_int() else panic("a float isn't a whole number")
@@ -41,6 +55,16 @@ pub inline fn to_int(number: F64) -> Int {
 pub inline fn used(number: [F64]) -> Size {
   (number.find_last_where(digit => digit != 0.0) else -1) + 1
 }
+
+// Returns about number / base^top, which has to be under base / 4. The digits may be loose.
+pub inline fn near(number: [F64], top: Int) -> F64 {
+  upper = number.get(top) else 0.0
+  lower = (number.get(top - 2) else 0.0).mul_add(1.0 / base, number.get(top - 1) else 0.0)
+  lower.mul_add(1.0 / base, upper - ((upper + rounder) - rounder))
+}
+
+// Returns the base-2 logarithm of a positive float, rounded down.
+pub inline fn exponent(number: F64) -> Int { Int(number.bits() >> 52) - 1023 }
 
 pub inline fn row_at(number: [F64], at: Int) -> Row {
   var row = [0.0; lanes]
@@ -134,7 +158,7 @@ inline fn unpacked(limbs: [u64; lanes]) -> Row {
 }
 
 pub fn from_limbs(limbs: [u64], size: Size) -> List<F64> {
-  var number = List.filled(size, 0.0)
+  var number = zero(size)
   load(edit number, limbs)
   number
 }
@@ -215,10 +239,7 @@ pub type Padded { all: List<F64> = [] }
 pub fn Padded.new() -> Padded { Padded {} }
 
 // Makes it a zero of this many digits.
-pub fn Padded.reset(edit self, size: Size) {
-  @all.clear()
-  @all.grow_to(size + 2 * lanes, 0.0)
-}
+pub fn Padded.reset(edit self, size: Size) { reset(edit @all, size + 2 * lanes) }
 
 pub inline fn Padded.number(self) -> edit [F64] { @all[lanes..@all.size - lanes] }
 
@@ -227,7 +248,7 @@ pub inline fn Padded.number(self) -> edit [F64] { @all[lanes..@all.size - lanes]
 //
 // The product's lowest `skipped` digits aren't worked out, and the sum starts above them. What they
 // would have carried is lost, which is less than short.size * base.
-pub fn add_product(edit sum: [F64], long: Padded, short: [F64], skipped: Size = 0) {
+pub fn add_product(edit sum: [F64], long: Padded, short: [F64], skipped: Int = 0) {
   lowest = short.find_where(digit => digit != 0.0) else return
   end = min(used(short), skipped + sum.size)
   for first in lowest..end by max_products {

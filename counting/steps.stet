@@ -91,9 +91,7 @@ pub simd fn unrank<C: Chooser>(
     var below = 0, weight = whole
     while left > end {
       unit = weight / left
-      choice = chooser.find(F64((part - below) / unit), 1.0)
-      chooser.make(choice, edit arrangement)
-      step = Step.of(choice, left)
+      step = Step.of(chooser.choose((part - below) / unit, edit arrangement), left)
       below += step.below * unit
       weight = step.weight * unit
       left -= 1

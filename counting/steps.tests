@@ -1,3 +1,5 @@
+import ./factorials { Factorials }
+
 test "part_of agrees with big" (a: List<u64>, b: List<u64>, whole: Factor) {
   offset = Nat.from_limbs(a)
   count = offset.add(Nat.from_limbs(b)).add(Nat.from_u64(1))
@@ -20,18 +22,18 @@ test "part_of is exact on a boundary, and just below it" (unit: List<u64>, part:
 type Figures { at: Int = 0 }
 
 Figures is Chooser {
-  fn find(self, position: F64, _unit: F64) -> Choice {
-    Choice { number: to_int(position), below: position, weight: 1.0 }
+  fn factorials(self) -> Factorials { Factorials() }
+
+  fn choose(edit self, part: Int, edit figures: [Int]) -> Choice {
+    figures[@at] = part
+    @follow(figures)
   }
 
-  fn make(edit self, choice: Choice, edit figures: [Int]) {
-    figures[@at] = choice.number
-    @at += 1
-  }
+  fn guess(edit self, _position: F64, _end: Size, edit _figures: [Int], _made: fn(Choice)) {}
 
   fn follow(edit self, figures: [Int]) -> Choice {
     @at += 1
-    @find(F64(figures[@at - 1]), 1.0)
+    Choice { below: F64(figures[@at - 1]), weight: 1.0 }
   }
 }
 

@@ -49,16 +49,21 @@ pub fn Weights.new(weights: [Int]) -> Weights {
   Weights { nodes, top_shift, first_leaf: (fan << top_shift) / (fan - 1), leaves }
 }
 
-// Changes a kind's weight, and returns the total weight of the kinds before it.
-pub inline fn Weights.add(edit self, kind: Int, change: F64) -> F64 {
-  @leaves[kind] += change
+inline fn add_to_child(edit before: Node, child: Int, amount: F64) {
+  var after = [0.0; fan]
+  later = later_children[child][..]
+  for other in 0..fan { after[other] = later[other].mul_add(amount, before[other]) }
+  before = after
+}
+
+// Takes 1 from a kind's weight, and returns the total weight of the kinds before it.
+pub inline fn Weights.remove(edit self, kind: Int) -> F64 {
+  @leaves[kind] -= 1.0
   var node = 0, below = 0.0, shift: Int = @top_shift
   while shift >= 0 {
     child = (kind >> shift) & (fan - 1)
-    var before = copy @nodes[node]
-    below += before[child]
-    for other in 0..fan { before[other] += change * later_children[child][other] }
-    @nodes[node] = before
+    below += @nodes[node][child]
+    add_to_child(edit @nodes[node], child, -1.0)
     node = node * fan + 1 + child
     shift -= fan_bits
   }
@@ -66,27 +71,71 @@ pub inline fn Weights.add(edit self, kind: Int, change: F64) -> F64 {
   below
 }
 
-inline fn child_at(before: Node, position: F64, unit: F64) -> Int {
-  var reached: u32 = 0
+// Moves weight from a kind to the next.
+pub inline fn Weights.pass_on(edit self, kind: Int, amount: F64) {
+  @leaves[kind] -= amount
+  @leaves[kind + 1] += amount
+  var node = @first_leaf + kind + 1
+  while (node - 1) % fan == 0 {
+    node /= fan
+    add_to_child(edit @nodes[node], 0, amount)
+  }
+
+  child = (node - 1) % fan
+  edit before = @nodes[(node - 1) / fan]
+  add_to_child(edit before, child - 1, -amount)
+  add_to_child(edit before, child, amount)
+}
+
+// Takes 1 from the child whose weight covers position / unit. Returns it, and the weight before it.
+inline fn draw_child(edit before: Node, position: F64, unit: F64) -> (Int, F64) {
+  var reached: u32 = 0, after = [0.0; fan]
   for child in 0..fan {
     reached |= if before[child] * unit <= position { u32(1) << child } else { 0 }
   }
 
-  reached.count_ones() - 1
+  for child in 0..fan {
+    after[child] = if before[child] * unit <= position {
+      before[child]
+    } else {
+      before[child] - 1.0
+    }
+  }
+
+  child = reached.count_ones() - 1
+  skipped = before[child]
+  before = after
+  (child, skipped)
 }
 
-// Returns the kind whose weight covers position / unit, and the total weight of the kinds before
-// it. If rounding takes that past a weight's end, the kind may have no weight, or not exist.
-pub inline fn Weights.find(self, position: F64, unit: F64) -> (Int, F64) {
+// A kind had this weight, and the kinds before it had `below`. The position was `rest` into it.
+pub data Draw { kind: Int, below: F64, weight: F64, rest: F64 }
+
+// Finds the kind whose weight covers position / unit, and takes 1 from that weight. But it returns
+// none, and changes nothing, if the position is less than `margin` into it, or rounding has taken
+// the position past a weight's end.
+pub inline fn Weights.draw(edit self, position: F64, unit: F64, margin: F64) -> Draw? {
   var node = 0, rest = position, below = 0.0
   while node < @nodes.size {
-    child = child_at(@nodes[node], rest, unit)
-    below += @nodes[node][child]
-    rest -= @nodes[node][child] * unit
+    (child, skipped) = draw_child(edit @nodes[node], rest, unit)
+    below += skipped
+    rest -= skipped * unit
     node = node * fan + 1 + child
   }
 
-  (node - @first_leaf, below)
+  kind = node - @first_leaf
+  if @leaves.get(kind) is some(weight) and margin <= rest < weight * unit {
+    @leaves[kind] = weight - 1.0
+    return Draw { kind, below, weight, rest }
+  }
+
+  while node > 0 {
+    child = (node - 1) % fan
+    node = (node - 1) / fan
+    add_to_child(edit @nodes[node], child, 1.0)
+  }
+
+  none
 }
 
 // For each position in turn, finds the kind whose weight covers it, and takes 1 from that weight.
@@ -97,27 +146,21 @@ pub inline fn Weights.draw_all(take self, edit positions: [F64], edit kinds: [In
   require kinds.size == positions.size
 
   var root = copy @nodes[0]
-  for at, edit position in positions { kinds[at] = draw_child(edit root, edit position) }
+  for at, edit position in positions {
+    (child, skipped) = draw_child(edit root, position, 1.0)
+    kinds[at] = child
+    position -= skipped
+  }
 
   var first = 1
   while first < @first_leaf {
     edit level = @nodes[first..]
     for at, edit position in positions {
-      kinds[at] = kinds[at] * fan + draw_child(edit level[kinds[at]], edit position)
+      (child, skipped) = draw_child(edit level[kinds[at]], position, 1.0)
+      kinds[at] = kinds[at] * fan + child
+      position -= skipped
     }
 
     first = first * fan + 1
   }
-}
-
-inline fn draw_child(edit before: Node, edit position: F64) -> Int {
-  var after = [0.0; fan]
-  for other in 0..fan {
-    after[other] = before[other] - (if before[other] > position { 1.0 } else { 0.0 })
-  }
-
-  child = child_at(before, position, 1.0)
-  position -= before[child]
-  before = after
-  child
 }

@@ -98,6 +98,24 @@ inline fn OddDivision.next_limb(edit self, limb: u64) -> u64 {
   quotient
 }
 
+// Divides the number by each divisor's odd part, as OddDivision does, and returns how many twos
+// that leaves. One division's limbs wait for each other, so a pass does three divisions side by
+// side.
+pub fn divide_by_odd(edit number: [u64], divisors: [Int]) -> Int {
+  for at in 0..divisors.size by 3 {
+    var first = OddDivision(odd_part(divisors[at]))
+    var second = OddDivision(odd_part(divisors.get(at + 1) else 1))
+    var third = OddDivision(odd_part(divisors.get(at + 2) else 1))
+    for edit limb in number {
+      limb = third.next_limb(second.next_limb(first.next_limb(limb)))
+    }
+  }
+
+  divisors.sum(divisor => divisor.trailing_zeros())
+}
+
+inline fn odd_part(factor: Factor) -> u64 { u64(factor >> factor.trailing_zeros()) }
+
 // Returns one limb of number >> shift.
 inline fn shifted_limb(number: [u64], at: Size, shift: Int) -> u64 {
   require at < number.size, 0 <= shift < 64
@@ -142,7 +160,7 @@ pub fn scale(edit number: List<u64>, factor: Factor, divisor: Factor) {
   common_twos = (factor | divisor).trailing_zeros()
   by = u64(factor >> common_twos)
   shift = divisor.trailing_zeros() - common_twos
-  var division = OddDivision(u64(divisor >> divisor.trailing_zeros())), carry: u64 = 0
+  var division = OddDivision(odd_part(divisor)), carry: u64 = 0
   number.push(0)
   for at in 0..number.size {
     unit = division.next_limb(shifted_limb(number, at, shift))
@@ -169,7 +187,7 @@ pub inline fn rescale(
   count_by = u64(count_factor >> common_twos)
   index_by = u64(index_factor >> common_twos)
   shift = divisor.trailing_zeros() - common_twos
-  var division = OddDivision(u64(divisor >> divisor.trailing_zeros()))
+  var division = OddDivision(odd_part(divisor))
 
   var count_carry: u64 = 0, index_carry: u64 = 0
   for at in 0..count.size {

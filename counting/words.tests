@@ -82,3 +82,13 @@ test "products that differ only at the bottom are told apart" (x: List<u64>, p: 
 expect joined(1 << 31, 1 << 31) == max_word
 expect joined(1 << 31, (1 << 31) + 1) is none
 expect joined(max_word, max_word) is none
+
+test "divide_by_odd undoes multiplication, apart from the twos" (
+  limbs: List<u64>,
+  factors: List<Factor>,
+) {
+  var number = copy limbs
+  for factor in factors { mul_add(edit number, factor, 0) }
+  twos = divide_by_odd(edit number, factors.map(factor => Int(factor)))
+  expect Nat.from_limbs(number) == Nat.from_limbs(limbs).shl(twos)
+}

@@ -3,41 +3,63 @@
 // With m items left, of which r are still to be taken, r/m of the selections take the next one, and
 // those come first.
 import ../counting/choices { Choice, Chooser }
+import ../counting/digits { to_int }
+import ../counting/factorials { Factorials }
 
-// `item` is the next one to be taken or passed over. A choice's number is 1 if it takes the item.
-pub type Selector { left: F64, wanted: F64, item: Int = 0, taken: Int = 0 }
+pub type Selector { size: Size, chosen: Size, left: Int, wanted: Int }
 
 pub fn Selector.new(size: Size, chosen: Size) -> Selector {
-  Selector { left: F64(size), wanted: F64(chosen) }
+  Selector { size, chosen, left: size, wanted: chosen }
 }
 
-// Choices can't be predicted, so they're worked out with this and not with a branch.
-const passes = [1.0, 0.0]
-
-inline fn Selector.choice(self, is_taken: Bool) -> Choice {
-  number = Int(is_taken)
-  weight = passes[number].mul_add(@left - @wanted - @wanted, @wanted)
-  Choice { number, below: passes[number] * @wanted, weight }
+// Choices can't be predicted, so they're worked out with a mask and not a branch.
+inline fn Selector.decide(edit self, is_taken: Bool) -> Choice {
+  passes = Int(is_taken) - 1
+  below = @wanted & passes
+  weight = (@wanted ^ below) | ((@left - @wanted) & passes)
+  @wanted -= Int(is_taken)
+  @left -= 1
+  Choice { below: F64(below), weight: F64(weight) }
 }
 
-inline fn Selector.move_on(edit self, choice: Choice) {
-  @wanted = @wanted - 1.0 + passes[choice.number]
-  @left -= 1.0
-  @taken += choice.number
-  @item += 1
+// If the item is then passed over, the next one takes its place.
+inline fn Selector.write_item(self, edit selection: [Int]) {
+  selection[@chosen - @wanted] = @size - @left
 }
+
+const full_width = 1 << 62
 
 pub Selector is Chooser {
-  inline fn find(self, position: F64, unit: F64) -> Choice { @choice(position < @wanted * unit) }
+  inline fn choose(edit self, part: Int, edit selection: [Int]) -> Choice {
+    @write_item(edit selection)
+    @decide(part < @wanted)
+  }
 
-  inline fn make(edit self, choice: Choice, edit selection: [Int]) {
-    selection[@taken] = @item
-    @move_on(choice)
+  inline fn guess(edit self, position: F64, end: Size, edit selection: [Int], made: fn(Choice)) {
+    var doubt = u64(to_int(choices.roughness * F64(full_width)))
+    var rest = u64(to_int(position * F64(full_width))), width = u64(full_width)
+    if rest >= width { return }
+    while @left > end {
+      // This is rounded down, by at most `left`.
+      taking = width.mul_high(u64(@wanted) * (u64.max_value() / u64(@left)))
+      doubt += u64(@left)
+      is_taken = rest < taking
+      rest -= if is_taken { 0 } else { taking }
+      if rest < doubt { break }
+      width = taking ^ ((taking ^ (width - taking)) & u64.wrap(Int(is_taken) - 1))
+      @write_item(edit selection)
+      made(@decide(is_taken))
+    }
   }
 
   inline fn follow(edit self, selection: [Int]) -> Choice {
-    choice = @choice((selection.get(@taken) else -1) == @item)
-    @move_on(choice)
-    choice
+    @decide((selection.get(@chosen - @wanted) else -1) == @size - @left)
+  }
+
+  inline fn factorials(self) -> Factorials {
+    var product = Factorials()
+    product.include(@wanted)
+    product.include(@left - @wanted)
+    product
   }
 }

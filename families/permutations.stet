@@ -43,7 +43,7 @@ pub simd fn rank(base: Radix, ordering: [Int]) -> Nat {
   var packs = List.filled(weights.leaves.size, u64.max_value())
   for edit item in figures {
     pack = item / pack_size
-    item = to_int(weights.add(pack, -1.0)) + remove_item(edit packs[pack], item)
+    item = to_int(weights.remove(pack)) + remove_item(edit packs[pack], item)
   }
 
   base.value(figures)

@@ -1,0 +1,68 @@
+import ../families/bags { Bag }
+import ../families/dense_combinations { Selector }
+import ../tests/checks
+import ../tests/plain { nat }
+import ./steps
+
+// Tries a random index, and the two where a prefix of its arrangement begins. Only the one that's
+// just before that boundary may be too close to call.
+fn expect_as_steps<C: Chooser + Copy>(
+  start: C,
+  choices: Size,
+  length: Size,
+  total: Nat,
+  seed: u32,
+) {
+  marks = Landmarks {
+    ..Landmarks(start, choices, length, total, 1 + Int(seed % 40)),
+    max_words: Int.max_value(),
+  }
+
+  index = checks.some_index(total, seed)
+  var expected = List.filled(length + 1, 0), found = copy expected
+  steps.unrank(start, choices, total, index, edit expected)
+
+  var chooser = copy start, first = copy expected
+  prefix = Int(seed) % (choices + 1)
+  for _ in 0..prefix { _ = chooser.follow(expected[..length]) }
+  for _ in prefix..choices { _ = chooser.choose(0, edit first) }
+  boundary = steps.rank(start, choices, first[..length])
+  before = boundary.checked_sub(nat(1)) else boundary
+
+  for tried in [index, boundary, before] {
+    steps.unrank(start, choices, total, tried, edit expected)
+    expect marks.rank(start, expected[..length]) == tried
+    if marks.unrank(start, tried, edit found) {
+      expect found[..length] == expected[..length]
+    } else {
+      expect tried == before
+    }
+  }
+}
+
+test "selections agree with going step by step" (size: u16, pick: u8, seed: u32) {
+  items = Int(size % 600)
+  chosen = Int(pick) * items / 255
+  expect_as_steps(Selector(items, chosen), items, chosen, plain.binomial(items, chosen), seed)
+}
+
+test "repeats agree with going step by step" (picks: [u8; 11], seed: u32) {
+  counts = picks.map(pick => Int(pick % 40))
+  total = plain.count_orderings(counts, [])
+  expect_as_steps(Bag(counts, counts), counts.sum(), counts.sum(), total, seed)
+}
+
+test "groupings agree with going step by step" (pairs: u8, seed: u32) {
+  extra = Int(pairs % 40)
+  sizes = List.filled(1 + extra, 2) + [20, 20, 20]
+  weights = [2 + 2 * extra] + List.filled(extra, 0) + [60, 0, 0]
+  total = plain.count_groupings(sizes, [])
+  expect_as_steps(Bag(sizes, weights), sizes.sum(), sizes.sum(), total, seed)
+}
+
+test "a path that's far from typical is left to the steps" {
+  marks = Landmarks(Selector(600, 300), 600, 300, plain.binomial(600, 300), 4)
+  var selection = List.filled_by(301, item => item)
+  expect marks.rank(Selector(600, 300), selection[..300]) is none
+  expect not marks.unrank(Selector(600, 300), nat(0), edit selection)
+}
