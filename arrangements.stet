@@ -15,6 +15,7 @@ import ./families/free_groups
 import ./families/permutations
 import ./families/repeats
 import ./families/sized_groups
+import ./families/two_kinds { TwoKinds }
 import ./items/groups
 import ./items/kinds
 import ./stepping/successors
@@ -23,6 +24,7 @@ import ./stepping/walks
 type Family =
   | orderings(Radix)
   | repeats(List<Int>, Paths<Bag>)
+  | two_kinds(TwoKinds)
   | selections(Selections)
   | groupings(List<Int>, Paths<Bag>)
   | partitions(free_groups.Table)
@@ -64,6 +66,11 @@ pub fn orderings(size: Size) -> Space {
 pub fn orderings_with_repeats(counts: [Int]) -> Space {
   require counts.all(count => count >= 0)
 
+  if counts is [zeros, ones] {
+    two = TwoKinds(zeros, ones)
+    return Space { length: zeros + ones, total: two.places.total, family: :two_kinds(two) }
+  }
+
   all = repeats.paths_for(counts)
   Space { length: counts.sum(), total: all.total, family: :repeats(copy counts, all) }
 }
@@ -99,6 +106,7 @@ pub fn Space.has(self, arrangement: [Int]) -> Bool {
   arrangement.size == @length and match @family {
     :orderings(_) => permutations.has(arrangement)
     :repeats(counts, _) => repeats.has(counts, arrangement)
+    :two_kinds(two) => two.has(arrangement)
     :selections(all) => combinations.has(all.size, arrangement)
     :groupings(sizes, _) => sized_groups.has(sizes, arrangement)
     :partitions(counts) => counts.has(arrangement)
@@ -109,7 +117,7 @@ pub fn Space.has(self, arrangement: [Int]) -> Bool {
 // order, and the groups of a grouping or a partition may have any numbers as their names.
 pub fn Space.normalize(self, arrangement: [Int]) -> List<Int> {
   match @family {
-    :orderings(_) | :repeats(_, _) => copy arrangement
+    :orderings(_) | :repeats(_, _) | :two_kinds(_) => copy arrangement
     :selections(_) => arrangement.sorted()
     :groupings(_, _) => groups.numbered(groups.by_name(arrangement).sorted_by(group => group.size))
     :partitions(_) => groups.numbered(groups.by_name(arrangement))
@@ -124,6 +132,7 @@ pub fn Space.rank(self, arrangement: [Int]) -> Nat fails NotAnArrangement {
   match @family {
     :orderings(base) => permutations.rank(base, arrangement)
     :repeats(_, all) | :groupings(_, all) => all.rank(arrangement)
+    :two_kinds(two) => two.rank(arrangement)
     :selections(all) => all.rank(arrangement)
     :partitions(counts) => counts.rank(arrangement)
   }
@@ -137,6 +146,7 @@ pub fn Space.unrank(self, index: Nat) -> List<Int> fails IndexOutOfRange {
   match @family {
     :orderings(base) => permutations.unrank(base, @length, index)
     :repeats(_, all) | :groupings(_, all) => all.unrank(index)
+    :two_kinds(two) => two.unrank(index)
     :selections(all) => all.unrank(index)
     :partitions(counts) => counts.unrank(index)
   }
@@ -197,7 +207,7 @@ pub fn Space.walk(self, range: Range) -> Walk fails IndexOutOfRange {
   if range.end.compare(@total) > 0 { fail IndexOutOfRange {} }
   first = if range.start.compare(range.end) < 0 { @unrank(range.start) } else { [] }
   stepper: successors.Stepper = match @family {
-    :orderings(_) | :repeats(_, _) => :orderings
+    :orderings(_) | :repeats(_, _) | :two_kinds(_) => :orderings
     :selections(all) => :selections(all.size)
     :groupings(sizes, _) => successors.for_groupings(sizes, first)
     :partitions(counts) => successors.for_partitions(counts.fewest, counts.most, first)

@@ -3,21 +3,29 @@ import big { Nat }
 import ../counting/paths { Paths }
 import ../counting/steps { Ranker, Step }
 import ./dense_combinations { Selector }
+import ./small_combinations { Terms }
 import ./sparse_combinations
 
 // The quickest way to rank and unrank depends on the shape.
-type Method = by_item(Paths<Selector>) | by_gap
+type Method = by_table(Terms) | by_item(Paths<Selector>) | by_gap
 
 pub type Selections {
   pub readonly size: Size,
-  chosen: Size,
+  pub readonly chosen: Size,
   pub readonly total: Nat,
   method: Method,
 }
 
 pub fn Selections.new(size: Size, chosen: Size) -> Selections {
   total = binomial(size, chosen)
-  method: Method = if is_sparse(size, chosen) { :by_gap } else { by_item(size, chosen, total) }
+  method: Method = if total.bit_length() < 64 and small_combinations.has_room(size, chosen) {
+    :by_table(Terms(size, chosen))
+  } else if is_sparse(size, chosen) {
+    :by_gap
+  } else {
+    by_item(size, chosen, total)
+  }
+
   Selections { size, chosen, total, method }
 }
 
@@ -53,12 +61,15 @@ pub fn has(size: Size, selection: [Int]) -> Bool {
 fn is_sparse(size: Size, chosen: Size) -> Bool { size / (chosen / 8 + 20) >= chosen }
 
 // Turns a count of the earlier selections into a count of the later ones, or back.
-fn mirrored(total: Nat, index: Nat) -> Nat {
+pub fn mirrored(total: Nat, index: Nat) -> Nat {
   total.checked_sub(index.add(Nat.from_u64(1))) else panic("the index isn't below the total")
 }
 
+inline fn Selections.mirrored_word(self, index: u64) -> u64 { @total.limbs[0] - 1 - index }
+
 pub fn Selections.rank(self, selection: [Int]) -> Nat {
   match @method {
+    :by_table(terms) => Nat.from_u64(@mirrored_word(u64(terms.count_later(selection))))
     :by_item(all) => all.rank(selection)
     :by_gap => mirrored(@total, sparse_combinations.count_later(@size, selection))
   }
@@ -66,6 +77,7 @@ pub fn Selections.rank(self, selection: [Int]) -> Nat {
 
 pub fn Selections.unrank(self, index: Nat) -> List<Int> {
   match @method {
+    :by_table(terms) => terms.with_later(Int(@mirrored_word(index.limbs.first() else 0)))
     :by_item(all) => all.unrank(index)
     :by_gap => sparse_combinations.with_later(@size, @chosen, mirrored(@total, index))
   }

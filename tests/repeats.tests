@@ -21,3 +21,14 @@ test "long orderings with repeats agree with the factorial formula" (picks: [u8;
   space = arrangements.orderings_with_repeats(counts)
   checks.expect_counts(space, seed, start => plain.count_orderings(counts, start))
 }
+
+test "long orderings of two kinds agree with the binomial formula" (picks: [u8; 2], seed: u32) {
+  (many, few) = (Int(picks[0]), Int(picks[1] % 30))
+  counts = each([many, few], [few, many])
+  space = arrangements.orderings_with_repeats(counts)
+  checks.expect_counts(space, seed, start => {
+    [zeros, ones] = plain.tally(start, 2) else panic("two kinds")
+    if zeros > counts[0] or ones > counts[1] { return nat(0) }
+    plain.binomial(many + few - start.size, min(counts[0] - zeros, counts[1] - ones))
+  })
+}

@@ -1,0 +1,36 @@
+// Orderings of zeros and ones. Each is a selection of the places that have the rarer kind, so if
+// that's very rare, the other places cost almost nothing.
+import big { Nat }
+import ./combinations { Selections }
+
+pub type TwoKinds { rare: Int, pub readonly places: Selections }
+
+pub fn TwoKinds.new(zeros: Size, ones: Size) -> TwoKinds {
+  TwoKinds { rare: Int(ones < zeros), places: Selections(zeros + ones, min(zeros, ones)) }
+}
+
+pub simd fn TwoKinds.has(self, ordering: [Int]) -> Bool {
+  ordering.count(kind => kind == @rare) == @places.chosen
+    and ordering.count(kind => kind == 1 - @rare) == @places.size - @places.chosen
+}
+
+// An ordering comes sooner if its zeros do, but later if its ones do.
+fn TwoKinds.oriented(self, index: Nat) -> Nat {
+  if @rare == 0 { index } else { combinations.mirrored(@places.total, index) }
+}
+
+pub fn TwoKinds.rank(self, ordering: [Int]) -> Nat {
+  var selection = List.filled(@places.chosen + 1, 0), found = 0
+  for place, kind in ordering {
+    selection[found] = place
+    found += Int(kind == @rare)
+  }
+
+  @oriented(@places.rank(selection[..found]))
+}
+
+pub fn TwoKinds.unrank(self, index: Nat) -> List<Int> {
+  var ordering = List.filled(@places.size, 1 - @rare)
+  for place in @places.unrank(@oriented(index)) { ordering[place] = @rare }
+  ordering
+}
