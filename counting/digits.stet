@@ -16,7 +16,7 @@ import big { Nat }
 pub const bits = 48
 pub const base = F64(1 << bits)
 pub const lanes = 8
-pub const limbs_in_row = lanes * bits / 64
+const limbs_in_row = lanes * bits / 64
 pub const max_word = 1 << 47
 
 pub type Row = [F64; lanes]
@@ -32,6 +32,11 @@ const max_products = 30
 // of tight digits has the right remainder.
 pub fn size_for(bit_length: Int) -> Size { ((bit_length + 1) / (lanes * bits) + 1) * lanes }
 
+// Returns how many limbs have the same bits as this many digits.
+pub inline fn limbs_for(size: Size) -> Size { size / 4 * 3 }
+
+pub inline fn size_of_limbs(limbs: Size) -> Size { limbs / 3 * 4 }
+
 // Makes the number a zero of this many digits. A row that straddles two cache lines is much slower
 // to store and load again, and the allocator aligns a list whose capacity is a power of two.
 pub fn reset(edit number: List<F64>, size: Size, room_to_grow: Size = 0) {
@@ -44,6 +49,17 @@ pub fn zero(size: Size) -> List<F64> {
   var number = List<F64>()
   reset(edit number, size)
   number
+}
+
+// Most vector units can't convert a u64, but one below 2^52 is the low bits of itself plus this.
+const two_to_52 = F64(1 << 52)
+
+inline fn to_float(number: u64) -> F64 { F64.from_bits(number | two_to_52.bits()) - two_to_52 }
+
+// Divides the twos out of a word that's above 0.
+pub inline fn odd_part(word: F64) -> F64 {
+  pattern = (word + two_to_52).bits()
+  word / to_float(pattern & (0 -% pattern))
 }
 
 // Converts a whole number that was kept in an F64.
@@ -149,9 +165,7 @@ inline fn unpacked(limbs: [u64; lanes]) -> Row {
   for lane in 0..lanes {
     shift = lane * bits % 64
     digit = ((low[lane] >> shift) | ((high[lane] <<% 1) <<% (63 - shift))) & ((1 << bits) - 1)
-
-    // These are the bits of 2^52 + digit. Most vector units can't convert a u64 directly.
-    row[lane] = F64.from_bits(digit | 0x4330_0000_0000_0000) - F64(1 << 52)
+    row[lane] = to_float(digit)
   }
 
   row
@@ -188,7 +202,7 @@ pub fn store(number: [F64], edit limbs: [u64]) {
 
 // The number mustn't be negative.
 pub fn to_nat(number: [F64]) -> Nat {
-  var limbs = List.filled(number.size / 4 * 3, u64(0))
+  var limbs = List.filled(limbs_for(number.size), u64(0))
   store(number, edit limbs)
   while limbs.last() == 0 { limbs.pop() }
   Nat { limbs }
@@ -201,6 +215,22 @@ pub inline fn multiply(edit number: [F64], word: F64) {
     set_row(edit number, at, Halves.of_product(row_at(number, at), word).carried(edit carries))
     at += lanes
   }
+}
+
+// Multiplies by each word, and two at a time, since a short number's pass has to wait for the last
+// one's stores.
+pub inline fn multiply_by_all(edit number: [F64], words: [F64]) {
+  for second in 1..words.size by 2 {
+    var first_carries = [0.0; lanes], carries = [0.0; lanes], at: Size = 0
+    (first_word, word) = (words[second - 1], words[second])
+    while at + lanes <= number.size {
+      row = Halves.of_product(row_at(number, at), first_word).carried(edit first_carries)
+      set_row(edit number, at, Halves.of_product(row, word).carried(edit carries))
+      at += lanes
+    }
+  }
+
+  if words.size % 2 == 1 { multiply(edit number, words[words.size - 1]) }
 }
 
 // Adds sign * other, where the sign is 1 or -1. Both may start loose, and `other` may be shorter.

@@ -43,12 +43,16 @@ test "limbs go to digits and back" (limbs: List<u64>, ones: u16) {
 test "multiplying by word after word is exact" (styles: [Style; 2], seed: u32) {
   var number = some_digits(24, styles[0], seed)
   var expected = value(number)
-  for word in some_digits(40, styles[1], ~seed).map(digit => min(digit.abs(), F64(max_word))) {
+  words = some_digits(41, styles[1], ~seed).map(digit => min(digit.abs(), F64(max_word)))
+  var at_once = copy number
+  multiply_by_all(edit at_once, words)
+  for word in words {
     multiply(edit number, word)
     expected = expected.mul(value([word]))
     expect_value(number, expected, loose)
   }
 
+  expect at_once == number
   other = some_digits(16, styles[1], seed)
   add(edit number, other, -1.0)
   expect_value(number, expected.sub(value(other)), tight)

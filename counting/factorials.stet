@@ -19,6 +19,8 @@ pub fn Factorials.sort(edit self) { @large.sort_with((a, b) => a > b) }
 // Small factors, with as many in each word as fit.
 pub type Batched { pub readonly words: List<Int> = [1] }
 
+pub fn Batched.new() -> Batched { Batched {} }
+
 pub inline fn Batched.include(edit self, factor: Int) {
   edit word = @words[@words.size - 1]
   if i128(word) * factor <= digits.max_word { word *= factor } else { @words.push(factor) }

@@ -68,7 +68,7 @@ pub fn Landmarks.new<C: Chooser>(
     }
 
     count_twos = before.trailing_zeros() else panic("a count is 0")
-    var unit = before.shr(count_twos).low_limbs(limbs_for(size))
+    var unit = before.shr(count_twos).low_limbs(digits.limbs_for(size))
     twos = words.divide_by_odd(edit unit, wholes) - count_twos
     used_bits = before.bit_length() - Nat { limbs: count }.bit_length()
     all.push(Landmark {
@@ -85,8 +85,6 @@ pub fn Landmarks.new<C: Chooser>(
 
   Landmarks { all, max_words: 4 * block_words, size }
 }
-
-inline fn limbs_for(size: Size) -> Size { size / digits.lanes * digits.limbs_in_row }
 
 inline fn sorted_factorials<C: Chooser>(chooser: C) -> Factorials {
   var factorials = chooser.factorials()
@@ -125,7 +123,7 @@ simd fn Block.add_to(
 ) {
   size = min(digits.size_for(bearing.bits), index.size)
   @limbs.clear()
-  @limbs.extend(landmark.unit[..limbs_for(size)])
+  @limbs.extend(landmark.unit[..digits.limbs_for(size)])
   twos = landmark.twos + words.divide_by_odd(edit @limbs, bearing.ratio.below.words)
   @unit.reset(size)
   digits.load(edit @unit.number(), @limbs)

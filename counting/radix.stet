@@ -156,7 +156,7 @@ fn Radix.rough_words(self, number: Nat) -> List<Int> {
   for block in @blocks {
     top_digits = fraction.number().last_items((block.bits / digits.bits + 2).round_up(4))
     top.clear()
-    top.grow_to(top_digits.size / 4 * 3, 0)
+    top.grow_to(digits.limbs_for(top_digits.size), 0)
     digits.store(top_digits, edit top)
 
     // The last copy's end should match this one's start. If one has passed a whole number and the

@@ -5,6 +5,7 @@ import ../counting/steps { Ranker, Step }
 import ./dense_combinations { Selector }
 import ./small_combinations { Terms }
 import ./sparse_combinations
+import ./tiled_combinations { Tiles }
 
 // The quickest way to rank and unrank depends on the shape.
 type Method = by_table(Terms) | by_item(Paths<Selector>) | by_gap
@@ -14,6 +15,7 @@ pub type Selections {
   pub readonly chosen: Size,
   pub readonly total: Nat,
   method: Method,
+  tiles: Tiles? = none,  // These are quicker than the method, but can't unrank every index.
 }
 
 pub fn Selections.new(size: Size, chosen: Size) -> Selections {
@@ -26,7 +28,13 @@ pub fn Selections.new(size: Size, chosen: Size) -> Selections {
     by_item(size, chosen, total)
   }
 
-  Selections { size, chosen, total, method }
+  Selections {
+    size,
+    chosen,
+    total,
+    method,
+    tiles: tiled_combinations.for_shape(size, chosen, total),
+  }
 }
 
 fn by_item(size: Size, chosen: Size, total: Nat) -> Method {
@@ -68,6 +76,7 @@ pub fn mirrored(total: Nat, index: Nat) -> Nat {
 inline fn Selections.mirrored_word(self, index: u64) -> u64 { @total.limbs[0] - 1 - index }
 
 pub fn Selections.rank(self, selection: [Int]) -> Nat {
+  if @tiles is some(tiles) { return mirrored(@total, tiles.count_later(selection)) }
   match @method {
     :by_table(terms) => Nat.from_u64(@mirrored_word(u64(terms.count_later(selection))))
     :by_item(all) => all.rank(selection)
@@ -76,6 +85,10 @@ pub fn Selections.rank(self, selection: [Int]) -> Nat {
 }
 
 pub fn Selections.unrank(self, index: Nat) -> List<Int> {
+  if @tiles is some(tiles) and tiles.with_later(mirrored(@total, index)) is some(selection) {
+    return selection
+  }
+
   match @method {
     :by_table(terms) => terms.with_later(Int(@mirrored_word(index.limbs.first() else 0)))
     :by_item(all) => all.unrank(index)

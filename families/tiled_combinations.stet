@@ -1,0 +1,250 @@
+// Works out the terms of sparse_combinations from nearby ones that are kept in a table.
+//
+// A term is C(a, r) = a! / ((a - r)! r!), where `a` items are above a chosen one and `r` are still
+// wanted. A *tile* covers a few values of each, and holds the smallest a! over the largest (a - r)!
+// and r!. So any of its terms is that times a few dozen small factors. The tile's quotient needn't
+// be whole, and is kept as words.divide_by_odd leaves it.
+//
+// There are only tiles near the terms that typical selections have. Any other term starts from
+// 1 / r!, and needs all r of its factors.
+import arrays
+import big { Nat }
+import ../counting/digits { Row, lanes, to_int }
+import ../counting/factorials { Batched }
+import ../counting/words
+
+// A strip is the tiles for this many values of r.
+const height = 16
+
+// This trades memory for time. Tiles are made wider until they fit.
+pub const default_table_bytes = 4 << 20
+
+// A strip's tiles reach this many standard deviations beyond the means of its terms.
+const reach = 2.2
+
+// `top` is the largest r, and `inverse` is 1 / top!. Tile t starts at a = (first + t) * width, and
+// has `size` digits, which `tiles` holds as limbs. Its terms all have the `shared` factors from
+// that `a` down.
+data Strip { top: Size, inverse: List<u64>, shared: Int, first: Size, size: Size, tiles: List<u64> }
+
+// A word holds `per_word` factors up to `size`, beside one up to `chosen`. The root in
+// `guess_above` needs log2(r!) for each r.
+pub type Tiles {
+  size: Size,
+  chosen: Size,
+  width: Size,
+  per_word: Int,
+  strips: List<Strip>,
+  logs: List<F64>,
+}
+
+// Returns the tiles for this shape, or none if they wouldn't be the quickest way.
+pub fn for_shape(size: Size, chosen: Size, total: Nat) -> Tiles? {
+  // Beyond this, a float's guesses at the items would often be wrong.
+  if chosen < height or i128(size) * chosen > 1 << 42 { return none }
+  width = width_for(size, chosen, total, default_table_bytes)
+  if size / chosen < min(width, chosen / 2) + height { return none }
+  Tiles(size, chosen, width)
+}
+
+fn width_for(size: Size, chosen: Size, total: Nat, table_bytes: Size) -> Size {
+  var span = 0.0
+  for bottom in 1..=chosen by height {
+    (lowest, highest) = typical_range(size, chosen, bottom)
+    span += F64(highest - lowest)
+  }
+
+  max(height, to_int(span * F64(4 * total.limbs.size + 24) / F64(table_bytes)))
+}
+
+// Returns the lowest and highest `a` that the strip with this lowest r should have tiles for.
+fn typical_range(size: Size, chosen: Size, bottom: Size) -> (Int, Int) {
+  low = F64(bottom) / F64(chosen + 1)
+  high = F64(min(bottom + height - 1, chosen)) / F64(chosen + 1)
+  middle = (low + high) / 2.0
+  margin = reach * (middle * (1.0 - middle) / F64(chosen + 2)).sqrt()
+  (to_int(F64(size) * max(low - margin, 0.0)), to_int(F64(size) * min(high + margin, 1.0)))
+}
+
+// Returns enough digits for C(a, r), and for any term whose `a` and `r` are no larger.
+fn size_for_terms(a: Size, r: Size) -> Size {
+  digits.size_for(to_int(F64(r) * (2.72 * F64(max(a, r)) / F64(r)).log2()) + 1)
+}
+
+pub fn Tiles.new(size: Size, chosen: Size, width: Size) -> Tiles {
+  var strips = List<Strip>(), logs: List<F64> = [0.0]
+  var inverse = Nat.from_u64(1).low_limbs(digits.limbs_for(size_for_terms(size, chosen)))
+  for bottom in 1..=chosen by height {
+    top = min(bottom + height - 1, chosen)
+    for r in bottom..=top { logs.push(logs[r - 1] + F64(r).log2()) }
+    _ = words.divide_by_odd(edit inverse, odd_parts(bottom - 1, top).words)
+    own_inverse = inverse[..digits.limbs_for(size_for_terms(size, top))]
+    shared = bottom + 1 - width
+    var strip = Strip { top, inverse: own_inverse, shared, first: 0, size: 0, tiles: [] }
+    if shared >= height / 2 {
+      (lowest, highest) = typical_range(size, chosen, bottom)
+      strip.lay_tiles(max(lowest, shared + width) / width, highest / width, width)
+    }
+
+    strips.push(strip)
+  }
+
+  per_word = (digits.bits - 1 - chosen.bit_width()) / size.bit_width()
+  Tiles { size, chosen, width, per_word, strips, logs }
+}
+
+fn Strip.lay_tiles(edit self, first: Size, last: Size, width: Size) {
+  @first = first
+  @size = min(size_for_terms((last + 1) * width, @top), digits.size_of_limbs(@inverse.size))
+  var tile = copy @inverse[..digits.limbs_for(@size)]
+  @tiles.reserve_exact(max(last + 1 - first, 0) * tile.size)
+  multiply(edit tile, odd_parts(first * width - @shared, first * width))
+  for start in first * width..=last * width by width {
+    @tiles.extend(tile)
+    multiply(edit tile, odd_parts(start, start + width))
+    _ = words.divide_by_odd(edit tile, odd_parts(start - @shared, start - @shared + width).words)
+  }
+}
+
+fn multiply(edit limbs: [u64], factors: Batched) {
+  for word in factors.words { _ = words.mul_add_limbs(edit limbs, word, 0) }
+}
+
+// Returns high! / low!, apart from its twos.
+fn odd_parts(low: Size, high: Size) -> Batched {
+  var factors = Batched()
+  for factor in low + 1..=high { factors.include(factor >> factor.trailing_zeros()) }
+  factors
+}
+
+// What a tile is multiplied by: a power of two, and three runs of factors. Each run is given as its
+// highest factor and its length. Those of `small` are at most `chosen`, and the rest at most
+// `size`.
+data Factors { power: F64, upper: Run, lower: Run, small: Run }
+data Run { high: F64, length: F64 }
+
+inline fn Run.between(low: Int, high: Int) -> Run {
+  Run { high: F64(high), length: F64(high - low) }
+}
+
+inline fn Run.at(self, place: F64, otherwise: F64) -> F64 {
+  if place < @length { @high - place } else { otherwise }
+}
+
+// Deals the factors out to `count` words, so that each gets a small one and `per_word` others.
+// Returns a row of those words, with only the power's twos left in them.
+inline fn Factors.dealt(self, first_word: Int, count: Int, per_word: Int) -> Row {
+  var row = [0.0; lanes], places = [0.0; lanes]
+  for lane in 0..lanes { places[lane] = F64(first_word) + lane_numbers[lane] }
+  for lane in 0..lanes { row[lane] = @small.at(places[lane], 1.0) }
+  for _ in 0..per_word {
+    for lane in 0..lanes {
+      row[lane] *= @upper.at(places[lane], @lower.at(places[lane] - @upper.length, 1.0))
+      places[lane] += F64(count)
+    }
+  }
+
+  // The very last place is left free for the power.
+  end = F64((per_word + 1) * count - 1)
+  for lane in 0..lanes {
+    row[lane] = digits.odd_part(row[lane]) * (if places[lane] == end { @power } else { 1.0 })
+  }
+
+  row
+}
+
+const lane_numbers: Row = arrays.filled_by(lane => F64(lane))
+
+// Returns the limbs of the tile that covers a term, which are empty if there's none.
+inline fn Tiles.tile(self, a: Size, r: Size) -> [u64] {
+  strip = @strips[(r - 1) / height]
+  limbs = digits.limbs_for(strip.size)
+  at = (a / @width - strip.first) * limbs
+  strip.tiles.slice(at, at + limbs) else []
+}
+
+// Adds sign * C(a, r), which mustn't be 0. The sum has to be no larger than such a term can be.
+inline fn Tiles.add_term(self, edit sum: [F64], sign: F64, a: Size, r: Size, edit scratch: [F64]) {
+  strip = @strips[(r - 1) / height]
+  tile = @tile(a, r)
+  (limbs, start, shared) = if tile.is_empty() {
+    (strip.inverse[..], a, 0)
+  } else {
+    (tile, a - a % @width, strip.shared)
+  }
+
+  edit term = scratch[..digits.size_of_limbs(limbs.size)]
+  digits.load(edit term, limbs)
+
+  // Each carry in adding r to a - r puts one two in the term, by Kummer's theorem.
+  factors = Factors {
+    power: F64(1 << (r.count_ones() + (a - r).count_ones() - a.count_ones())),
+    upper: Run.between(start, a),
+    lower: Run.between(a - r, start - shared),
+    small: Run.between(r, strip.top),
+  }
+
+  count = max((r - shared) / @per_word + 1, strip.top - r)
+  for first in 0..count by lanes {
+    row = factors.dealt(first, count, @per_word)
+    digits.multiply_by_all(edit term, row.first_items(count - first))
+  }
+
+  digits.tighten(edit term)
+  digits.add(edit sum[..digits.size_of_limbs(strip.inverse.size)], term, sign)
+}
+
+// Returns the number of selections that come after this one.
+pub simd fn Tiles.count_later(self, selection: [Int]) -> Nat {
+  var later = digits.zero(size_for_terms(@size, @chosen)), scratch = digits.zero(later.size)
+  for at, item in reverse selection {
+    (a, r) = (@size - 1 - item, @chosen - at)
+    if at > 0 {
+      next = @tile(@size - 1 - selection[at - 1], r + 1)
+      for limb in 0..next.size by 8 { next.prefetch(limb) }
+    }
+
+    if a >= r { @add_term(edit later, 1.0, a, r, edit scratch) }
+  }
+
+  digits.to_nat(later)
+}
+
+// Returns the selection that has `later` others after it, or none if an item was too close to call.
+//
+// The items are only guessed. But their terms are subtracted exactly, so if those use up `later`,
+// they're right.
+pub simd fn Tiles.with_later(self, later: Nat) -> List<Int>? {
+  var rest = digits.from_limbs(later.limbs, size_for_terms(@size, @chosen))
+  var selection = List.filled_by(@chosen, at => @size - @chosen + at), used = rest.size
+  var scratch = digits.zero(rest.size), previous = @size
+  for at, edit item in selection {
+    used = digits.used(rest[..min(used + 1, rest.size)])
+    if used == 0 { break }
+    if rest[used - 1] < 0.0 { return none }
+    r = @chosen - at
+    a = min(max(@guess_above(rest, used, r), r), previous - 1)
+    if a < r { return none }
+    @add_term(edit rest, -1.0, a, r, edit scratch)
+    item = @size - 1 - a
+    previous = a
+  }
+
+  if digits.used(rest) == 0 { selection } else { none }
+}
+
+// Guesses the largest `a` for which C(a, r) is at most the limit, whose digits end at `used`.
+inline fn Tiles.guess_above(self, limit: [F64], used: Size, r: Size) -> Int {
+  // Adding a half puts a small limit well away from any term that's equal to it.
+  top = digits.near(limit, used) + (if used == 1 { 0.5 / digits.base } else { 0.0 })
+  log = top.log2() + F64(used * digits.bits) + @logs[r]
+
+  // The r factors of a! / (a - r)! have this geometric mean, and a series gives their middle.
+  mean = (log / F64(r)).exp2()
+  spread = F64(r * r - 1) / 24.0
+  second = spread * (F64(3 * r * r - 7) / 40.0 - 1.5 * spread)
+  middle = mean + (spread + second / (mean * mean)) / mean
+
+  // A limit that's just under a term is common, since that's where a run of selections begins.
+  to_int(middle * (1.0 - 1.0 / F64(1 << 45)) + F64(r - 1) / 2.0)
+}
