@@ -98,7 +98,7 @@ pub fn groupings(sizes: [Int]) -> Space {
 // their first items. For 3 items in 2 groups, they're [0, 0, 1], [0, 1, 0] and [0, 1, 1].
 pub fn partitions(size: Size, fewest: Size, most: Size) -> Space {
   counts = free_groups.Table(size, fewest, most, free_groups.default_table_bytes)
-  Space { length: size, total: counts.total(), family: :partitions(counts) }
+  Space { length: size, total: counts.total, family: :partitions(counts) }
 }
 
 // Returns true if the list is one of this space's arrangements.

@@ -11,6 +11,7 @@
 //
 // Whatever is carried out of the top is dropped. So in a list as long as `size_for` says, a result
 // that fits is right even if the numbers that led to it didn't.
+import arrays
 import big { Nat }
 
 pub const bits = 48
@@ -20,6 +21,8 @@ const limbs_in_row = lanes * bits / 64
 pub const max_word = 1 << 47
 
 pub type Row = [F64; lanes]
+
+pub const lane_numbers: Row = arrays.filled_by(lane => F64(lane))
 
 // Floats near this one are `base` apart, so adding it rounds a number to a multiple of `base`.
 const rounder = 1.5 * F64(1 << 52) * base
@@ -261,6 +264,26 @@ inline fn Carries.add(edit self, edit sum: [F64], at: Int, products: Halves) {
   before = row_at(sum, at)
   for lane in 0..lanes { row[lane] += before[lane] }
   set_row(edit sum, at, Halves.of(row).carried(edit @small))
+}
+
+// Adds each word times its own number, in one pass. The numbers are end to end, and each has `size`
+// digits.
+pub inline fn add_multiples(edit sum: [F64], numbers: [F64], size: Size, words: [F64]) {
+  require words.size <= max_products
+
+  var carries = Carries(), at: Size = 0
+  while at + lanes <= sum.size {
+    var products = Halves(), from = at
+    if at < size {
+      for word in words {
+        products.add_product(row_at(numbers, from), word)
+        from += size
+      }
+    }
+
+    carries.add(edit sum, at, products)
+    at += lanes
+  }
 }
 
 // A number with a row of zeros at each end, so that it can be read at any offset.

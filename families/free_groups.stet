@@ -1,56 +1,68 @@
 // Divisions into groups of any sizes. A partition lists each item's group, and the groups are
 // numbered in the order of their first items.
 //
-// Let ways(m, j) count the ways to place the last m items once j groups have begun. The next item
-// joins one of those groups or begins another, so
-//
-//     ways(m, j) = j * ways(m - 1, j) + ways(m - 1, j + 1)
-//
-// No small fraction links these counts, so they come from a table. A whole table can take
-// gigabytes, so only some columns are kept. The equation, solved for its last term, gives the ones
-// between.
+// No small fraction links the counts in ways.stet, so they come from a table. A whole table can
+// take gigabytes. But a *leap* places several items with just the level that it ends on, and of
+// most levels only the counts that typical partitions need are kept. For any other partition,
+// they're worked out again from one of a few whole levels.
 import big { Nat }
-import ../counting/words
+import ../counting/digits { Row, lane_numbers, lanes, to_int }
+import ../counting/radix { Radix }
+import ./typical_partitions { Typical }
+import ./ways { Level, Rough, Sweep }
 
-// This trades memory for time, and is no limit on a space: the first column is always kept.
+// This trades memory for time, and is no limit on a space: the whole levels are always kept.
 pub const default_table_bytes = 32 << 20
 
-type Column = List<List<u64>>
+const whole_levels = 6
 
-// columns[j][m] is ways(m, j), or columns[j] is empty if it wasn't kept.
+// The levels are in order from no items left. Once all `most` groups have begun, the rest of a
+// partition is just a number in that base.
 pub type Table {
   size: Size,
   pub readonly fewest: Size,
   pub readonly most: Size,
-  columns: List<Column>,
+  pub readonly total: Nat,
+  levels: List<Level>,
+  base: Radix,
+}
+
+// Returns how many items a leap can place. The number of ways to do that has to fit in a word.
+inline fn longest_leap(begun: Size) -> Size {
+  var length = 1, prefixes = F64(begun + 1)
+  while length < lanes {
+    prefixes *= F64(begun + length + 1)
+    if prefixes > F64(digits.max_word) { break }
+    length += 1
+  }
+
+  length
 }
 
 pub fn Table.new(size: Size, fewest: Size, most_asked: Size, table_bytes: Size) -> Table {
   most = min(most_asked, size)
-  var columns = List<Column>.filled(most + 1, []), stride = 1, kept_bytes = 0
-  var column = List<List<u64>>.filled(size - most, [])
-  for begun in reverse 0..=most {
-    column.insert(0, if begun >= fewest { [1] } else { [] })
-    for left in 1..column.size {
-      words.add_multiple(edit column[left], column[left - 1], begun)
+  typical = Typical(size, fewest, most)
+  var sweep = Sweep(fewest, most), levels = List<Level>(), next_whole = 0, bytes = 0
+  while sweep.left < size {
+    placed = size - sweep.left
+    length = min(longest_leap((typical.groups_after(placed) else (most, most)).1), placed)
+    if sweep.left >= next_whole {
+      levels.push(sweep.level(0, min(placed, most)))
+      next_whole += size.ceil_div(whole_levels)
+    } else if bytes < table_bytes and typical.groups_after(placed - length) is some((low, high)) {
+      level = sweep.level(low, min(high + length - 1, most))
+      bytes += bytes_in(level)
+      if bytes <= table_bytes { levels.push(level) }
     }
 
-    if begun % stride != 0 { continue }
-
-    kept_bytes += bytes_in(column)
-    columns[begun] = column
-    while kept_bytes > table_bytes and stride <= most {
-      for dropped in stride..=most by 2 * stride { kept_bytes -= bytes_in(columns[dropped].take()) }
-      stride *= 2
-    }
+    for _ in 0..length { sweep.add_item(size - sweep.left - 1) }
   }
 
-  Table { size, fewest, most, columns }
+  total = digits.to_nat(sweep.counts[0])
+  Table { size, fewest, most, total, levels, base: Radix(size, max(most, 1), 0) }
 }
 
-fn bytes_in(column: Column) -> Int { column.sum(count => 24 + 8 * count.size) }
-
-pub fn Table.total(self) -> Nat { Nat { limbs: @columns[0][@size] } }
+fn bytes_in(level: Level) -> Int { 8 * level.counts.size + 16 * level.rough.size }
 
 pub fn Table.has(self, partition: [Int]) -> Bool {
   var begun = 0
@@ -62,58 +74,177 @@ pub fn Table.has(self, partition: [Int]) -> Bool {
   @fewest <= begun <= @most
 }
 
-// Places the items in turn. `choose` is given an item, the number of groups that have begun, and
-// how many partitions follow from joining any one of them, and returns the item's group.
-inline fn Table.place_items(self, choose: fn(Int, Int, [u64]) -> Int) {
-  // The row holds ways(left, j), for each j from the kept column `start` up to `begun`.
-  var row: List<List<u64>> = [@columns[0][@size]], start = 0, begun = 0
-  for item in 0..@size {
-    row.insert(0, @columns[start][@size - 1 - item])
-    for at in 1..row.size {
-      words.subtract_multiple(edit row[at], row[at - 1], start + at - 1)
-    }
+// A leap places the items from `start` up to `end`, when `begun` groups have begun.
+data Leap { start: Size, end: Size, begun: Size }
 
-    if choose(item, begun, row[begun - start]) < begun {
-      row.pop()
-      continue
-    }
-
-    begun += 1
-    if not @columns[begun].is_empty() {
-      row.remove_range(0, begun - start)
-      start = begun
-    }
-  }
+// A partition that comes before another has an item that joins a group where they first differ. So
+// a leap never needs the count in which all of its items begin one.
+inline fn Table.last_count_for(self, leap: Leap) -> Size {
+  min(leap.begun + leap.end - leap.start - 1, @most)
 }
 
-pub fn Table.rank(self, partition: [Int]) -> Nat {
-  var index = List<u64>()
-  @place_items((item, _, per_group) => {
-    words.add_multiple(edit index, per_group, partition[item])
-    partition[item]
-  })
+// Leaps through the items until all the groups have begun, and returns how many it has placed.
+// `try_leap` returns how many groups have then begun, or none to ask for one item at a time.
+inline fn Table.place_items(self, try_leap: fn(Leap, Level) -> Size?) -> Size {
+  var placed = 0, begun = 0, nearer = List<Level>()
+  for kept in reverse @levels {
+    while placed < @size - kept.left {
+      if begun == @most { return placed }
+      level = nearer.last() else kept
+      leap = Leap { start: placed, end: @size - level.left, begun }
+      if begun < level.first or @last_count_for(leap) >= level.first + level.rough.size { break }
 
-  Nat { limbs: index }
-}
-
-pub fn Table.unrank(self, index: Nat) -> List<Int> {
-  var partition = List<Int>(), offset = copy index.limbs
-  @place_items((_, begun, per_group) => {
-    // Find the highest group for which group * per_group is at most the offset.
-    var group = 0, too_high = begun + 1
-    while too_high - group > 1 {
-      middle = (group + too_high) / 2
-      if words.is_product_less(offset, 1, per_group, middle) {
-        too_high = middle
+      if leap.end - placed <= longest_leap(begun) and try_leap(leap, level) is some(groups) {
+        (placed, begun) = (leap.end, groups)
+        nearer.pop()
       } else {
-        group = middle
+        more = @levels_within(leap, level)
+        nearer.append(more)
       }
     }
+  }
 
-    words.subtract_multiple(edit offset, per_group, group)
-    partition.push(group)
-    group
+  placed
+}
+
+// A leap is cut into at most about this many parts at once, which bounds the memory that it takes.
+const max_parts = 16
+
+// Returns the levels that cut a leap into shorter ones, with the nearest last.
+fn Table.levels_within(self, leap: Leap, level: Level) -> List<Level> {
+  length = leap.end - leap.start
+  spacing = if length <= longest_leap(leap.begun) {
+    1
+  } else {
+    max(longest_leap(leap.begun + length), length / max_parts)
+  }
+
+  var sweep = level.sweep(@fewest, leap.begun, @last_count_for(leap)), levels = List<Level>()
+  for end in reverse leap.start + spacing..leap.end {
+    last = @last_count_for(Leap { ..leap, end })
+    sweep.add_item(last)
+    if (end - leap.start) % spacing == 0 { levels.push(sweep.level(leap.begun, last)) }
+  }
+
+  levels
+}
+
+// Adds sign * the number of partitions that first differ from this one in the leap, and come before
+// it. Returns how many groups have begun after the leap.
+inline fn Table.add_earlier(
+  self,
+  edit sum: [F64],
+  sign: F64,
+  partition: [Int],
+  leap: Leap,
+  level: Level,
+) -> Size {
+  // earlier[n] counts the earlier ways to place the leap's items so far that begin n groups.
+  var earlier = [0.0; lanes], groups = [0.0; lanes], begun = leap.begun
+  for lane in 0..lanes { groups[lane] = F64(leap.begun) + lane_numbers[lane] }
+  for group in partition[leap.start..leap.end] {
+    var next = [0.0; lanes]
+    (own_groups, passed_over) = (F64(begun), sign * F64(group))
+    for lane in 0..lanes {
+      next[lane] = if lane == 0 { 0.0 } else { earlier[lane - 1] }
+    }
+
+    for lane in 0..lanes {
+      added = if groups[lane] == own_groups { passed_over } else { 0.0 }
+      earlier[lane] = earlier[lane].mul_add(groups[lane], added) + next[lane]
+    }
+
+    begun = max(begun, group + 1)
+  }
+
+  counts = level.counts[(leap.begun - level.first) * level.size..]
+  factors = copy earlier
+  digits.add_multiples(
+    edit sum,
+    counts,
+    level.size,
+    factors[..@last_count_for(leap) + 1 - leap.begun],
+  )
+  begun
+}
+
+pub simd fn Table.rank(self, partition: [Int]) -> Nat {
+  var index = digits.zero(digits.size_for(@total.bit_length()))
+  placed = @place_items((leap, level) => @add_earlier(edit index, 1.0, partition, leap, level))
+  head = digits.to_nat(index)
+  if placed == @size { head } else { head.add(@base.value(partition, placed)) }
+}
+
+pub simd fn Table.unrank(self, index: Nat) -> List<Int> {
+  var partition = List.filled(@size, 0)
+  var offset = digits.from_limbs(index.limbs, digits.size_for(@total.bit_length()))
+  var rough = Rough.of(offset)
+  placed = @place_items((leap, level) => {
+    @guess(edit partition, rough, leap, level)
+    var begun = @add_earlier(edit offset, -1.0, partition, leap, level)
+    rough = Rough.of(offset.first_items(rough.used + 1))
+
+    // If the guess was too high, it's nearly always just the last item that was.
+    while rough.fraction < 0.0 {
+      _ = @add_earlier(edit offset, 1.0, partition, leap, level)
+      rough = Rough.of(offset)
+      if partition[leap.end - 1] == 0 { return none }
+      partition[leap.end - 1] -= 1
+      begun = @add_earlier(edit offset, -1.0, partition, leap, level)
+      rough = Rough.of(offset)
+    }
+
+    begun
   })
 
+  var is_used_up = rough.used == 0
+  if not is_used_up {
+    head = copy partition[..placed]
+    @base.expand(digits.to_nat(offset), edit partition)
+    is_used_up = partition[..placed].all(figure => figure == 0)
+    partition[..placed].copy_from(head)
+  }
+
+  if not is_used_up { panic("a guess came before the right partition") }
   partition
+}
+
+// The offset is raised by this, which is more than all of a guess's roundings can take from it.
+const nudge = 1.0 + 1.0 / F64(1 << 48)
+
+// Writes groups for the leap's items from rounded counts. They never come before the right ones.
+inline fn Table.guess(self, edit partition: [Int], offset: Rough, leap: Leap, level: Level) {
+  // after[i][n] is the number of ways to finish after the leap's item i, if n more groups have
+  // begun.
+  var after = [[0.0; lanes]; lanes]
+  length = leap.end - leap.start
+  for at, count in level.rough[leap.begun - level.first..@last_count_for(leap) + 1 - level.first] {
+    after[length - 1][at] = count.over_base_to(offset.used)
+  }
+
+  var counts: Row = copy after[length - 1]
+  for item in reverse 0..length - 1 {
+    var next = [0.0; lanes]
+    for lane in 0..lanes {
+      next[lane] = if lane == lanes - 1 { 0.0 } else { counts[lane + 1] }
+    }
+
+    for lane in 0..lanes {
+      counts[lane] = counts[lane].mul_add(F64(leap.begun) + lane_numbers[lane], next[lane])
+    }
+
+    after[item] = counts
+  }
+
+  var rest = offset.fraction * nudge, begun = leap.begun
+  for item, edit group in partition[leap.start..leap.end] {
+    per_group = after[item][begun - leap.begun]
+    group = min(begun, @most - 1)
+    if rest < F64(group) * per_group { group = to_int(rest / per_group) }
+    begun = max(begun, group + 1)
+
+    // A quotient that was rounded up to a whole number leaves the guess at that group's start.
+    rest = per_group.mul_add(-F64(group), rest)
+    if rest < 0.0 { rest = 0.0 }
+  }
 }

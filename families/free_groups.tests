@@ -1,19 +1,60 @@
+import random
 import ../tests/checks
+import ../tests/plain { nat }
 
-test "dropping columns changes no answer" (extra: u8, bounds: [u8; 2], seed: u32) {
-  size = 20 + Int(extra % 30)
+test "dropping levels changes no answer" (extra: u8, bounds: [u8; 2], seed: u32) {
+  size = 20 + Int(extra)
   [fewest, most] = bounds.map(bound => 1 + Int(bound) % size).sorted() else panic("two bounds")
-  whole = Table(size, fewest, most, default_table_bytes)
+  full = Table(size, fewest, most, default_table_bytes)
   thinned = Table(size, fewest, most, each(0, 5_000, 15_000))
-  expect whole.columns.all(column => not column.is_empty())
 
-  index = checks.some_index(whole.total(), seed)
-  partition = whole.unrank(index)
-  expect thinned.total() == whole.total()
+  index = checks.some_index(full.total, seed)
+  partition = full.unrank(index)
+  expect thinned.total == full.total
   expect thinned.unrank(index) == partition and thinned.rank(partition) == index
 }
 
-test "a table keeps what fits in its bytes, and always its first column" {
-  expect Table(60, 1, 60, 0).columns.count(column => not column.is_empty()) == 1
-  expect 10_000 < Table(60, 1, 60, 20_000).columns.sum(bytes_in) <= 20_000
+test "a table keeps what fits in its bytes, and always its whole levels" {
+  whole = Table(120, 1, 120, 0).levels
+  expect whole.size == whole_levels
+  expect 10_000 < Table(120, 1, 120, 20_000).levels.sum(bytes_in) - whole.sum(bytes_in) <= 20_000
+  expect Table(120, 1, 120, default_table_bytes).levels.size >= 120 / lanes
+}
+
+// A run of lowest or highest groups puts the index at the very edge of a choice.
+type Ending = mixed | lowest | highest
+
+test "partitions that are far from typical agree with a whole table" (
+  pick: u8,
+  eagerness: u8,
+  ending: Ending,
+  seed: u32,
+) {
+  size = 1 + Int(pick % 130)
+  var rng = random.new(seed), partition = List<Int>(), index = nat(0), begun = 0
+  fewest = some_bound(edit rng, 1, size)
+  most = size + fewest - some_bound(edit rng, fewest, size)
+  counts = plain.ways_to_finish(size, fewest, most)
+  run_start = rng.below(size)
+  for item in 0..size {
+    per_group = counts[size - 1 - item][begun]
+    group = match if item < run_start { Ending.mixed } else { ending } {
+      _ if per_group.is_zero() => begun
+      :mixed if rng.below(256) >= eagerness => rng.below(max(begun, 1))
+      :lowest => 0
+      else => min(begun, most - 1)
+    }
+
+    partition.push(group)
+    index = index.add(per_group.mul(nat(group)))
+    begun = max(begun, group + 1)
+  }
+
+  counted = Table(size, fewest, most, default_table_bytes)
+  expect counted.rank(partition) == index and counted.unrank(index) == partition
+}
+
+// Half the time there's no bound, which is the usual case.
+fn some_bound(edit rng: random.Rng, low: Int, high: Int) -> Int {
+  if rng.chance(0.5) { low } else { low + rng.below(high + 1 - low) }
 }

@@ -7,9 +7,8 @@
 //
 // There are only tiles near the terms that typical selections have. Any other term starts from
 // 1 / r!, and needs all r of its factors.
-import arrays
 import big { Nat }
-import ../counting/digits { Row, lanes, to_int }
+import ../counting/digits { Row, lane_numbers, lanes, to_int }
 import ../counting/factorials { Batched }
 import ../counting/words
 
@@ -152,8 +151,6 @@ inline fn Factors.dealt(self, first_word: Int, count: Int, per_word: Int) -> Row
 
   row
 }
-
-const lane_numbers: Row = arrays.filled_by(lane => F64(lane))
 
 // Returns the limbs of the tile that covers a term, which are empty if there's none.
 inline fn Tiles.tile(self, a: Size, r: Size) -> [u64] {
