@@ -122,6 +122,16 @@ pub inline fn Halves.of_product(row: Row, word: F64) -> Halves {
   halves
 }
 
+pub inline fn Halves.of_product_plus(row: Row, word: F64, added: Row) -> Halves {
+  var halves = Halves()
+  for lane in 0..lanes {
+    halves.high[lane] = row[lane].mul_add(word, added[lane]) + rounder
+    halves.low[lane] = row[lane].mul_add(word, rounder - halves.high[lane]) + added[lane]
+  }
+
+  halves
+}
+
 pub inline fn Halves.add_product(edit self, row: Row, word: F64) {
   for lane in 0..lanes {
     high = row[lane].mul_add(word, @high[lane])

@@ -37,7 +37,7 @@ pub type Landmarks { all: List<Landmark>, max_words: Int, size: Size }
 const max_blocks = 100
 
 pub fn block_words_for(choices: Size, total: Nat) -> Int {
-  max(4 * total.limbs.size.isqrt(), choices * choices.bit_width() / (60 * max_blocks))
+  max(5 * total.limbs.size.isqrt(), choices * choices.bit_width() / (60 * max_blocks))
 }
 
 pub fn Landmarks.new<C: Chooser>(
@@ -83,7 +83,7 @@ pub fn Landmarks.new<C: Chooser>(
     })
   }
 
-  Landmarks { all, max_words: 4 * block_words, size }
+  Landmarks { all, max_words: 3 * block_words, size }
 }
 
 inline fn sorted_factorials<C: Chooser>(chooser: C) -> Factorials {

@@ -5,7 +5,7 @@ import ./landmarks { Landmarks }
 import ./steps
 
 // With a shorter total, going step by step is quicker.
-const fewest_limbs_for_landmarks = 8
+const fewest_limbs_for_landmarks = 16
 
 // Every path makes `choices` choices from `start`, and writes down `length` numbers.
 pub type Paths<C: Chooser + Copy + Owned> {

@@ -181,17 +181,18 @@ pub simd fn Table.unrank(self, index: Nat) -> List<Int> {
   var rough = Rough.of(offset)
   placed = @place_items((leap, level) => {
     @guess(edit partition, rough, leap, level)
-    var begun = @add_earlier(edit offset, -1.0, partition, leap, level)
-    rough = Rough.of(offset.first_items(rough.used + 1))
+    edit rest = offset.first_items((rough.used + 1).round_up(lanes))
+    var begun = @add_earlier(edit rest, -1.0, partition, leap, level)
+    rough = Rough.of(rest)
 
     // If the guess was too high, it's nearly always just the last item that was.
     while rough.fraction < 0.0 {
-      _ = @add_earlier(edit offset, 1.0, partition, leap, level)
-      rough = Rough.of(offset)
+      _ = @add_earlier(edit rest, 1.0, partition, leap, level)
+      rough = Rough.of(rest)
       if partition[leap.end - 1] == 0 { return none }
       partition[leap.end - 1] -= 1
-      begun = @add_earlier(edit offset, -1.0, partition, leap, level)
-      rough = Rough.of(offset)
+      begun = @add_earlier(edit rest, -1.0, partition, leap, level)
+      rough = Rough.of(rest)
     }
 
     begun

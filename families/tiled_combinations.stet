@@ -40,7 +40,7 @@ pub type Tiles {
 // Returns the tiles for this shape, or none if they wouldn't be the quickest way.
 pub fn for_shape(size: Size, chosen: Size, total: Nat) -> Tiles? {
   // Beyond this, a float's guesses at the items would often be wrong.
-  if chosen < height or i128(size) * chosen > 1 << 42 { return none }
+  if chosen < 2 * height or i128(size) * chosen > 1 << 42 { return none }
   width = width_for(size, chosen, total, default_table_bytes)
   if size / chosen < min(width, chosen / 2) + height { return none }
   Tiles(size, chosen, width)

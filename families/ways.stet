@@ -42,12 +42,11 @@ pub fn Sweep.new(fewest: Size, most: Size) -> Sweep {
 
 // Starts from a level's counts for `first` to `last` groups.
 pub fn Level.sweep(self, fewest: Size, first: Size, last: Size) -> Sweep {
-  counts = List.filled_by(last + 1 - first, at => {
-    var count = digits.zero(@size + lanes)
-    count[..@size].copy_from(@counts.chunk(first + at - @first, @size))
-    count
-  })
-
+  used = @rough[first - @first..last + 1 - @first].map(rough => rough.used).max() else 0
+  counts = List.filled_by(
+    last + 1 - first,
+    at => with_room(@counts.chunk(first + at - @first, @size)[..used]),
+  )
   Sweep { fewest, left: @left, first, counts }
 }
 
@@ -67,11 +66,14 @@ pub simd fn Sweep.add_item(edit self, last: Size) {
 
   @counts.truncate(kept)
   if not is_full { return }
-  for edit count in @counts {
-    var longer = digits.zero(count.size + lanes)
-    longer[..count.size].copy_from(count)
-    count = longer
-  }
+  for edit count in @counts { count = with_room(count) }
+}
+
+// Returns a copy that fills whole rows, and has a 0 at its top.
+fn with_room(count: [F64]) -> List<F64> {
+  var longer = digits.zero((count.size + 1).round_up(lanes))
+  longer[..count.size].copy_from(count)
+  longer
 }
 
 inline fn multiply_and_add(edit number: [F64], word: F64, other: [F64]) {
@@ -79,8 +81,7 @@ inline fn multiply_and_add(edit number: [F64], word: F64, other: [F64]) {
 
   var carries = [0.0; lanes], at: Size = 0
   while at + lanes <= number.size {
-    var sum = Halves.of_product(row_at(number, at), word)
-    sum.add_product(row_at(other, at), 1.0)
+    sum = Halves.of_product_plus(row_at(number, at), word, row_at(other, at))
     set_row(edit number, at, sum.carried(edit carries))
     at += lanes
   }
