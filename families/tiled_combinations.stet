@@ -160,6 +160,11 @@ inline fn Tiles.tile(self, a: Size, r: Size) -> [u64] {
   strip.tiles.slice(at, at + limbs) else []
 }
 
+// Returns enough digits for any term in this r's strip.
+inline fn Tiles.size_for_strip(self, r: Size) -> Size {
+  digits.size_of_limbs(@strips[(r - 1) / height].inverse.size)
+}
+
 // Adds sign * C(a, r), which mustn't be 0. The sum has to be no larger than such a term can be.
 inline fn Tiles.add_term(self, edit sum: [F64], sign: F64, a: Size, r: Size, edit scratch: [F64]) {
   strip = @strips[(r - 1) / height]
@@ -188,7 +193,7 @@ inline fn Tiles.add_term(self, edit sum: [F64], sign: F64, a: Size, r: Size, edi
   }
 
   digits.tighten(edit term)
-  digits.add(edit sum[..digits.size_of_limbs(strip.inverse.size)], term, sign)
+  digits.add(edit sum[..@size_for_strip(r)], term, sign)
 }
 
 // Returns the number of selections that come after this one.
@@ -213,15 +218,18 @@ pub simd fn Tiles.count_later(self, selection: [Int]) -> Nat {
 // they're right.
 pub simd fn Tiles.with_later(self, later: Nat) -> List<Int>? {
   var rest = digits.from_limbs(later.limbs, size_for_terms(@size, @chosen))
-  var selection = List.filled_by(@chosen, at => @size - @chosen + at), used = rest.size
+  var selection = List.filled_by(@chosen, at => @size - @chosen + at)
   var scratch = digits.zero(rest.size), previous = @size
   for at, edit item in selection {
-    used = digits.used(rest[..min(used + 1, rest.size)])
+    r = @chosen - at
+    used = digits.used(rest[..@size_for_strip(min(r + 1, @chosen))])
     if used == 0 { break }
     if rest[used - 1] < 0.0 { return none }
-    r = @chosen - at
-    a = min(max(@guess_above(rest, used, r), r), previous - 1)
-    if a < r { return none }
+
+    // If an earlier guess was too low, more is left than any item could use up.
+    guess = max(@guess_above(rest, used, r), F64(r))
+    if guess >= F64(previous) { return none }
+    a = to_int(guess)
     @add_term(edit rest, -1.0, a, r, edit scratch)
     item = @size - 1 - a
     previous = a
@@ -230,8 +238,8 @@ pub simd fn Tiles.with_later(self, later: Nat) -> List<Int>? {
   if digits.used(rest) == 0 { selection } else { none }
 }
 
-// Guesses the largest `a` for which C(a, r) is at most the limit, whose digits end at `used`.
-inline fn Tiles.guess_above(self, limit: [F64], used: Size, r: Size) -> Int {
+// Estimates the `a` at which C(a, r) reaches the limit, whose digits end at `used`.
+inline fn Tiles.guess_above(self, limit: [F64], used: Size, r: Size) -> F64 {
   // Adding a half puts a small limit well away from any term that's equal to it.
   top = digits.near(limit, used) + (if used == 1 { 0.5 / digits.base } else { 0.0 })
   log = top.log2() + F64(used * digits.bits) + @logs[r]
@@ -243,5 +251,5 @@ inline fn Tiles.guess_above(self, limit: [F64], used: Size, r: Size) -> Int {
   middle = mean + (spread + second / (mean * mean)) / mean
 
   // A limit that's just under a term is common, since that's where a run of selections begins.
-  to_int(middle * (1.0 - 1.0 / F64(1 << 45)) + F64(r - 1) / 2.0)
+  middle * (1.0 - 1.0 / F64(1 << 45)) + F64(r - 1) / 2.0
 }

@@ -54,3 +54,14 @@ test "selections from a vast number of items are exact" (size: Size, pick: u8, s
 
   expect index.add(later) == last
 }
+
+// After the long gap, so few selections are left that a float can't tell item 1064 from 1065.
+test "a selection that's too close to call is still exact" {
+  selection: List<Int> = [
+    10, 83, 111, 142, 248, 254, 295, 362, 371, 422, 428, 680, 728, 826, 953, 1064, 2183, 2202, 2211,
+    2226, 2254, 2285, 2313, 2322, 2326, 2350, 2361, 2379, 2411, 2421, 2446, 2448, 2449, 2540, 2549,
+    2564, 2587, 2601, 2629, 2650, 2655,
+  ]
+  space = arrangements.selections(2_660, 41)
+  expect space.unrank(space.rank(selection)) == selection
+}
