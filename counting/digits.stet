@@ -11,7 +11,6 @@
 //
 // Whatever is carried out of the top is dropped. So in a list as long as `size_for` says, a result
 // that fits is right even if the numbers that led to it didn't.
-import arrays
 import big { Nat }
 
 pub const bits = 48
@@ -22,7 +21,7 @@ pub const max_word = 1 << 47
 
 pub type Row = [F64; lanes]
 
-pub const lane_numbers: Row = arrays.filled_by(lane => F64(lane))
+pub const lane_numbers: Row = [0.0, 1.0, 2.0, 3.0, 4.0, 5.0, 6.0, 7.0]
 
 // Floats near this one are `base` apart, so adding it rounds a number to a multiple of `base`.
 const rounder = 1.5 * F64(1 << 52) * base

@@ -51,7 +51,7 @@ pub fn Landmarks.new<C: Chooser>(
   var all = List<Landmark>(), count = copy total.limbs, left = choices
   var rng = random.new(0), typical = List.filled(length + 1, 0)
   while left > 0 {
-    before = Nat { limbs: count }
+    before = Nat.from_limbs(count)
     start = left
     factorials = sorted_factorials(chooser)
     var wholes = List<Int>()
@@ -70,7 +70,7 @@ pub fn Landmarks.new<C: Chooser>(
     count_twos = before.trailing_zeros() else panic("a count is 0")
     var unit = before.shr(count_twos).low_limbs(digits.limbs_for(size))
     twos = words.divide_by_odd(edit unit, wholes) - count_twos
-    used_bits = before.bit_length() - Nat { limbs: count }.bit_length()
+    used_bits = before.bit_length() - Nat.from_limbs(count).bit_length()
     all.push(Landmark {
       start,
       end: left,

@@ -2,7 +2,6 @@
 //
 // Weights count the items of a list, so they're far below 2^53, and an F64 holds them exactly.
 // That's the form in which long numbers are multiplied by them.
-import arrays
 
 const fan_bits = 3
 const fan = 1 << fan_bits
@@ -11,9 +10,13 @@ const fan = 1 << fan_bits
 type Node = [F64; fan]
 
 // For each child, a 1 for those that come after it.
-const later_children: [Node; fan] = arrays.filled_by(child => ones_after(child))
+const later_children = ones_after_each()
 
-fn ones_after(child: Int) -> Node { arrays.filled_by(other => F64(Int(other > child))) }
+fn ones_after_each() -> [Node; fan] {
+  var rows = [[0.0; fan]; fan]
+  for child, edit row in rows { row[child + 1..].fill(1.0) }
+  rows
+}
 
 type Shift = Int where 0 <= it < 60
 

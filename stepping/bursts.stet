@@ -1,6 +1,5 @@
 // A burst is a run of steps that's known in advance, so that none of them has to search for what to
 // change. Those searches end unpredictably, which costs far more than the changes do.
-import arrays
 
 pub const tail_size = 5
 
@@ -19,7 +18,11 @@ inline fn shape_of<T: Equal>(rising: [T]) -> Int {
 
 const shapes = 1 << (tail_size - 1)
 
-fn to_line(symbols: [Int]) -> Line { arrays.filled_by(at => u8(symbols[at])) }
+fn to_line(symbols: [Int]) -> Line {
+  var line: Line = [0; tail_size]
+  for at, symbol in symbols { line[at] = u8(symbol) }
+  line
+}
 
 // Returns the lines in which each symbol is from `lowest(symbols before it)` up to `end`, in order.
 fn lines_below(end: Int, lowest: fn([Int]) -> Int) -> List<Line> {

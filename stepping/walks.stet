@@ -1,6 +1,5 @@
 // Steps through the arrangements of a range.
 import big { Nat }
-import hint
 import ../counting/ranges { Range }
 import ../counting/words
 import ./bursts { Burst }
@@ -32,7 +31,6 @@ pub inline fn Walk.advance(edit self) -> Bool {
 }
 
 fn Walk.advance_and_plan(edit self) -> Bool {
-  hint.no_inline()
   low = @unplanned.first() else return false
   if @has_started { @stepper.advance(edit @current) }
   @has_started = true
