@@ -56,8 +56,11 @@ fn main() {
   try_space("4 kinds", even_kinds, 3_005, 243_789_345, 236_315_100)
   uneven_kinds = arrangements.orderings_with_repeats(List.filled_by(100, kind => kind))
   try_space("100 kinds", uneven_kinds, 9_359, 204_232_349, 833_886_434)
+  two_kinds = arrangements.orderings_with_repeats([9_000, 1_000])
+  try_space("2 kinds", two_kinds, 1_410, 155_349_879, 135_755_352)
 
   try_space("half", arrangements.selections(10_000, 5_000), 3_009, 2_413_012, 751_276_829)
+  try_space("400 in tiles", arrangements.selections(100_000, 400), 1_131, 237_281_735, 910_198_898)
   try_space("400", arrangements.selections(1_000_000_000, 400), 2_732, 843_431_030, 287_624_564)
   try_space("200", arrangements.selections(Size.largest(), 200), 2_997, 455_788_854, 202_230_125)
 
