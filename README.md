@@ -62,24 +62,33 @@ To read an index from text, use `Nat.parse_decimal(text, max_digits)`. Its defau
 ## Speed
 
 Long counts are updated by single-word multiplications and exact divisions, with as many factors in
-each pass as fit in a word. Twice the digits take about four times as long. A walk does one unrank,
-and after that only rewrites the end of its list. These times are from bench/main.stet, on one core
-of a 2.7 GHz Xeon.
+each pass as fit in a word. Most multiplications go eight digits at a time, by fused multiply-adds
+that lose nothing to rounding, so a target that has to emulate those will be much slower. A walk
+does one unrank, and after that only rewrites the end of its list. These times are from
+bench/main.stet, on one core of a 2.7 GHz Xeon with AVX-512.
 
 | Space | Digits | Making it | Rank | Unrank | A walk's step |
 |-|-:|-:|-:|-:|-:|
-| `orderings(1_000)` | 2,568 | 0.01 ms | 0.02 ms | 0.06 ms | 5 ns |
-| `orderings(30_000)` | 121,288 | 17 ms | 19 ms | 28 ms | 7 ns |
-| `orderings_with_repeats([1_250; 4])` | 3,005 | 0.3 ms | 0.4 ms | 0.5 ms | 7 ns |
-| `selections(10_000, 5_000)` | 3,009 | 0.5 ms | 0.8 ms | 1 ms | 6 ns |
-| `selections(1_000_000_000, 400)` | 2,732 | 0.06 ms | 2.4 ms | 2.6 ms | 3 ns |
-| `groupings([5; 300])` | 2,877 | 0.1 ms | 0.1 ms | 0.2 ms | 17 ns |
-| `partitions(1_000, 1, 1_000)` | 1,928 | 60 ms | 0.6 ms | 0.6 ms | 4 ns |
+| `orderings(1_000)` | 2,568 | 0.1 ms | 0.01 ms | 0.02 ms | 2 ns |
+| `orderings(30_000)` | 121,288 | 20 ms | 4.5 ms | 9 ms | 2 ns |
+| `orderings_with_repeats([1_250; 4])` | 3,005 | 0.6 ms | 0.06 ms | 0.11 ms | 2 ns |
+| `selections(10_000, 5_000)` | 3,009 | 1.4 ms | 0.12 ms | 0.18 ms | 2 ns |
+| `selections(100_000, 1_000)` | 2,431 | 30 ms | 0.5 ms | 0.6 ms | 2 ns |
+| `selections(1_000_000_000, 400)` | 2,732 | 0.07 ms | 1.4 ms | 1.4 ms | 2 ns |
+| `groupings([5; 300])` | 2,877 | 0.2 ms | 0.03 ms | 0.07 ms | 2 ns |
+| `partitions(1_000, 1, 1_000)` | 1,928 | 8 ms | 0.03 ms | 0.05 ms | 2 ns |
 
-`partitions` is the costly one, so make it once and share it. It keeps a table of up to 32 MiB, or
-one count for each item if that's more. With 4,000 items in any number of groups, it takes 2.5 s to
-make and 0.2 s to unrank. A size can be up to 2^56, and no call limits its work, so check
-one that comes from outside.
+bench/campaign.stet times a whole test campaign on ten spaces, in 2 to 3 s and 9 MB.
+
+**Make a space once, and share it.** It keeps the counts that typical arrangements need, and the
+times above are for those. One that's far from typical, such as the first or the last, takes 5 to 15
+times as long, except in `orderings`. In `partitions` it can take a hundred times as long or more,
+which is 2 to 4 ms with 1,000 items.
+
+`selections` may keep a table of about 4 MiB. `partitions` keeps up to 32 MiB, and about three more
+counts for each item. With 4,000 items in any number of groups, it takes 1 s to make and 0.2 s to
+unrank, in about 100 MB. A size can be up to 2^56, and no call limits its work, so check one that
+comes from outside.
 
 ## What's proved, and what's tested
 
@@ -93,7 +102,11 @@ Proved, for calls that return:
 Only tested: that `total` and `has` are right, that ranking and unranking are inverses and follow
 the order above, that a walk visits just its range, and `normalize`, `members` and `Kinds`. Small
 spaces are compared with a list of every arrangement, longer ones with plain counting formulas, and
-ten with thousands of digits with answers from a separate program.
+twelve with thousands of digits with answers from a separate program. The vector arithmetic is
+compared with `big`, and each shortcut with a plain way to the same answer.
+
+Checked on every call: where `unrank` guesses its choices from rounded counts, it subtracts exactly
+what they pass over, and only returns them if that uses up the index.
 
 Checked at run time, with a panic: a negative size or count, an empty group in `groupings`, no
 parts, a `part` that isn't below `parts`, a range that ends before it starts, and a number that
