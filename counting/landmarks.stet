@@ -215,7 +215,8 @@ inline fn Guide.position(edit self, choices_left: F64) -> F64 {
 const nudge = roughness / 2.0
 
 // Makes the choices that lead to the arrangement at `index`. It returns false if the path strays
-// too far from the landmarks, or if the index is so near the end of a choice that it seems past it.
+// too far from the landmarks, if it uses far more bits in a block than is typical, or if the index
+// is so near the end of a choice that it seems past it.
 //
 // The choices are only guessed from rounded numbers. But what they pass over is subtracted exactly,
 // so if nothing is left of the index, they're right.

@@ -4,8 +4,23 @@ import ../tests/checks
 import ../tests/plain { nat }
 import ./steps
 
+// Returns true if the end of some block uses many more bits than its guide keeps for it.
+fn outruns_guide<C: Chooser>(take chooser: C, marks: Landmarks, arrangement: [Int]) -> Bool {
+  for landmark in marks.all {
+    planned = 1.25 * F64(landmark.used_bits) / F64(landmark.start - landmark.end)
+    var excess = 0.0
+    for left in reverse landmark.end + 1..=landmark.start {
+      excess = max(excess + (F64(left) / chooser.follow(arrangement).weight).log2() - planned, 0.0)
+    }
+
+    if excess > 40.0 { return true }
+  }
+
+  false
+}
+
 // Tries a random index, and the two where a prefix of its arrangement begins. Only the one that's
-// just before that boundary may be too close to call.
+// just before that boundary may be too close to call, unless the guide runs out of digits.
 fn expect_as_steps<C: Chooser + Copy>(
   start: C,
   choices: Size,
@@ -35,7 +50,7 @@ fn expect_as_steps<C: Chooser + Copy>(
     if marks.unrank(start, tried, edit found) {
       expect found[..length] == expected[..length]
     } else {
-      expect tried == before
+      expect tried == before or outruns_guide(start, marks, expected[..length])
     }
   }
 }
@@ -65,4 +80,9 @@ test "a path that's far from typical is left to the steps" {
   var selection = List.filled_by(301, item => item)
   expect marks.rank(Selector(600, 300), selection[..300]) is none
   expect not marks.unrank(Selector(600, 300), nat(0), edit selection)
+}
+
+// This boundary's selection uses all 277 bits in a block where the typical one uses 117.
+test "a guide that runs out of digits gives no wrong answer" {
+  expect_as_steps(Selector(527, 64), 527, 64, plain.binomial(527, 64), 32)
 }
