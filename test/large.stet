@@ -1,7 +1,6 @@
 // Tries every family on totals with thousands of digits.
 //
-// The expected numbers came from a separate program in Python, which made one choice at a time with
-// Python's own big integers. They're kept modulo a prime, to be short.
+// The expected numbers come from large_numbers.py. They're kept modulo a prime, to be short.
 import arrangements { Range, Space }
 import big { Nat }
 
