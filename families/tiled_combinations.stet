@@ -39,8 +39,10 @@ pub type Tiles {
 
 // Returns the tiles for this shape, or none if they wouldn't be the quickest way.
 pub fn for_shape(size: Size, chosen: Size, total: Nat) -> Tiles? {
+  if chosen < 2 * height or chosen > size { return none }
+
   // Beyond this, a float's guesses at the items would often be wrong.
-  if chosen < 2 * height or i128(size) * chosen > 1 << 42 { return none }
+  if i128(size) * chosen > 1 << 42 { return none }
   width = width_for(size, chosen, total, default_table_bytes)
   if size / chosen < min(width, chosen / 2) + height { return none }
   Tiles(size, chosen, width)

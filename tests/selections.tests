@@ -65,3 +65,9 @@ test "a selection that's too close to call is still exact" {
   space = arrangements.selections(2_660, 41)
   expect space.unrank(space.rank(selection)) == selection
 }
+
+test "choosing far more items than there are is answered at once" {
+  space = arrangements.selections(each(0, 1, 3), each(1 << 40, Size.largest()))
+  expect space.total == nat(0) and not space.has([0])
+  expect space.unrank(nat(0)) fails arrangements.IndexOutOfRange {}
+}
