@@ -2,6 +2,7 @@ import ../families/bags { Bag }
 import ../families/dense_combinations { Selector }
 import ../tests/checks
 import ../tests/plain { nat }
+import ./choices { Choice }
 import ./steps
 
 // Returns true if the end of some block uses many more bits than its guide keeps for it.
@@ -85,4 +86,44 @@ test "a path that's far from typical is left to the steps" {
 // This boundary's selection uses all 277 bits in a block where the typical one uses 117.
 test "a guide that runs out of digits gives no wrong answer" {
   expect_as_steps(Selector(527, 64), 527, 64, plain.binomial(527, 64), 32)
+}
+
+// Chooses as a Selector does, but takes the wrong turn when `slip` items are left, if there is one.
+type Careless { selector: Selector, left: Int, slip: Int }
+
+Careless is Chooser {
+  fn choose(edit self, part: Int, edit selection: [Int]) -> Choice {
+    @left -= 1
+    if @left + 1 != @slip { return @selector.choose(part, edit selection) }
+    var rehearsal = copy @selector
+    is_first = rehearsal.choose(part, edit selection).below == 0.0
+    @selector.choose(if is_first { @left } else { 0 }, edit selection)
+  }
+
+  fn guess(edit self, _position: F64, _end: Size, edit _selection: [Int], _made: fn(Choice)) {}
+
+  fn follow(edit self, selection: [Int]) -> Choice { @selector.follow(selection) }
+
+  fn factorials(self) -> Factorials { @selector.factorials() }
+}
+
+// A wrong turn near the end can leave every later position in range, so only the last check sees
+// it.
+test "a wrong guess is never returned" (seed: u32) {
+  (start, total) = (Selector(200, 100), plain.binomial(200, 100))
+  marks = Landmarks { ..Landmarks(start, 200, 100, total, 4), max_words: Int.max_value() }
+  for slip in 1..=12 {
+    index = checks.some_index(total, Int(seed) + slip)
+    var expected = List.filled(101, 0), found = copy expected
+    steps.unrank(start, 200, total, index, edit expected)
+    if marks.unrank(Careless { selector: start, left: 200, slip }, index, edit found) {
+      expect found[..100] == expected[..100]
+    }
+  }
+}
+
+test "the total itself isn't taken for the last index" {
+  (start, total) = (Selector(40, 20), plain.binomial(40, 20))
+  var selection = List.filled(21, 0)
+  expect not Landmarks(start, 40, 20, total, 4).unrank(start, total, edit selection)
 }

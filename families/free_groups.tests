@@ -1,4 +1,6 @@
 import random
+import sim
+import tasks
 import ../tests/checks
 import ../tests/plain { nat }
 
@@ -57,4 +59,16 @@ test "partitions that are far from typical agree with a whole table" (
 // Half the time there's no bound, which is the usual case.
 fn some_bound(edit rng: random.Rng, low: Int, high: Int) -> Int {
   if rng.chance(0.5) { low } else { low + rng.below(high + 1 - low) }
+}
+
+// Counts that seem too large make the guesses too low, which leaves some of the index over.
+test "a guess that's too low is never returned" {
+  sim.allow_panics(1)
+  var counted = Table(30, each(1, 3), each(3, 30), default_table_bytes)
+  for edit level in counted.levels {
+    for edit count in level.rough { count.fraction *= 2.0 }
+  }
+
+  index = checks.some_index(counted.total, each(0..5))
+  expect tasks.isolated(() => counted.unrank(index)) fails tasks.StopReport { .. }
 }

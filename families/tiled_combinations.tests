@@ -45,3 +45,11 @@ test "typical indexes are seldom too close to call" {
     expect tiles.with_later(checks.some_index(total, seed)) is not none
   }
 }
+
+// A wrong last item has no later guess to give it away, so only the last check sees it.
+test "a wrong guess is never returned" (seed: u32) {
+  later = checks.some_index(plain.binomial(10_000, 40), seed)
+  var tiles = Tiles(10_000, 40, 16)
+  tiles.logs[each(1, 2, 20, 40)] += each(-1.0, -0.01, 0.01, 1.0)
+  if tiles.with_later(later) is some(found) { expect plain_later(10_000, found) == later }
+}
