@@ -9,6 +9,9 @@
 // digit's size is at most 2^47 + 64, and a *loose* one's at most 2^50. Digits are tight unless a
 // function says otherwise.
 //
+// A product beyond those bounds would be rounded, and give a wrong answer with no other sign. So
+// each word is tested as it's used, and so are the digits in a sum of products.
+//
 // Whatever is carried out of the top is dropped. So in a list as long as `size_for` says, a result
 // that fits is right even if the numbers that led to it didn't.
 import big { Nat }
@@ -18,6 +21,11 @@ pub const base = F64(1 << bits)
 pub const lanes = 8
 const limbs_in_row = lanes * bits / 64
 pub const max_word = 1 << 47
+
+const max_tight = F64(max_word + 64)
+
+// A loose digit times one of these leaves loose digits. A tight digit can serve as one.
+pub type Word = F64 where it.abs() <= max_tight
 
 pub type Row = [F64; lanes]
 
@@ -29,6 +37,11 @@ const rounder = 1.5 * F64(1 << 52) * base
 // The high halves of this many products stay within reach of `rounder`, and a digit's whole sum
 // stays below 2^53.
 const max_products = 30
+
+// Counting has no early exit, so it runs in vectors.
+pub simd fn is_tight(number: [F64]) -> Bool {
+  number.count(digit => digit.abs() <= max_tight) == number.size
+}
 
 // Returns how many digits a number of this many bits needs. With two bits to spare, only one number
 // of tight digits has the right remainder.
@@ -111,7 +124,7 @@ inline fn Halves.of(row: Row) -> Halves {
   halves
 }
 
-pub inline fn Halves.of_product(row: Row, word: F64) -> Halves {
+pub inline fn Halves.of_product(row: Row, word: Word) -> Halves {
   var halves = Halves()
   for lane in 0..lanes {
     halves.high[lane] = row[lane].mul_add(word, rounder)
@@ -121,7 +134,7 @@ pub inline fn Halves.of_product(row: Row, word: F64) -> Halves {
   halves
 }
 
-pub inline fn Halves.of_product_plus(row: Row, word: F64, added: Row) -> Halves {
+pub inline fn Halves.of_product_plus(row: Row, word: Word, added: Row) -> Halves {
   var halves = Halves()
   for lane in 0..lanes {
     halves.high[lane] = row[lane].mul_add(word, added[lane]) + rounder
@@ -131,7 +144,10 @@ pub inline fn Halves.of_product_plus(row: Row, word: F64, added: Row) -> Halves 
   halves
 }
 
-pub inline fn Halves.add_product(edit self, row: Row, word: F64) {
+pub inline fn Halves.add_product(edit self, row: Row, word: Word) { @add_tested(row, word) }
+
+// For a long sum, whose words are quicker to test all at once beforehand.
+inline fn Halves.add_tested(edit self, row: Row, word: F64) {
   for lane in 0..lanes {
     high = row[lane].mul_add(word, @high[lane])
     @low[lane] += row[lane].mul_add(word, @high[lane] - high)
@@ -278,14 +294,14 @@ inline fn Carries.add(edit self, edit sum: [F64], at: Int, products: Halves) {
 // Adds each word times its own number, in one pass. The numbers are end to end, and each has `size`
 // digits.
 pub inline fn add_multiples(edit sum: [F64], numbers: [F64], size: Size, words: [F64]) {
-  require words.size <= max_products
+  require words.size <= max_products, words.all(word => word.abs() <= max_tight)
 
   var carries = Carries(), at: Size = 0
   while at + lanes <= sum.size {
     var products = Halves(), from = at
     if at < size {
       for word in words {
-        products.add_product(row_at(numbers, from), word)
+        products.add_tested(row_at(numbers, from), word)
         from += size
       }
     }
@@ -311,6 +327,8 @@ pub inline fn Padded.number(self) -> edit [F64] { @all[lanes..@all.size - lanes]
 // The product's lowest `skipped` digits aren't worked out, and the sum starts above them. What they
 // would have carried is lost, which is less than short.size * base.
 pub fn add_product(edit sum: [F64], long: Padded, short: [F64], skipped: Int = 0) {
+  require is_tight(long.all), is_tight(short)
+
   lowest = short.find_where(digit => digit != 0.0) else return
   end = min(used(short), skipped + sum.size)
   for first in lowest..end by max_products {
@@ -323,6 +341,8 @@ type Shift = Int where -Size.largest() <= it <= Size.largest()
 
 // Adds long * short * base^shift.
 simd fn add_shifted(edit sum: [F64], padded: [F64], short: [F64], shift: Shift) {
+  require short.size <= max_products
+
   var carries = Carries(), at: Size = max(shift, 0) / lanes * lanes
   while at + lanes <= sum.size {
     // Two sums are kept, since each product has to wait for the one before it in its sum.
@@ -334,12 +354,12 @@ simd fn add_shifted(edit sum: [F64], padded: [F64], short: [F64], shift: Shift) 
       window = padded[at - shift + lanes + 1 - end..][..words.size + lanes - 1]
       var from: Size = 0
       while from + 1 < words.size {
-        even.add_product(row_at(window, from), words[words.size - 1 - from])
-        odd.add_product(row_at(window, from + 1), words[words.size - 2 - from])
+        even.add_tested(row_at(window, from), words[words.size - 1 - from])
+        odd.add_tested(row_at(window, from + 1), words[words.size - 2 - from])
         from += 2
       }
 
-      if from < words.size { even.add_product(row_at(window, from), words[0]) }
+      if from < words.size { even.add_tested(row_at(window, from), words[0]) }
     }
 
     for lane in 0..lanes {

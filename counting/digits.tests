@@ -1,5 +1,7 @@
 import big { Integer }
 import random
+import sim
+import tasks
 
 // Reads the digits without the module's help.
 fn value(number: [F64]) -> Integer {
@@ -81,4 +83,51 @@ test "skipping a product's low digits loses only their carry" (
   add_product(edit sum, long, short, skipped % 90)
   expected = value(long.number()).mul(value(short)).shr(bits * Int(skipped % 90))
   expect (try value(sum).sub(expected).to_int()).abs() < short.size << bits
+}
+
+test "the loosest digits stay loose, and exact" (sign: Bool, word_sign: Bool, seed: u32) {
+  var rng = random.new(seed)
+  start = List.filled_by(16, _ => F64((loose - rng.below(3)) * (if sign { 1 } else { -1 })))
+  word = F64((tight - rng.below(3)) * (if word_sign { 1 } else { -1 }))
+  var number = copy start
+  multiply(edit number, word)
+  expect_value(number, value(start).mul(value([word])), loose)
+
+  number = copy start
+  add(edit number, start, 1.0)
+  expect_value(number, value(start).mul_int(2), tight)
+}
+
+test "add_multiples is exact, with as many products as it allows" (styles: [Style; 3], seed: u32) {
+  var sum = some_digits(24, styles[0], seed)
+  numbers = some_digits(16 * max_products, styles[1], seed ^ 1)
+  words = some_digits(max_products, styles[2], seed ^ 2)
+  var expected = value(sum)
+  for at, word in words {
+    expected = expected.add(value(numbers.chunk(at, 16)).mul(value([word])))
+  }
+
+  add_multiples(edit sum, numbers, 16, words)
+  expect_value(sum, expected, tight)
+}
+
+// Gives a call one number that's just beyond its bound.
+fn overstep(call: Int, large: F64) {
+  var number = zero(lanes), long = Padded()
+  long.reset(lanes)
+  if call == 4 { long.number()[3] = large }
+  match call {
+    0 => multiply(edit number, large)
+    1 => multiply_by_all(edit number, [1.0, large])
+    2 => add_multiples(edit number, zero(lanes), lanes, [large])
+    3 => add_product(edit number, long, [1.0, large])
+    else => add_product(edit number, long, [1.0])
+  }
+}
+
+test "a product that might be rounded is refused" {
+  sim.allow_panics(1)
+  (call, sign) = (each(0..5), each(1.0, -1.0))
+  overstep(call, sign * F64(tight))
+  expect tasks.isolated(() => overstep(call, sign * F64(tight + 1))) fails tasks.StopReport { .. }
 }

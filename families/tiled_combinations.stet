@@ -36,6 +36,7 @@ pub type Tiles {
   strips: List<Strip>,
   logs: List<F64>,
 }
+  claim 1 <= @per_word and @per_word * @size.bit_width() + @chosen.bit_width() < digits.bits
 
 // Returns the tiles for this shape, or none if they wouldn't be the quickest way.
 pub fn for_shape(size: Size, chosen: Size, total: Nat) -> Tiles? {
@@ -73,6 +74,8 @@ fn size_for_terms(a: Size, r: Size) -> Size {
 }
 
 pub fn Tiles.new(size: Size, chosen: Size, width: Size) -> Tiles {
+  proved require 1 <= size and size.bit_width() + chosen.bit_width() < digits.bits
+
   var strips = List<Strip>(), logs: List<F64> = [0.0]
   var inverse = Nat.from_u64(1).low_limbs(digits.limbs_for(size_for_terms(size, chosen)))
   for bottom in 1..=chosen by height {

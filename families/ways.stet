@@ -25,6 +25,7 @@ pub inline fn Rough.over_base_to(self, place: Int) -> F64 {
 // Has ways(left, j) for each j from `first`. They're end to end in `counts`, with `size` digits
 // each.
 pub data Level { left: Size, first: Size, size: Size, counts: List<F64>, rough: List<Rough> }
+  where digits.is_tight(counts)
 
 // A level that's being worked on. Its counts are loose, and the top digit of each is 0.
 pub type Sweep {

@@ -23,6 +23,8 @@ fn exact_quotient(a: Nat, b: Nat) -> Nat {
 }
 
 fn falling_product(top: Int, factors: Int) -> Nat {
+  decreases max(factors, 0)
+
   if factors > top { return nat(0) }
   if factors <= 1 {
     return nat(if factors == 0 { 1 } else { top })
