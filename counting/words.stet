@@ -2,6 +2,14 @@
 //
 // A long number is a list of 64-bit limbs with the lowest first, as in a big.Nat, but it may have
 // zeros at the top.
+import big { limbs_value }
+
+part proofs/words
+
+// The weight of the limb at this position, which is 2^(64 at).
+pub spec fn place(at: Int) -> Int { big.place_value(2 * at) }
+
+pub spec fn is_trimmed(number: [u64]) -> Bool { number.size == 0 or number[number.size - 1] != 0 }
 
 // Two bits of the word are left free, so that `is_product_less` can work in an i128.
 pub const max_word = 1 << 62
@@ -31,14 +39,22 @@ pub inline fn falling_batch(top: Factor) -> (Factor, Word) {
 
 // Returns the low and high limbs of a * b + c.
 pub inline fn wide_mul_add(a: u64, b: u64, c: u64) -> (u64, u64) {
+  claim result.0 + result.1 * (1 << 64) == a * b + c
+
   low = a *% b +% c
   (low, a.mul_high(b) +% u64(low < c))
 }
 
 pub type Direction = add | subtract
 
+pub spec fn Direction.signed(self, amount: Int) -> Int {
+  if self is :add { amount } else { -amount }
+}
+
 // Adds or subtracts a * b + carry, and returns what's carried to, or borrowed from, the next limb.
 inline fn add_to_limb(edit limb: u64, a: u64, b: u64, carry: u64, direction: Direction) -> u64 {
+  claim limb + direction.signed(result * (1 << 64)) == old limb + direction.signed(a * b + carry)
+
   (low, high) = wide_mul_add(a, b, carry)
   before = limb
   match direction {
@@ -55,7 +71,15 @@ inline fn add_to_limb(edit limb: u64, a: u64, b: u64, carry: u64, direction: Dir
 
 // Removes the zeros at the top.
 pub fn trim(edit number: List<u64>) {
-  while number.last() == 0 { number.pop() }
+  claim limbs_value(number) == limbs_value(old number) and is_trimmed(number)
+  claim number.size <= old number.size
+
+  while number.last() == 0 {
+    invariant limbs_value(number) == limbs_value(old number)
+
+    proof big.prefix_value_step(number, number.size - 1)
+    number.pop()
+  }
 }
 
 // Returns the highest 63 bits of the number, after passing over `shift` bits at its top.
@@ -68,14 +92,30 @@ pub fn top_bits(number: [u64], shift: Int) -> u64 {
 
 // Sets number to number * factor + addend.
 pub fn mul_add(edit number: List<u64>, factor: Factor, addend: Word) {
+  claim limbs_value(number) == limbs_value(old number) * factor + addend
+
   carry = mul_add_limbs(edit number, factor, addend)
+  proof big.value_after_push(number, carry)
   if carry != 0 { number.push(carry) }
 }
 
 // Like mul_add, but it returns what doesn't fit in the limbs.
 pub inline fn mul_add_limbs(edit limbs: [u64], factor: Factor, addend: Word) -> u64 {
+  claim limbs_value(limbs) + result * place(limbs.size) == limbs_value(old limbs) * factor + addend
+
   var carry = u64(addend)
-  for edit limb in limbs { (limb, carry) = wide_mul_add(limb, u64(factor), carry) }
+  for at in 0..limbs.size {
+    invariant limbs[at..] == (old limbs)[at..]
+    invariant limbs_value(limbs[..at]) + carry * place(at)
+      == limbs_value((old limbs)[..at]) * factor + addend
+
+    spec before = limbs
+    (limbs[at], carry) = wide_mul_add(limbs[at], u64(factor), carry)
+    proof next_place(old limbs, at)
+    proof next_place(limbs, at)
+    prove limbs[..at] == before[..at]
+  }
+
   carry
 }
 
@@ -126,7 +166,11 @@ inline fn shifted_limb(number: [u64], at: Size, shift: Int) -> u64 {
 
 // Adds other * factor to number.
 pub fn add_multiple(edit number: List<u64>, other: [u64], factor: Word) {
+  claim limbs_value(number) == limbs_value(old number) + limbs_value(other) * factor
+
   number.grow_to(max(number.size, other.size) + 1, 0)
+  proof zeros_on_top(number, old number.size)
+  prove number[..old number.size] == old number
   accumulate(edit number, other, factor, :add)
   trim(edit number)
 }
@@ -134,6 +178,9 @@ pub fn add_multiple(edit number: List<u64>, other: [u64], factor: Word) {
 // Subtracts other * factor from number, which has to be at least that large. `other` mustn't have
 // zeros at its top.
 pub fn subtract_multiple(edit number: List<u64>, other: [u64], factor: Word) {
+  claim limbs_value(number) == limbs_value(old number) - limbs_value(other) * factor
+  claim factor == 0 or is_trimmed(number)
+
   if factor == 0 { return }
   accumulate(edit number, other, factor, :subtract)
   trim(edit number)
@@ -141,15 +188,29 @@ pub fn subtract_multiple(edit number: List<u64>, other: [u64], factor: Word) {
 
 inline fn accumulate(edit number: [u64], other: [u64], factor: Word, direction: Direction) {
   require other.size <= number.size
+  claim limbs_value(number)
+    == limbs_value(old number) + direction.signed(limbs_value(other) * factor)
 
   var carry: u64 = 0
   for at, limb in other {
+    invariant limbs_value(number) + direction.signed(carry * place(at))
+      == limbs_value(old number) + direction.signed(limbs_value(other[..at]) * factor)
+
+    spec before = number
     carry = add_to_limb(edit number[at], limb, u64(factor), carry, direction)
+    proof next_place(other, at)
+    proof big.value_after_store(before, at, number[at])
   }
 
   var at = other.size
   while carry != 0 {
+    invariant limbs_value(number) + direction.signed(carry * place(at))
+      == limbs_value(old number) + direction.signed(limbs_value(other) * factor)
+
+    spec before = number
     carry = add_to_limb(edit number[at], 0, 0, carry, direction)
+    proof next_place(number, at)
+    proof big.value_after_store(before, at, number[at])
     at += 1
   }
 }
@@ -200,14 +261,25 @@ pub inline fn rescale(
 // Returns true if a * a_factor < b * b_factor. It reads from the top, and unless the two are very
 // close, it stops after a limb or two.
 pub fn is_product_less(a: [u64], a_factor: Word, b: [u64], b_factor: Word) -> Bool {
+  claim result == (limbs_value(a) * a_factor < limbs_value(b) * b_factor)
+
   var difference: i128 = 0
   for at in reverse 0..max(a.size, b.size) {
+    invariant -max_word < difference < max_word
+    invariant difference == above(a, at) * a_factor - above(b, at) * b_factor
+
+    proof next_above(a, at)
+    proof next_above(b, at)
     a_part = i128(a.get(at) else 0) * a_factor
     b_part = i128(b.get(at) else 0) * b_factor
     difference = difference * (1 << 64) + a_part - b_part
 
     // The lower limbs are worth less than one factor here, so they can't make up a larger gap.
-    if difference.abs() >= max_word { break }
+    if difference.abs() >= max_word {
+      proof tops_decide(a, a_factor, b, b_factor, at)
+      proof tops_decide(b, b_factor, a, a_factor, at)
+      break
+    }
   }
 
   difference < 0
