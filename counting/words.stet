@@ -4,7 +4,7 @@
 // zeros at the top.
 import big { limbs_value }
 
-part proofs/words
+part proofs/words, proofs/division
 
 // The weight of the limb at this position, which is 2^(64 at).
 pub spec fn place(at: Int) -> Int { big.place_value(2 * at) }
@@ -124,44 +124,121 @@ pub inline fn mul_add_limbs(edit limbs: [u64], factor: Factor, addend: Word) -> 
 // 2^(64 n). So q times some factor is right whenever the true answer is a whole number of n limbs,
 // even if the division alone would leave a remainder.
 type OddDivision { odd: u64, inverse: u64, borrow: u64 = 0 }
+  claim @odd *% @inverse == 1
 
 inline fn OddDivision.new(odd: u64) -> OddDivision {
+  proved require odd % 2 == 1
+  claim result.odd == odd and result.borrow == 0
+
   // This start is right in its low 5 bits, and each round of Newton's method doubles that.
   var inverse = (odd *% 3) ^ 2
-  for _ in 0..4 { inverse = inverse *% (2 -% odd *% inverse) }
+  proof newton_starts(odd, inverse)
+  for round in 0..4 {
+    invariant is_inverse(odd, inverse, round)
+
+    proof newton_doubles(odd, inverse, round)
+    inverse = inverse *% (2 -% odd *% inverse)
+  }
+
   OddDivision { odd, inverse }
 }
 
 inline fn OddDivision.next_limb(edit self, limb: u64) -> u64 {
+  claim result * @odd + old @borrow == limb + @borrow * (1 << 64)
+  claim @odd == old @odd
+
   quotient = (limb -% @borrow) *% @inverse
+  proof inverse_undoes(@odd, @inverse, limb -% @borrow)
   @borrow = quotient.mul_high(@odd) +% u64(limb < @borrow)
   quotient
+}
+
+pub spec fn product_of(factors: [Int]) -> Int {
+  last = factors.last() else return 1
+  product_of(factors[..factors.size - 1]) * last
+}
+
+// The same, without the factors' twos.
+pub spec fn odd_product(factors: [Int]) -> Int {
+  last = factors.last() else return 1
+  odd_product(factors[..factors.size - 1]) * odd_factor(last)
+}
+
+pub spec fn odd_factor(factor: Int) -> Int {
+  if 1 <= factor <= max_word { factor >> factor.trailing_zeros() } else { 1 }
 }
 
 // Divides the number by each divisor's odd part, as OddDivision does, and returns how many twos
 // that leaves. One division's limbs wait for each other, so a pass does three divisions side by
 // side.
 pub fn divide_by_odd(edit number: [u64], divisors: [Int]) -> Int {
+  claim (limbs_value(number) * odd_product(divisors) - limbs_value(old number)) % place(number.size)
+    == 0
+  claim if divisors.all(divisor => 1 <= divisor <= max_word) {
+    odd_product(divisors) * two_to(result) == product_of(divisors)
+  } by {
+    twos_make_up_product(divisors)
+  }
+
   for at in 0..divisors.size by 3 {
+    invariant (limbs_value(number) * odd_product(divisors[..at]) - limbs_value(old number))
+        % place(number.size)
+      == 0
+
     var first = OddDivision(odd_part(divisors[at]))
     var second = OddDivision(odd_part(divisors.get(at + 1) else 1))
     var third = OddDivision(odd_part(divisors.get(at + 2) else 1))
-    for edit limb in number {
-      limb = third.next_limb(second.next_limb(first.next_limb(limb)))
+    spec start = number
+    spec a = Int(first.odd)
+    spec b = Int(second.odd)
+    spec c = Int(third.odd)
+    for limb in 0..number.size {
+      invariant first.odd == a and second.odd == b and third.odd == c
+      invariant number[limb..] == start[limb..]
+      invariant limbs_value(number[..limb]) * (a * b * c)
+        == limbs_value(start[..limb])
+          + (first.borrow + a * second.borrow + a * b * third.borrow) * place(limb)
+
+      spec before = number
+      spec borrowed = first.borrow + a * second.borrow + a * b * third.borrow
+      number[limb] = third.next_limb(second.next_limb(first.next_limb(number[limb])))
+      prove number[limb] * (a * b * c) + borrowed
+        == start[limb] + (first.borrow + a * second.borrow + a * b * third.borrow) * (1 << 64)
+      proof next_place(start, limb)
+      proof next_place(number, limb)
+      prove number[..limb] == before[..limb]
     }
+
+    proof three_more(divisors, at, a, b, c)
+    proof divisions_join(
+      limbs_value(old number),
+      limbs_value(start),
+      limbs_value(number),
+      odd_product(divisors[..at]),
+      a * b * c,
+      first.borrow + a * second.borrow + a * b * third.borrow,
+      place(number.size),
+    )
   }
 
   divisors.sum(divisor => divisor.trailing_zeros())
 }
 
-inline fn odd_part(factor: Factor) -> u64 { u64(factor >> factor.trailing_zeros()) }
+inline fn odd_part(factor: Factor) -> u64 {
+  claim result % 2 == 1 and result == odd_factor(factor)
+
+  u64(factor >> factor.trailing_zeros())
+}
 
 // Returns one limb of number >> shift.
 inline fn shifted_limb(number: [u64], at: Size, shift: Int) -> u64 {
   require at < number.size, 0 <= shift < 64
+  claim result * two_to(shift) + low_bits(number, at, shift)
+    == number[at] + low_bits(number, at + 1, shift) * (1 << 64)
 
-  above = if at + 1 < number.size { number[at + 1] } else { 0 }
-  (number[at] >> shift) | ((above <<% 1) <<% (63 - shift))
+  next = if at + 1 < number.size { number[at + 1] } else { 0 }
+  proof shift_joins(number[at], next, shift)
+  (number[at] >> shift) | ((next <<% 1) <<% (63 - shift))
 }
 
 // Adds other * factor to number.
@@ -217,15 +294,45 @@ inline fn accumulate(edit number: [u64], other: [u64], factor: Word, direction: 
 
 // Sets number to number * factor / divisor, which has to be a whole number.
 pub fn scale(edit number: List<u64>, factor: Factor, divisor: Factor) {
+  claim if limbs_value(old number) * factor % divisor == 0 {
+    limbs_value(number) == limbs_value(old number) * factor / divisor
+  }
+
+  claim is_trimmed(number)
+
   // Once the common twos are gone, any that the divisor still has must divide the number.
   common_twos = (factor | divisor).trailing_zeros()
   by = u64(factor >> common_twos)
   shift = divisor.trailing_zeros() - common_twos
   var division = OddDivision(odd_part(divisor)), carry: u64 = 0
+  proof big.value_after_push(number, 0)
   number.push(0)
+  spec start = number
+  spec var units = 0
   for at in 0..number.size {
-    unit = division.next_limb(shifted_limb(number, at, shift))
+    invariant number[at..] == start[at..] and division.odd == odd_part(divisor)
+    invariant has_divided(start, at, shift, division.odd, division.borrow, units)
+    invariant limbs_value(number[..at]) + carry * place(at) == units * by
+
+    spec before = number
+    spec borrow = division.borrow
+    shifted = shifted_limb(number, at, shift)
+    unit = division.next_limb(shifted)
     (number[at], carry) = wide_mul_add(unit, by, carry)
+    proof divides_next(
+      start, at, shift, division.odd, borrow, units, shifted, unit, division.borrow,
+    )
+    spec units += unit * place(at)
+    proof next_place(number, at)
+    prove number[..at] == before[..at]
+  }
+
+  prove if limbs_value(start) * factor % divisor == 0 {
+    limbs_value(number) == limbs_value(start) * factor / divisor
+  } by {
+    quotients_are_exact(start, factor, 0, divisor, division.odd, division.borrow, units)
+    spare_limb_is_enough(old number, factor, divisor)
+    limbs_are(number, carry, units * by, limbs_value(start) * factor / divisor)
   }
 
   trim(edit number)
@@ -242,6 +349,12 @@ pub inline fn rescale(
   direction: Direction,
 ) {
   require count.size == index.size
+  spec whole = limbs_value(old count)
+  spec is_exact = whole * count_factor % divisor == 0 and whole * index_factor % divisor == 0
+  spec new_count = whole * count_factor / divisor
+  spec new_index = limbs_value(old index) + direction.signed(whole * index_factor / divisor)
+  claim if is_exact and 0 <= new_count < place(count.size) { limbs_value(count) == new_count }
+  claim if is_exact and 0 <= new_index < place(count.size) { limbs_value(index) == new_index }
 
   // Once the common twos are gone, any that the divisor still has must divide count.
   common_twos = (count_factor | index_factor | divisor).trailing_zeros()
@@ -251,10 +364,56 @@ pub inline fn rescale(
   var division = OddDivision(odd_part(divisor))
 
   var count_carry: u64 = 0, index_carry: u64 = 0
+  spec var units = 0
   for at in 0..count.size {
-    unit = division.next_limb(shifted_limb(count, at, shift))
+    invariant count[at..] == (old count)[at..] and division.odd == odd_part(divisor)
+    invariant has_divided(old count, at, shift, division.odd, division.borrow, units)
+    invariant limbs_value(count[..at]) + count_carry * place(at) == units * count_by
+    invariant limbs_value(index) + direction.signed(index_carry * place(at))
+      == limbs_value(old index) + direction.signed(units * index_by)
+
+    spec count_before = count
+    spec index_before = index
+    spec borrow = division.borrow
+    shifted = shifted_limb(count, at, shift)
+    unit = division.next_limb(shifted)
     (count[at], count_carry) = wide_mul_add(unit, count_by, count_carry)
     index_carry = add_to_limb(edit index[at], unit, index_by, index_carry, direction)
+    proof divides_next(
+      old count,
+      at,
+      shift,
+      division.odd,
+      borrow,
+      units,
+      shifted,
+      unit,
+      division.borrow,
+    )
+    spec units += unit * place(at)
+    proof next_place(count, at)
+    proof big.value_after_store(index_before, at, index[at])
+    prove count[..at] == count_before[..at]
+  }
+
+  proof if is_exact {
+    quotients_are_exact(
+      old count,
+      count_factor,
+      index_factor,
+      divisor,
+      division.odd,
+      division.borrow,
+      units,
+    )
+    limbs_are(count, count_carry, units * count_by, new_count)
+    negation_divides(units * index_by - whole * index_factor / divisor, place(count.size))
+    limbs_are(
+      index,
+      direction.signed(index_carry),
+      limbs_value(old index) + direction.signed(units * index_by),
+      new_index,
+    )
   }
 }
 
