@@ -18,6 +18,8 @@ import ./families/sized_groups
 import ./families/two_kinds { TwoKinds }
 import ./items/groups
 import ./items/kinds
+import ./rules/lists
+import ./rules/shapes
 import ./stepping/successors
 import ./stepping/walks
 
@@ -29,8 +31,32 @@ type Family =
   | groupings(List<Int>, Paths<Bag>)
   | partitions(free_groups.Table)
 
+spec fn Family.is_for(self, shape: Shape) -> Bool {
+  match self {
+    :orderings(_) => shape == :orderings(shapes.ones(shape.length()))
+    :repeats(counts, _) => shape == :orderings(counts)
+    :two_kinds(two) => shape == two.shape()
+    :selections(all) => shape == :selections(all.size, all.chosen)
+    :groupings(sizes, _) => shape == :groupings(sizes)
+    :partitions(counts) => {
+      shape is :partitions(size, fewest, most)
+        and counts.fewest == fewest
+        and counts.most == min(most, size)
+    }
+  }
+}
+
+// Says which lists are arrangements, for claims.
+pub type Shape = shapes.Shape
+
 // All the arrangements of one shape. Each is a list of `length` numbers.
-pub type Space { family: Family, pub readonly length: Size, pub readonly total: Nat }
+pub type Space {
+  family: Family,
+  pub readonly shape: ProofOnly<Shape>,
+  pub readonly length: Size,
+  pub readonly total: Nat,
+}
+  claim @length == @shape.length() and @family.is_for(@shape)
 
 // The indexes from `start` up to but not including `end`.
 pub type Range = ranges.Range
@@ -57,29 +83,55 @@ NotAnArrangement is Shown {
 
 // The orderings of the items 0 to size - 1. For 3, they run from [0, 1, 2] to [2, 1, 0].
 pub fn orderings(size: Size) -> Space {
+  claim result.shape == :orderings(shapes.ones(size))
+
   base = permutations.factorial_base(size)
-  Space { length: size, total: base.total, family: :orderings(base) }
+  Space {
+    shape: proof_only(:orderings(shapes.ones(size))),
+    length: size,
+    total: base.total,
+    family: :orderings(base),
+  }
 }
 
 // The orderings of counts[0] zeros, counts[1] ones, and so on. For [2, 1], they're [0, 0, 1],
 // [0, 1, 0] and [1, 0, 0].
 pub fn orderings_with_repeats(counts: [Int]) -> Space {
   require counts.all(count => count >= 0)
+  claim result.shape == :orderings(counts)
 
+  spec shape = Shape.orderings(counts)
   if counts is [zeros, ones] {
     two = TwoKinds(zeros, ones)
-    return Space { length: zeros + ones, total: two.places.total, family: :two_kinds(two) }
+    return Space {
+      shape: proof_only(shape),
+      length: zeros + ones,
+      total: two.places.total,
+      family: :two_kinds(two),
+    }
   }
 
   all = repeats.paths_for(counts)
-  Space { length: counts.sum(), total: all.total, family: :repeats(copy counts, all) }
+  Space {
+    shape: proof_only(shape),
+    length: counts.sum(),
+    total: all.total,
+    family: :repeats(copy counts, all),
+  }
 }
 
 // The ways to choose `chosen` of the items 0 to size - 1. Each lists its items in rising order, so
 // for 2 of 3, they're [0, 1], [0, 2] and [1, 2].
 pub fn selections(size: Size, chosen: Size) -> Space {
+  claim result.shape == :selections(size, chosen)
+
   all = Selections(size, chosen)
-  Space { length: chosen, total: all.total, family: :selections(all) }
+  Space {
+    shape: proof_only(:selections(size, chosen)),
+    length: chosen,
+    total: all.total,
+    family: :selections(all),
+  }
 }
 
 // The ways to divide items into unnamed groups of these sizes. Each lists the group of item 0, then
@@ -87,22 +139,38 @@ pub fn selections(size: Size, chosen: Size) -> Space {
 // order of their first items. For [2, 2], they're [0, 0, 1, 1], [0, 1, 0, 1] and [0, 1, 1, 0].
 pub fn groupings(sizes: [Int]) -> Space {
   require sizes.all(size => size >= 1)
+  claim result.shape == :groupings(sizes.sorted())
 
   rising = sizes.sorted()
   all = sized_groups.paths_for(rising)
-  Space { length: rising.sum(), total: all.total, family: :groupings(rising, all) }
+  Space {
+    shape: proof_only(:groupings(rising)),
+    length: rising.sum(),
+    total: all.total,
+    family: :groupings(rising, all),
+  }
 }
 
 // The ways to divide the items 0 to size - 1 into `fewest` to `most` unnamed groups, of any sizes.
 // Each lists the group of item 0, then of item 1, and so on. Groups are numbered in the order of
 // their first items. For 3 items in 2 groups, they're [0, 0, 1], [0, 1, 0] and [0, 1, 1].
 pub fn partitions(size: Size, fewest: Size, most: Size) -> Space {
+  claim result.shape == :partitions(size, fewest, most)
+
   counts = free_groups.Table(size, fewest, most, free_groups.default_table_bytes)
-  Space { length: size, total: counts.total, family: :partitions(counts) }
+  Space {
+    shape: proof_only(:partitions(size, fewest, most)),
+    length: size,
+    total: counts.total,
+    family: :partitions(counts),
+  }
 }
 
 // Returns true if the list is one of this space's arrangements.
 pub fn Space.has(self, arrangement: [Int]) -> Bool {
+  claim result == @shape.has(arrangement)
+
+  proof lists.groups_grow(arrangement, 0, arrangement.size)
   arrangement.size == @length and match @family {
     :orderings(_) => permutations.has(arrangement)
     :repeats(counts, _) => repeats.has(counts, arrangement)
@@ -126,7 +194,7 @@ pub fn Space.normalize(self, arrangement: [Int]) -> List<Int> {
 
 // Returns the arrangement's index, which is the number of arrangements that come before it.
 pub fn Space.rank(self, arrangement: [Int]) -> Nat fails NotAnArrangement {
-  claim fails == not @has(arrangement)
+  claim fails == not @shape.has(arrangement)
 
   if not @has(arrangement) { fail NotAnArrangement {} }
   match @family {

@@ -2,6 +2,7 @@
 import big { Nat }
 import ../counting/paths { Paths }
 import ../counting/steps { Ranker, Step }
+import ../rules/shapes { Shape }
 import ./dense_combinations { Selector }
 import ./small_combinations { Terms }
 import ./sparse_combinations
@@ -19,6 +20,8 @@ pub type Selections {
 }
 
 pub fn Selections.new(size: Size, chosen: Size) -> Selections {
+  claim result.size == size and result.chosen == chosen
+
   total = binomial(size, chosen)
   method: Method = if total.bit_length() < 64 and small_combinations.has_room(size, chosen) {
     :by_table(Terms(size, chosen))
@@ -55,8 +58,13 @@ fn binomial(size: Size, chosen: Size) -> Nat {
 }
 
 pub fn has(size: Size, selection: [Int]) -> Bool {
+  claim result == Shape.selections(size, selection.size).has(selection)
+
   var lowest = 0
-  for item in selection {
+  for at, item in selection {
+    invariant lowest == if at == 0 { 0 } else { selection[at - 1] + 1 }
+    invariant lowest >= 0 and Shape.selections(size, at).has(selection[..at])
+
     if not (lowest <= item < size) { return false }
     lowest = item + 1
   }

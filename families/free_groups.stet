@@ -8,6 +8,8 @@
 import big { Nat }
 import ../counting/digits { Row, lane_numbers, lanes, to_int }
 import ../counting/radix { Radix }
+import ../rules/lists
+import ../rules/shapes { Shape, groups_in }
 import ./typical_partitions { Typical }
 import ./ways { Level, Rough, Sweep }
 
@@ -40,6 +42,8 @@ inline fn longest_leap(begun: Size) -> Size {
 }
 
 pub fn Table.new(size: Size, fewest: Size, most_asked: Size, table_bytes: Size) -> Table {
+  claim result.fewest == fewest and result.most == min(most_asked, size)
+
   most = min(most_asked, size)
   typical = Typical(size, fewest, most)
   var sweep = Sweep(fewest, most), levels = List<Level>(), next_whole = 0, bytes = 0
@@ -65,9 +69,17 @@ pub fn Table.new(size: Size, fewest: Size, most_asked: Size, table_bytes: Size) 
 fn bytes_in(level: Level) -> Int { 8 * level.counts.size + 16 * level.rough.size }
 
 pub fn Table.has(self, partition: [Int]) -> Bool {
+  claim result == Shape.partitions(partition.size, @fewest, @most).has(partition)
+
   var begun = 0
-  for group in partition {
+  for at, group in partition {
+    invariant begun == groups_in(partition[..at]) and begun <= at
+    invariant every item in 0..at {
+      0 <= partition[item] <= groups_in(partition[..item]) and partition[item] <= item
+    }
+
     if not (0 <= group <= begun) { return false }
+    proof lists.next_group(partition, at)
     begun = max(begun, group + 1)
   }
 

@@ -5,6 +5,8 @@ import big { Nat }
 import ../counting/digits { to_int }
 import ../counting/radix { Radix }
 import ../counting/weights { Weights }
+import ../rules/lists
+import ../rules/shapes { Shape }
 
 // Items are kept track of in packs, each of which has a word of bits or a vector of bytes.
 const pack_size = 64
@@ -12,12 +14,17 @@ const pack_size = 64
 pub fn factorial_base(size: Size) -> Radix { Radix(size, size, 1) }
 
 pub fn has(ordering: [Int]) -> Bool {
+  claim result == Shape.orderings(shapes.ones(ordering.size)).has(ordering)
+
   var is_seen = List.filled(ordering.size, u8(0))
-  for item in ordering {
+  for at, item in ordering {
+    invariant every other, mark in is_seen { (mark != 0) == (ordering[..at].count_of(other) >= 1) }
+
     edit mark = is_seen.get(item) else return false
     mark = 1
   }
 
+  proof if not is_seen.has(0) { lists.counts_fill(ordering, shapes.ones(ordering.size)) }
   not is_seen.has(0)
 }
 

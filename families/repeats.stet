@@ -4,6 +4,7 @@
 import big { Nat }
 import ../counting/paths { Paths }
 import ../counting/steps { Ranker, Step }
+import ../rules/shapes
 import ./bags { Bag }
 
 fn total(counts: [Int]) -> Nat {
@@ -19,8 +20,13 @@ fn total(counts: [Int]) -> Nat {
 }
 
 pub fn has(counts: [Int], ordering: [Int]) -> Bool {
+  claim result == (shapes.are_below(ordering, counts.size) and shapes.has_counts(ordering, counts))
+
   var seen = List.filled(counts.size, 0)
-  for kind in ordering {
+  for at, kind in ordering {
+    invariant shapes.are_below(ordering[..at], counts.size)
+      and shapes.has_counts(ordering[..at], seen)
+
     if not (0 <= kind < counts.size) { return false }
     seen[kind] += 1
   }

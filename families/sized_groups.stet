@@ -8,6 +8,7 @@
 import big { Nat }
 import ../counting/paths { Paths }
 import ../counting/steps { Ranker, Step }
+import ../rules/shapes
 import ./bags { Bag }
 import ./repeats
 
@@ -43,9 +44,16 @@ fn total(sizes: [Int]) -> Nat {
 }
 
 pub fn has(sizes: [Int], grouping: [Int]) -> Bool {
+  claim if grouping.size == sizes.sum() { result == shapes.Shape.groupings(sizes).has(grouping) }
+
   if not repeats.has(sizes, grouping) { return false }
   var has_begun = List.filled(sizes.size, false)
-  for group in grouping {
+  for at, group in grouping {
+    invariant every other, has in has_begun { has == grouping[..at].has(other) }
+    invariant every item in 0..at {
+      if shapes.is_later_twin(sizes, grouping[item]) { grouping[..item].has(grouping[item] - 1) }
+    }
+
     if follows_twin(sizes, group) and not has_begun[group - 1] { return false }
     has_begun[group] = true
   }

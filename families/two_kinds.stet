@@ -1,15 +1,29 @@
 // Orderings of zeros and ones. Each is a selection of the places that have the rarer kind, so if
 // that's very rare, the other places cost almost nothing.
 import big { Nat }
+import ../rules/lists
+import ../rules/shapes { Shape }
 import ./combinations { Selections }
 
 pub type TwoKinds { rare: Int, pub readonly places: Selections }
+  claim 0 <= @rare <= 1 and @places.chosen <= @places.size
+
+pub spec fn TwoKinds.shape(self) -> Shape {
+  (few, many) = (Int(@places.chosen), @places.size - @places.chosen)
+  :orderings(if @rare == 0 { [few, many] } else { [many, few] })
+}
 
 pub fn TwoKinds.new(zeros: Size, ones: Size) -> TwoKinds {
+  claim result.shape() == :orderings([zeros, ones])
+
   TwoKinds { rare: Int(ones < zeros), places: Selections(zeros + ones, min(zeros, ones)) }
 }
 
 pub simd fn TwoKinds.has(self, ordering: [Int]) -> Bool {
+  claim if ordering.size == @places.size { result == @shape().has(ordering) } by {
+    if @shape() is :orderings(counts) and result { lists.counts_fill(ordering, counts) }
+  }
+
   ordering.count(kind => kind == @rare) == @places.chosen
     and ordering.count(kind => kind == 1 - @rare) == @places.size - @places.chosen
 }

@@ -1,0 +1,71 @@
+// Lemmas about the lists that arrangements are made of.
+import ./shapes { are_below, groups_begin_in_order, groups_in, is_rising }
+
+// How many of the list's numbers are from 0 up to `end`, counted one value at a time.
+spec fn counted_below(list: [Int], end: Int) -> Int {
+  if end <= 0 { 0 } else { counted_below(list, end - 1) + list.count_of(end - 1) }
+}
+
+proof fn counts_add_up(list: [Int], end: Int) {
+  claim counted_below(list, end) == list.count(number => 0 <= number < end)
+  decreases max(end, 0)
+
+  if end > 0 {
+    counts_add_up(list, end - 1)
+    one_more_value(list, end - 1)
+  }
+}
+
+proof fn one_more_value(list: [Int], end: Int) {
+  require end >= 0
+  claim list.count(number => 0 <= number < end + 1)
+    == list.count(number => 0 <= number < end) + list.count_of(end)
+
+  if list.size > 0 { one_more_value(list[..list.size - 1], end) }
+}
+
+// A list that has at least these counts, and no room for more, has exactly them and nothing else.
+pub proof fn counts_fill(list: [Int], counts: [Int]) {
+  require list.size == counts.sum(), every kind, count in counts { list.count_of(kind) >= count }
+  claim are_below(list, counts.size) and shapes.has_counts(list, counts)
+
+  counts_add_up(list, counts.size)
+  prove every end in 0..=counts.size {
+    counted_below(list, end) >= counts[..end].sum()
+      and if counted_below(list, end) == counts[..end].sum() {
+        every kind in 0..end { list.count_of(kind) == counts[kind] }
+      }
+  }
+
+  prove list.count(number => 0 <= number < counts.size) == list.size
+}
+
+pub proof fn rising_leaves_room(list: [Int], low: Int, high: Int) {
+  require is_rising(list), 0 <= low <= high < list.size
+  claim list[high] - list[low] >= high - low
+  decreases high
+
+  if low < high { rising_leaves_room(list, low, high - 1) }
+}
+
+pub proof fn groups_grow(list: [Int], low: Int, high: Int) {
+  require 0 <= low <= high <= list.size
+  claim groups_in(list[..low]) <= groups_in(list[..high])
+  claim if groups_begin_in_order(list) {
+    groups_in(list[..high]) - groups_in(list[..low]) <= high - low
+  }
+
+  decreases high
+
+  if low < high {
+    groups_grow(list, low, high - 1)
+    next_group(list, high - 1)
+  }
+}
+
+pub proof fn next_group(list: [Int], at: Int) {
+  require 0 <= at < list.size
+  claim groups_in(list[..at + 1]) == max(groups_in(list[..at]), list[at] + 1)
+
+  prove list[..at + 1][..at] == list[..at]
+}
