@@ -77,3 +77,35 @@ pub spec fn groups_in(list: [Int]) -> Int {
   last = list.last() else return 0
   max(groups_in(list[..list.size - 1]), last + 1)
 }
+
+// Counts the arrangements that begin with these numbers, by trying every way to go on. So
+// `count([])` counts each arrangement once.
+pub spec fn Shape.count(self, start: [Int]) -> Int {
+  claim result >= 0
+  decreases (max(@length() - start.size, 0), 1, 0)
+
+  if start.size >= @length() { Int(@has(start)) } else { @count_below(start, @base()) }
+}
+
+// Counts those that begin with `start`, and then have a number below `end`.
+pub spec fn Shape.count_below(self, start: [Int], end: Int) -> Int {
+  claim result >= 0
+  decreases (max(@length() - start.size, 0), 0, max(end, 0))
+
+  if end <= 0 or start.size >= @length() { return 0 }
+  @count_below(start, end - 1) + @count(start + [end - 1])
+}
+
+// Counts the arrangements that come before this list in dictionary order, by where they first
+// differ from it. A list that's only the start of some arrangements comes just before them.
+pub spec fn Shape.index_of(self, list: [Int]) -> Int {
+  claim result >= 0
+
+  last = list.last() else return 0
+  start = list[..list.size - 1]
+  @index_of(start) + @count_below(start, last)
+}
+
+pub spec fn Shape.is_next(self, before: [Int], after: [Int]) -> Bool {
+  @has(after) and @index_of(after) == @index_of(before) + 1
+}
