@@ -1,0 +1,227 @@
+// The counts of orderings and groupings, whose numbers are drawn from a bag. A *room* says how many
+// copies of each number are still in it.
+import ./numbers { factorial }
+import ./shapes { Shape, is_later_twin }
+import ./starts
+
+pub spec fn full_room(shape: Shape) -> [Int] {
+  match shape {
+    :orderings(counts) | :groupings(counts) => counts
+    else => []
+  }
+}
+
+// True if this number can't be drawn until the one before it has been.
+pub spec fn waits(shape: Shape, kind: Int) -> Bool {
+  shape is :groupings(sizes) and is_later_twin(sizes, kind)
+}
+
+// Counts this number, and those that wait for it in turn.
+pub spec fn twins_from(shape: Shape, kind: Int) -> Int {
+  claim result >= 1
+  decreases max(full_room(shape).size - kind, 0)
+
+  if waits(shape, kind + 1) { twins_from(shape, kind + 1) + 1 } else { 1 }
+}
+
+pub spec fn is_room(shape: Shape, room: [Int]) -> Bool {
+  full = full_room(shape)
+  shape is :orderings(_) | :groupings(_) and room.size == full.size and every kind, left in room {
+    0 <= left <= full[kind]
+      and (full[kind] >= 1 or shape is :orderings(_))
+      and if waits(shape, kind) and left < full[kind] { room[kind - 1] < full[kind] }
+  }
+}
+
+pub spec fn may_draw(shape: Shape, room: [Int], kind: Int) -> Bool {
+  0 <= kind < room.size
+    and kind < full_room(shape).size
+    and room[kind] > 0
+    and not (waits(shape, kind) and room[kind - 1] == full_room(shape)[kind])
+}
+
+pub spec fn drawn(room: [Int], kind: Int) -> [Int] {
+  require 0 <= kind < room.size
+  claim result.sum() == room.sum() - 1
+
+  room.with_item_at(kind, room[kind] - 1)
+}
+
+// The number of ways to empty the bag.
+pub spec fn ways(shape: Shape, room: [Int]) -> Int {
+  decreases (max(room.sum(), 0), 1, 0)
+
+  if room.sum() <= 0 { 1 } else { ways_below(shape, room, room.size) }
+}
+
+pub spec fn ways_below(shape: Shape, room: [Int], end: Int) -> Int {
+  decreases (max(room.sum(), 0), 0, max(end, 0))
+
+  if end <= 0 or room.sum() <= 0 { return 0 }
+  last = if may_draw(shape, room, end - 1) { ways(shape, drawn(room, end - 1)) } else { 0 }
+  ways_below(shape, room, end - 1) + last
+}
+
+pub spec fn weight(shape: Shape, room: [Int], kind: Int) -> Int {
+  claim result >= 0 and (result > 0) == may_draw(shape, room, kind)
+
+  if not may_draw(shape, room, kind) { return 0 }
+  room[kind] * unbegun(shape, room, kind)
+}
+
+spec fn unbegun(shape: Shape, room: [Int], kind: Int) -> Int {
+  claim result >= 1
+
+  if room.get(kind) == full_room(shape).get(kind) { twins_from(shape, kind) } else { 1 }
+}
+
+pub spec fn weight_below(shape: Shape, room: [Int], end: Int) -> Int {
+  claim result >= 0
+
+  if end <= 0 {
+    0
+  } else {
+    weight_below(shape, room, end - 1) + weight(shape, room, end - 1)
+  }
+}
+
+// With m numbers left, weight/m of the ways go on with each one.
+pub proof fn draw_shares(shape: Shape, room: [Int], kind: Int) {
+  require is_room(shape, room), may_draw(shape, room, kind)
+  claim is_room(shape, drawn(room, kind)) and room.sum() >= 1
+  claim ways(shape, drawn(room, kind)) * room.sum() == ways(shape, room) * weight(shape, room, kind)
+  claim ways_below(shape, room, kind) * room.sum()
+    == ways(shape, room) * weight_below(shape, room, kind)
+
+  one_draw(shape, room, kind, room.size)
+  ways_formula(shape, room)
+  ways_formula(shape, drawn(room, kind))
+  ways_below_formula(shape, room, kind)
+  whole = swaps(shape, room, room.size)
+  (all, left, rest) = (ways(shape, room), room.sum(), factorial(room.sum() - 1))
+  share_of(ways(shape, drawn(room, kind)), weight(shape, room, kind), all, left, whole, rest)
+  share_of(ways_below(shape, room, kind), weight_below(shape, room, kind), all, left, whole, rest)
+}
+
+proof fn share_of(some_ways: Int, parts: Int, all: Int, left: Int, whole: Int, rest: Int) {
+  require whole >= 1, all * whole == rest * left, some_ways * whole == rest * parts
+  claim some_ways * left == all * parts
+
+  numbers.cancels(some_ways * left, all * parts, whole)
+}
+
+// The number of ways to swap copies, or whole twins, of the numbers below `end`.
+spec fn swaps(shape: Shape, room: [Int], end: Int) -> Int {
+  claim result >= 1
+
+  if end <= 0 or end > room.size { return 1 }
+  swaps(shape, room, end - 1) * (factorial(room[end - 1]) * unbegun(shape, room, end - 1))
+}
+
+proof fn one_draw(shape: Shape, room: [Int], kind: Int, end: Int) {
+  require is_room(shape, room), may_draw(shape, room, kind), 0 <= end <= room.size
+  claim is_room(shape, drawn(room, kind)) and room.sum() >= 1
+  claim swaps(shape, room, end)
+    == swaps(shape, drawn(room, kind), end)
+      * (if kind < end { weight(shape, room, kind) } else { 1 })
+  decreases end
+
+  if end > 0 { one_draw(shape, room, kind, end - 1) }
+}
+
+pub proof fn weights_add_up(shape: Shape, room: [Int], end: Int) {
+  require is_room(shape, room), 0 <= end <= room.size
+
+  spec is_waiting = waits(shape, end) and room[end - 1] == full_room(shape)[end]
+  claim weight_below(shape, room, end)
+    == room[..end].sum() + if is_waiting { room[end] * twins_from(shape, end) } else { 0 }
+
+  decreases end
+
+  if end > 0 { weights_add_up(shape, room, end - 1) }
+}
+
+proof fn ways_formula(shape: Shape, room: [Int]) {
+  require is_room(shape, room)
+  claim ways(shape, room) * swaps(shape, room, room.size) == factorial(room.sum())
+  decreases (max(room.sum(), 0), room.size + 1)
+
+  if room.sum() > 0 {
+    ways_below_formula(shape, room, room.size)
+    weights_add_up(shape, room, room.size)
+  } else {
+    prove every left in room { left == 0 }
+    prove every end in 0..=room.size { swaps(shape, room, end) == 1 }
+  }
+}
+
+proof fn ways_below_formula(shape: Shape, room: [Int], end: Int) {
+  require is_room(shape, room), room.sum() > 0, 0 <= end <= room.size
+  claim ways_below(shape, room, end) * swaps(shape, room, room.size)
+    == factorial(room.sum() - 1) * weight_below(shape, room, end)
+  decreases (max(room.sum(), 0), end)
+
+  if end > 0 {
+    ways_below_formula(shape, room, end - 1)
+    if may_draw(shape, room, end - 1) {
+      one_draw(shape, room, end - 1, room.size)
+      ways_formula(shape, drawn(room, end - 1))
+    }
+  }
+}
+
+// Without repeats, that's the factorial.
+pub proof fn distinct_ways(size: Int, room: [Int]) {
+  require is_room(:orderings(shapes.ones(size)), room)
+  claim ways(:orderings(shapes.ones(size)), room) == factorial(room.sum())
+
+  shape = Shape.orderings(shapes.ones(size))
+  ways_formula(shape, room)
+  prove factorial(1) == 1
+  prove every end in 0..=room.size { swaps(shape, room, end) == 1 }
+}
+
+// True if drawing these numbers is allowed, and leaves this room.
+pub spec fn leaves(shape: Shape, start: [Int], room: [Int]) -> Bool {
+  is_room(shape, room)
+    and start.size + room.sum() == shape.length()
+    and shapes.are_below(start, room.size)
+    and (every kind, left in room { start.count_of(kind) + left == full_room(shape)[kind] })
+    and if shape is :groupings(sizes) { shapes.twins_begin_in_order(start, sizes) }
+}
+
+pub proof fn next_draw(shape: Shape, start: [Int], room: [Int], kind: Int) {
+  require leaves(shape, start, room)
+  claim may_draw(shape, room, kind) == starts.allows(shape, start, kind)
+  claim if may_draw(shape, room, kind) { leaves(shape, start + [kind], drawn(room, kind)) }
+
+  prove every at in 0..=start.size { (start + [kind])[..at] == start[..at] }
+}
+
+pub proof fn count_is_ways(shape: Shape, start: [Int], room: [Int]) {
+  require leaves(shape, start, room)
+  claim shape.count(start) == ways(shape, room)
+  decreases (max(room.sum(), 0), room.size + 1)
+
+  if room.sum() > 0 {
+    count_below_is_ways(shape, start, room, room.size)
+  } else {
+    prove every left in room { left == 0 }
+  }
+}
+
+pub proof fn count_below_is_ways(shape: Shape, start: [Int], room: [Int], end: Int) {
+  require leaves(shape, start, room), room.sum() > 0, 0 <= end <= room.size
+  claim shape.count_below(start, end) == ways_below(shape, room, end)
+  decreases (max(room.sum(), 0), end)
+
+  if end > 0 {
+    count_below_is_ways(shape, start, room, end - 1)
+    next_draw(shape, start, room, end - 1)
+    if may_draw(shape, room, end - 1) {
+      count_is_ways(shape, start + [end - 1], drawn(room, end - 1))
+    } else {
+      starts.nothing_follows(shape, start, end - 1)
+    }
+  }
+}

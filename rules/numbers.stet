@@ -1,0 +1,63 @@
+// Factorials, binomials, and lemmas about them.
+
+pub spec fn factorial(n: Int) -> Int {
+  claim result >= 1
+
+  if n <= 0 { 1 } else { factorial(n - 1) * n }
+}
+
+pub spec fn binomial(n: Int, k: Int) -> Int {
+  claim result >= 0 and (result > 0) == (0 <= k <= n)
+  decreases max(n, 0)
+
+  if k < 0 or k > n { 0 } else if k == 0 { 1 } else { binomial(n - 1, k - 1) + binomial(n - 1, k) }
+}
+
+pub proof fn exact_quotient(product: Int, quotient: Int, divisor: Int) {
+  require divisor >= 1, quotient * divisor == product
+  claim product / divisor == quotient and product % divisor == 0
+}
+
+pub proof fn cancels(a: Int, b: Int, factor: Int) {
+  require factor >= 1, a * factor == b * factor
+  claim a == b
+
+  scaling_keeps_order(a, b, factor)
+}
+
+// Of the ways to choose k of n items, k/n take the first item, and the rest pass over it.
+pub proof fn binomial_shares(n: Int, k: Int) {
+  require n >= 1
+  claim binomial(n, k) == binomial(n - 1, k - 1) + binomial(n - 1, k)
+  claim binomial(n - 1, k - 1) * n == binomial(n, k) * k
+  claim binomial(n - 1, k) * n == binomial(n, k) * (n - k)
+  decreases n
+
+  if n > 1 {
+    binomial_shares(n - 1, k - 1)
+    binomial_shares(n - 1, k)
+  }
+}
+
+pub proof fn binomial_is_symmetric(n: Int, k: Int) {
+  claim binomial(n, k) == binomial(n, n - k)
+  decreases max(n, 0)
+
+  if n >= 1 {
+    binomial_shares(n, k)
+    binomial_shares(n, n - k)
+    binomial_is_symmetric(n - 1, k - 1)
+    binomial_is_symmetric(n - 1, k)
+  }
+}
+
+pub proof fn binomials_rise(low: Int, high: Int, k: Int) {
+  require low <= high
+  claim binomial(low, k) <= binomial(high, k)
+  decreases high - low
+
+  if low < high {
+    binomials_rise(low, high - 1, k)
+    if high >= 1 { binomial_shares(high, k) }
+  }
+}
