@@ -18,6 +18,7 @@ import ./families/sized_groups
 import ./families/two_kinds { TwoKinds }
 import ./items/groups
 import ./items/kinds
+import ./rules/binomials
 import ./rules/lists
 import ./rules/shapes
 import ./stepping/successors
@@ -57,6 +58,8 @@ pub type Space {
   pub readonly total: Nat,
 }
   claim @length == @shape.length() and @family.is_for(@shape)
+  // The total counts each arrangement once. That's only tested for partitions.
+  claim @shape is :partitions(_, _, _) or @total.value() == @shape.count([])
 
 // The indexes from `start` up to but not including `end`.
 pub type Range = ranges.Range
@@ -125,6 +128,7 @@ pub fn orderings_with_repeats(counts: [Int]) -> Space {
 pub fn selections(size: Size, chosen: Size) -> Space {
   claim result.shape == :selections(size, chosen)
 
+  proof binomials.count_is_binomial(size, chosen, [])
   all = Selections(size, chosen)
   Space {
     shape: proof_only(:selections(size, chosen)),

@@ -17,6 +17,8 @@ pub type Paths<C: Chooser + Copy + Owned> {
 }
 
 pub fn Paths.new(take start: C, choices: Size, length: Size, take total: Nat) -> Paths<C> {
+  claim result.total == total
+
   var shortcut: Landmarks? = none
   if total.limbs.size >= fewest_limbs_for_landmarks {
     shortcut = Landmarks(start, choices, length, total, landmarks.block_words_for(choices, total))

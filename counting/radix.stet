@@ -3,9 +3,11 @@
 //
 // As many places as fit in a word are a *batch*, and each pass over the long number serves a whole
 // *block* of batches.
-import big { Nat }
+import big { Nat, limbs_value }
 import ./digits { Padded }
 import ./words { Factor }
+
+part proofs/radix
 
 const batches_in_block = 20
 
@@ -34,9 +36,24 @@ pub type Fall = Int where 0 <= it <= 1
 // less than 2^-64 of an index, so all of them together can't reach the quarter that's allowed.
 const spare_bits = 3 * digits.bits
 
+// The product of the radixes from place `start` up to `end`.
+pub spec fn span(first: Int, fall: Int, start: Int, end: Int) -> Int {
+  decreases max(end - start, 0)
+
+  if end <= start {
+    1
+  } else {
+    span(first, fall, start, end - 1) * (first - (end - 1) * fall)
+  }
+}
+
 pub fn Radix.new(places: Size, first: Size, fall: Fall) -> Radix {
+  claim result.total.value() == span(first, fall, 0, places)
+
   var batches = List<Batch>(), product: List<u64> = [1]
   for place in 0..places {
+    invariant cover(batches, first, fall, place)
+
     radix = first - place * fall
     if edit batches.last() is some(batch) and words.joined(batch.whole, radix) is some(whole) {
       batch = Batch { ..batch, end: place + 1, whole }
@@ -45,7 +62,13 @@ pub fn Radix.new(places: Size, first: Size, fall: Fall) -> Radix {
     }
   }
 
-  for batch in batches { words.mul_add(edit product, batch.whole, 0) }
+  for at, batch in batches {
+    invariant limbs_value(product) == span(first, fall, 0, start_of(batches, at))
+
+    proof spans_join(first, fall, 0, batch.start, batch.end)
+    words.mul_add(edit product, batch.whole, 0)
+  }
+
   total = Nat { limbs: product }
   size = digits.size_for(total.bit_length() + spare_bits)
   division = Nat.from_u64(1).shl(2 * size * digits.bits).div_rem(total) else panic("a radix is 0")

@@ -2,14 +2,22 @@
 //
 // Neighboring choices' fractions are multiplied together for as long as they fit in a word, so one
 // pass over the long numbers serves several choices.
-import big { Nat }
+import big { Nat, limbs_value }
+import ../rules/numbers
 import ./choices { Choice, Chooser }
 import ./digits { to_int }
 import ./words { Factor, Word }
 
+part proofs/steps
+
 // One choice, or several in a row. If the arrangements that were possible are cut into `whole`
 // equal parts, it passes over the first `below` of them, and keeps the next `weight`.
 pub data Step { below: Word, weight: Factor, whole: Factor } where below + weight <= whole
+
+// True if the step can lead to this many arrangements, from a whole number of them.
+pub spec fn Step.divides(self, kept: Int) -> Bool {
+  kept * @whole % @weight == 0 and kept * @below % @weight == 0
+}
 
 const no_choice = Step { below: 0, weight: 1, whole: 1 }
 
@@ -19,6 +27,8 @@ inline fn Step.of(choice: Choice, left: Factor) -> Step {
 
 // Returns the step that has the effect of this one and then `next`, if it fits in a word.
 inline fn Step.then(self, next: Step) -> Step? {
+  claim if result is some(both) { both.joins(self, next) }
+
   whole = try words.joined(@whole, next.whole)
   Step { below: @below * next.whole + @weight * next.below, weight: @weight * next.weight, whole }
 }
@@ -28,32 +38,77 @@ inline fn Step.then(self, next: Step) -> Step? {
 // of this way among them. Neither includes `pending` yet.
 pub type Ranker { index: List<u64> = [0], count: List<u64> = [1], pending: Step = no_choice }
 
-pub fn Ranker.new() -> Ranker { Ranker {} }
+// The count and the index, once they include `pending`.
+pub spec fn Ranker.ways(self) -> Int { limbs_value(@count) * @pending.whole / @pending.weight }
+
+pub spec fn Ranker.position(self) -> Int {
+  limbs_value(@index) + limbs_value(@count) * @pending.below / @pending.weight
+}
+
+pub spec fn Ranker.is_exact(self) -> Bool {
+  @index.size == @count.size
+    and limbs_value(@index) < limbs_value(@count)
+    and @pending.divides(limbs_value(@count))
+}
+
+pub fn Ranker.new() -> Ranker {
+  claim result.is_exact() and result.ways() == 1 and result.position() == 0
+
+  Ranker {}
+}
 
 pub inline fn Ranker.prepend(edit self, step: Step) {
-  @pending = step.then(@pending) else {
+  spec before = old self
+  claim if before.is_exact() and step.divides(before.ways()) {
+    @is_exact()
+      and @ways() == before.ways() * step.whole / step.weight
+      and @position() == before.position() + before.ways() * step.below / step.weight
+  }
+
+  if step.then(@pending) is some(both) {
+    proof if before.is_exact() and step.divides(before.ways()) {
+      joined_step_divides(step, @pending, both, limbs_value(@count))
+    }
+
+    @pending = both
+  } else {
     @flush()
-    step
+    @pending = step
   }
 }
 
 fn Ranker.flush(edit self) {
+  spec before = old self
+  claim if before.is_exact() {
+    @index.size == @count.size
+      and before.position() < before.ways()
+      and limbs_value(@count) == before.ways()
+      and limbs_value(@index) == before.position()
+  }
+
   Step { below, weight, whole } = replace(edit @pending, no_choice)
   if @count.last() != 0 {
+    proof big.value_after_push(@count, 0)
+    proof big.value_after_push(@index, 0)
     @count.push(0)
     @index.push(0)
   }
 
+  proof if before.is_exact() { step_fits(before.pending, @count, limbs_value(@index)) }
   words.rescale(edit @count, whole, edit @index, below, weight, :add)
 }
 
 pub fn Ranker.index(take self) -> Nat {
+  claim if (old self).is_exact() { result.value() == (old self).position() }
+
   @flush()
   Nat.from_limbs(@index)
 }
 
 // Returns the number of arrangements, which is the same whichever one was ranked.
 pub fn Ranker.total(take self) -> Nat {
+  claim if (old self).is_exact() { result.value() == (old self).ways() }
+
   @flush()
   Nat.from_limbs(@count)
 }

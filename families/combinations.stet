@@ -2,6 +2,7 @@
 import big { Nat }
 import ../counting/paths { Paths }
 import ../counting/steps { Ranker, Step }
+import ../rules/numbers
 import ../rules/shapes { Shape }
 import ./dense_combinations { Selector }
 import ./small_combinations { Terms }
@@ -18,6 +19,7 @@ pub type Selections {
   method: Method,
   tiles: Tiles? = none,  // These are quicker than the method, but can't unrank every index.
 }
+  claim @total.value() == numbers.binomial(@size, @chosen)
 
 pub fn Selections.new(size: Size, chosen: Size) -> Selections {
   claim result.size == size and result.chosen == chosen
@@ -45,15 +47,24 @@ fn by_item(size: Size, chosen: Size, total: Nat) -> Method {
 }
 
 fn binomial(size: Size, chosen: Size) -> Nat {
+  claim result.value() == numbers.binomial(size, chosen)
+
   if chosen > size { return Nat.zero() }
 
   // Choosing what to take is the same as choosing what to leave, so count whichever is fewer.
   fewer = min(chosen, size - chosen)
   var ranker = Ranker()
-  for wanted in 1..=fewer {
-    ranker.prepend(Step { below: 0, weight: wanted, whole: size - fewer + wanted })
+  for wanted in 1..fewer + 1 {
+    invariant ranker.is_exact()
+      and ranker.ways() == numbers.binomial(size - fewer + wanted - 1, wanted - 1)
+
+    whole = size - fewer + wanted
+    proof numbers.binomial_shares(whole, wanted)
+    proof numbers.exact_quotient(ranker.ways() * whole, numbers.binomial(whole, wanted), wanted)
+    ranker.prepend(Step { below: 0, weight: wanted, whole })
   }
 
+  proof numbers.binomial_is_symmetric(size, chosen)
   ranker.total()
 }
 

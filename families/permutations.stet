@@ -5,13 +5,26 @@ import big { Nat }
 import ../counting/digits { to_int }
 import ../counting/radix { Radix }
 import ../counting/weights { Weights }
+import ../rules/draws
 import ../rules/lists
+import ../rules/numbers { factorial }
 import ../rules/shapes { Shape }
 
 // Items are kept track of in packs, each of which has a word of bits or a vector of bytes.
 const pack_size = 64
 
-pub fn factorial_base(size: Size) -> Radix { Radix(size, size, 1) }
+pub fn factorial_base(size: Size) -> Radix {
+  spec shape = Shape.orderings(shapes.ones(size))
+  claim result.total.value() == shape.count([])
+
+  proof draws.count_is_ways(shape, [], shapes.ones(size))
+  proof draws.distinct_ways(size, shapes.ones(size))
+  prove every end in 0..=size {
+    radix.span(size, 1, 0, end) * factorial(size - end) == factorial(size)
+  }
+
+  Radix(size, size, 1)
+}
 
 pub fn has(ordering: [Int]) -> Bool {
   claim result == Shape.orderings(shapes.ones(ordering.size)).has(ordering)

@@ -4,18 +4,34 @@
 import big { Nat }
 import ../counting/paths { Paths }
 import ../counting/steps { Ranker, Step }
-import ../rules/shapes
+import ../rules/draws
+import ../rules/shapes { Shape }
 import ./bags { Bag }
 
+// Goes through the first ordering from its end.
 fn total(counts: [Int]) -> Nat {
+  spec shape = Shape.orderings(counts)
+  proved require every count in counts { count >= 0 }
+  claim result.value() == shape.count([])
+
   var ranker = Ranker(), whole = 0
-  for count in counts {
-    for weight in 1..=count {
+  proof draws.ends_start_empty(shape)
+  for kind, count in reverse counts {
+    invariant ranker.is_exact() and draws.is_end(shape, kind, 0, whole, ranker.ways())
+
+    for weight in 1..count + 1 {
+      invariant ranker.is_exact()
+        and draws.is_end(shape, kind + 1, weight - 1, whole, ranker.ways())
+
+      proof draws.end_grows(shape, kind + 1, weight - 1, whole, ranker.ways())
       whole += 1
       ranker.prepend(Step { below: 0, weight, whole })
     }
+
+    proof draws.end_takes_kind(shape, kind + 1, whole, ranker.ways())
   }
 
+  proof draws.end_is_whole(shape, whole, ranker.ways())
   ranker.total()
 }
 
@@ -35,5 +51,8 @@ pub fn has(counts: [Int], ordering: [Int]) -> Bool {
 }
 
 pub fn paths_for(counts: [Int]) -> Paths<Bag> {
+  proved require every count in counts { count >= 0 }
+  claim result.total.value() == Shape.orderings(counts).count([])
+
   Paths<Bag>(Bag(counts, counts), counts.sum(), counts.sum(), total(counts))
 }

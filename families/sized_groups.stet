@@ -8,7 +8,8 @@
 import big { Nat }
 import ../counting/paths { Paths }
 import ../counting/steps { Ranker, Step }
-import ../rules/shapes
+import ../rules/draws
+import ../rules/shapes { Shape }
 import ./bags { Bag }
 import ./repeats
 
@@ -26,11 +27,23 @@ fn starting_weights(sizes: [Int]) -> List<Int> {
   room
 }
 
+// Goes through the first grouping from its end.
 fn total(sizes: [Int]) -> Nat {
+  spec shape = Shape.groupings(sizes)
+  proved require every size in sizes { size >= 1 }
+  claim result.value() == shape.count([])
+
   var ranker = Ranker(), whole = 0, twins = 0
-  for group, size in sizes {
-    twins = if follows_twin(sizes, group) { twins + 1 } else { 1 }
-    for room in 1..=size {
+  proof draws.ends_start_empty(shape)
+  for group, size in reverse sizes {
+    invariant ranker.is_exact() and draws.is_end(shape, group, 0, whole, ranker.ways())
+    invariant group == sizes.size or twins == draws.twins_from(shape, group)
+
+    twins = if follows_twin(sizes, group + 1) { twins + 1 } else { 1 }
+    for room in 1..size + 1 {
+      invariant ranker.is_exact() and draws.is_end(shape, group + 1, room - 1, whole, ranker.ways())
+
+      proof draws.end_grows(shape, group + 1, room - 1, whole, ranker.ways())
       whole += 1
       ranker.prepend(Step {
         below: 0,
@@ -38,13 +51,16 @@ fn total(sizes: [Int]) -> Nat {
         whole,
       })
     }
+
+    proof draws.end_takes_kind(shape, group + 1, whole, ranker.ways())
   }
 
+  proof draws.end_is_whole(shape, whole, ranker.ways())
   ranker.total()
 }
 
 pub fn has(sizes: [Int], grouping: [Int]) -> Bool {
-  claim if grouping.size == sizes.sum() { result == shapes.Shape.groupings(sizes).has(grouping) }
+  claim if grouping.size == sizes.sum() { result == Shape.groupings(sizes).has(grouping) }
 
   if not repeats.has(sizes, grouping) { return false }
   var has_begun = List.filled(sizes.size, false)
@@ -62,5 +78,8 @@ pub fn has(sizes: [Int], grouping: [Int]) -> Bool {
 }
 
 pub fn paths_for(sizes: [Int]) -> Paths<Bag> {
+  proved require every size in sizes { size >= 1 }
+  claim result.total.value() == Shape.groupings(sizes).count([])
+
   Paths<Bag>(Bag(sizes, starting_weights(sizes)), sizes.sum(), sizes.sum(), total(sizes))
 }

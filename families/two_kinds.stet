@@ -1,7 +1,9 @@
 // Orderings of zeros and ones. Each is a selection of the places that have the rarer kind, so if
 // that's very rare, the other places cost almost nothing.
 import big { Nat }
+import ../rules/draws
 import ../rules/lists
+import ../rules/numbers
 import ../rules/shapes { Shape }
 import ./combinations { Selections }
 
@@ -15,6 +17,11 @@ pub spec fn TwoKinds.shape(self) -> Shape {
 
 pub fn TwoKinds.new(zeros: Size, ones: Size) -> TwoKinds {
   claim result.shape() == :orderings([zeros, ones])
+  claim result.places.total.value() == result.shape().count([]) by {
+    draws.count_is_ways(:orderings([zeros, ones]), [], [zeros, ones])
+    draws.two_kinds_ways([zeros, ones], zeros, ones)
+    numbers.binomial_is_symmetric(zeros + ones, zeros)
+  }
 
   TwoKinds { rare: Int(ones < zeros), places: Selections(zeros + ones, min(zeros, ones)) }
 }

@@ -225,3 +225,87 @@ pub proof fn count_below_is_ways(shape: Shape, start: [Int], room: [Int], end: I
     }
   }
 }
+
+// The room for the end of the first arrangement: all the numbers from `from` up, and some copies of
+// the one before.
+spec fn end_room(shape: Shape, from: Int, copies: Int) -> [Int] {
+  claim result.size == full_room(shape).size
+  claim every kind, left in result {
+    left
+      == if kind >= from { full_room(shape)[kind] } else if kind == from - 1 { copies } else { 0 }
+  }
+
+  range_list(0, full_room(shape).size).map(kind => {
+    if kind >= from {
+      full_room(shape).get(kind) else 0
+    } else if kind == from - 1 {
+      copies
+    } else {
+      0
+    }
+  })
+}
+
+// True if that end has this many numbers, and this many ways to draw them.
+pub spec fn is_end(shape: Shape, from: Int, copies: Int, length: Int, count: Int) -> Bool {
+  room = end_room(shape, from, copies)
+  is_room(shape, full_room(shape)) and length == room.sum() and count == ways(shape, room)
+}
+
+pub proof fn ends_start_empty(shape: Shape) {
+  require is_room(shape, full_room(shape))
+  claim is_end(shape, full_room(shape).size, 0, 0, 1)
+}
+
+pub proof fn end_grows(shape: Shape, from: Int, copies: Int, length: Int, count: Int) {
+  require 1 <= from <= full_room(shape).size, 0 <= copies < full_room(shape)[from - 1]
+  require is_end(shape, from, copies, length, count)
+
+  spec twins = if copies + 1 == full_room(shape)[from - 1] {
+    twins_from(shape, from - 1)
+  } else {
+    1
+  }
+
+  claim count * (length + 1) % ((copies + 1) * twins) == 0
+  claim is_end(shape, from, copies + 1, length + 1, count * (length + 1) / ((copies + 1) * twins))
+
+  room = end_room(shape, from, copies + 1)
+  prove drawn(room, from - 1) == end_room(shape, from, copies)
+  draw_shares(shape, room, from - 1)
+  numbers.exact_quotient(count * (length + 1), ways(shape, room), (copies + 1) * twins)
+}
+
+pub proof fn end_takes_kind(shape: Shape, from: Int, length: Int, count: Int) {
+  require 1 <= from <= full_room(shape).size
+  require is_end(shape, from, full_room(shape)[from - 1], length, count)
+  claim is_end(shape, from - 1, 0, length, count)
+
+  prove end_room(shape, from, full_room(shape)[from - 1]) == end_room(shape, from - 1, 0)
+}
+
+pub proof fn end_is_whole(shape: Shape, length: Int, count: Int) {
+  require is_end(shape, 0, 0, length, count)
+  claim count == shape.count([])
+
+  prove end_room(shape, 0, 0) == full_room(shape)
+
+  count_is_ways(shape, [], full_room(shape))
+}
+
+pub proof fn two_kinds_ways(counts: [Int], zeros: Int, ones: Int) {
+  require is_room(:orderings(counts), [zeros, ones])
+  claim ways(:orderings(counts), [zeros, ones]) == numbers.binomial(zeros + ones, zeros)
+  decreases max(zeros + ones, 0)
+
+  shape = Shape.orderings(counts)
+  prove [zeros, ones].sum() == zeros + ones
+  prove drawn([zeros, ones], 0) == [zeros - 1, ones]
+    and drawn([zeros, ones], 1) == [zeros, ones - 1]
+  if zeros > 0 { two_kinds_ways(counts, zeros - 1, ones) }
+  if ones > 0 { two_kinds_ways(counts, zeros, ones - 1) }
+  if zeros + ones > 0 { numbers.binomial_shares(zeros + ones, zeros) }
+  prove ways_below(shape, [zeros, ones], 0) == 0
+  prove ways_below(shape, [zeros, ones], 1)
+    == if zeros > 0 { ways(shape, [zeros - 1, ones]) } else { 0 }
+}

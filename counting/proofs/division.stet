@@ -266,7 +266,7 @@ proof fn negation_divides(number: Int, divisor: Int) {
   claim -number % divisor == 0
 }
 
-proof fn spare_limb_is_enough(number: [u64], factor: Factor, divisor: Factor) {
+pub proof fn spare_limb_is_enough(number: [u64], factor: Factor, divisor: Factor) {
   claim 0 <= limbs_value(number) * factor / divisor < place(number.size + 1)
 
   big.value_upper_bound(number)
