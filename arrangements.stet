@@ -285,7 +285,7 @@ pub fn Space.walk(self, range: Range) -> Walk fails IndexOutOfRange {
     :partitions(counts) => successors.for_partitions(counts.fewest, counts.most, first)
   }
 
-  walks.over(range, stepper, first)
+  walks.over(@shape, range, stepper, first)
 }
 
 // Returns the items in each group of a grouping or a partition, with the groups in the order of

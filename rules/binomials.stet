@@ -33,3 +33,25 @@ proof fn count_below_is_a_difference(size: Int, chosen: Int, start: [Int], end: 
     numbers.binomial_shares(size - end + 1, wanted)
   }
 }
+
+// True if `b` is the next selection after `a`, and first differs from it at the pivot.
+pub spec fn is_raised(size: Int, a: [Int], b: [Int], pivot: Int) -> Bool {
+  a.size == b.size
+    and 0 <= pivot < a.size
+    and a[..pivot] == b[..pivot]
+    and a[pivot] < size - a.size + pivot
+    and (every at in pivot + 1..a.size { a[at] == size - a.size + at })
+    and every at in pivot..a.size { b[at] == a[pivot] + 1 + at - pivot }
+}
+
+pub proof fn raised_is_next(size: Int, a: [Int], b: [Int], pivot: Int) {
+  spec shape = Shape.selections(size, a.size)
+
+  require shape.has(a), is_raised(size, a, b, pivot)
+
+  claim shape.is_next(a, b)
+
+  prove every at in 0..pivot { a[at] == b[at] }
+  prove shape.has(b)
+  starts.raising_the_pivot(shape, a, b, pivot)
+}

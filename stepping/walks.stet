@@ -2,11 +2,13 @@
 import big { Nat }
 import ../counting/ranges { Range }
 import ../counting/words
+import ../rules/shapes { Shape }
 import ./bursts { Burst }
 import ./successors { Stepper }
 
 // A walk owns all that it needs, so it can be given to another thread.
 pub type Walk {
+  pub readonly shape: ProofOnly<Shape>,
   stepper: Stepper,
   burst: Burst,
   pub readonly current: List<Int>,  // Read this after `advance` has returned true.
@@ -17,8 +19,20 @@ pub type Walk {
 }
 
 // `first` is the arrangement at the start of the range.
-pub fn over(range: Range, take stepper: Stepper, take first: List<Int>) -> Walk {
-  Walk { stepper, burst: Burst(), current: first, unplanned: range.size().limbs, end: range.end }
+pub fn over(
+  shape: ProofOnly<Shape>,
+  range: Range,
+  take stepper: Stepper,
+  take first: List<Int>,
+) -> Walk {
+  Walk {
+    shape,
+    stepper,
+    burst: Burst(),
+    current: first,
+    unplanned: range.size().limbs,
+    end: range.end,
+  }
 }
 
 // Moves to the range's next arrangement, which on the first call is its first. Returns false, and
@@ -32,7 +46,7 @@ pub inline fn Walk.advance(edit self) -> Bool {
 
 fn Walk.advance_and_plan(edit self) -> Bool {
   low = @unplanned.first() else return false
-  if @has_started { @stepper.advance(edit @current) }
+  if @has_started { @stepper.advance(edit @current, @shape) }
   @has_started = true
   if not @current.is_empty() { @planned = @stepper.plan(@current, edit @burst) }
 

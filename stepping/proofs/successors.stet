@@ -1,0 +1,133 @@
+// Lemmas about the pivot, and what follows it.
+part of successors
+
+proof fn permuted_end(a: [Int], b: [Int], from: Int) {
+  require 0 <= from <= a.size,
+    a.size == b.size,
+    a[..from] == b[..from],
+    is_permutation(a[from..], b[from..])
+  claim is_permutation(a, b)
+
+  prove a == a[..from] + a[from..] and b == a[..from] + b[from..]
+}
+
+proof fn reversed_end(a: [Int], b: [Int], from: Int) {
+  require 0 <= from <= a.size,
+    a.size == b.size,
+    a[..from] == b[..from],
+    b[from..] == a[from..].reversed()
+  require falls_from(a, from)
+  claim is_permutation(a, b) and rises_from(b, from)
+
+  permuted_end(a, b, from)
+  prove every at in from..a.size { b[at] == a[a.size - 1 - at + from] }
+}
+
+proof fn may_take_if_free(groupings: Groupings, grouping: [Int], item: Int) {
+  require groupings.is_at(grouping), 0 <= item <= grouping.size
+  claim every group in 0..groupings.sizes.size {
+    (group == 0
+        or groupings.first_items[group - 1] < item
+        or not is_later_twin(groupings.sizes, group))
+      == is_free(:groupings(groupings.sizes), grouping[..item], group)
+  }
+}
+
+proof fn neighbor_decides(sizes: [Int], grouping: [Int], item: Int) {
+  spec shape = Shape.groupings(sizes)
+
+  require shape.has(grouping),
+    0 <= item < grouping.size - 1,
+    ends_highest(shape, grouping, item + 1)
+  require grouping[item] >= grouping[item + 1]
+    or not is_free(shape, grouping[..item], grouping[item + 1])
+
+  claim ends_highest(shape, grouping, item)
+
+  prove grouping[..item + 1] == grouping[..item] + [grouping[item]]
+  starts.arrangement_is_allowed(shape, grouping, item + 1)
+  prove every group in grouping[item] + 1..sizes.size {
+    if starts.allows(shape, grouping[..item], group) {
+      starts.allows(shape, grouping[..item + 1], group)
+    }
+  }
+
+  prove allows_none(shape, grouping[..item + 1], grouping[item + 1] + 1, sizes.size)
+  prove allows_none(shape, grouping[..item], grouping[item] + 1, sizes.size)
+}
+
+// True if the pivot can be raised to the group at `higher`, and to no lower one before `end`.
+spec fn is_lowest_on_offer(
+  shape: Shape,
+  grouping: [Int],
+  pivot: Int,
+  higher: Int,
+  end: Int,
+) -> Bool {
+  0 <= pivot < higher < end <= grouping.size
+    and grouping[pivot] < grouping[higher]
+    and is_free(shape, grouping[..pivot], grouping[higher])
+    and every item in pivot..end {
+      not (grouping[pivot] < grouping[item] < grouping[higher]
+        and is_free(shape, grouping[..pivot], grouping[item]))
+    }
+}
+
+proof fn regrouped_is_next(sizes: [Int], a: [Int], b: [Int], pivot: Int, higher: Int) {
+  spec shape = Shape.groupings(sizes)
+
+  require shape.has(a),
+    is_lowest_on_offer(shape, a, pivot, higher, a.size),
+    ends_highest(shape, a, pivot + 1)
+  require a.size == b.size,
+    is_permutation(a, b),
+    a[..pivot] == b[..pivot],
+    b[pivot] == a[higher],
+    rises_from(b, pivot + 1)
+
+  claim shape.is_next(a, b)
+
+  reordering.keeps_counts(shape, a, b)
+  prove every at, group in b {
+    if is_later_twin(sizes, group) { b[..at].has(group - 1) }
+  } by {
+    if at <= pivot {
+      prove b[..at] == a[..at]
+    } else {
+      prove b.count_of(group - 1) == b.count_of(group)
+      prove b.has(group - 1)
+    }
+  }
+
+  reordering.rising_is_lowest(shape, b, pivot + 1)
+  reordering.allows_what_is_left(shape, a, pivot)
+  starts.raising_the_pivot(shape, a, b, pivot)
+}
+
+// True if the items that are left can finish this as one of the shape's partitions.
+spec fn starts_partition(shape: Shape, start: [Int]) -> Bool {
+  shape is :partitions(size, fewest, most)
+    and shapes.are_below(start, size)
+    and shapes.groups_begin_in_order(start)
+    and groups_in(start) <= min(most, start.size)
+    and groups_in(start) + size - start.size >= fewest
+    and fewest <= most
+}
+
+proof fn partition_starts(shape: Shape, partition: [Int], end: Int) {
+  require shape is :partitions(_, _, _), shape.has(partition), 0 <= end <= partition.size
+  claim starts_partition(shape, partition[..end])
+
+  lists.groups_grow(partition, 0, end)
+  lists.groups_grow(partition, end, partition.size)
+  prove every at in 0..=end { partition[..end][..at] == partition[..at] }
+}
+
+proof fn partition_goes_on(shape: Shape, partition: [Int], item: Int) {
+  require 0 <= item < partition.size, starts_partition(shape, partition[..item])
+  require starts.allows(shape, partition[..item], partition[item])
+  claim starts_partition(shape, partition[..item + 1])
+
+  lists.next_group(partition, item)
+  prove every at in 0..=item { partition[..item + 1][..at] == partition[..item][..at] }
+}
