@@ -38,7 +38,7 @@ spec fn Family.is_for(self, shape: Shape) -> Bool {
     :repeats(counts, _) => shape == :orderings(counts)
     :two_kinds(two) => shape == two.shape()
     :selections(all) => shape == :selections(all.size, all.chosen)
-    :groupings(sizes, _) => shape == :groupings(sizes)
+    :groupings(sizes, _) => shape == :groupings(sizes) and every size in sizes { size >= 1 }
     :partitions(counts) => {
       shape is :partitions(size, fewest, most)
         and counts.fewest == fewest
@@ -275,9 +275,18 @@ pub fn Space.split(self, parts: Size) -> List<Range> {
 //     while walk.advance() { try_out(walk.current) }
 pub fn Space.walk(self, range: Range) -> Walk fails IndexOutOfRange {
   claim fails == (range.end.value() > @total.value())
+  claim if succeeds {
+    result.shape == @shape
+      and result.left() == range.exact_size()
+      and result.end_index() == range.end.value()
+  }
 
   if range.end.compare(@total) > 0 { fail IndexOutOfRange {} }
-  first = if range.start.compare(range.end) < 0 { @unrank(range.start) } else { [] }
+  is_empty = range.start.compare(range.end) == 0
+  first = if is_empty { [] } else { @unrank(range.start) }
+
+  // Not every unrank is proved, and the steps are only right if they start from an arrangement.
+  if not is_empty and not @has(first) { panic("unrank didn't give an arrangement") }
   stepper: successors.Stepper = match @family {
     :orderings(_) | :repeats(_, _) | :two_kinds(_) => :orderings
     :selections(all) => :selections(all.size)

@@ -69,3 +69,13 @@ pub proof fn next_group(list: [Int], at: Int) {
 
   prove list[..at + 1][..at] == list[..at]
 }
+
+pub proof fn permuted_end(a: [Int], b: [Int], from: Int) {
+  require 0 <= from <= a.size,
+    a.size == b.size,
+    a[..from] == b[..from],
+    is_permutation(a[from..], b[from..])
+  claim is_permutation(a, b)
+
+  prove a == a[..from] + a[from..] and b == a[..from] + b[from..]
+}

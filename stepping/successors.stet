@@ -38,18 +38,39 @@ pub inline fn Stepper.advance(edit self, edit arrangement: [Int], shape: ProofOn
 }
 
 // Plans a burst of the steps that follow this arrangement, and returns how many there are.
-pub inline fn Stepper.plan(self, arrangement: [Int], edit burst: Burst) -> Int {
+pub inline fn Stepper.plan(
+  self,
+  arrangement: [Int],
+  edit burst: Burst,
+  shape: ProofOnly<Shape>,
+) -> Int {
+  proved require @is_at(shape, arrangement)
+  claim burst.covers(shape, arrangement, result)
+
   match self {
     :orderings => {
       tail = arrangement.last_items(bursts.tail_size)
-      steps = burst.plan_tail_orderings(arrangement)
-      if steps == 0 and tail.first() == tail.last() { burst.plan_slide(arrangement) } else { steps }
+      steps = burst.plan_tail_orderings(arrangement, shape)
+      if steps == 0 and tail.first() == tail.last() {
+        burst.plan_slide(arrangement, shape)
+      } else {
+        steps
+      }
     }
     :selections(size) => burst.plan_selections(size, arrangement)
     :groupings(groupings) => {
-      if groupings.has_free_tail(arrangement) { burst.plan_tail_orderings(arrangement) } else { 0 }
+      proof may_take_if_free(groupings, arrangement, max(arrangement.size - bursts.tail_size, 0))
+      if groupings.has_free_tail(arrangement) {
+        burst.plan_tail_orderings(arrangement, shape)
+      } else {
+        0
+      }
     }
     :partitions(partitions) => {
+      proof if arrangement.size > 0 {
+        starts.arrangement_is_allowed(shape, arrangement, arrangement.size - 1)
+      }
+
       burst.plan_count(arrangement, partitions.highest_group(arrangement.size - 1))
     }
   }
@@ -190,7 +211,7 @@ fn Groupings.advance(edit self, edit grouping: [Int]) {
   grouping.swap(pivot, higher)
   spec swapped = grouping
   grouping[pivot + 1..].sort()
-  proof permuted_end(swapped, grouping, pivot + 1)
+  proof lists.permuted_end(swapped, grouping, pivot + 1)
   proof regrouped_is_next(@sizes, old grouping, grouping, pivot, higher)
   for item in reverse pivot..grouping.size {
     invariant @sizes == old @sizes and @first_items.size == @sizes.size

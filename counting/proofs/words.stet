@@ -66,3 +66,10 @@ proof fn tops_decide(a: [u64], a_factor: Int, b: [u64], b_factor: Int, at: Int) 
   scaling_keeps_order(above(b, at) * place(at), limbs_value(b), b_factor)
   scaling_keeps_order((above(a, at) + 1) * a_factor, above(b, at) * b_factor, place(at))
 }
+
+pub proof fn trimmed_is_positive(number: [u64]) {
+  require is_trimmed(number)
+  claim (limbs_value(number) > 0) == (number.size > 0)
+
+  if number.size > 0 { big.prefix_value_step(number, number.size - 1) }
+}

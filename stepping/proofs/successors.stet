@@ -1,16 +1,6 @@
 // Lemmas about the pivot, and what follows it.
 part of successors
 
-proof fn permuted_end(a: [Int], b: [Int], from: Int) {
-  require 0 <= from <= a.size,
-    a.size == b.size,
-    a[..from] == b[..from],
-    is_permutation(a[from..], b[from..])
-  claim is_permutation(a, b)
-
-  prove a == a[..from] + a[from..] and b == a[..from] + b[from..]
-}
-
 proof fn reversed_end(a: [Int], b: [Int], from: Int) {
   require 0 <= from <= a.size,
     a.size == b.size,
@@ -19,7 +9,7 @@ proof fn reversed_end(a: [Int], b: [Int], from: Int) {
   require falls_from(a, from)
   claim is_permutation(a, b) and rises_from(b, from)
 
-  permuted_end(a, b, from)
+  lists.permuted_end(a, b, from)
   prove every at in from..a.size { b[at] == a[a.size - 1 - at + from] }
 }
 
@@ -130,4 +120,25 @@ proof fn partition_goes_on(shape: Shape, partition: [Int], item: Int) {
 
   lists.next_group(partition, item)
   prove every at in 0..=item { partition[..item + 1][..at] == partition[..item][..at] }
+}
+
+// A Stepper is still up to date after a burst's step.
+pub proof fn outlasts_burst(stepper: Stepper, shape: Shape, before: [Int], after: [Int]) {
+  require stepper.is_at(shape, before),
+    shape.has(after),
+    bursts.is_minor_change(shape, before, after)
+  claim stepper.is_at(shape, after)
+
+  match stepper {
+    :groupings(groupings) => {
+      prove every group, item in groupings.first_items {
+        if is_later_twin(groupings.sizes, group + 1) { item < before.size - bursts.tail_size }
+      } by {
+        prove before.has(group + 1)
+        if before.find(group + 1) is some(at) { prove before[..at].has(group) }
+      }
+    }
+    :partitions(_) => prove every item in 0..before.size { before[..item] == after[..item] }
+    else => {}
+  }
 }
