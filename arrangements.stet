@@ -32,12 +32,12 @@ type Family =
   | groupings(List<Int>, Paths<Bag>)
   | partitions(free_groups.Table)
 
-spec fn Family.is_for(self, shape: Shape) -> Bool {
+spec fn Family.is_for(self, shape: Shape, total: Nat) -> Bool {
   match self {
     :orderings(_) => shape == :orderings(shapes.ones(shape.length()))
     :repeats(counts, _) => shape == :orderings(counts)
-    :two_kinds(two) => shape == two.shape()
-    :selections(all) => shape == :selections(all.size, all.chosen)
+    :two_kinds(two) => shape == two.shape() and total == two.places.total
+    :selections(all) => shape == all.shape() and total == all.total
     :groupings(sizes, _) => shape == :groupings(sizes) and every size in sizes { size >= 1 }
     :partitions(counts) => {
       shape is :partitions(size, fewest, most)
@@ -57,9 +57,18 @@ pub type Space {
   pub readonly length: Size,
   pub readonly total: Nat,
 }
-  claim @length == @shape.length() and @family.is_for(@shape)
+  claim @length == @shape.length() and @family.is_for(@shape, @total)
   // The total counts each arrangement once. That's only tested for partitions.
   claim @shape is :partitions(_, _, _) or @total.value() == @shape.count([])
+
+// True if `rank` and `unrank` are proved for this space. Each function that makes one says when.
+pub spec fn Space.is_proved(self) -> Bool {
+  match @family {
+    :two_kinds(two) => two.places.is_proved()
+    :selections(all) => all.is_proved()
+    else => false
+  }
+}
 
 // The indexes from `start` up to but not including `end`.
 pub type Range = ranges.Range
@@ -199,6 +208,7 @@ pub fn Space.normalize(self, arrangement: [Int]) -> List<Int> {
 // Returns the arrangement's index, which is the number of arrangements that come before it.
 pub fn Space.rank(self, arrangement: [Int]) -> Nat fails NotAnArrangement {
   claim fails == not @shape.has(arrangement)
+  claim if succeeds and @is_proved() { result.value() == @shape.index_of(arrangement) }
 
   if not @has(arrangement) { fail NotAnArrangement {} }
   match @family {
@@ -213,6 +223,7 @@ pub fn Space.rank(self, arrangement: [Int]) -> Nat fails NotAnArrangement {
 // Returns the arrangement at an index.
 pub fn Space.unrank(self, index: Nat) -> List<Int> fails IndexOutOfRange {
   claim fails == (index.value() >= @total.value())
+  claim if succeeds and @is_proved() { @shape.is_at(result, index.value()) }
 
   if index.compare(@total) >= 0 { fail IndexOutOfRange {} }
   match @family {
@@ -279,6 +290,10 @@ pub fn Space.walk(self, range: Range) -> Walk fails IndexOutOfRange {
     result.shape == @shape
       and result.left() == range.exact_size()
       and result.end_index() == range.end.value()
+  }
+
+  claim if succeeds and @is_proved() and range.exact_size() > 0 {
+    result.upcoming() == range.start.value()
   }
 
   if range.end.compare(@total) > 0 { fail IndexOutOfRange {} }

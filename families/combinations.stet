@@ -2,6 +2,8 @@
 import big { Nat }
 import ../counting/paths { Paths }
 import ../counting/steps { Ranker, Step }
+import ../counting/words
+import ../rules/binomials
 import ../rules/numbers
 import ../rules/shapes { Shape }
 import ./dense_combinations { Selector }
@@ -20,11 +22,23 @@ pub type Selections {
   tiles: Tiles? = none,  // These are quicker than the method, but can't unrank every index.
 }
   claim @total.value() == numbers.binomial(@size, @chosen)
+  claim if @method is :by_table(terms) {
+    terms.size == @size
+      and terms.chosen == @chosen
+      and @total.limbs.size == 1
+      and @total.limbs[0] == @total.value()
+  }
+
+pub spec fn Selections.shape(self) -> Shape { :selections(@size, @chosen) }
+
+// True if ranking and unranking take a way that's proved.
+pub spec fn Selections.is_proved(self) -> Bool { @tiles is none and @method is not :by_item(_) }
 
 pub fn Selections.new(size: Size, chosen: Size) -> Selections {
   claim result.size == size and result.chosen == chosen
 
   total = binomial(size, chosen)
+  proof words.small_is_one_limb(total)
   method: Method = if total.bit_length() < 64 and small_combinations.has_room(size, chosen) {
     :by_table(Terms(size, chosen))
   } else if is_sparse(size, chosen) {
@@ -89,12 +103,18 @@ fn is_sparse(size: Size, chosen: Size) -> Bool { size / (chosen / 8 + 20) >= cho
 
 // Turns a count of the earlier selections into a count of the later ones, or back.
 pub fn mirrored(total: Nat, index: Nat) -> Nat {
+  claim result.value() == total.value() - 1 - index.value()
+
   total.checked_sub(index.add(Nat.from_u64(1))) else panic("the index isn't below the total")
 }
 
 inline fn Selections.mirrored_word(self, index: u64) -> u64 { @total.limbs[0] - 1 - index }
 
 pub fn Selections.rank(self, selection: [Int]) -> Nat {
+  proved require @shape().has(selection)
+  claim if @is_proved() { result.value() == @shape().index_of(selection) }
+
+  proof binomials.earlier_and_later(@size, @chosen, selection)
   if @tiles is some(tiles) { return mirrored(@total, tiles.count_later(selection)) }
   match @method {
     :by_table(terms) => Nat.from_u64(@mirrored_word(u64(terms.count_later(selection))))
@@ -104,6 +124,12 @@ pub fn Selections.rank(self, selection: [Int]) -> Nat {
 }
 
 pub fn Selections.unrank(self, index: Nat) -> List<Int> {
+  proved require index.value() < @total.value()
+  claim if @is_proved() { @shape().is_at(result, index.value()) } by {
+    if @shape().has(result) { binomials.earlier_and_later(@size, @chosen, result) }
+  }
+
+  proof words.small_is_one_limb(index)
   if @tiles is some(tiles) and tiles.with_later(mirrored(@total, index)) is some(selection) {
     return selection
   }

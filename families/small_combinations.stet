@@ -2,12 +2,33 @@
 //
 // The terms are those of sparse_combinations. An item's *slack* is how many unchosen items are
 // above it.
+import ../rules/binomials
+import ../rules/lists
+import ../rules/numbers { binomial }
 
 // A larger table wouldn't stay in the processor's nearest cache.
 const max_terms = 4_096
 
 // For each number wanted from 1 up, `terms` has a row with the terms for each slack from 1 up.
-pub type Terms { size: Size, chosen: Size, terms: List<Int> }
+pub type Terms { pub readonly size: Size, pub readonly chosen: Size, terms: List<Int> }
+  claim @chosen <= @size
+    and @terms.size == @chosen * (@size - @chosen)
+    and are_terms(@terms, @size - @chosen)
+
+spec fn term_at(at: Int, width: Int) -> Int {
+  if width <= 0 { 0 } else { binomial(at / width + 1 + at % width, at / width + 1) }
+}
+
+spec fn are_terms(terms: [Int], width: Int) -> Bool {
+  every at, term in terms { term == term_at(at, width) }
+}
+
+proof fn term_in_row(row: Int, column: Int, width: Int) {
+  require row >= 0, 0 <= column < width
+  claim term_at(row * width + column, width) == binomial(row + 1 + column, row + 1)
+
+  prove (row * width + column) / width == row and (row * width + column) % width == column
+}
 
 pub fn has_room(size: Size, chosen: Size) -> Bool {
   chosen <= size and i128(chosen) * (size - chosen + 1) <= max_terms
@@ -15,11 +36,22 @@ pub fn has_room(size: Size, chosen: Size) -> Bool {
 
 // The number of selections has to fit in an Int.
 pub fn Terms.new(size: Size, chosen: Size) -> Terms {
+  proved require chosen <= size
+  claim result.size == size and result.chosen == chosen
+
   width = size - chosen
   var terms = List<Int>()
   for row in 0..chosen {
+    invariant terms.size == row * width and are_terms(terms, width)
+
     var term = 0
-    for _ in 0..width {
+    for column in 0..width {
+      invariant terms.size == row * width + column and are_terms(terms, width)
+      invariant term == binomial(row + column, row + 1)
+
+      proof term_in_row(row, column, width)
+      proof if row > 0 { term_in_row(row - 1, column, width) }
+      proof numbers.binomial_shares(row + 1 + column, row + 1)
       term += if row == 0 { 1 } else { terms[terms.size - width] }
       terms.push(term)
     }
@@ -28,12 +60,26 @@ pub fn Terms.new(size: Size, chosen: Size) -> Terms {
   Terms { size, chosen, terms }
 }
 
-inline fn Terms.row(self, wanted: Int) -> [Int] { @terms.chunk(wanted - 1, @size - @chosen) }
+inline fn Terms.row(self, wanted: Int) -> [Int] {
+  proved require 1 <= wanted <= @chosen
+  claim result.size == @size - @chosen
+  claim every column, term in result { term == binomial(wanted + column, wanted) } by {
+    term_in_row(wanted - 1, column, @size - @chosen)
+  }
+
+  @terms.chunk(wanted - 1, @size - @chosen)
+}
 
 // Returns the number of selections that come after this one.
 pub fn Terms.count_later(self, selection: [Int]) -> Int {
+  proved require selection.size == @chosen
+  claim result == binomials.count_later(@size, @chosen, selection)
+
   var later = 0
   for at, item in selection {
+    invariant later == binomials.count_later(@size, @chosen, selection[..at])
+
+    proof binomials.next_term(@size, @chosen, selection, at)
     wanted = @chosen - at
     slack = @size - wanted - item
     if slack > 0 { later += @row(wanted)[slack - 1] }
@@ -44,19 +90,57 @@ pub fn Terms.count_later(self, selection: [Int]) -> Int {
 
 // Returns the selection that has `later` others after it.
 pub simd fn Terms.with_later(self, later: Int) -> List<Int> {
-  var rest = later
-  List.filled_by(@chosen, at => {
+  spec is_valid = 0 <= later < binomial(@size, @chosen)
+  claim if is_valid { binomials.has_later(@size, @chosen, result, later) }
+
+  var selection = List<Int>(), rest = later
+  selection.reserve_exact(@chosen)
+  for at in 0..@chosen {
+    invariant selection.size == at
+    invariant if is_valid { binomials.leads_to(@size, @chosen, later, selection, rest) }
+
     wanted = @chosen - at
     row = @row(wanted)
+    prove every high in 0..row.size {
+      every low in 0..high { row[low] <= row[high] }
+    } by {
+      numbers.binomials_rise(wanted + low, wanted + high, wanted)
+    }
 
-    // Counting a short row takes a few vector comparisons, and has no branch to mispredict.
-    slack = if row.size <= 128 {
-      row.count(term => term <= rest)
-    } else {
-      row.partition_point(term => term <= rest)
+    slack = terms_within(row, rest)
+    proof if is_valid {
+      lists.rising_from_zero(selection)
+      numbers.binomials_rise(binomials.items_above(@size, selection), @size - at, wanted)
+      binomials.largest_term_leads(@size, @chosen, later, selection, rest, wanted - 1 + slack)
     }
 
     if slack > 0 { rest -= row[slack - 1] }
-    @size - wanted - slack
-  })
+    selection.push(@size - wanted - slack)
+  }
+
+  selection
+}
+
+// Returns how many of a row's terms are at most the limit.
+inline fn terms_within(row: [Int], limit: Int) -> Size {
+  proved require every high in 0..row.size {
+    every low in 0..high { row[low] <= row[high] }
+  }
+
+  claim result <= row.size and (result == 0 or row[result - 1] <= limit)
+  claim result == row.size or limit < row[result]
+
+  prove every end in 0..=row.size {
+    found = row[..end].count(term => term <= limit)
+    0 <= found <= end
+      and (found == 0 or row[found - 1] <= limit)
+      and (found == end or limit < row[found])
+  }
+
+  // Counting a short row takes a few vector comparisons, and has no branch to mispredict.
+  if row.size <= 128 {
+    row.count(term => term <= limit)
+  } else {
+    row.partition_point(term => term <= limit)
+  }
 }

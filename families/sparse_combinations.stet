@@ -4,14 +4,35 @@
 // itself. Then C(after, wanted) selections first differ from this one by passing over that item,
 // and the sum of those terms is the number of later selections. Each term is kept multiplied by
 // wanted!, so that working it out takes only multiplications.
-import big { Nat }
+import big { Nat, limbs_value }
 import ../counting/words { Factor }
+import ../rules/binomials
+import ../rules/numbers { binomial }
+
+// A term, multiplied by wanted!.
+spec fn scaled_term(after: Int, wanted: Int) -> Int {
+  binomial(after, wanted) * numbers.factorial(wanted)
+}
+
+proof fn neighboring_terms(after: Int, wanted: Int) {
+  require after >= 1
+  claim scaled_term(after - 1, wanted) * after == scaled_term(after, wanted) * (after - wanted)
+  claim wanted < 1 or scaled_term(after - 1, wanted - 1) * after == scaled_term(after, wanted)
+
+  numbers.binomial_shares(after, wanted)
+}
 
 // Returns top * (top - 1) * …, with `count` factors.
 fn falling_product(top: Int, count: Int) -> List<u64> {
+  proved require count >= 0
+  claim limbs_value(result) == scaled_term(top, count)
+
   if top < count { return [] }
   var product: List<u64> = [1], batch: Factor = 1
-  for factor in top - count + 1..=top {
+  for factor in top - count + 1..top + 1 {
+    invariant limbs_value(product) * batch == scaled_term(factor - 1, factor - 1 - (top - count))
+
+    proof neighboring_terms(factor, factor - (top - count))
     batch = words.joined(batch, factor) else {
       words.mul_add(edit product, batch, 0)
       factor
@@ -22,28 +43,59 @@ fn falling_product(top: Int, count: Int) -> List<u64> {
   product
 }
 
-fn factorial(count: Int) -> Nat { Nat { limbs: falling_product(count, count) } }
+fn factorial(count: Size) -> Nat {
+  claim result.value() == numbers.factorial(count) by { numbers.binomial_is_symmetric(count, 0) }
+
+  Nat { limbs: falling_product(count, count) }
+}
 
 // Returns the number of selections that come after this one.
 pub fn count_later(size: Size, selection: [Int]) -> Nat {
+  spec later = binomials.count_later(size, selection.size, selection)
+  claim result.value() == later
+
   var scaled = List<u64>()
   for at, item in reverse selection {
+    invariant limbs_value(scaled)
+      == (later - binomials.count_later(size, selection.size, selection[..at]))
+        * numbers.factorial(selection.size - at)
+
+    proof binomials.next_term(size, selection.size, selection, at)
     wanted = selection.size - at
     words.mul_add(edit scaled, wanted, 0)
     words.add_multiple(edit scaled, falling_product(size - 1 - item, wanted), 1)
   }
 
+  proof numbers.exact_quotient(limbs_value(scaled), later, numbers.factorial(selection.size))
   division = Nat { limbs: scaled }.div_rem(factorial(selection.size))
   (division else panic("a factorial is 0")).quotient
 }
 
 // Returns the selection that has `later` others after it.
 pub fn with_later(size: Size, chosen: Size, later: Nat) -> List<Int> {
+  spec is_valid = later.value() < binomial(size, chosen)
+  claim if is_valid { binomials.has_later(size, chosen, result, later.value()) }
+
   var selection = List<Int>(), scaled = later.mul(factorial(chosen)).limbs
-  for wanted in reverse 1..=chosen {
+  spec var rest = later.value()
+  for at in 0..chosen {
+    invariant selection.size == at and limbs_value(scaled) == rest * numbers.factorial(chosen - at)
+    invariant if is_valid {
+      binomials.leads_to(size, chosen, later.value(), selection, rest)
+    }
+
+    wanted = chosen - at
     (after, term) = largest_term(scaled, wanted)
+    proof scaling_keeps_order(rest, binomial(after, wanted), numbers.factorial(wanted))
+    proof scaling_keeps_order(rest, binomial(after + 1, wanted), numbers.factorial(wanted))
+    proof if is_valid {
+      binomials.largest_term_leads(size, chosen, later.value(), selection, rest, after)
+    }
+
+    spec rest -= binomial(after, wanted)
     selection.push(size - 1 - after)
     words.subtract_multiple(edit scaled, term, 1)
+    proof numbers.exact_quotient(limbs_value(scaled), rest * numbers.factorial(wanted - 1), wanted)
     words.scale(edit scaled, 1, wanted)
   }
 
@@ -53,21 +105,40 @@ pub fn with_later(size: Size, chosen: Size, later: Nat) -> List<Int> {
 // Returns the largest `top` whose falling product is at most `limit`, and that product. The limit
 // is a multiple of count!.
 fn largest_term(limit: [u64], count: Int) -> (Int, List<u64>) {
+  proved require count >= 1
+  claim limbs_value(result.1) == scaled_term(result.0, count)
+  claim scaled_term(result.0, count) <= limbs_value(limit) < scaled_term(result.0 + 1, count)
+
   if limit.is_empty() { return (count - 1, []) }
 
   // The factors' mean is about the root. That's only a guess, which the loops make exact.
   var top = max(rough_root(limit, count) + (count - 1) / 2, count)
   var product = falling_product(top, count)
   while words.is_product_less(limit, 1, product, 1) {
+    invariant top >= count and limbs_value(product) == scaled_term(top, count)
+
+    proof neighboring_terms(top, count)
+    proof numbers.exact_quotient(
+      limbs_value(product) * (top - count),
+      scaled_term(top - 1, count),
+      top,
+    )
     words.scale(edit product, top - count, top)
     top -= 1
   }
 
   while not words.is_product_less(limit, top + 1 - count, product, top + 1) {
+    invariant top >= count and scaled_term(top, count) == limbs_value(product) <= limbs_value(limit)
+
     top += 1
+    proof neighboring_terms(top, count)
+    proof scaling_keeps_order(limbs_value(limit), scaled_term(top, count), top - count)
+    proof numbers.exact_quotient(limbs_value(product) * top, scaled_term(top, count), top - count)
     words.scale(edit product, top, top - count)
   }
 
+  proof neighboring_terms(top + 1, count)
+  proof scaling_keeps_order(limbs_value(limit), scaled_term(top + 1, count), top + 1 - count)
   (top, product)
 }
 

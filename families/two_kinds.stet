@@ -3,6 +3,7 @@
 import big { Nat }
 import ../rules/draws
 import ../rules/lists
+import ../rules/marks
 import ../rules/numbers
 import ../rules/shapes { Shape }
 import ./combinations { Selections }
@@ -11,8 +12,7 @@ pub type TwoKinds { rare: Int, pub readonly places: Selections }
   claim 0 <= @rare <= 1 and @places.chosen <= @places.size
 
 pub spec fn TwoKinds.shape(self) -> Shape {
-  (few, many) = (Int(@places.chosen), @places.size - @places.chosen)
-  :orderings(if @rare == 0 { [few, many] } else { [many, few] })
+  :orderings(marks.counts_for(@rare, @places.size, @places.chosen))
 }
 
 pub fn TwoKinds.new(zeros: Size, ones: Size) -> TwoKinds {
@@ -41,17 +41,42 @@ fn TwoKinds.oriented(self, index: Nat) -> Nat {
 }
 
 pub fn TwoKinds.rank(self, ordering: [Int]) -> Nat {
+  proved require @shape().has(ordering)
+  claim if @places.is_proved() { result.value() == @shape().index_of(ordering) }
+
   var selection = List.filled(@places.chosen + 1, 0), found = 0
   for place, kind in ordering {
+    invariant 0 <= found <= selection.size
+      and selection[..found] == marks.places_of(ordering[..place], @rare)
+
+    prove ordering[..place + 1][..place] == ordering[..place]
     selection[found] = place
     found += Int(kind == @rare)
   }
 
+  proof marks.indexes_match(@rare, @places.size, @places.chosen, ordering)
   @oriented(@places.rank(selection[..found]))
 }
 
 pub fn TwoKinds.unrank(self, index: Nat) -> List<Int> {
+  proved require index.value() < @places.total.value()
+  claim if @places.is_proved() { @shape().is_at(result, index.value()) }
+
   var ordering = List.filled(@places.size, 1 - @rare)
-  for place in @places.unrank(@oriented(index)) { ordering[place] = @rare }
+  selection = @places.unrank(@oriented(index))
+  for at, place in selection {
+    invariant every other, kind in ordering {
+      kind == if selection[..at].has(other) { @rare } else { 1 - @rare }
+    }
+
+    ordering[place] = @rare
+  }
+
+  proof if @places.is_proved() {
+    marks.marking_gives_places(@rare, selection, ordering)
+    lists.counts_fill(ordering, marks.counts_for(@rare, @places.size, @places.chosen))
+    marks.indexes_match(@rare, @places.size, @places.chosen, ordering)
+  }
+
   ordering
 }

@@ -55,3 +55,74 @@ pub proof fn raised_is_next(size: Int, a: [Int], b: [Int], pivot: Int) {
   prove shape.has(b)
   starts.raising_the_pivot(shape, a, b, pivot)
 }
+
+// Counts the selections that come after all those with this start, by the item that they first
+// pass over.
+pub spec fn count_later(size: Int, chosen: Int, start: [Int]) -> Int {
+  claim result >= 0
+
+  last = start.last() else return 0
+  count_later(size, chosen, start[..start.size - 1])
+    + binomial(size - 1 - last, chosen + 1 - start.size)
+}
+
+pub proof fn next_term(size: Int, chosen: Int, list: [Int], at: Int) {
+  require 0 <= at < list.size
+  claim count_later(size, chosen, list[..at + 1])
+    == count_later(size, chosen, list[..at]) + binomial(size - 1 - list[at], chosen - at)
+
+  prove list[..at + 1][..at] == list[..at]
+}
+
+// Every selection comes before this start, has it, or comes after it.
+pub proof fn earlier_and_later(size: Int, chosen: Int, start: [Int]) {
+  require size >= 0, start.size <= chosen, Shape.selections(size, start.size).has(start)
+  claim binomial(size, chosen)
+    == Shape.selections(size, chosen).index_of(start)
+      + binomial(items_above(size, start), chosen - start.size)
+      + count_later(size, chosen, start)
+
+  if start.last() is some(last) {
+    shorter = start[..start.size - 1]
+    earlier_and_later(size, chosen, shorter)
+    count_below_is_a_difference(size, chosen, shorter, last)
+    numbers.binomial_shares(size - last, chosen - shorter.size)
+  }
+}
+
+// True if this is the start of the selection that has `later` after it, of which `rest` have the
+// same start.
+pub spec fn leads_to(size: Int, chosen: Int, later: Int, start: [Int], rest: Int) -> Bool {
+  Shape.selections(size, start.size).has(start)
+    and count_later(size, chosen, start) + rest == later
+    and 0 <= rest < binomial(items_above(size, start), chosen - start.size)
+}
+
+// The next item is the one with the largest term that fits.
+pub proof fn largest_term_leads(
+  size: Int,
+  chosen: Int,
+  later: Int,
+  start: [Int],
+  rest: Int,
+  above: Int,
+) {
+  spec wanted = chosen - start.size
+
+  require wanted >= 1, leads_to(size, chosen, later, start, rest)
+  require binomial(above, wanted) <= rest < binomial(above + 1, wanted)
+
+  claim leads_to(size, chosen, later, start + [size - 1 - above], rest - binomial(above, wanted))
+
+  if above >= items_above(size, start) {
+    numbers.binomials_rise(items_above(size, start), above, wanted)
+  }
+
+  numbers.binomial_shares(above + 1, wanted)
+  prove (start + [size - 1 - above])[..start.size] == start
+}
+
+// True if this is the selection that has `later` others after it.
+pub spec fn has_later(size: Int, chosen: Int, list: [Int], later: Int) -> Bool {
+  Shape.selections(size, chosen).has(list) and count_later(size, chosen, list) == later
+}

@@ -79,3 +79,10 @@ pub proof fn permuted_end(a: [Int], b: [Int], from: Int) {
 
   prove a == a[..from] + a[from..] and b == a[..from] + b[from..]
 }
+
+pub proof fn rising_from_zero(list: [Int]) {
+  require is_rising(list), every number in list { number >= 0 }
+  claim (list.last() else -1) >= list.size - 1
+
+  if list.size > 0 { rising_leaves_room(list, 0, list.size - 1) }
+}

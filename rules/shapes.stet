@@ -106,6 +106,11 @@ pub spec fn Shape.index_of(self, list: [Int]) -> Int {
   @index_of(start) + @count_below(start, last)
 }
 
+// True if this list is the arrangement at this index.
+pub spec fn Shape.is_at(self, list: [Int], index: Int) -> Bool {
+  @has(list) and @index_of(list) == index
+}
+
 pub spec fn Shape.is_next(self, before: [Int], after: [Int]) -> Bool {
-  @has(after) and @index_of(after) == @index_of(before) + 1
+  @is_at(after, @index_of(before) + 1)
 }

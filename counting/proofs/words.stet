@@ -73,3 +73,31 @@ pub proof fn trimmed_is_positive(number: [u64]) {
 
   if number.size > 0 { big.prefix_value_step(number, number.size - 1) }
 }
+
+// A number needs a limb for each place that it reaches.
+pub proof fn size_shows_value(number: big.Nat, size: Int) {
+  require size >= 0
+  claim (number.limbs.size <= size) == (number.value() < place(size))
+
+  used = number.limbs.size
+  if used <= size {
+    big.value_upper_bound(number.limbs)
+    places_rise(used, size)
+  } else {
+    big.prefix_value_step(number.limbs, used - 1)
+    places_rise(size, used - 1)
+  }
+}
+
+pub proof fn small_is_one_limb(number: big.Nat) {
+  claim if number.value() < 1 << 64 {
+    number.limbs.size <= 1 and (number.limbs.first() else 0) == number.value()
+  }
+
+  claim if big.bit_size(number.value()) < 64 { number.value() < 1 << 64 }
+
+  size_shows_value(number, 1)
+  big.limb_place_value(0)
+  prove number.bit_length() == big.bit_size(number.value())
+  if number.bit_length() < 64 { big.fits_in_limbs(number.value(), number.bit_length()) }
+}
