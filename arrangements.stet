@@ -34,7 +34,9 @@ type Family =
 
 spec fn Family.is_for(self, shape: Shape, total: Nat) -> Bool {
   match self {
-    :orderings(_) => shape == :orderings(shapes.ones(shape.length()))
+    :orderings(base) => shape == :orderings(shapes.ones(base.places))
+      and permutations.is_base_for(base, base.places)
+      and total == base.total
     :repeats(counts, _) => shape == :orderings(counts)
     :two_kinds(two) => shape == two.shape() and total == two.places.total
     :selections(all) => shape == all.shape() and total == all.total
@@ -64,6 +66,7 @@ pub type Space {
 // True if `rank` and `unrank` are proved for this space. Each function that makes one says when.
 pub spec fn Space.is_proved(self) -> Bool {
   match @family {
+    :orderings(base) => permutations.is_proved(base)
     :two_kinds(two) => two.places.is_proved()
     :selections(all) => all.is_proved()
     else => false
@@ -96,6 +99,7 @@ NotAnArrangement is Shown {
 // The orderings of the items 0 to size - 1. For 3, they run from [0, 1, 2] to [2, 1, 0].
 pub fn orderings(size: Size) -> Space {
   claim result.shape == :orderings(shapes.ones(size))
+  claim if 1 <= size <= 64 { result.is_proved() }
 
   base = permutations.factorial_base(size)
   Space {

@@ -22,13 +22,20 @@ data Block { batches: List<Batch>, whole: List<F64>, bits: Int }
 
 // Place p has the radix `first - p * fall`. `reciprocal` is base^(2 * size) / total.
 pub type Radix {
-  first: Size,
-  fall: Fall,
+  pub readonly places: Size,
+  pub readonly first: Size,
+  pub readonly fall: Fall,
   blocks: List<Block>,
   size: Size,
   reciprocal: List<F64>,
   pub readonly total: Nat,
 }
+  claim @total.value() == span(@first, @fall, 0, @places)
+  claim has_radixes(@first, @fall, @places)
+  claim @blocks.size != 1 or cover(@blocks[0].batches, @first, @fall, @places)
+
+// True if its conversions need no floats. Only those are proved.
+pub spec fn Radix.is_short(self) -> Bool { @blocks.size == 1 and @total.limbs.size <= short_limbs }
 
 pub type Fall = Int where 0 <= it <= 1
 
@@ -47,12 +54,27 @@ pub spec fn span(first: Int, fall: Int, start: Int, end: Int) -> Int {
   }
 }
 
+// The number that has these figures.
+pub spec fn value_of(first: Int, fall: Int, figures: [Int]) -> Int {
+  last = figures.last() else return 0
+  value_of(first, fall, figures[..figures.size - 1]) * (first - (figures.size - 1) * fall) + last
+}
+
+pub spec fn are_figures(first: Int, fall: Int, figures: [Int]) -> Bool {
+  every place, figure in figures { 0 <= figure < first - place * fall }
+}
+
 pub fn Radix.new(places: Size, first: Size, fall: Fall) -> Radix {
-  claim result.total.value() == span(first, fall, 0, places)
+  claim result.places == places and result.first == first and result.fall == fall
+  claim if 1 <= places <= 64 and first == places and fall == 1 { result.is_short() }
 
   var batches = List<Batch>(), product: List<u64> = [1]
   for place in 0..places {
-    invariant cover(batches, first, fall, place)
+    invariant cover(batches, first, fall, place) and has_radixes(first, fall, place)
+    invariant if first <= 64 and batches.last() is some(last) {
+      last.start >= 4 * (batches.size - 1)
+        and (last.end - last.start >= 4 or last.whole <= 1 << (6 * (last.end - last.start)))
+    }
 
     radix = first - place * fall
     if edit batches.last() is some(batch) and words.joined(batch.whole, radix) is some(whole) {
@@ -72,11 +94,25 @@ pub fn Radix.new(places: Size, first: Size, fall: Fall) -> Radix {
   total = Nat { limbs: product }
   size = digits.size_for(total.bit_length() + spare_bits)
   division = Nat.from_u64(1).shl(2 * size * digits.bits).div_rem(total) else panic("a radix is 0")
-  blocks = batches.chunks(batches_in_block).map(chunk => Block(chunk))
-  Radix { first, fall, blocks, size, reciprocal: digits.from_nat(division.quotient), total }
+  blocks = List.filled_by(
+    batches.size.ceil_div(batches_in_block),
+    at => Block(batches.chunk_up_to(at, batches_in_block)),
+  )
+  prove if blocks.size == 1 {
+    batches.size <= batches_in_block and blocks[0].batches == batches
+  }
+
+  prove if blocks.size == 1 { cover(blocks[0].batches, first, fall, places) }
+  proof if 1 <= places <= 64 and first == places and fall == 1 {
+    small_factorial_is_short(places, total)
+  }
+
+  Radix { places, first, fall, blocks, size, reciprocal: digits.from_nat(division.quotient), total }
 }
 
 fn Block.new(batches: [Batch]) -> Block {
+  claim result.batches == batches
+
   var limbs: List<u64> = [1]
   for batch in batches { words.mul_add(edit limbs, batch.whole, 0) }
   whole = Nat { limbs }
@@ -87,6 +123,10 @@ inline fn Radix.at(self, place: Size) -> Int { @first - place * @fall }
 
 // Returns the number that has these figures, with zeros in place of those before `from`.
 pub fn Radix.value(self, figures: [Int], from: Size = 0) -> Nat {
+  claim if @is_short() and from == 0 and figures.size == @places {
+    result.value() == value_of(@first, @fall, figures)
+  }
+
   var limbs = List<u64>()
   limbs.reserve(min(@total.limbs.size, batches_in_block))
   if @blocks is [block] {
@@ -109,38 +149,143 @@ pub fn Radix.value(self, figures: [Int], from: Size = 0) -> Nat {
 }
 
 fn Radix.read_block(self, block: Block, figures: [Int], from: Size, edit limbs: List<u64>) {
+  spec is_whole = from == 0 and cover(block.batches, @first, @fall, figures.size)
+  claim if is_whole { limbs_value(limbs) == value_of(@first, @fall, figures) }
+
   limbs.clear()
-  for batch in block.batches {
+  for at, batch in block.batches {
+    invariant if is_whole {
+      limbs_value(limbs) == value_of(@first, @fall, figures[..start_of(block.batches, at)])
+    }
+
     var word = 0
-    for place in max(batch.start, from)..batch.end { word = word * @at(place) + figures[place] }
+    for place in max(batch.start, from)..batch.end {
+      invariant if is_whole {
+        word == value_between(@first, @fall, figures, batch.start, place)
+      }
+
+      word = word * @at(place) + figures[place]
+    }
+
+    proof if is_whole {
+      figures_join(@first, @fall, figures, 0, batch.start, batch.end)
+    }
+
+    proof if is_whole {
+      value_from_start(@first, @fall, figures, batch.start)
+      value_from_start(@first, @fall, figures, batch.end)
+    }
+
     words.mul_add(edit limbs, batch.whole, word)
   }
 }
 
 // Writes the figures of a number that's below the total.
 pub fn Radix.expand(self, number: Nat, edit figures: [Int]) {
+  spec is_valid = @is_short() and number.value() < @total.value() and old figures.size == @places
+  claim if is_valid {
+    are_figures(@first, @fall, figures) and value_of(@first, @fall, figures) == number.value()
+  }
+
   if @total.limbs.size > short_limbs { return @expand_long(number, edit figures) }
   var limbs = [u64(0); short_limbs], used = number.limbs.size
-  for at, limb in number.limbs { limbs[at] = limb }
-  for block in reverse @blocks {
-    for batch in reverse block.batches {
-      var word: u64 = 0
-      for at in reverse 0..used {
-        (limbs[at], word) = word.div_wide(limbs[at], u64(batch.whole))
+  limbs[..used].copy_from(number.limbs)
+  for at, block in reverse @blocks {
+    invariant used <= short_limbs
+    invariant if is_valid {
+      has_expanded(
+        @first,
+        @fall,
+        number.value(),
+        limbs_value(limbs[..used]),
+        figures,
+        if at == 0 { 0 } else { @places },
+      )
+    }
+
+    for end, batch in reverse block.batches {
+      invariant used <= short_limbs
+      invariant if is_valid {
+        has_expanded(
+          @first,
+          @fall,
+          number.value(),
+          limbs_value(limbs[..used]),
+          figures,
+          start_of(block.batches, end),
+        )
       }
 
+      spec rest = limbs_value(limbs[..used])
+      spec written = figures
+      word = words.divide(edit limbs[..used], batch.whole)
+      proof if used > 0 { big.prefix_value_step(limbs, used - 1) }
       if used > 0 and limbs[used - 1] == 0 { used -= 1 }
       @write_batch(batch, word, edit figures)
+      proof if is_valid {
+        expands_batch(
+          @first,
+          @fall,
+          number.value(),
+          rest,
+          limbs_value(limbs[..used]),
+          written,
+          figures,
+          batch.start,
+          batch.end,
+        )
+      }
     }
+  }
+
+  proof if is_valid {
+    has_expanded_all(@first, @fall, number.value(), limbs_value(limbs[..used]), figures)
   }
 }
 
 inline fn Radix.write_batch(self, batch: Batch, word: u64, edit figures: [Int]) {
+  spec is_valid = batch.start < batch.end
+    and batch.whole == span(@first, @fall, batch.start, batch.end)
+    and has_radixes(@first, @fall, batch.end)
+  claim every place, figure in figures {
+    batch.start <= place < batch.end or figure == (old figures)[place]
+  }
+
+  claim if is_valid {
+    value_between(@first, @fall, figures, batch.start, batch.end) == word
+      and every place in batch.start..batch.end { 0 <= figures[place] < @first - place * @fall }
+  }
+
   // This is word / whole, rounded up. Each multiplication carries a figure out at its top.
   var (fraction, _) = word.div_wide(u64(batch.whole - 1), u64(batch.whole))
   var radix = u64(@at(batch.start))
-  for edit figure in figures[batch.start..batch.end] {
-    figure = Int(fraction.mul_high(radix))
+  spec rounded_up = fraction * batch.whole
+  for place in batch.start..batch.end {
+    invariant radix == @first - place * @fall
+    invariant every other, figure in figures {
+      batch.start <= other < place or figure == (old figures)[other]
+    }
+
+    invariant if is_valid {
+      with_fraction(@first, @fall, figures, batch.start, place, batch.end, fraction) == rounded_up
+        and every other in batch.start..place { 0 <= figures[other] < @first - other * @fall }
+    }
+
+    spec before = figures
+    figures[place] = Int(fraction.mul_high(radix))
+    prove figures[place] * (1 << 64) + (fraction *% radix) == fraction * radix
+    proof scaling_keeps_order(fraction, 1 << 64, radix)
+    proof carries_figure(
+      @first,
+      @fall,
+      before,
+      figures,
+      batch.start,
+      place,
+      batch.end,
+      fraction,
+      fraction *% radix,
+    )
     fraction = fraction *% radix
     radix -= u64(@fall)
   }

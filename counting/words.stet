@@ -119,6 +119,25 @@ pub inline fn mul_add_limbs(edit limbs: [u64], factor: Factor, addend: Word) -> 
   carry
 }
 
+// Divides the number by a word, from the top down, and returns the remainder.
+pub inline fn divide(edit limbs: [u64], divisor: Factor) -> u64 {
+  claim result < divisor and limbs_value(limbs) * divisor + result == limbs_value(old limbs)
+
+  var rest: u64 = 0
+  for at in reverse 0..limbs.size {
+    invariant rest < divisor and limbs[..at] == (old limbs)[..at]
+    invariant above(limbs, at) * divisor + rest == above(old limbs, at)
+
+    spec before = limbs
+    (limbs[at], rest) = rest.div_wide(limbs[at], u64(divisor))
+    proof next_above(old limbs, at)
+    proof next_above(limbs, at)
+    prove limbs[at + 1..] == before[at + 1..]
+  }
+
+  rest
+}
+
 // Divides a long number by an odd word from the bottom up, with two multiplications for each limb
 // and no division. For a number of n limbs it gives the q for which q * odd is that number modulo
 // 2^(64 n). So q times some factor is right whenever the true answer is a whole number of n limbs,

@@ -9,13 +9,24 @@ import ../rules/draws
 import ../rules/lists
 import ../rules/numbers { factorial }
 import ../rules/shapes { Shape }
+import ../rules/starts
+
+part proofs/permutations
 
 // Items are kept track of in packs, each of which has a word of bits or a vector of bytes.
 const pack_size = 64
 
+pub spec fn is_base_for(base: Radix, size: Int) -> Bool {
+  base.places == size and base.first == size and base.fall == 1
+}
+
+// More items need a tree of packs and long fractions, which are in floats.
+pub spec fn is_proved(base: Radix) -> Bool { base.is_short() and base.places <= pack_size }
+
 pub fn factorial_base(size: Size) -> Radix {
   spec shape = Shape.orderings(shapes.ones(size))
-  claim result.total.value() == shape.count([])
+  claim result.total.value() == shape.count([]) and is_base_for(result, size)
+  claim if 1 <= size <= pack_size { is_proved(result) }
 
   proof draws.count_is_ways(shape, [], shapes.ones(size))
   proof draws.distinct_ways(size, shapes.ones(size))
@@ -53,9 +64,28 @@ inline fn remove_item(edit unused: u64, item: Int) -> Int {
 }
 
 pub simd fn rank(base: Radix, ordering: [Int]) -> Nat {
+  spec size = ordering.size
+  proved require is_base_for(base, size), distinct(size).has(ordering)
+  claim if is_proved(base) { result.value() == distinct(size).index_of(ordering) }
+
   if ordering.size <= pack_size {
     var pack = u64.max_value(), few = [0; pack_size]
-    for at, item in ordering { few[at] = remove_item(edit pack, item) }
+    spec var room = shapes.ones(size)
+    for at, item in ordering {
+      invariant has_figures(size, ordering[..at], room, few[..at]) and marks_room(pack, room)
+
+      proof starts.arrangement_is_allowed(distinct(size), ordering, at)
+      proof draws.next_draw(distinct(size), ordering[..at], room, item)
+      proof takes_figure(size, ordering[..at], room, few[..at], item)
+      proof bits_below(pack, room, item)
+      proof bit_is_cleared(pack, room, item)
+      spec figures = few[..at]
+      few[at] = remove_item(edit pack, item)
+      prove few[..at + 1] == figures + [room[..item].sum()]
+        and ordering[..at + 1] == ordering[..at] + [item]
+      spec room = draws.drawn(room, item)
+    }
+
     return base.value(few[..ordering.size])
   }
 
@@ -70,13 +100,38 @@ pub simd fn rank(base: Radix, ordering: [Int]) -> Nat {
 }
 
 pub simd fn unrank(base: Radix, size: Size, index: Nat) -> List<Int> {
+  proved require is_base_for(base, size), index.value() < base.total.value()
+  claim if is_proved(base) { distinct(size).is_at(result, index.value()) }
+
   var ordering = List.filled(size, 0)
   base.expand(index, edit ordering)
 
   var full = [u8(0); pack_size]
   for place in 0..pack_size { full[place] = u8(place) }
   if size <= pack_size {
-    for edit item in ordering { item = remove_at(edit full, item) }
+    spec figures = ordering
+    spec var room = shapes.ones(size)
+    proof all_are_listed(full, size)
+    for at in 0..size {
+      invariant ordering.size == size and ordering[at..] == figures[at..]
+      invariant if is_proved(base) {
+        has_figures(size, ordering[..at], room, figures[..at]) and lists_room(full, room)
+      }
+
+      spec start = ordering[..at]
+      spec listed = full
+      ordering[at] = remove_at(edit full, ordering[at])
+      proof if is_proved(base) {
+        removal_is_listed(listed, full, room, figures[at])
+        takes_figure(size, start, room, figures[..at], ordering[at])
+        prove ordering[..at + 1] == start + [ordering[at]]
+          and figures[..at + 1] == figures[..at] + [figures[at]]
+      }
+
+      spec room = if ordering[at] < room.size { draws.drawn(room, ordering[at]) } else { room }
+    }
+
+    proof if is_proved(base) { lists.counts_fill(ordering, shapes.ones(size)) }
     return ordering
   }
 
@@ -92,6 +147,11 @@ pub simd fn unrank(base: Radix, size: Size, index: Nat) -> List<Int> {
 
 // Removes and returns one of a pack's unused items, which are listed in order.
 inline fn remove_at(edit unused: [u8; pack_size], position: Int) -> Int {
+  claim 0 <= position < pack_size and result == (old unused)[position]
+  claim every place in 0..pack_size - 1 {
+    unused[place] == (old unused)[if place < position { place } else { place + 1 }]
+  }
+
   item = unused[position]
   from = u8(position)
   var next = [u8(0); pack_size]

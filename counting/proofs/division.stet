@@ -7,7 +7,7 @@ pub spec fn two_to(bits: Int) -> Int {
   if bits <= 0 { 1 } else { 2 * two_to(bits - 1) }
 }
 
-proof fn two_to_sum(a: Int, b: Int) {
+pub proof fn two_to_sum(a: Int, b: Int) {
   require a >= 0, b >= 0
   claim two_to(a + b) == two_to(a) * two_to(b)
   decreases a
@@ -15,7 +15,7 @@ proof fn two_to_sum(a: Int, b: Int) {
   if a > 0 { two_to_sum(a - 1, b) }
 }
 
-proof fn two_to_shift(bits: Int) {
+pub proof fn two_to_shift(bits: Int) {
   require 0 <= bits <= 64
   claim two_to(bits) == 1 << bits
   decreases bits
@@ -23,7 +23,7 @@ proof fn two_to_shift(bits: Int) {
   if bits > 0 { two_to_shift(bits - 1) }
 }
 
-proof fn place_is_twos(at: Int) {
+pub proof fn place_is_twos(at: Int) {
   require at >= 0
   claim place(at) == two_to(64 * at)
   decreases at
