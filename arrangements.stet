@@ -115,6 +115,9 @@ pub fn orderings(size: Size) -> Space {
 pub fn orderings_with_repeats(counts: [Int]) -> Space {
   require counts.all(count => count >= 0)
   claim result.shape == :orderings(counts)
+  claim if counts is [zeros, ones] and (zeros + ones <= 960 or min(zeros, ones) < 32) {
+    result.is_proved()
+  }
 
   spec shape = Shape.orderings(counts)
   if counts is [zeros, ones] {
@@ -140,6 +143,7 @@ pub fn orderings_with_repeats(counts: [Int]) -> Space {
 // for 2 of 3, they're [0, 1], [0, 2] and [1, 2].
 pub fn selections(size: Size, chosen: Size) -> Space {
   claim result.shape == :selections(size, chosen)
+  claim if size <= 960 or chosen < 32 { result.is_proved() }
 
   proof binomials.count_is_binomial(size, chosen, [])
   all = Selections(size, chosen)

@@ -1,8 +1,10 @@
 // Numbers the arrangements that a Chooser can make. Each is a *path* of choices.
 import big { Nat }
+import ../rules/shapes { Shape }
 import ./choices { Chooser }
 import ./landmarks { Landmarks }
 import ./steps
+import ./words
 
 // With a shorter total, going step by step is quicker.
 const fewest_limbs_for_landmarks = 16
@@ -16,9 +18,28 @@ pub type Paths<C: Chooser + Copy + Owned> {
   shortcut: Landmarks?,
 }
 
-pub fn Paths.new(take start: C, choices: Size, length: Size, take total: Nat) -> Paths<C> {
-  claim result.total == total
+pub spec fn Paths.shape(self) -> Shape { @start.shape() }
 
+// True if it goes step by step, by choices that are proved. Landmarks are in floats.
+pub spec fn Paths.is_proved(self) -> Bool {
+  @shortcut is none
+    and @start.is_start(@choices)
+    and @length == @shape().length()
+    and @total.value() == @shape().count([])
+}
+
+pub fn Paths.new(take start: C, choices: Size, length: Size, take total: Nat) -> Paths<C> {
+  spec shape = (old start).shape()
+  claim result.total == old total and result.shape() == shape
+  claim if (old start).is_start(choices)
+      and length == shape.length()
+      and (old total).value() == shape.count([])
+      and shape.count([]) < words.two_to(960) {
+    result.is_proved()
+  }
+
+  proof words.size_shows_value(total, fewest_limbs_for_landmarks - 1)
+  proof words.place_is_twos(fewest_limbs_for_landmarks - 1)
   var shortcut: Landmarks? = none
   if total.limbs.size >= fewest_limbs_for_landmarks {
     shortcut = Landmarks(start, choices, length, total, landmarks.block_words_for(choices, total))
@@ -28,6 +49,10 @@ pub fn Paths.new(take start: C, choices: Size, length: Size, take total: Nat) ->
 }
 
 pub fn Paths.rank(self, arrangement: [Int]) -> Nat {
+  claim if @is_proved() and @shape().has(arrangement) {
+    result.value() == @shape().index_of(arrangement)
+  }
+
   if @shortcut is some(shortcut) and shortcut.rank(@start, arrangement) is some(index) {
     return index
   }
@@ -36,6 +61,8 @@ pub fn Paths.rank(self, arrangement: [Int]) -> Nat {
 }
 
 pub fn Paths.unrank(self, index: Nat) -> List<Int> {
+  claim if @is_proved() and index.value() < @total.value() { @shape().is_at(result, index.value()) }
+
   var arrangement = List.filled(@length + 1, 0)
   is_done = @shortcut is some(shortcut) and shortcut.unrank(@start, index, edit arrangement)
   if not is_done {

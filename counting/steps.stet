@@ -4,7 +4,8 @@
 // pass over the long numbers serves several choices.
 import big { Nat, limbs_value }
 import ../rules/numbers
-import ./choices { Choice, Chooser }
+import ../rules/order
+import ./choices { Choice, Chooser, Progress }
 import ./digits { to_int }
 import ./words { Factor, Word }
 
@@ -114,17 +115,55 @@ pub fn Ranker.total(take self) -> Nat {
 }
 
 pub simd fn rank<C: Chooser>(take chooser: C, choices: Size, arrangement: [Int]) -> Nat {
+  spec shape = (old chooser).shape()
+  spec is_valid = (old chooser).is_start(choices) and shape.has(arrangement)
+  claim if is_valid { result.value() == shape.index_of(arrangement) }
+
+  proof if is_valid { order.every_index_is_below_the_count(shape, arrangement) }
   var batches = List<Step>(), batch = no_choice
-  for left in reverse 1..=choices {
-    step = Step.of(chooser.follow(arrangement), left)
-    batch = batch.then(step) else {
-      batches.push(batch)
-      step
+  spec var now = Progress { left: choices, passed: 0, ways: shape.count([]) }
+  spec var marks: [Progress] = [now]
+  for made in 0..choices {
+    invariant marks.size == batches.size + 1 and marks[0].passed == 0 and chooser.shape() == shape
+    invariant if is_valid {
+      chooser.progress(arrangement) == now
+        and now.left == choices - made
+        and chooser.can_follow(arrangement)
+        and lead_through(batches, marks)
+        and batch.leads(marks[batches.size], now)
     }
+
+    step = Step.of(chooser.follow(arrangement), choices - made)
+    spec next = chooser.progress(arrangement) else now
+    if batch.then(step) is some(longer) {
+      proof if is_valid {
+        joined_step_leads(batch, step, longer, marks[batches.size], now, next)
+      }
+
+      batch = longer
+    } else {
+      batches.push(batch)
+      spec marks = marks + [now]
+      batch = step
+    }
+
+    spec now = next
   }
 
-  var ranker = Ranker { pending: batch }
-  for earlier in reverse batches { ranker.prepend(earlier) }
+  var ranker = Ranker()
+  proof if is_valid { leads_back(batch, marks[batches.size], now) }
+  ranker.prepend(batch)
+  for at, earlier in reverse batches {
+    invariant if is_valid {
+      ranker.is_exact()
+        and ranker.ways() == marks[at].ways
+        and ranker.position() == now.passed - marks[at].passed
+    }
+
+    proof if is_valid { leads_back(earlier, marks[at], marks[at + 1]) }
+    ranker.prepend(earlier)
+  }
+
   ranker.index()
 }
 
@@ -136,24 +175,76 @@ pub simd fn unrank<C: Chooser>(
   index: Nat,
   edit arrangement: [Int],
 ) {
+  spec shape = (old chooser).shape()
+  spec is_valid = (old chooser).is_start(choices)
+    and 0 <= shape.length() <= old arrangement.size
+    and index.value() < total.value()
+    and total.value() == shape.count([])
+  claim if is_valid { shape.is_at(arrangement[..shape.length()], index.value()) }
+
   var count = copy total.limbs, offset = index.low_limbs(total.limbs.size), left = choices
+  proof big.value_upper_bound(count)
+  proof big.limb_place_value(count.size)
+  spec var now = Progress { left: choices, passed: 0, ways: total.value() }
   while left > 0 {
+    invariant chooser.shape() == shape and offset.size == count.size
+    invariant if is_valid {
+      chooser.progress(arrangement) == now
+        and now.left == left
+        and limbs_value(count) == now.ways
+        and limbs_value(offset) == index.value() - now.passed
+        and limbs_value(offset) < now.ways
+    }
+
     // The wholes don't depend on the choices, so a batch's product is known before it's chosen.
     (whole, end) = words.falling_batch(left)
 
     // Every boundary in this batch is a multiple of 1/whole, so one word decides all its choices.
     part = part_of(offset, count, whole)
     var below = 0, weight = whole
+    spec from = now
+    spec var kept = 1
+    proof if is_valid {
+      scaling_keeps_order(whole, part, now.ways)
+      scaling_keeps_order(limbs_value(offset), now.ways, whole)
+    }
+
     while left > end {
+      invariant chooser.shape() == shape
+        and left >= end
+        and weight == kept * words.falling(left, end)
+      invariant if is_valid {
+        chooser.progress(arrangement) == now
+          and now.left == left
+          and 0 <= below <= part < below + weight <= whole
+          and from.narrows_to(now, below, weight, whole)
+      }
+
       unit = weight / left
+      proof numbers.exact_quotient(weight, kept * words.falling(left - 1, end), left)
+      proof if is_valid { part_is_in_range(part - below, unit, left) }
       step = Step.of(chooser.choose((part - below) / unit, edit arrangement), left)
+      spec next = chooser.progress(arrangement) else now
+      proof if is_valid {
+        narrows_further(from, now, next, step, below, unit, whole, part)
+      }
+
       below += step.below * unit
       weight = step.weight * unit
       left -= 1
+      spec kept *= step.weight
+      spec now = next
+    }
+
+    proof big.value_upper_bound(count)
+    proof if is_valid {
+      offset_stays_inside(from, now, below, weight, whole, part, limbs_value(offset))
     }
 
     words.rescale(edit count, weight, edit offset, below, whole, :subtract)
     words.trim(edit count)
+    proof big.value_upper_bound(count)
+    proof if is_valid { words.low_limbs_are_enough(offset, count.size) }
     offset.truncate(count.size)
   }
 }
@@ -161,12 +252,21 @@ pub simd fn unrank<C: Chooser>(
 // Returns offset * whole / count, rounded down. The offset is below the count, and has as many
 // limbs.
 fn part_of(offset: [u64], count: [u64], whole: Factor) -> Word {
+  proved require offset.size == count.size
+  claim result * limbs_value(count)
+    <= limbs_value(offset) * whole
+    < (result + 1) * limbs_value(count)
+
   // This guess rounds the offset down and the count up, so it's never too high.
   shift = count[count.size - 1].leading_zeros()
-  top_offset = words.top_bits(offset, shift)
-  var (guess, _) = top_offset.mul_high(u64(whole))
-    .div_wide(top_offset *% u64(whole), words.top_bits(count, shift) + 1)
+  (top_offset, top_count) = (words.top_bits(offset, shift), words.top_bits(count, shift))
+  var (guess, _) = top_offset.mul_high(u64(whole)).div_wide(top_offset *% u64(whole), top_count + 1)
+  proof guess_is_low(offset, count, shift, top_offset, top_count, whole, guess)
+  while not words.is_product_less(offset, whole, count, Int(guess) + 1) {
+    invariant guess * limbs_value(count) <= limbs_value(offset) * whole
 
-  while not words.is_product_less(offset, whole, count, Int(guess) + 1) { guess += 1 }
+    guess += 1
+  }
+
   Int(guess)
 }

@@ -25,11 +25,23 @@ pub inline fn joined(a: Factor, b: Factor) -> Factor? {
   if product <= max_word { Int(product) } else { none }
 }
 
+// The product of the numbers from `top` down to but not including `end`.
+pub spec fn falling(top: Int, end: Int) -> Int {
+  decreases max(top - end, 0)
+
+  if top <= end { 1 } else { top * falling(top - 1, end) }
+}
+
 // Multiplies top, top - 1 and so on, for as long as that fits in a word. Returns the product, and
 // the first number that it left out, which is 0 if it got all the way down.
 pub inline fn falling_batch(top: Factor) -> (Factor, Word) {
+  claim result.1 < top and result.0 == falling(top, result.1)
+
   var product = top, next: Word = top - 1
   while next > 0 and joined(product, next) is some(longer) {
+    invariant next < top and product == falling(top, next)
+
+    proof falls_further(top, next)
     product = longer
     next -= 1
   }
@@ -85,9 +97,12 @@ pub fn trim(edit number: List<u64>) {
 // Returns the highest 63 bits of the number, after passing over `shift` bits at its top.
 pub fn top_bits(number: [u64], shift: Int) -> u64 {
   require 0 <= shift < 64
+  claim is_top_of(result, number, shift)
 
   second = if number.size > 1 { number[number.size - 2] } else { 0 }
-  ((number[number.size - 1] << shift) | ((second >> 1) >> (63 - shift))) >> 1
+  top = ((number[number.size - 1] << shift) | ((second >> 1) >> (63 - shift))) >> 1
+  proof two_limbs_give_top(number, second, shift, top)
+  top
 }
 
 // Sets number to number * factor + addend.

@@ -32,10 +32,19 @@ pub type Selections {
 pub spec fn Selections.shape(self) -> Shape { :selections(@size, @chosen) }
 
 // True if ranking and unranking take a way that's proved.
-pub spec fn Selections.is_proved(self) -> Bool { @tiles is none and @method is not :by_item(_) }
+pub spec fn Selections.is_proved(self) -> Bool {
+  @tiles is none
+    and if @method is :by_item(all) {
+      all.is_proved() and all.shape() == @shape() and all.total == @total
+    }
+}
+
+// Shapes like these never take a shortcut that's in floats.
+pub spec fn is_modest(size: Int, chosen: Int) -> Bool { size <= 960 or chosen < 32 }
 
 pub fn Selections.new(size: Size, chosen: Size) -> Selections {
   claim result.size == size and result.chosen == chosen
+  claim if is_modest(size, chosen) { result.is_proved() }
 
   total = binomial(size, chosen)
   proof words.small_is_one_limb(total)
@@ -57,6 +66,13 @@ pub fn Selections.new(size: Size, chosen: Size) -> Selections {
 }
 
 fn by_item(size: Size, chosen: Size, total: Nat) -> Method {
+  claim result is :by_item(all)
+    and all.shape() == :selections(size, chosen)
+    and all.total == total
+    and if size <= 960 and total.value() == numbers.binomial(size, chosen) { all.is_proved() }
+
+  proof binomials.count_is_binomial(size, chosen, [])
+  proof if size <= 960 { binomial_is_below(size, chosen, 960) }
   :by_item(Paths<Selector>(Selector(size, chosen), size, chosen, total))
 }
 
@@ -80,6 +96,18 @@ fn binomial(size: Size, chosen: Size) -> Nat {
 
   proof numbers.binomial_is_symmetric(size, chosen)
   ranker.total()
+}
+
+proof fn binomial_is_below(size: Int, chosen: Int, bits: Int) {
+  require 0 <= size <= bits, bits >= 1
+  claim numbers.binomial(size, chosen) < words.two_to(bits)
+  decreases size
+
+  if size >= 2 {
+    numbers.binomial_shares(size, chosen)
+    binomial_is_below(size - 1, chosen - 1, bits - 1)
+    binomial_is_below(size - 1, chosen, bits - 1)
+  }
 }
 
 pub fn has(size: Size, selection: [Int]) -> Bool {

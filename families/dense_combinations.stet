@@ -2,18 +2,29 @@
 //
 // With m items left, of which r are still to be taken, r/m of the selections take the next one, and
 // those come first.
-import ../counting/choices { Choice, Chooser }
+import ../counting/choices { Choice, Chooser, Progress }
 import ../counting/digits { to_int }
 import ../counting/factorials { Factorials }
+import ../rules/binomials
+import ../rules/lists
+import ../rules/numbers { binomial }
+import ../rules/shapes { Shape }
 
 pub type Selector { size: Size, chosen: Size, left: Int, wanted: Int }
 
 pub fn Selector.new(size: Size, chosen: Size) -> Selector {
+  claim result.shape() == :selections(size, chosen)
+    and (size > max_exact_size or result.is_start(size))
+
   Selector { size, chosen, left: size, wanted: chosen }
 }
 
 // Choices can't be predicted, so they're worked out with a mask and not a branch.
 inline fn Selector.decide(edit self, is_taken: Bool) -> Choice {
+  claim self == Selector { ..old self, left: old @left - 1, wanted: old @wanted - Int(is_taken) }
+  claim result.below == F64(if is_taken { 0 } else { old @wanted })
+  claim result.weight == F64(if is_taken { old @wanted } else { old @left - old @wanted })
+
   passes = Int(is_taken) - 1
   below = @wanted & passes
   weight = (@wanted ^ below) | ((@left - @wanted) & passes)
@@ -29,8 +40,81 @@ inline fn Selector.write_item(self, edit selection: [Int]) {
 
 const full_width = 1 << 62
 
+// Floats hold every count up to here.
+const max_exact_size = 1 << 50
+
+proof fn decides(before: Selector, after: Selector, old_list: [Int], list: [Int], is_taken: Bool) {
+  spec taken = before.chosen - before.wanted
+
+  require before.progress(old_list) is not none, before.left > 0
+  require after
+    == Selector { ..before, left: before.left - 1, wanted: before.wanted - Int(is_taken) }
+  require list.size == old_list.size, list[..taken] == old_list[..taken]
+  require if is_taken {
+    before.wanted > 0 and list[taken] == before.size - before.left
+  } else {
+    before.wanted < before.left
+  }
+
+  claim before.progress(old_list) is some(from)
+    and after.progress(list) is some(to)
+    and to.left == from.left - 1
+    and if is_taken {
+      from.narrows_to(to, 0, before.wanted, from.left)
+    } else {
+      from.narrows_to(to, before.wanted, before.left - before.wanted, from.left)
+    }
+
+  numbers.binomial_shares(before.left, before.wanted)
+  if is_taken { binomials.next_term(before.size, before.chosen, list, taken) }
+}
+
 pub Selector is Chooser {
+  spec fn shape(self) -> Shape { :selections(@size, @chosen) }
+
+  spec fn is_start(self, choices: Int) -> Bool {
+    @left == @size and choices == @size and @wanted == @chosen and @size <= max_exact_size
+  }
+
+  spec fn progress(self, list: [Int]) -> Progress? {
+    claim if @is_start(@left) and list.size >= @chosen and @shape().count([]) > 0 {
+      result == Progress { left: @left, passed: 0, ways: @shape().count([]) }
+    } by {
+      binomials.count_is_binomial(@size, @chosen, [])
+    }
+
+    claim if result is some(end) and end.left == 0 {
+      end.ways == 1 and @shape().is_at(list[..@chosen], end.passed)
+    } by {
+      binomials.earlier_and_later(@size, @chosen, list[..@chosen])
+    }
+
+    if not (0 <= @wanted <= @left <= @size <= max_exact_size and @wanted <= @chosen <= list.size) {
+      return none
+    }
+
+    start = list[..@chosen - @wanted]
+    if not Shape.selections(@size - @left, start.size).has(start) { return none }
+    ways = binomial(@left, @wanted)
+    Progress {
+      left: @left,
+      passed: binomial(@size, @chosen) - binomials.count_later(@size, @chosen, start) - ways,
+      ways,
+    }
+  }
+
+  spec fn can_follow(self, selection: [Int]) -> Bool {
+    @shape().has(selection) and (selection.get(@chosen - @wanted) else @size) >= @size - @left
+  }
+
   inline fn choose(edit self, part: Int, edit selection: [Int]) -> Choice {
+    claim @shape() == (old self).shape()
+    claim if (old self).progress(old selection) is some(from) and 0 <= part < from.left {
+      @progress(selection) is some(to) and result.leads(from, to) and result.keeps(part)
+    } by {
+      decides(old self, self, old selection, selection, part < old @wanted)
+    }
+
     @write_item(edit selection)
     @decide(part < @wanted)
   }
@@ -53,6 +137,19 @@ pub Selector is Chooser {
   }
 
   inline fn follow(edit self, selection: [Int]) -> Choice {
+    claim @shape() == (old self).shape()
+    claim if (old self).progress(selection) is some(from)
+        and from.left > 0
+        and (old self).can_follow(selection) {
+      @progress(selection) is some(to) and result.leads(from, to) and @can_follow(selection)
+    } by {
+      if old @wanted > 0 {
+        lists.rising_leaves_room(selection, @chosen - old @wanted, @chosen - 1)
+      }
+
+      decides(old self, self, selection, selection, @wanted < old @wanted)
+    }
+
     @decide((selection.get(@chosen - @wanted) else -1) == @size - @left)
   }
 

@@ -40,6 +40,8 @@ pub type Tiles {
 
 // Returns the tiles for this shape, or none if they wouldn't be the quickest way.
 pub fn for_shape(size: Size, chosen: Size, total: Nat) -> Tiles? {
+  claim if size <= 960 or chosen < 32 { result is none }
+
   if chosen < 2 * height or chosen > size { return none }
 
   // Beyond this, a float's guesses at the items would often be wrong.
@@ -50,6 +52,8 @@ pub fn for_shape(size: Size, chosen: Size, total: Nat) -> Tiles? {
 }
 
 fn width_for(size: Size, chosen: Size, total: Nat, table_bytes: Size) -> Size {
+  claim result >= height
+
   var span = 0.0
   for bottom in 1..=chosen by height {
     (lowest, highest) = typical_range(size, chosen, bottom)

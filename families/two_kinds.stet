@@ -17,6 +17,7 @@ pub spec fn TwoKinds.shape(self) -> Shape {
 
 pub fn TwoKinds.new(zeros: Size, ones: Size) -> TwoKinds {
   claim result.shape() == :orderings([zeros, ones])
+  claim if combinations.is_modest(zeros + ones, min(zeros, ones)) { result.places.is_proved() }
   claim result.places.total.value() == result.shape().count([]) by {
     draws.count_is_ways(:orderings([zeros, ones]), [], [zeros, ones])
     draws.two_kinds_ways([zeros, ones], zeros, ones)

@@ -101,3 +101,73 @@ pub proof fn small_is_one_limb(number: big.Nat) {
   prove number.bit_length() == big.bit_size(number.value())
   if number.bit_length() < 64 { big.fits_in_limbs(number.value(), number.bit_length()) }
 }
+
+proof fn falls_further(top: Int, end: Int) {
+  require end <= top
+  claim falling(top, end - 1) == falling(top, end) * end
+  decreases top - end
+
+  if end < top { falls_further(top - 1, end) }
+}
+
+// True if this is the number * 2^(shift + 63) / place(number.size), rounded down.
+pub spec fn is_top_of(top: Int, number: [u64], shift: Int) -> Bool {
+  top * place(number.size)
+    <= limbs_value(number) * two_to(shift) * (1 << 63)
+    < (top + 1) * place(number.size)
+}
+
+proof fn two_limbs_give_top(number: [u64], second: u64, shift: Int, top: u64) {
+  require 0 <= shift < 64,
+    number.size >= 1,
+    second == if number.size > 1 { number[number.size - 2] } else { 0 }
+  require number[number.size - 1] << shift < 1 << 64
+  require top == (u64(number[number.size - 1] << shift) | ((second >> 1) >> (63 - shift))) >> 1
+  claim is_top_of(top, number, shift)
+
+  highest = number[number.size - 1]
+  both = highest * (1 << 64) + second
+  two_to_shift(shift)
+  prove top * (1 << 65) <= both << shift and (both + 1) << shift <= (top + 1) * (1 << 65) by {
+    cases shift
+  }
+
+  top_two_are_close(number, both)
+  rounds_down(limbs_value(number), both, place(number.size), two_to(shift), top)
+}
+
+proof fn top_two_are_close(number: [u64], both: Int) {
+  require number.size >= 1,
+    both == number[number.size - 1] * (1 << 64) + (number.get(number.size - 2) else 0)
+  claim both * place(number.size)
+    <= limbs_value(number) * (1 << 128)
+    < (both + 1) * place(number.size)
+
+  next_place(number, number.size - 1)
+  if number.size > 1 {
+    next_place(number, number.size - 2)
+    big.value_upper_bound(number[..number.size - 2])
+  }
+}
+
+proof fn rounds_down(value: Int, both: Int, whole: Int, power: Int, top: Int) {
+  require whole >= 1, power >= 1, both * whole <= value * (1 << 128) < (both + 1) * whole
+  require top * (1 << 65) <= both * power, (both + 1) * power <= (top + 1) * (1 << 65)
+  claim top * whole <= value * power * (1 << 63) < (top + 1) * whole
+
+  scaling_keeps_order(both * whole, value * (1 << 128), power)
+  scaling_keeps_order(value * (1 << 128), (both + 1) * whole, power)
+  scaling_keeps_order(top * (1 << 65), both * power, whole)
+  scaling_keeps_order((both + 1) * power, (top + 1) * (1 << 65), whole)
+}
+
+// Limbs above a number's value can be dropped.
+pub proof fn low_limbs_are_enough(number: [u64], size: Int) {
+  require 0 <= size <= number.size, limbs_value(number) < place(size)
+  claim limbs_value(number[..size]) == limbs_value(number)
+
+  if size < number.size {
+    big.value_split_at_limb(number, size)
+    scaling_keeps_order(1, limbs_value(number[size..]), place(size))
+  }
+}
