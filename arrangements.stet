@@ -9,6 +9,7 @@ import big { Nat }
 import ./counting/paths { Paths }
 import ./counting/radix { Radix }
 import ./counting/ranges
+import ./counting/words
 import ./families/bags { Bag }
 import ./families/combinations { Selections }
 import ./families/free_groups
@@ -37,10 +38,14 @@ spec fn Family.is_for(self, shape: Shape, total: Nat) -> Bool {
     :orderings(base) => shape == :orderings(shapes.ones(base.places))
       and permutations.is_base_for(base, base.places)
       and total == base.total
-    :repeats(counts, _) => shape == :orderings(counts)
+    :repeats(counts, all) =>
+      shape == :orderings(counts) and all.shape() == shape and all.total == total
     :two_kinds(two) => shape == two.shape() and total == two.places.total
     :selections(all) => shape == all.shape() and total == all.total
-    :groupings(sizes, _) => shape == :groupings(sizes) and every size in sizes { size >= 1 }
+    :groupings(sizes, all) => shape == :groupings(sizes)
+      and all.shape() == shape
+      and all.total == total
+      and every size in sizes { size >= 1 }
     :partitions(counts) => {
       shape is :partitions(size, fewest, most)
         and counts.fewest == fewest
@@ -69,8 +74,13 @@ pub spec fn Space.is_proved(self) -> Bool {
     :orderings(base) => permutations.is_proved(base)
     :two_kinds(two) => two.places.is_proved()
     :selections(all) => all.is_proved()
-    else => false
+    :repeats(_, all) | :groupings(_, all) => all.is_proved()
+    :partitions(_) => false
   }
+}
+
+spec fn is_small_bag(counts: [Int], total: Nat) -> Bool {
+  1 <= counts.size <= 8 and counts.sum() <= Size.max_items() and total.value() < words.two_to(960)
 }
 
 // The indexes from `start` up to but not including `end`.
@@ -115,6 +125,7 @@ pub fn orderings(size: Size) -> Space {
 pub fn orderings_with_repeats(counts: [Int]) -> Space {
   require counts.all(count => count >= 0)
   claim result.shape == :orderings(counts)
+  claim if counts.size != 2 and is_small_bag(counts, result.total) { result.is_proved() }
   claim if counts is [zeros, ones] and (zeros + ones <= 960 or min(zeros, ones) < 32) {
     result.is_proved()
   }
@@ -161,6 +172,7 @@ pub fn selections(size: Size, chosen: Size) -> Space {
 pub fn groupings(sizes: [Int]) -> Space {
   require sizes.all(size => size >= 1)
   claim result.shape == :groupings(sizes.sorted())
+  claim if is_small_bag(sizes, result.total) { result.is_proved() }
 
   rising = sizes.sorted()
   all = sized_groups.paths_for(rising)

@@ -65,7 +65,13 @@ test "selections agree with going step by step" (size: u16, pick: u8, seed: u32)
 test "repeats agree with going step by step" (picks: [u8; 11], seed: u32) {
   counts = picks.map(pick => Int(pick % 40))
   total = plain.count_orderings(counts, [])
-  expect_as_steps(Bag(counts, counts), counts.sum(), counts.sum(), total, seed)
+  expect_as_steps(
+    Bag(counts, counts, proof_only(:orderings(counts))),
+    counts.sum(),
+    counts.sum(),
+    total,
+    seed,
+  )
 }
 
 test "groupings agree with going step by step" (pairs: u8, seed: u32) {
@@ -73,7 +79,13 @@ test "groupings agree with going step by step" (pairs: u8, seed: u32) {
   sizes = List.filled(1 + extra, 2) + [20, 20, 20]
   weights = [2 + 2 * extra] + List.filled(extra, 0) + [60, 0, 0]
   total = plain.count_groupings(sizes, [])
-  expect_as_steps(Bag(sizes, weights), sizes.sum(), sizes.sum(), total, seed)
+  expect_as_steps(
+    Bag(sizes, weights, proof_only(:groupings(sizes))),
+    sizes.sum(),
+    sizes.sum(),
+    total,
+    seed,
+  )
 }
 
 test "a path that's far from typical is left to the steps" {

@@ -4,6 +4,7 @@
 import big { Nat }
 import ../counting/paths { Paths }
 import ../counting/steps { Ranker, Step }
+import ../counting/words
 import ../rules/draws
 import ../rules/shapes { Shape }
 import ./bags { Bag }
@@ -53,6 +54,13 @@ pub fn has(counts: [Int], ordering: [Int]) -> Bool {
 pub fn paths_for(counts: [Int]) -> Paths<Bag> {
   proved require every count in counts { count >= 0 }
   claim result.total.value() == Shape.orderings(counts).count([])
+  claim result.shape() == :orderings(counts)
+  claim if bags.is_small(counts) and result.total.value() < words.two_to(960) { result.is_proved() }
 
-  Paths<Bag>(Bag(counts, counts), counts.sum(), counts.sum(), total(counts))
+  Paths<Bag>(
+    Bag(counts, counts, proof_only(:orderings(counts))),
+    counts.sum(),
+    counts.sum(),
+    total(counts),
+  )
 }

@@ -8,6 +8,7 @@
 import big { Nat }
 import ../counting/paths { Paths }
 import ../counting/steps { Ranker, Step }
+import ../counting/words
 import ../rules/draws
 import ../rules/shapes { Shape }
 import ./bags { Bag }
@@ -19,8 +20,23 @@ pub fn follows_twin(sizes: [Int], group: Int) -> Bool {
 
 // Returns each group's weight before any item is placed.
 fn starting_weights(sizes: [Int]) -> List<Int> {
+  spec shape = Shape.groupings(sizes)
+  proved require every size in sizes { size >= 1 }
+  claim draws.are_weights(shape, sizes, result)
+
   var room = copy sizes
   for group in reverse 1..sizes.size {
+    invariant room.size == sizes.size and every other, weight in room {
+      weight
+        == if other >= group {
+          draws.weight(shape, sizes, other)
+        } else if other == group - 1 {
+          sizes[other] * draws.twins_from(shape, other)
+        } else {
+          sizes[other]
+        }
+    }
+
     if follows_twin(sizes, group) { room[group - 1] += replace(edit room[group], 0) }
   }
 
@@ -80,6 +96,13 @@ pub fn has(sizes: [Int], grouping: [Int]) -> Bool {
 pub fn paths_for(sizes: [Int]) -> Paths<Bag> {
   proved require every size in sizes { size >= 1 }
   claim result.total.value() == Shape.groupings(sizes).count([])
+  claim result.shape() == :groupings(sizes)
+  claim if bags.is_small(sizes) and result.total.value() < words.two_to(960) { result.is_proved() }
 
-  Paths<Bag>(Bag(sizes, starting_weights(sizes)), sizes.sum(), sizes.sum(), total(sizes))
+  Paths<Bag>(
+    Bag(sizes, starting_weights(sizes), proof_only(:groupings(sizes))),
+    sizes.sum(),
+    sizes.sum(),
+    total(sizes),
+  )
 }

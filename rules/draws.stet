@@ -85,6 +85,22 @@ pub spec fn weight_below(shape: Shape, room: [Int], end: Int) -> Int {
   }
 }
 
+pub spec fn are_weights(shape: Shape, room: [Int], weights: [Int]) -> Bool {
+  weights.size == room.size and every kind, own in weights { own == weight(shape, room, kind) }
+}
+
+// A draw takes 1 from a weight. If that stood for later twins too, their part passes to the next.
+pub proof fn weights_after_draw(shape: Shape, room: [Int], kind: Int) {
+  require is_room(shape, room), may_draw(shape, room, kind)
+
+  spec moved = max(weight(shape, room, kind) - full_room(shape)[kind], 0)
+  claim moved == 0 or kind + 1 < room.size
+  claim every other in 0..room.size {
+    weight(shape, drawn(room, kind), other) - weight(shape, room, other)
+      == if other == kind { -1 - moved } else if other == kind + 1 { moved } else { 0 }
+  }
+}
+
 // With m numbers left, weight/m of the ways go on with each one.
 pub proof fn draw_shares(shape: Shape, room: [Int], kind: Int) {
   require is_room(shape, room), may_draw(shape, room, kind)
