@@ -1,0 +1,78 @@
+// The rules that take several calls. A space that isn't `is_proved()` is only tested for them.
+import big { Nat }
+import ./arrangements { Range, Space }
+import ./rules/order
+
+pub fn index_comes_back(space: Space, index: Nat) -> Nat {
+  claim if space.is_proved() and index.value() < space.total.value() {
+    succeeds and result.value() == index.value()
+  }
+
+  space.rank(space.unrank(index))
+}
+
+// So no two arrangements share an index, and none has one that's rejected.
+pub fn arrangement_comes_back(space: Space, list: [Int]) -> List<Int> {
+  spec is_known = space.is_proved() and space.shape.has(list)
+  claim if is_known { succeeds and result == list }
+
+  proof if is_known { order.every_index_is_below_the_count(space.shape, list) }
+  found = space.unrank(space.rank(list))
+  proof if is_known {
+    order.indexes_follow_dictionary_order(space.shape, list, found)
+  }
+
+  found
+}
+
+pub fn has_lower_rank(space: Space, a: [Int], b: [Int]) -> Bool {
+  spec is_known = space.is_proved() and space.shape.has(a) and space.shape.has(b)
+  claim if is_known { succeeds and result == (a < b) }
+
+  proof if is_known { order.indexes_follow_dictionary_order(space.shape, a, b) }
+  space.rank(a).compare(space.rank(b)) < 0
+}
+
+// In any space, a walk never goes back, and never passes over an arrangement.
+pub fn two_steps(take walk: arrangements.Walk) -> (List<Int>, List<Int>)? {
+  spec shape = (old walk).shape
+  claim (result is not none) == ((old walk).left() >= 2)
+  claim if result is some((first, second)) {
+    first < second and every other: List<Int> { not (shape.has(other) and first < other < second) }
+  }
+
+  if not walk.advance() { return none }
+  first = copy walk.current
+  if not walk.advance() { return none }
+  second = copy walk.current
+  proof order.indexes_follow_dictionary_order(shape, first, second)
+  prove every other: List<Int> {
+    if shape.has(other) { not (first < other < second) }
+  } by {
+    order.indexes_follow_dictionary_order(shape, first, other)
+    order.indexes_follow_dictionary_order(shape, other, second)
+  }
+
+  (first, second)
+}
+
+// A walk visits the arrangement at each index of its range, in order, and nothing else.
+pub fn walked(space: Space, range: Range) -> List<List<Int>> {
+  claim if succeeds { result.size == range.exact_size() }
+  claim if succeeds and space.is_proved() {
+    every step, list in result { space.shape.is_at(list, range.start.value() + step) }
+  }
+
+  var walk = space.walk(range), visited = List<List<Int>>()
+  while walk.advance() {
+    invariant walk.shape == space.shape and visited.size + walk.left() == range.exact_size()
+    invariant if space.is_proved() {
+      (walk.left() == 0 or walk.upcoming() == range.start.value() + visited.size)
+        and every step, list in visited { space.shape.is_at(list, range.start.value() + step) }
+    }
+
+    visited.push(walk.current)
+  }
+
+  visited
+}
