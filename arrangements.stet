@@ -202,6 +202,8 @@ pub fn partitions(size: Size, fewest: Size, most: Size) -> Space {
 // Returns true if the list is one of this space's arrangements.
 pub fn Space.has(self, arrangement: [Int]) -> Bool {
   claim result == @shape.has(arrangement)
+  claim never panics
+  claim terminates
 
   proof lists.groups_grow(arrangement, 0, arrangement.size)
   arrangement.size == @length and match @family {
@@ -258,6 +260,8 @@ pub fn Space.unrank(self, index: Nat) -> List<Int> fails IndexOutOfRange {
 // Returns the range that `split(parts)` has at position `part`, without working out the others.
 pub fn Space.share(self, part: Size, parts: Size) -> Range {
   require part < parts
+  claim never panics except ["deep recursion"]
+  claim terminates
   claim result.start.value() == ranges.boundary(@total.value(), part, parts)
   claim result.end.value() == ranges.boundary(@total.value(), part + 1, parts)
 

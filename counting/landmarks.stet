@@ -47,18 +47,26 @@ pub fn Landmarks.new<C: Chooser>(
   total: Nat,
   block_words: Int,
 ) -> Landmarks {
+  require block_words >= 1
+
   size = digits.size_for(total.bit_length())
   var all = List<Landmark>(), count = copy total.limbs, left = choices
   var rng = random.new(0), typical = List.filled(length + 1, 0)
   while left > 0 {
+    decreases left
+
     before = Nat.from_limbs(count)
     start = left
     factorials = sorted_factorials(chooser)
     var wholes = List<Int>()
     while left > 0 and wholes.size < block_words {
+      invariant left + wholes.size <= start
+
       (whole, end) = words.falling_batch(left)
       var weight = 1
       while left > end {
+        invariant end + wholes.size < start
+
         weight *= to_int(chooser.choose(rng.below(left), edit typical).weight)
         left -= 1
       }

@@ -31,6 +31,8 @@ pub type Table {
 
 // Returns how many items a leap can place. The number of ways to do that has to fit in a word.
 inline fn longest_leap(begun: Size) -> Size {
+  claim result >= 1
+
   var length = 1, prefixes = F64(begun + 1)
   while length < lanes {
     prefixes *= F64(begun + length + 1)
@@ -48,6 +50,8 @@ pub fn Table.new(size: Size, fewest: Size, most_asked: Size, table_bytes: Size) 
   typical = Typical(size, fewest, most)
   var sweep = Sweep(fewest, most), levels = List<Level>(), next_whole = 0, bytes = 0
   while sweep.left < size {
+    decreases size - sweep.left
+
     placed = size - sweep.left
     length = min(longest_leap((typical.groups_after(placed) else (most, most)).1), placed)
     if sweep.left >= next_whole {
@@ -59,7 +63,11 @@ pub fn Table.new(size: Size, fewest: Size, most_asked: Size, table_bytes: Size) 
       if bytes <= table_bytes { levels.push(level) }
     }
 
-    for _ in 0..length { sweep.add_item(size - sweep.left - 1) }
+    for added in 0..length {
+      invariant sweep.left == size - placed + added
+
+      sweep.add_item(size - sweep.left - 1)
+    }
   }
 
   total = digits.to_nat(sweep.counts[0])
@@ -199,9 +207,11 @@ pub simd fn Table.unrank(self, index: Nat) -> List<Int> {
 
     // If the guess was too high, it's nearly always just the last item that was.
     while rough.fraction < 0.0 {
+      decreases partition[leap.end - 1]
+
       _ = @add_earlier(edit rest, 1.0, partition, leap, level)
       rough = Rough.of(rest)
-      if partition[leap.end - 1] == 0 { return none }
+      if partition[leap.end - 1] <= 0 { return none }
       partition[leap.end - 1] -= 1
       begun = @add_earlier(edit rest, -1.0, partition, leap, level)
       rough = Rough.of(rest)

@@ -54,6 +54,8 @@ pub fn Level.sweep(self, fewest: Size, first: Size, last: Size) -> Sweep {
 // Moves to one more item left, and keeps the counts for up to `last` groups. A count that it needs
 // and doesn't have is taken to be 0.
 pub simd fn Sweep.add_item(edit self, last: Size) {
+  claim @left == old @left + 1
+
   @left += 1
   kept = min(last + 1 - @first, @counts.size)
   if kept == @counts.size { @counts.push(digits.zero(@counts[0].size)) }
