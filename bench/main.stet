@@ -1,4 +1,5 @@
-// Times each family on spaces whose totals have thousands of digits, and on two small ones.
+// Times each family on spaces whose totals have thousands of digits, on two small ones, and on
+// some that are slow to walk.
 import arrangements { Range, Space }
 import big { Nat }
 import extra/timing
@@ -64,4 +65,13 @@ fn main() {
   for size in [1_000, 2_000] {
     measure("{size} items in any groups", () => arrangements.partitions(size, 1, size))
   }
+
+  // In these, a walk's step has to go back a long way to find a number that it can raise.
+  measure("9997 of 10000", () => arrangements.selections(10_000, 9_997))
+  measure("groups of 3 and 5000", () => arrangements.groupings([3, 5_000]))
+  measure("1000 items in 998 groups", () => arrangements.partitions(1_000, 998, 998))
+  measure("3 and 5000 of two kinds", () => arrangements.orderings_with_repeats([3, 5_000]))
+  measure("1, 1, 1 and 5000 of four kinds", () => arrangements.orderings_with_repeats([
+    1, 1, 1, 5_000,
+  ]))
 }
