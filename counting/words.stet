@@ -9,6 +9,7 @@ part proofs/words, proofs/division
 // The weight of the limb at this position, which is 2^(64 at).
 pub spec fn place(at: Int) -> Int { big.place_value(2 * at) }
 
+// True if there are no zeros at the top.
 pub spec fn is_trimmed(number: [u64]) -> Bool { number.size == 0 or number[number.size - 1] != 0 }
 
 // Two bits of the word are left free, so that `is_product_less` can work in an i128.

@@ -6,15 +6,17 @@ import ../counting/choices { Choice, Chooser, Progress }
 import ../counting/digits { to_int }
 import ../counting/factorials { Factorials }
 import ../rules/binomials
+import ../rules/floats { max_exact }
 import ../rules/lists
 import ../rules/numbers { binomial }
 import ../rules/shapes { Shape }
 
+part proofs/dense_combinations
+
 pub type Selector { size: Size, chosen: Size, left: Int, wanted: Int }
 
 pub fn Selector.new(size: Size, chosen: Size) -> Selector {
-  claim result.shape() == :selections(size, chosen)
-    and (size > max_exact_size or result.is_start(size))
+  claim result.shape() == :selections(size, chosen) and (size > max_exact or result.is_start(size))
 
   Selector { size, chosen, left: size, wanted: chosen }
 }
@@ -40,40 +42,11 @@ inline fn Selector.write_item(self, edit selection: [Int]) {
 
 const full_width = 1 << 62
 
-// Floats hold every count up to here.
-const max_exact_size = 1 << 50
-
-proof fn decides(before: Selector, after: Selector, old_list: [Int], list: [Int], is_taken: Bool) {
-  spec taken = before.chosen - before.wanted
-
-  require before.progress(old_list) is not none, before.left > 0
-  require after
-    == Selector { ..before, left: before.left - 1, wanted: before.wanted - Int(is_taken) }
-  require list.size == old_list.size, list[..taken] == old_list[..taken]
-  require if is_taken {
-    before.wanted > 0 and list[taken] == before.size - before.left
-  } else {
-    before.wanted < before.left
-  }
-
-  claim before.progress(old_list) is some(from)
-    and after.progress(list) is some(to)
-    and to.left == from.left - 1
-    and if is_taken {
-      from.narrows_to(to, 0, before.wanted, from.left)
-    } else {
-      from.narrows_to(to, before.wanted, before.left - before.wanted, from.left)
-    }
-
-  numbers.binomial_shares(before.left, before.wanted)
-  if is_taken { binomials.next_term(before.size, before.chosen, list, taken) }
-}
-
 pub Selector is Chooser {
   spec fn shape(self) -> Shape { :selections(@size, @chosen) }
 
   spec fn is_start(self, choices: Int) -> Bool {
-    @left == @size and choices == @size and @wanted == @chosen and @size <= max_exact_size
+    @left == @size and choices == @size and @wanted == @chosen and @size <= max_exact
   }
 
   spec fn progress(self, list: [Int]) -> Progress? {
@@ -89,7 +62,7 @@ pub Selector is Chooser {
       binomials.earlier_and_later(@size, @chosen, list[..@chosen])
     }
 
-    if not (0 <= @wanted <= @left <= @size <= max_exact_size and @wanted <= @chosen <= list.size) {
+    if not (0 <= @wanted <= @left <= @size <= max_exact and @wanted <= @chosen <= list.size) {
       return none
     }
 

@@ -51,7 +51,7 @@ proof fn odd_cancels(number: Int, odd: Int, bits: Int, times: Int) {
   }
 }
 
-pub proof fn divides_exactly(quotient: Int, divisor: Int) {
+proof fn divides_exactly(quotient: Int, divisor: Int) {
   require divisor >= 1
   claim quotient * divisor / divisor == quotient and quotient * divisor % divisor == 0
 }
