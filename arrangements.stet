@@ -20,7 +20,6 @@ import ./families/two_kinds { TwoKinds }
 import ./items/groups
 import ./items/kinds
 import ./rules/binomials
-import ./rules/lists
 import ./rules/shapes
 import ./stepping/successors
 import ./stepping/walks
@@ -205,7 +204,6 @@ pub fn Space.has(self, arrangement: [Int]) -> Bool {
   claim never panics
   claim terminates
 
-  proof lists.groups_grow(arrangement, 0, arrangement.size)
   arrangement.size == @length and match @family {
     :orderings(_) => permutations.has(arrangement)
     :repeats(counts, _) => repeats.has(counts, arrangement)

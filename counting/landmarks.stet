@@ -60,13 +60,9 @@ pub fn Landmarks.new<C: Chooser>(
     factorials = sorted_factorials(chooser)
     var wholes = List<Int>()
     while left > 0 and wholes.size < block_words {
-      invariant left + wholes.size <= start
-
       (whole, end) = words.falling_batch(left)
       var weight = 1
       while left > end {
-        invariant end + wholes.size < start
-
         weight *= to_int(chooser.choose(rng.below(left), edit typical).weight)
         left -= 1
       }

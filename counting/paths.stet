@@ -39,7 +39,6 @@ pub fn Paths.new(take start: C, choices: Size, length: Size, take total: Nat) ->
   }
 
   proof words.size_shows_value(total, fewest_limbs_for_landmarks - 1)
-  proof words.place_is_twos(fewest_limbs_for_landmarks - 1)
   var shortcut: Landmarks? = none
   if total.limbs.size >= fewest_limbs_for_landmarks {
     shortcut = Landmarks(start, choices, length, total, landmarks.block_words_for(choices, total))

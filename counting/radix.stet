@@ -98,11 +98,7 @@ pub fn Radix.new(places: Size, first: Size, fall: Fall) -> Radix {
     batches.size.ceil_div(batches_in_block),
     at => Block(batches.chunk_up_to(at, batches_in_block)),
   )
-  prove if blocks.size == 1 {
-    batches.size <= batches_in_block and blocks[0].batches == batches
-  }
 
-  prove if blocks.size == 1 { cover(blocks[0].batches, first, fall, places) }
   proof if 1 <= places <= 64 and first == places and fall == 1 {
     small_factorial_is_short(places, total)
   }
@@ -171,10 +167,7 @@ fn Radix.read_block(self, block: Block, figures: [Int], from: Size, edit limbs: 
       figures_join(@first, @fall, figures, 0, batch.start, batch.end)
     }
 
-    proof if is_whole {
-      value_from_start(@first, @fall, figures, batch.start)
-      value_from_start(@first, @fall, figures, batch.end)
-    }
+    proof if is_whole { value_from_start(@first, @fall, figures, batch.start) }
 
     words.mul_add(edit limbs, batch.whole, word)
   }
@@ -191,7 +184,6 @@ pub fn Radix.expand(self, number: Nat, edit figures: [Int]) {
   var limbs = [u64(0); short_limbs], used = number.limbs.size
   limbs[..used].copy_from(number.limbs)
   for at, block in reverse @blocks {
-    invariant used <= short_limbs
     invariant if is_valid {
       has_expanded(
         @first,
@@ -204,7 +196,6 @@ pub fn Radix.expand(self, number: Nat, edit figures: [Int]) {
     }
 
     for end, batch in reverse block.batches {
-      invariant used <= short_limbs
       invariant if is_valid {
         has_expanded(
           @first,
@@ -262,9 +253,6 @@ inline fn Radix.write_batch(self, batch: Batch, word: u64, edit figures: [Int]) 
   spec rounded_up = fraction * batch.whole
   for place in batch.start..batch.end {
     invariant radix == @first - place * @fall
-    invariant every other, figure in figures {
-      batch.start <= other < place or figure == (old figures)[other]
-    }
 
     invariant if is_valid {
       with_fraction(@first, @fall, figures, batch.start, place, batch.end, fraction) == rounded_up
@@ -273,7 +261,6 @@ inline fn Radix.write_batch(self, batch: Batch, word: u64, edit figures: [Int]) 
 
     spec before = figures
     figures[place] = Int(fraction.mul_high(radix))
-    prove figures[place] * (1 << 64) + (fraction *% radix) == fraction * radix
     proof scaling_keeps_order(fraction, 1 << 64, radix)
     proof carries_figure(
       @first,

@@ -183,7 +183,6 @@ pub simd fn unrank<C: Chooser>(
   claim if is_valid { shape.is_at(arrangement[..shape.length()], index.value()) }
 
   var count = copy total.limbs, offset = index.low_limbs(total.limbs.size), left = choices
-  proof big.value_upper_bound(count)
   proof big.limb_place_value(count.size)
   spec var now = Progress { left: choices, passed: 0, ways: total.value() }
   while left > 0 {
@@ -204,10 +203,6 @@ pub simd fn unrank<C: Chooser>(
     var below = 0, weight = whole
     spec from = now
     spec var kept = 1
-    proof if is_valid {
-      scaling_keeps_order(whole, part, now.ways)
-      scaling_keeps_order(limbs_value(offset), now.ways, whole)
-    }
 
     while left > end {
       invariant chooser.shape() == shape
@@ -262,11 +257,7 @@ fn part_of(offset: [u64], count: [u64], whole: Factor) -> Word {
   (top_offset, top_count) = (words.top_bits(offset, shift), words.top_bits(count, shift))
   var (guess, _) = top_offset.mul_high(u64(whole)).div_wide(top_offset *% u64(whole), top_count + 1)
   proof guess_is_low(offset, count, shift, top_offset, top_count, whole, guess)
-  while not words.is_product_less(offset, whole, count, Int(guess) + 1) {
-    invariant guess * limbs_value(count) <= limbs_value(offset) * whole
-
-    guess += 1
-  }
+  while not words.is_product_less(offset, whole, count, Int(guess) + 1) { guess += 1 }
 
   Int(guess)
 }

@@ -83,8 +83,6 @@ pub fn Weights.new(weights: [Int]) -> Weights {
   leaves = weights.map(weight => F64(weight))
   var first = (1 << top_shift) / (fan - 1), sums = copy leaves
   var nodes = List<Node>.filled(first + leaves.size.ceil_div(fan), [0.0; fan])
-  proof if are_few(weights) { sums_are_bounded(weights) }
-  prove if are_few(weights) { top_shift == 0 and are_floats(leaves, weights) }
   for level in 0..top_shift / fan_bits + 1 {
     invariant if are_few(weights) {
       nodes.size == 1
@@ -176,10 +174,6 @@ pub inline fn Weights.remove(edit self, kind: Int) -> F64 {
 
     spec nodes = @nodes
     child = (kind >> shift) & (fan - 1)
-    proof if is_known {
-      sums_are_bounded(whole)
-      floats.are_exact(below, nodes[0][child], 0, sum_below(whole, kind))
-    }
 
     below += @nodes[node][child]
     add_to_child(edit @nodes[node], child, -1.0)
@@ -311,8 +305,6 @@ pub inline fn Weights.draw(edit self, position: F64, unit: F64, margin: F64) -> 
 
     (child, skipped) = draw_child(edit @nodes[node], rest, unit)
     proof if is_known {
-      sums_are_bounded(whole)
-      floats.are_exact(below, skipped, 0, sum_below(whole, child))
       floats.times_one(skipped, unit, sum_below(whole, child))
       floats.are_exact(rest, skipped * unit, part, sum_below(whole, child))
     }
@@ -327,7 +319,6 @@ pub inline fn Weights.draw(edit self, position: F64, unit: F64, margin: F64) -> 
     @leaves[kind] = weight - 1.0
     @exact = proof_only(Whole { weights: changed(whole, kind, -1) })
     proof if is_known {
-      sums_are_bounded(whole)
       floats.times_one(weight, unit, whole[kind])
       floats.are_exact(rest, weight * unit, part - sum_below(whole, kind), whole[kind])
       floats.are_exact(margin, rest, 0, part - sum_below(whole, kind))

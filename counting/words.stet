@@ -40,8 +40,6 @@ pub inline fn falling_batch(top: Factor) -> (Factor, Word) {
 
   var product = top, next: Word = top - 1
   while next > 0 and joined(product, next) is some(longer) {
-    invariant next < top and product == falling(top, next)
-
     proof falls_further(top, next)
     product = longer
     next -= 1
@@ -88,8 +86,6 @@ pub fn trim(edit number: List<u64>) {
   claim number.size <= old number.size
 
   while number.last() == 0 {
-    invariant limbs_value(number) == limbs_value(old number)
-
     proof big.prefix_value_step(number, number.size - 1)
     number.pop()
   }
@@ -141,14 +137,9 @@ pub inline fn divide(edit limbs: [u64], divisor: Factor) -> u64 {
 
   var rest: u64 = 0
   for at in reverse 0..limbs.size {
-    invariant rest < divisor and limbs[..at] == (old limbs)[..at]
     invariant above(limbs, at) * divisor + rest == above(old limbs, at)
 
-    spec before = limbs
     (limbs[at], rest) = rest.div_wide(limbs[at], u64(divisor))
-    proof next_above(old limbs, at)
-    proof next_above(limbs, at)
-    prove limbs[at + 1..] == before[at + 1..]
   }
 
   rest
@@ -169,6 +160,7 @@ inline fn OddDivision.new(odd: u64) -> OddDivision {
   var inverse = (odd *% 3) ^ 2
   proof newton_starts(odd, inverse)
   for round in 0..4 {
+    // That's at least 4, 8, 16, 32 and then 64 bits.
     invariant is_inverse(odd, inverse, round)
 
     proof newton_doubles(odd, inverse, round)
@@ -228,7 +220,6 @@ pub fn divide_by_odd(edit number: [u64], divisors: [Int]) -> Int {
     spec b = Int(second.odd)
     spec c = Int(third.odd)
     for limb in 0..number.size {
-      invariant first.odd == a and second.odd == b and third.odd == c
       invariant number[limb..] == start[limb..]
       invariant limbs_value(number[..limb]) * (a * b * c)
         == limbs_value(start[..limb])
@@ -282,7 +273,6 @@ pub fn add_multiple(edit number: List<u64>, other: [u64], factor: Word) {
 
   number.grow_to(max(number.size, other.size) + 1, 0)
   proof zeros_on_top(number, old number.size)
-  prove number[..old number.size] == old number
   accumulate(edit number, other, factor, :add)
   trim(edit number)
 }
@@ -319,10 +309,8 @@ inline fn accumulate(edit number: [u64], other: [u64], factor: Word, direction: 
     invariant limbs_value(number) + direction.signed(carry * place(at))
       == limbs_value(old number) + direction.signed(limbs_value(other) * factor)
 
-    spec before = number
     carry = add_to_limb(edit number[at], 0, 0, carry, direction)
     proof next_place(number, at)
-    proof big.value_after_store(before, at, number[at])
     at += 1
   }
 }
@@ -401,7 +389,7 @@ pub inline fn rescale(
   var count_carry: u64 = 0, index_carry: u64 = 0
   spec var units = 0
   for at in 0..count.size {
-    invariant count[at..] == (old count)[at..] and division.odd == odd_part(divisor)
+    // `units` is the quotient so far, and both results are multiples of it.
     invariant has_divided(old count, at, shift, division.odd, division.borrow, units)
     invariant limbs_value(count[..at]) + count_carry * place(at) == units * count_by
     invariant limbs_value(index) + direction.signed(index_carry * place(at))

@@ -31,7 +31,6 @@ pub fn Bag.new(sizes: [Int], first_weights: [Int], shape: ProofOnly<Shape>) -> B
       and draws.are_weights(shape, sizes, first_weights) {
     result.is_start(sizes.sum())
   } by {
-    weights.sums_are_bounded(sizes)
     sums_match(shape, sizes, first_weights)
     prove draws.full_room(shape) == sizes and room_after(shape, []) == sizes
   }
@@ -145,7 +144,6 @@ pub Bag is Chooser {
     below = @weights.remove(number)
     @count_draw(number, weight, proof_only(Room { left: room }))
     proof if is_known {
-      prove arrangement[..@drawn] == start + [number]
       draw_leads(@known_shape, start, number, Choice { below, weight })
     }
 

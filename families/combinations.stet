@@ -47,7 +47,6 @@ pub fn Selections.new(size: Size, chosen: Size) -> Selections {
   claim if is_modest(size, chosen) { result.is_proved() }
 
   total = binomial(size, chosen)
-  proof words.small_is_one_limb(total)
   method: Method = if total.bit_length() < 64 and small_combinations.has_room(size, chosen) {
     :by_table(Terms(size, chosen))
   } else if is_sparse(size, chosen) {
@@ -104,7 +103,6 @@ proof fn binomial_is_below(size: Int, chosen: Int, bits: Int) {
   decreases size
 
   if size >= 2 {
-    numbers.binomial_shares(size, chosen)
     binomial_is_below(size - 1, chosen - 1, bits - 1)
     binomial_is_below(size - 1, chosen, bits - 1)
   }
@@ -116,7 +114,6 @@ pub fn has(size: Size, selection: [Int]) -> Bool {
   var lowest = 0
   for at, item in selection {
     invariant lowest == if at == 0 { 0 } else { selection[at - 1] + 1 }
-    invariant lowest >= 0 and Shape.selections(size, at).has(selection[..at])
 
     if not (lowest <= item < size) { return false }
     lowest = item + 1

@@ -7,7 +7,6 @@ import ../counting/digits { to_int }
 import ../counting/factorials { Factorials }
 import ../rules/binomials
 import ../rules/floats { max_exact }
-import ../rules/lists
 import ../rules/numbers { binomial }
 import ../rules/shapes { Shape }
 
@@ -116,10 +115,6 @@ pub Selector is Chooser {
         and (old self).can_follow(selection) {
       @progress(selection) is some(to) and result.leads(from, to) and @can_follow(selection)
     } by {
-      if old @wanted > 0 {
-        lists.rising_leaves_room(selection, @chosen - old @wanted, @chosen - 1)
-      }
-
       decides(old self, self, selection, selection, @wanted < old @wanted)
     }
 

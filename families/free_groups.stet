@@ -8,7 +8,6 @@
 import big { Nat }
 import ../counting/digits { Row, lane_numbers, lanes, to_int }
 import ../counting/radix { Radix }
-import ../rules/lists
 import ../rules/shapes { Shape, groups_in }
 import ./typical_partitions { Typical }
 import ./ways { Level, Rough, Sweep }
@@ -82,12 +81,8 @@ pub fn Table.has(self, partition: [Int]) -> Bool {
   var begun = 0
   for at, group in partition {
     invariant begun == groups_in(partition[..at]) and begun <= at
-    invariant every item in 0..at {
-      0 <= partition[item] <= groups_in(partition[..item]) and partition[item] <= item
-    }
 
     if not (0 <= group <= begun) { return false }
-    proof lists.next_group(partition, at)
     begun = max(begun, group + 1)
   }
 

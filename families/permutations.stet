@@ -75,14 +75,10 @@ pub simd fn rank(base: Radix, ordering: [Int]) -> Nat {
       invariant has_figures(size, ordering[..at], room, few[..at]) and marks_room(pack, room)
 
       proof starts.arrangement_is_allowed(distinct(size), ordering, at)
-      proof draws.next_draw(distinct(size), ordering[..at], room, item)
       proof takes_figure(size, ordering[..at], room, few[..at], item)
       proof bits_below(pack, room, item)
       proof bit_is_cleared(pack, room, item)
-      spec figures = few[..at]
       few[at] = remove_item(edit pack, item)
-      prove few[..at + 1] == figures + [room[..item].sum()]
-        and ordering[..at + 1] == ordering[..at] + [item]
       spec room = draws.drawn(room, item)
     }
 

@@ -26,8 +26,6 @@ spec fn are_terms(terms: [Int], width: Int) -> Bool {
 proof fn term_in_row(row: Int, column: Int, width: Int) {
   require row >= 0, 0 <= column < width
   claim term_at(row * width + column, width) == binomial(row + 1 + column, row + 1)
-
-  prove (row * width + column) / width == row and (row * width + column) % width == column
 }
 
 pub fn has_room(size: Size, chosen: Size) -> Bool {
@@ -46,12 +44,10 @@ pub fn Terms.new(size: Size, chosen: Size) -> Terms {
 
     var term = 0
     for column in 0..width {
-      invariant terms.size == row * width + column and are_terms(terms, width)
       invariant term == binomial(row + column, row + 1)
 
       proof term_in_row(row, column, width)
       proof if row > 0 { term_in_row(row - 1, column, width) }
-      proof numbers.binomial_shares(row + 1 + column, row + 1)
       term += if row == 0 { 1 } else { terms[terms.size - width] }
       terms.push(term)
     }
@@ -63,9 +59,7 @@ pub fn Terms.new(size: Size, chosen: Size) -> Terms {
 inline fn Terms.row(self, wanted: Int) -> [Int] {
   proved require 1 <= wanted <= @chosen
   claim result.size == @size - @chosen
-  claim every column, term in result { term == binomial(wanted + column, wanted) } by {
-    term_in_row(wanted - 1, column, @size - @chosen)
-  }
+  claim every column, term in result { term == binomial(wanted + column, wanted) }
 
   @terms.chunk(wanted - 1, @size - @chosen)
 }
@@ -77,9 +71,6 @@ pub fn Terms.count_later(self, selection: [Int]) -> Int {
 
   var later = 0
   for at, item in selection {
-    invariant later == binomials.count_later(@size, @chosen, selection[..at])
-
-    proof binomials.next_term(@size, @chosen, selection, at)
     wanted = @chosen - at
     slack = @size - wanted - item
     if slack > 0 { later += @row(wanted)[slack - 1] }
@@ -101,18 +92,9 @@ pub simd fn Terms.with_later(self, later: Int) -> List<Int> {
 
     wanted = @chosen - at
     row = @row(wanted)
-    prove every high in 0..row.size {
-      every low in 0..high { row[low] <= row[high] }
-    } by {
-      numbers.binomials_rise(wanted + low, wanted + high, wanted)
-    }
 
     slack = terms_within(row, rest)
-    proof if is_valid {
-      lists.rising_from_zero(selection)
-      numbers.binomials_rise(binomials.items_above(@size, selection), @size - at, wanted)
-      binomials.largest_term_leads(@size, @chosen, later, selection, rest, wanted - 1 + slack)
-    }
+    proof if is_valid { lists.rising_from_zero(selection) }
 
     if slack > 0 { rest -= row[slack - 1] }
     selection.push(@size - wanted - slack)
@@ -129,13 +111,6 @@ inline fn terms_within(row: [Int], limit: Int) -> Size {
 
   claim result <= row.size and (result == 0 or row[result - 1] <= limit)
   claim result == row.size or limit < row[result]
-
-  prove every end in 0..=row.size {
-    found = row[..end].count(term => term <= limit)
-    0 <= found <= end
-      and (found == 0 or row[found - 1] <= limit)
-      and (found == end or limit < row[found])
-  }
 
   // Counting a short row takes a few vector comparisons, and has no branch to mispredict.
   if row.size <= 128 {

@@ -60,13 +60,11 @@ pub fn count_later(size: Size, selection: [Int]) -> Nat {
       == (later - binomials.count_later(size, selection.size, selection[..at]))
         * numbers.factorial(selection.size - at)
 
-    proof binomials.next_term(size, selection.size, selection, at)
     wanted = selection.size - at
     words.mul_add(edit scaled, wanted, 0)
     words.add_multiple(edit scaled, falling_product(size - 1 - item, wanted), 1)
   }
 
-  proof numbers.exact_quotient(limbs_value(scaled), later, numbers.factorial(selection.size))
   division = Nat { limbs: scaled }.div_rem(factorial(selection.size))
   (division else panic("a factorial is 0")).quotient
 }
@@ -80,14 +78,14 @@ pub fn with_later(size: Size, chosen: Size, later: Nat) -> List<Int> {
   spec var rest = later.value()
   for at in 0..chosen {
     invariant selection.size == at and limbs_value(scaled) == rest * numbers.factorial(chosen - at)
+
+    // The items so far are right, and `rest` of the later selections start with them too.
     invariant if is_valid {
       binomials.leads_to(size, chosen, later.value(), selection, rest)
     }
 
     wanted = chosen - at
     (after, term) = largest_term(scaled, wanted)
-    proof scaling_keeps_order(rest, binomial(after, wanted), numbers.factorial(wanted))
-    proof scaling_keeps_order(rest, binomial(after + 1, wanted), numbers.factorial(wanted))
     proof if is_valid {
       binomials.largest_term_leads(size, chosen, later.value(), selection, rest, after)
     }
@@ -132,13 +130,11 @@ fn largest_term(limit: [u64], count: Int) -> (Int, List<u64>) {
 
     top += 1
     proof neighboring_terms(top, count)
-    proof scaling_keeps_order(limbs_value(limit), scaled_term(top, count), top - count)
     proof numbers.exact_quotient(limbs_value(product) * top, scaled_term(top, count), top - count)
     words.scale(edit product, top, top - count)
   }
 
   proof neighboring_terms(top + 1, count)
-  proof scaling_keeps_order(limbs_value(limit), scaled_term(top + 1, count), top + 1 - count)
   (top, product)
 }
 

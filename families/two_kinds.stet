@@ -50,7 +50,6 @@ pub fn TwoKinds.rank(self, ordering: [Int]) -> Nat {
     invariant 0 <= found <= selection.size
       and selection[..found] == marks.places_of(ordering[..place], @rare)
 
-    prove ordering[..place + 1][..place] == ordering[..place]
     selection[found] = place
     found += Int(kind == @rare)
   }
@@ -75,7 +74,6 @@ pub fn TwoKinds.unrank(self, index: Nat) -> List<Int> {
 
   proof if @places.is_proved() {
     marks.marking_gives_places(@rare, selection, ordering)
-    lists.counts_fill(ordering, marks.counts_for(@rare, @places.size, @places.chosen))
     marks.indexes_match(@rare, @places.size, @places.chosen, ordering)
   }
 

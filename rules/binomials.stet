@@ -29,8 +29,6 @@ proof fn count_below_is_a_difference(size: Int, chosen: Int, start: [Int], end: 
     starts.nothing_between(:selections(size, chosen), start, 0, end)
   } else {
     count_below_is_a_difference(size, chosen, start, end - 1)
-    count_is_binomial(size, chosen, start + [end - 1])
-    numbers.binomial_shares(size - end + 1, wanted)
   }
 }
 
@@ -51,8 +49,6 @@ pub proof fn raised_is_next(size: Int, a: [Int], b: [Int], pivot: Int) {
 
   claim shape.is_next(a, b)
 
-  prove every at in 0..pivot { a[at] == b[at] }
-  prove shape.has(b)
   starts.raising_the_pivot(shape, a, b, pivot)
 }
 
@@ -64,14 +60,6 @@ pub spec fn count_later(size: Int, chosen: Int, start: [Int]) -> Int {
   last = start.last() else return 0
   count_later(size, chosen, start[..start.size - 1])
     + binomial(size - 1 - last, chosen + 1 - start.size)
-}
-
-pub proof fn next_term(size: Int, chosen: Int, list: [Int], at: Int) {
-  require 0 <= at < list.size
-  claim count_later(size, chosen, list[..at + 1])
-    == count_later(size, chosen, list[..at]) + binomial(size - 1 - list[at], chosen - at)
-
-  prove list[..at + 1][..at] == list[..at]
 }
 
 // Every selection comes before this start, has it, or comes after it.
@@ -86,7 +74,6 @@ pub proof fn earlier_and_later(size: Int, chosen: Int, start: [Int]) {
     shorter = start[..start.size - 1]
     earlier_and_later(size, chosen, shorter)
     count_below_is_a_difference(size, chosen, shorter, last)
-    numbers.binomial_shares(size - last, chosen - shorter.size)
   }
 }
 
@@ -117,9 +104,6 @@ pub proof fn largest_term_leads(
   if above >= items_above(size, start) {
     numbers.binomials_rise(items_above(size, start), above, wanted)
   }
-
-  numbers.binomial_shares(above + 1, wanted)
-  prove (start + [size - 1 - above])[..start.size] == start
 }
 
 // True if this is the selection that has `later` others after it.

@@ -116,14 +116,11 @@ pub proof fn draw_shares(shape: Shape, room: [Int], kind: Int) {
   whole = swaps(shape, room, room.size)
   (all, left, rest) = (ways(shape, room), room.sum(), factorial(room.sum() - 1))
   share_of(ways(shape, drawn(room, kind)), weight(shape, room, kind), all, left, whole, rest)
-  share_of(ways_below(shape, room, kind), weight_below(shape, room, kind), all, left, whole, rest)
 }
 
 proof fn share_of(some_ways: Int, parts: Int, all: Int, left: Int, whole: Int, rest: Int) {
   require whole >= 1, all * whole == rest * left, some_ways * whole == rest * parts
   claim some_ways * left == all * parts
-
-  numbers.cancels(some_ways * left, all * parts, whole)
 }
 
 // The number of ways to swap copies, or whole twins, of the numbers below `end`.
@@ -166,7 +163,6 @@ proof fn ways_formula(shape: Shape, room: [Int]) {
     ways_below_formula(shape, room, room.size)
     weights_add_up(shape, room, room.size)
   } else {
-    prove every left in room { left == 0 }
     prove every end in 0..=room.size { swaps(shape, room, end) == 1 }
   }
 }
@@ -210,8 +206,6 @@ pub proof fn next_draw(shape: Shape, start: [Int], room: [Int], kind: Int) {
   require leaves(shape, start, room)
   claim may_draw(shape, room, kind) == starts.allows(shape, start, kind)
   claim if may_draw(shape, room, kind) { leaves(shape, start + [kind], drawn(room, kind)) }
-
-  prove every at in 0..=start.size { (start + [kind])[..at] == start[..at] }
 }
 
 pub proof fn count_is_ways(shape: Shape, start: [Int], room: [Int]) {
@@ -219,11 +213,7 @@ pub proof fn count_is_ways(shape: Shape, start: [Int], room: [Int]) {
   claim shape.count(start) == ways(shape, room)
   decreases (max(room.sum(), 0), room.size + 1)
 
-  if room.sum() > 0 {
-    count_below_is_ways(shape, start, room, room.size)
-  } else {
-    prove every left in room { left == 0 }
-  }
+  if room.sum() > 0 { count_below_is_ways(shape, start, room, room.size) }
 }
 
 pub proof fn count_below_is_ways(shape: Shape, start: [Int], room: [Int], end: Int) {
@@ -233,7 +223,6 @@ pub proof fn count_below_is_ways(shape: Shape, start: [Int], room: [Int], end: I
 
   if end > 0 {
     count_below_is_ways(shape, start, room, end - 1)
-    next_draw(shape, start, room, end - 1)
     if may_draw(shape, room, end - 1) {
       count_is_ways(shape, start + [end - 1], drawn(room, end - 1))
     } else {
@@ -296,15 +285,11 @@ pub proof fn end_takes_kind(shape: Shape, from: Int, length: Int, count: Int) {
   require 1 <= from <= full_room(shape).size
   require is_end(shape, from, full_room(shape)[from - 1], length, count)
   claim is_end(shape, from - 1, 0, length, count)
-
-  prove end_room(shape, from, full_room(shape)[from - 1]) == end_room(shape, from - 1, 0)
 }
 
 pub proof fn end_is_whole(shape: Shape, length: Int, count: Int) {
   require is_end(shape, 0, 0, length, count)
   claim count == shape.count([])
-
-  prove end_room(shape, 0, 0) == full_room(shape)
 
   count_is_ways(shape, [], full_room(shape))
 }
@@ -315,13 +300,8 @@ pub proof fn two_kinds_ways(counts: [Int], zeros: Int, ones: Int) {
   decreases max(zeros + ones, 0)
 
   shape = Shape.orderings(counts)
-  prove [zeros, ones].sum() == zeros + ones
-  prove drawn([zeros, ones], 0) == [zeros - 1, ones]
-    and drawn([zeros, ones], 1) == [zeros, ones - 1]
   if zeros > 0 { two_kinds_ways(counts, zeros - 1, ones) }
   if ones > 0 { two_kinds_ways(counts, zeros, ones - 1) }
-  if zeros + ones > 0 { numbers.binomial_shares(zeros + ones, zeros) }
-  prove ways_below(shape, [zeros, ones], 0) == 0
   prove ways_below(shape, [zeros, ones], 1)
     == if zeros > 0 { ways(shape, [zeros - 1, ones]) } else { 0 }
 }

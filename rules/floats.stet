@@ -22,11 +22,4 @@ proof fn conversions_add(a: Int, b: Int) {
 pub proof fn times_one(a: F64, one: F64, whole: Int) {
   require whole.abs() <= max_exact, a == F64(whole), identical(one, 1.0)
   claim a * one == F64(whole) and one * a == F64(whole)
-
-  prove a * 1.0 == a and 1.0 * a == a
-}
-
-pub proof fn times_zero(a: F64, zero: F64, whole: Int) {
-  require whole.abs() <= max_exact, a == F64(whole), identical(zero, 0.0)
-  claim zero * a == F64(0)
 }

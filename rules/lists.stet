@@ -10,18 +10,7 @@ proof fn counts_add_up(list: [Int], end: Int) {
   claim counted_below(list, end) == list.count(number => 0 <= number < end)
   decreases max(end, 0)
 
-  if end > 0 {
-    counts_add_up(list, end - 1)
-    one_more_value(list, end - 1)
-  }
-}
-
-proof fn one_more_value(list: [Int], end: Int) {
-  require end >= 0
-  claim list.count(number => 0 <= number < end + 1)
-    == list.count(number => 0 <= number < end) + list.count_of(end)
-
-  if list.size > 0 { one_more_value(list[..list.size - 1], end) }
+  if end > 0 { counts_add_up(list, end - 1) }
 }
 
 // A list that has at least these counts, and no room for more, has exactly them and nothing else.
@@ -30,14 +19,6 @@ pub proof fn counts_fill(list: [Int], counts: [Int]) {
   claim are_below(list, counts.size) and shapes.has_counts(list, counts)
 
   counts_add_up(list, counts.size)
-  prove every end in 0..=counts.size {
-    counted_below(list, end) >= counts[..end].sum()
-      and if counted_below(list, end) == counts[..end].sum() {
-        every kind in 0..end { list.count_of(kind) == counts[kind] }
-      }
-  }
-
-  prove list.count(number => 0 <= number < counts.size) == list.size
 }
 
 pub proof fn rising_leaves_room(list: [Int], low: Int, high: Int) {
@@ -57,32 +38,10 @@ pub proof fn groups_grow(list: [Int], low: Int, high: Int) {
 
   decreases high
 
-  if low < high {
-    groups_grow(list, low, high - 1)
-    next_group(list, high - 1)
-  }
-}
-
-pub proof fn next_group(list: [Int], at: Int) {
-  require 0 <= at < list.size
-  claim groups_in(list[..at + 1]) == max(groups_in(list[..at]), list[at] + 1)
-
-  prove list[..at + 1][..at] == list[..at]
-}
-
-pub proof fn permuted_end(a: [Int], b: [Int], from: Int) {
-  require 0 <= from <= a.size,
-    a.size == b.size,
-    a[..from] == b[..from],
-    is_permutation(a[from..], b[from..])
-  claim is_permutation(a, b)
-
-  prove a == a[..from] + a[from..] and b == a[..from] + b[from..]
+  if low < high { groups_grow(list, low, high - 1) }
 }
 
 pub proof fn rising_from_zero(list: [Int]) {
   require is_rising(list), every number in list { number >= 0 }
   claim (list.last() else -1) >= list.size - 1
-
-  if list.size > 0 { rising_leaves_room(list, 0, list.size - 1) }
 }

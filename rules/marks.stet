@@ -1,9 +1,7 @@
 // An ordering of zeros and ones is a selection of the places that are *marked* with one of them.
 import ./binomials { count_later }
 import ./draws
-import ./lists
 import ./numbers { binomial }
-import ./order
 import ./shapes { Shape }
 import ./starts
 
@@ -31,10 +29,6 @@ pub proof fn marking_gives_places(mark: Int, selection: [Int], list: [Int]) {
   decreases list.size
 
   if list.size > 0 {
-    prove every at in 0..selection.size - 1 { selection[at] < selection[selection.size - 1] } by {
-      lists.rising_leaves_room(selection, at, selection.size - 1)
-    }
-
     kept = if selection.last() == list.size - 1 { selection.size - 1 } else { selection.size }
     marking_gives_places(mark, selection[..kept], list[..list.size - 1])
     prove list == list[..list.size - 1] + [list[list.size - 1]]
@@ -78,15 +72,10 @@ proof fn starts_match(mark: Int, size: Int, chosen: Int, list: [Int], end: Int) 
     before = places_of(start, mark)
     room = counts_for(mark, size - end + 1, chosen - before.size)
     starts_match(mark, size, chosen, list, end - 1)
-    order.next_number(shape, list, end - 1)
     starts.arrangement_is_allowed(shape, list, end - 1)
     draws.next_draw(shape, start, room, list[end - 1])
-    prove list[..end][..end - 1] == start
-    prove places == if list[end - 1] == mark { before + [end - 1] } else { before }
-    prove (before + [end - 1])[..before.size] == before
     prove draws.drawn(room, list[end - 1]) == counts_for(mark, size - end, wanted)
     zero_comes_first(counts_for(mark, size, chosen), start, room[0], room[1])
-    numbers.binomial_shares(size - end + 1, chosen - before.size)
     numbers.binomial_is_symmetric(size - end, room[0] - 1)
   }
 }
@@ -94,8 +83,6 @@ proof fn starts_match(mark: Int, size: Int, chosen: Int, list: [Int], end: Int) 
 proof fn zero_comes_first(counts: [Int], start: [Int], zeros: Int, ones: Int) {
   require draws.leaves(:orderings(counts), start, [zeros, ones]), zeros + ones > 0
   claim Shape.orderings(counts).count_below(start, 1) == binomial(zeros + ones - 1, zeros - 1)
-
-  prove [zeros, ones].sum() == zeros + ones and draws.drawn([zeros, ones], 0) == [zeros - 1, ones]
 
   draws.count_below_is_ways(:orderings(counts), start, [zeros, ones], 1)
   if zeros > 0 { draws.two_kinds_ways(counts, zeros - 1, ones) }

@@ -21,8 +21,6 @@ pub proof fn exact_quotient(product: Int, quotient: Int, divisor: Int) {
 pub proof fn cancels(a: Int, b: Int, factor: Int) {
   require factor >= 1, a * factor == b * factor
   claim a == b
-
-  scaling_keeps_order(a, b, factor)
 }
 
 // Of the ways to choose k of n items, k/n take the first item, and the rest pass over it.
@@ -44,8 +42,6 @@ pub proof fn binomial_is_symmetric(n: Int, k: Int) {
   decreases max(n, 0)
 
   if n >= 1 {
-    binomial_shares(n, k)
-    binomial_shares(n, n - k)
     binomial_is_symmetric(n - 1, k - 1)
     binomial_is_symmetric(n - 1, k)
   }
@@ -56,8 +52,5 @@ pub proof fn binomials_rise(low: Int, high: Int, k: Int) {
   claim binomial(low, k) <= binomial(high, k)
   decreases high - low
 
-  if low < high {
-    binomials_rise(low, high - 1, k)
-    if high >= 1 { binomial_shares(high, k) }
-  }
+  if low < high { binomials_rise(low, high - 1, k) }
 }

@@ -6,7 +6,6 @@ pub proof fn every_index_is_below_the_count(shape: Shape, list: [Int]) {
   claim 0 <= shape.index_of(list) < shape.count([])
 
   nests(shape, list, 0, list.size)
-  prove list[..0] == []
 }
 
 pub proof fn indexes_follow_dictionary_order(shape: Shape, a: [Int], b: [Int]) {
@@ -41,9 +40,6 @@ proof fn comes_sooner(shape: Shape, a: [Int], b: [Int], at: Int) {
   claim a < b and not (b < a) and shape.index_of(a) < shape.index_of(b)
 
   nests(shape, a, at + 1, a.size)
-  nests(shape, b, at + 1, b.size)
-  next_number(shape, a, at)
-  next_number(shape, b, at)
   counts_below_rise(shape, a[..at], a[at] + 1, b[at])
 }
 
@@ -56,8 +52,6 @@ pub proof fn next_number(shape: Shape, list: [Int], at: Int) {
   claim shape.index_of(list[..at + 1]) == shape.index_of(start) + shape.count_below(start, list[at])
   claim shape.count_below(start, list[at] + 1)
     == shape.count_below(start, list[at]) + shape.count(list[..at + 1])
-
-  prove list[..at + 1][..at] == start and list[..at + 1] == start + [list[at]]
 }
 
 pub proof fn counts_below_rise(shape: Shape, start: [Int], low: Int, high: Int) {
@@ -78,7 +72,6 @@ pub proof fn nests(shape: Shape, list: [Int], short: Int, long: Int) {
 
   if short < long {
     nests(shape, list, short, long - 1)
-    next_number(shape, list, long - 1)
     counts_below_rise(shape, list[..long - 1], list[long - 1] + 1, shape.base())
   }
 }
@@ -113,7 +106,5 @@ proof fn finds(shape: Shape, start: [Int], offset: Int) {
   if start.size < shape.length() {
     next = covering(shape, start, offset, shape.base())
     finds(shape, start + [next], offset - shape.count_below(start, next))
-    next_number(shape, start + [next], start.size)
-    prove (start + [next])[..start.size] == start
   }
 }

@@ -1,7 +1,7 @@
 // When one ordering or grouping is the next after another.
 import ./draws { waits }
 import ./shapes { Shape }
-import ./starts { allows }
+import ./starts
 
 pub spec fn is_bag(shape: Shape) -> Bool { shape is :orderings(_) | :groupings(_) }
 
@@ -34,35 +34,14 @@ pub spec fn is_free(shape: Shape, start: [Int], kind: Int) -> Bool {
   not waits(shape, kind) or start.has(kind - 1)
 }
 
-pub proof fn allows_what_is_left(shape: Shape, list: [Int], at: Int) {
-  require is_bag(shape), shape.has(list), 0 <= at <= list.size
-  claim every kind in 0..shape.base() {
-    allows(shape, list[..at], kind) == (list[at..].has(kind) and is_free(shape, list[..at], kind))
-  }
-
-  prove list == list[..at] + list[at..]
-  prove every kind in 0..shape.base() {
-    list[..at].count_of(kind) + list[at..].count_of(kind) == list.count_of(kind)
-  }
-}
-
 pub proof fn keeps_counts(shape: Shape, a: [Int], b: [Int]) {
   require is_bag(shape), shape.has(a), is_permutation(a, b)
   claim Shape.orderings(draws.full_room(shape)).has(b)
-
-  permutation_size(a, b)
-  prove every kind in 0..shape.base() { a.count_of(kind) == b.count_of(kind) } by {
-    permutation_count_of(a, b, kind)
-  }
 }
 
 pub proof fn rising_is_lowest(shape: Shape, list: [Int], from: Int) {
   require is_bag(shape), shape.has(list), from >= 0, rises_from(list, from)
   claim starts.ends_lowest(shape, list, from)
-
-  prove every at in from..list.size { starts.allows_none(shape, list[..at], 0, list[at]) } by {
-    allows_what_is_left(shape, list, at)
-  }
 }
 
 pub proof fn reordered_is_next(shape: Shape, a: [Int], b: [Int], pivot: Int) {
@@ -71,13 +50,6 @@ pub proof fn reordered_is_next(shape: Shape, a: [Int], b: [Int], pivot: Int) {
   claim shape.is_next(a, b)
 
   keeps_counts(shape, a, b)
-  rising_is_lowest(shape, b, pivot + 1)
-  allows_what_is_left(shape, a, pivot)
-  prove every at in pivot + 1..a.size {
-    starts.allows_none(shape, a[..at], a[at] + 1, shape.base())
-  } by {
-    allows_what_is_left(shape, a, at)
-  }
 
   starts.raising_the_pivot(shape, a, b, pivot)
 }

@@ -1,6 +1,5 @@
 // Which numbers can come next in an arrangement. No arrangement goes on with any other.
 import ./lists
-import ./order
 import ./shapes { Shape, groups_in, is_later_twin }
 
 pub spec fn allows(shape: Shape, start: [Int], next: Int) -> Bool {
@@ -23,15 +22,9 @@ pub proof fn arrangement_is_allowed(shape: Shape, list: [Int], at: Int) {
   claim allows(shape, list[..at], list[at])
 
   match shape {
-    :orderings(_) | :groupings(_) => {
-      prove list == list[..at] + [list[at]] + list[at + 1..]
-      prove list[..at].count_of(list[at]) < list.count_of(list[at])
-    }
+    :orderings(_) | :groupings(_) => {}
     :selections(_, _) => lists.rising_leaves_room(list, at, list.size - 1)
-    :partitions(_, _, _) => {
-      lists.next_group(list, at)
-      lists.groups_grow(list, at + 1, list.size)
-    }
+    :partitions(_, _, _) => { lists.groups_grow(list, at + 1, list.size) }
   }
 }
 
@@ -42,7 +35,6 @@ proof fn stays_empty(shape: Shape, start: [Int], at: Int) {
 
   if start.size < shape.length() {
     prove every next in 0..shape.base() { shape.count(start + [next]) == 0 } by {
-      prove (start + [next])[..at] == start[..at]
       stays_empty(shape, start + [next], at)
     }
 
@@ -55,8 +47,6 @@ proof fn stays_empty(shape: Shape, start: [Int], at: Int) {
 pub proof fn nothing_follows(shape: Shape, start: [Int], next: Int) {
   require not allows(shape, start, next)
   claim shape.count(start + [next]) == 0
-
-  prove (start + [next])[..start.size] == start
 
   stays_empty(shape, start + [next], start.size)
 }
@@ -92,7 +82,6 @@ proof fn is_last_with_start(shape: Shape, list: [Int], from: Int) {
 
   if from < list.size {
     is_last_with_start(shape, list, from + 1)
-    order.next_number(shape, list, from)
     nothing_between(shape, list[..from], list[from] + 1, shape.base())
   }
 }
@@ -104,7 +93,6 @@ proof fn is_first_with_start(shape: Shape, list: [Int], from: Int) {
 
   if from < list.size {
     is_first_with_start(shape, list, from + 1)
-    order.next_number(shape, list, from)
     nothing_between(shape, list[..from], 0, list[from])
   }
 }
@@ -119,7 +107,5 @@ pub proof fn raising_the_pivot(shape: Shape, a: [Int], b: [Int], pivot: Int) {
 
   is_last_with_start(shape, a, pivot + 1)
   is_first_with_start(shape, b, pivot + 1)
-  order.next_number(shape, a, pivot)
-  order.next_number(shape, b, pivot)
   nothing_between(shape, a[..pivot], a[pivot] + 1, b[pivot])
 }

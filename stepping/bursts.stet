@@ -1,7 +1,6 @@
 // A burst is a run of steps that's known in advance, so that none of them has to search for what to
 // change. Those searches end unpredictably, which costs far more than the changes do.
 import ../rules/binomials
-import ../rules/lists
 import ../rules/reordering
 import ../rules/shapes { Shape }
 import ../rules/starts as allowed
@@ -132,10 +131,7 @@ pub inline fn Burst.step(
         reorders_next(old self, self, shape, old arrangement, arrangement, steps)
       }
     }
-    :count_up => {
-      arrangement[arrangement.size - 1] += 1
-      proof counts_next(shape, old arrangement, arrangement, steps)
-    }
+    :count_up => { arrangement[arrangement.size - 1] += 1 }
     :slide => {
       arrangement.swap(@at, @at + @direction)
       @at += @direction
@@ -164,10 +160,6 @@ pub inline fn Burst.plan_selections(edit self, size: Size, selection: [Int]) -> 
   spec shape = Shape.selections(size, selection.size)
   proved require shape.has(selection)
   claim @covers(shape, selection, result)
-
-  proof if selection.size > 0 {
-    allowed.arrangement_is_allowed(shape, selection, selection.size - 1)
-  }
 
   if selection.size < tail_size { return @plan_count(selection, size - 1) }
   first = selection[selection.size - tail_size]
@@ -201,11 +193,6 @@ pub inline fn Burst.plan_tail_orderings(
   @values[0] = tail[0]
   for at in 1..tail_size {
     invariant symbol == changes_in(tail, at - 1) and 0 <= symbol < at
-    invariant every place in 0..at {
-      0 <= changes_in(tail, place) <= symbol and @values[changes_in(tail, place)] == tail[place]
-    }
-
-    invariant every place in 1..at { tail[place - 1] <= tail[place] }
 
     if tail[at - 1] > tail[at] { return 0 }
     symbol += Int(tail[at - 1] != tail[at])

@@ -7,7 +7,7 @@ import ../rules/binomials
 import ../rules/lists
 import ../rules/reordering { falls_from, is_free, rises_from }
 import ../rules/shapes { Shape, groups_in, is_later_twin }
-import ../rules/starts { allows_none, ends_highest, ends_lowest }
+import ../rules/starts { ends_highest }
 import ./bursts { Burst }
 
 part proofs/successors
@@ -59,7 +59,6 @@ pub inline fn Stepper.plan(
     }
     :selections(size) => burst.plan_selections(size, arrangement)
     :groupings(groupings) => {
-      proof may_take_if_free(groupings, arrangement, max(arrangement.size - bursts.tail_size, 0))
       if groupings.has_free_tail(arrangement) {
         burst.plan_tail_orderings(arrangement, shape)
       } else {
@@ -67,10 +66,6 @@ pub inline fn Stepper.plan(
       }
     }
     :partitions(partitions) => {
-      proof if arrangement.size > 0 {
-        starts.arrangement_is_allowed(shape, arrangement, arrangement.size - 1)
-      }
-
       burst.plan_count(arrangement, partitions.highest_group(arrangement.size - 1))
     }
   }
@@ -89,18 +84,10 @@ fn next_ordering(edit ordering: [Int], shape: ProofOnly<Shape>) {
   }
 
   var higher = ordering.size - 1
-  while ordering[higher] <= ordering[pivot] {
-    invariant pivot < higher < ordering.size
-    invariant every at in higher + 1..ordering.size { ordering[at] <= ordering[pivot] }
-
-    higher -= 1
-  }
+  while ordering[higher] <= ordering[pivot] { higher -= 1 }
 
   ordering.swap(pivot, higher)
-  spec swapped = ordering
-  prove falls_from(swapped, pivot + 1)
   ordering[pivot + 1..].reverse()
-  proof reversed_end(swapped, ordering, pivot + 1)
   proof reordering.reordered_is_next(shape, old ordering, ordering, pivot)
 }
 
@@ -111,7 +98,6 @@ fn next_selection(size: Size, edit selection: [Int]) {
 
   var pivot = selection.size - 1
   while selection[pivot] == size - selection.size + pivot {
-    invariant pivot < selection.size
     invariant every at in max(pivot + 1, 0)..selection.size {
       selection[at] == size - selection.size + at
     }
@@ -119,16 +105,8 @@ fn next_selection(size: Size, edit selection: [Int]) {
     pivot -= 1
   }
 
-  proof lists.rising_leaves_room(selection, pivot, selection.size - 1)
   selection[pivot] += 1
-  for at in pivot + 1..selection.size {
-    invariant selection[..pivot] == (old selection)[..pivot]
-    invariant every done in pivot..at {
-      selection[done] == (old selection)[pivot] + 1 + done - pivot
-    }
-
-    selection[at] = selection[at - 1] + 1
-  }
+  for at in pivot + 1..selection.size { selection[at] = selection[at - 1] + 1 }
 
   proof binomials.raised_is_next(size, old selection, selection, pivot)
 }
@@ -189,13 +167,11 @@ fn Groupings.advance(edit self, edit grouping: [Int]) {
   // offer. If the candidate can't have that one, it's the candidate's own twin, and none is in
   // between.
   var pivot = grouping.size - 2
-  proof if pivot >= 0 { reordering.allows_what_is_left(shape, grouping, pivot + 1) }
   while grouping[pivot] >= grouping[pivot + 1] or not @may_take(grouping[pivot + 1], pivot) {
+    // Nothing after the candidate can be raised.
     invariant pivot < grouping.size - 1
       and (grouping.size < 2 or ends_highest(shape, grouping, pivot + 1))
 
-    proof may_take_if_free(self, grouping, pivot)
-    proof neighbor_decides(@sizes, grouping, pivot)
     pivot -= 1
   }
 
@@ -209,9 +185,7 @@ fn Groupings.advance(edit self, edit grouping: [Int]) {
   }
 
   grouping.swap(pivot, higher)
-  spec swapped = grouping
   grouping[pivot + 1..].sort()
-  proof lists.permuted_end(swapped, grouping, pivot + 1)
   proof regrouped_is_next(@sizes, old grouping, grouping, pivot, higher)
   for item in reverse pivot..grouping.size {
     invariant @sizes == old @sizes and @first_items.size == @sizes.size
@@ -225,8 +199,6 @@ fn Groupings.advance(edit self, edit grouping: [Int]) {
 
     if @first_items[grouping[item]] >= pivot { @first_items[grouping[item]] = item }
   }
-
-  prove every group in 0..@sizes.size { grouping.has(group) }
 }
 
 // `begun` has the number of groups that begin before each item of the current partition.
@@ -248,14 +220,7 @@ pub fn for_partitions(fewest: Size, most: Size, partition: [Int]) -> Stepper {
     and made.is_at(partition)
 
   var begun = List.filled(partition.size, 0)
-  for item in 1..partition.size {
-    invariant every done in 0..min(item, partition.size) {
-      begun[done] == groups_in(partition[..done])
-    }
-
-    proof lists.next_group(partition, item - 1)
-    begun[item] = max(begun[item - 1], partition[item - 1] + 1)
-  }
+  for item in 1..partition.size { begun[item] = max(begun[item - 1], partition[item - 1] + 1) }
 
   :partitions(Partitions { fewest, most, begun })
 }
@@ -268,6 +233,7 @@ fn Partitions.advance(edit self, edit partition: [Int], shape: ProofOnly<Shape>)
 
   var pivot = partition.size - 1
   while partition[pivot] == @highest_group(pivot) {
+    // Nothing after the candidate can be raised.
     invariant pivot < partition.size and ends_highest(shape, partition, pivot + 1)
 
     pivot -= 1
@@ -276,28 +242,16 @@ fn Partitions.advance(edit self, edit partition: [Int], shape: ProofOnly<Shape>)
   proof starts.arrangement_is_allowed(shape, partition, pivot)
   proof partition_starts(shape, partition, pivot)
   partition[pivot] += 1
-  prove partition[..pivot] == (old partition)[..pivot]
-  proof partition_goes_on(shape, partition, pivot)
-  prove every done in 0..=pivot { partition[..done] == (old partition)[..done] }
   for item in pivot + 1..partition.size {
     invariant @is_for(shape) and @begun.size == partition.size
-    invariant partition[..pivot] == (old partition)[..pivot]
-      and partition[pivot] == (old partition)[pivot] + 1
     invariant every done in 0..item { @begun[done] == groups_in(partition[..done]) }
     invariant starts_partition(shape, partition[..item])
-    invariant every done in pivot + 1..item {
-      allows_none(shape, partition[..done], 0, partition[done])
-    }
 
-    spec before = partition
-    proof lists.next_group(partition, item - 1)
     begun = max(@begun[item - 1], partition[item - 1] + 1)
     @begun[item] = begun
 
     // The last items each begin a group, if there wouldn't be enough otherwise.
     partition[item] = if begun + partition.size - item == @fewest { begun } else { 0 }
-    prove every done in 0..=item { partition[..done] == before[..done] }
-    proof partition_goes_on(shape, partition, item)
   }
 
   proof starts.raising_the_pivot(shape, old partition, partition, pivot)

@@ -81,7 +81,6 @@ fn Walk.advance_and_plan(edit self) -> Bool {
     identical(self, old self)
   }
 
-  proof words.trimmed_is_positive(@unplanned)
   low = @unplanned.first() else return false
   if @has_started { @stepper.advance(edit @current, @shape) }
   @has_started = true
@@ -89,7 +88,6 @@ fn Walk.advance_and_plan(edit self) -> Bool {
 
   if low > u64(@planned + 1) {
     @unplanned[0] = low - u64(@planned + 1)
-    proof big.value_after_store(old @unplanned, 0, @unplanned[0])
   } else {
     if @unplanned.size == 1 { @planned = Int(low) - 1 }
     words.subtract_multiple(edit @unplanned, [1], @planned + 1)

@@ -30,9 +30,7 @@ pub proof fn place_is_twos(at: Int) {
 
   if at > 0 {
     place_is_twos(at - 1)
-    big.limb_place_value(at - 1)
     two_to_sum(64 * (at - 1), 64)
-    two_to_shift(64)
   }
 }
 
@@ -43,17 +41,9 @@ proof fn odd_cancels(number: Int, odd: Int, bits: Int, times: Int) {
   decreases max(bits, 0)
 
   if bits > 0 {
-    prove number * odd == 2 * (number * (odd / 2)) + number
-    prove number == 2 * (times * two_to(bits - 1) - number * (odd / 2))
     half = number / 2
     odd_cancels(half, odd, bits - 1, times)
-    divides_exactly(half / two_to(bits - 1), two_to(bits))
   }
-}
-
-proof fn divides_exactly(quotient: Int, divisor: Int) {
-  require divisor >= 1
-  claim quotient * divisor / divisor == quotient and quotient * divisor % divisor == 0
 }
 
 proof fn twos_divide(word: Word, twos: Int) {
@@ -61,7 +51,6 @@ proof fn twos_divide(word: Word, twos: Int) {
   claim (word >> twos) * two_to(twos) == word
 
   two_to_shift(twos)
-  prove (word >> twos) << twos == word by bits
 }
 
 // How far the inverse is right after this many rounds, which is modulo 2^4, 2^8 and so on.
@@ -73,10 +62,7 @@ proof fn newton_starts(odd: u64, inverse: u64) {
   require odd % 2 == 1, inverse == (odd *% 3) ^ 2
   claim is_inverse(odd, inverse, 0)
 
-  prove inverse % 16 == ((odd % 16 * 3) ^ 2) % 16 by bits
-  prove odd % 16 * (inverse % 16) % 16 == 1 by { cases odd % 16 }
-  prove odd * inverse
-    == odd % 16 * (inverse % 16) + 16 * (odd / 16 * inverse + odd % 16 * (inverse / 16))
+  prove odd % 16 * (inverse % 16) % 16 == 1
 }
 
 proof fn newton_doubles(odd: u64, inverse: u64, rounds: Int) {
@@ -91,18 +77,11 @@ proof fn newton_doubles(odd: u64, inverse: u64, rounds: Int) {
   prove is_inverse(odd, inverse *% (2 -% near_one), rounds + 1) by { cases rounds }
 }
 
-proof fn wrapping_regroups(a: u64, b: u64, c: u64) {
-  claim a *% (b *% c) == (a *% b) *% c
-
-  prove a * (b *% c) == a * b * c - (1 << 64) * (a * (b * c / (1 << 64)))
-  prove (a *% b) * c == a * b * c - (1 << 64) * (c * (a * b / (1 << 64)))
-}
+proof fn wrapping_regroups(a: u64, b: u64, c: u64) { claim a *% (b *% c) == (a *% b) *% c }
 
 proof fn inverse_undoes(odd: u64, inverse: u64, limb: u64) {
   require odd *% inverse == 1
   claim (limb *% inverse) *% odd == limb
-
-  wrapping_regroups(odd, inverse, limb)
 }
 
 // The bits of a limb that a shift moves to the limb below.
@@ -155,11 +134,9 @@ proof fn reduces(number: Int, factor: Word, divisor: Factor, common: Int) {
     == number * factor / divisor * odd_factor(divisor) * two_to(divisor.trailing_zeros() - common)
 
   twos = divisor.trailing_zeros()
-  twos_divide(factor, common)
   twos_divide(divisor, twos)
   two_to_sum(common, twos - common)
   quotient = number * factor / divisor
-  prove number * factor == quotient * divisor
   scaling_keeps_order(
     number * (factor >> common),
     quotient * odd_factor(divisor) * two_to(twos - common),
@@ -181,19 +158,7 @@ proof fn shift_is_exact(
   require shift == 0 or (by >= 1 and by % 2 == 1), limbs_value(number) * by == times * two_to(shift)
   claim (units * odd - borrow * place(number.size)) * two_to(shift) == limbs_value(number)
 
-  if shift != 0 {
-    odd_cancels(limbs_value(number), by, shift, times)
-    scaling_keeps_order(
-      limbs_value(number) / two_to(shift),
-      units * odd - borrow * place(number.size),
-      two_to(shift),
-    )
-    scaling_keeps_order(
-      limbs_value(number) / two_to(shift),
-      units * odd - borrow * place(number.size) + 1,
-      two_to(shift),
-    )
-  }
+  if shift != 0 { odd_cancels(limbs_value(number), by, shift, times) }
 }
 
 proof fn borrow_vanishes(
@@ -212,7 +177,6 @@ proof fn borrow_vanishes(
   claim (units * by - quotient) % place(size) == 0
 
   place_is_twos(size)
-  scaling_keeps_order((units * odd - borrow * place(size)) * by, quotient * odd, two_to(shift))
   odd_cancels(units * by - quotient, odd, 64 * size, borrow * by)
 }
 
@@ -258,7 +222,6 @@ proof fn limbs_are(number: [u64], carry: Int, sum: Int, answer: Int) {
   claim if 0 <= answer < place(number.size) { limbs_value(number) == answer }
 
   big.value_upper_bound(number)
-  scaling_keeps_order((sum - answer) / place(number.size), carry, place(number.size))
 }
 
 proof fn negation_divides(number: Int, divisor: Int) {
@@ -270,8 +233,6 @@ pub proof fn spare_limb_is_enough(number: [u64], factor: Factor, divisor: Factor
   claim 0 <= limbs_value(number) * factor / divisor < place(number.size + 1)
 
   big.value_upper_bound(number)
-  big.limb_place_value(number.size)
-  scaling_keeps_order(factor, 1 << 64, limbs_value(number))
 }
 
 proof fn three_more(divisors: [Int], at: Int, a: Int, b: Int, c: Int) {
@@ -296,10 +257,6 @@ proof fn divisions_join(
 ) {
   require modulus >= 1, (second * a - first) % modulus == 0, third * b == second + borrow * modulus
   claim (third * (a * b) - first) % modulus == 0
-
-  prove third * (a * b) - first == ((second * a - first) / modulus + borrow * a) * modulus
-
-  divides_exactly((second * a - first) / modulus + borrow * a, modulus)
 }
 
 proof fn twos_make_up_product(factors: [Int]) {

@@ -42,7 +42,6 @@ proof fn small_factorial_is_short(size: Int, total: Nat) {
 
   spans_are_small(size, size - 1)
   words.two_to_sum(6 * (size - 1), 383 - 6 * (size - 1))
-  words.place_is_twos(short_limbs)
   words.size_shows_value(total, short_limbs)
 }
 
@@ -51,12 +50,7 @@ proof fn spans_are_small(size: Int, end: Int) {
   claim 0 <= span(size, 1, 0, end) <= words.two_to(6 * end)
   decreases end
 
-  if end > 0 {
-    spans_are_small(size, end - 1)
-    words.two_to_sum(6 * (end - 1), 6)
-    words.two_to_shift(6)
-    scaling_keeps_order(size - end + 1, 64, span(size, 1, 0, end - 1))
-  }
+  if end > 0 { spans_are_small(size, end - 1) }
 }
 
 // The number that has just the figures from `start` up to `end`.
@@ -73,10 +67,7 @@ proof fn value_from_start(first: Int, fall: Int, figures: [Int], end: Int) {
   claim value_between(first, fall, figures, 0, end) == value_of(first, fall, figures[..end])
   decreases end
 
-  if end > 0 {
-    value_from_start(first, fall, figures, end - 1)
-    prove figures[..end][..end - 1] == figures[..end - 1]
-  }
+  if end > 0 { value_from_start(first, fall, figures, end - 1) }
 }
 
 proof fn figures_join(first: Int, fall: Int, figures: [Int], start: Int, middle: Int, end: Int) {
@@ -147,7 +138,6 @@ proof fn has_expanded_all(first: Int, fall: Int, number: Int, rest: Int, figures
   value_from_start(first, fall, figures, figures.size)
   prove every end in 0..=figures.size { value_between(first, fall, figures, 0, end) >= 0 }
   spans_are_positive(first, fall, figures.size)
-  scaling_keeps_order(1, rest, span(first, fall, 0, figures.size))
 }
 
 // A batch's figures up to `place` and the fraction that follows them, in 2^-64ths of its last
@@ -188,6 +178,4 @@ proof fn carries_figure(
   spans_join(first, fall, place, place + 1, end)
   radix = first - place * fall
   prove span(first, fall, place, place + 1) == radix
-  prove value_between(first, fall, after, start, place + 1) * (1 << 64) + next
-    == (value_between(first, fall, before, start, place) * (1 << 64) + fraction) * radix
 }

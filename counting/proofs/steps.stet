@@ -22,7 +22,6 @@ proof fn joined_step_divides(first: Step, next: Step, both: Step, kept: Int) {
   prove between * next.weight == kept * next.whole and near * next.weight == kept * next.below
   prove all * first.weight == between * first.whole and far * first.weight == between * first.below
   numbers.exact_quotient(kept * both.whole, all, both.weight)
-  numbers.exact_quotient(kept * both.below, near + far, both.weight)
 }
 
 // One spare limb has room for a step's effect on the count, and the index stays below that.
@@ -38,12 +37,6 @@ proof fn step_fits(step: Step, count: [u64], index: Int) {
 
   big.prefix_value_step(count, count.size - 1)
   words.spare_limb_is_enough(count[..count.size - 1], step.whole, step.weight)
-  scaling_keeps_order(step.below + step.weight, step.whole, kept)
-  scaling_keeps_order(
-    kept + kept * step.below / step.weight,
-    kept * step.whole / step.weight,
-    step.weight,
-  )
 }
 
 spec fn Step.leads(self, from: Progress, to: Progress) -> Bool {
@@ -67,18 +60,12 @@ proof fn joined_step_leads(
   claim both.leads(from, to)
 
   prove to.ways * next.whole * first.whole == between.ways * first.whole * next.weight
-  prove (to.passed - between.passed) * next.whole * first.whole
-    == between.ways * first.whole * next.below
 }
 
 proof fn leads_back(step: Step, from: Progress, to: Progress) {
   require step.leads(from, to)
   claim step.divides(to.ways) and to.ways * step.whole / step.weight == from.ways
   claim to.ways * step.below / step.weight == to.passed - from.passed
-
-  numbers.cancels((to.passed - from.passed) * step.weight, to.ways * step.below, step.whole)
-  numbers.exact_quotient(to.ways * step.whole, from.ways, step.weight)
-  numbers.exact_quotient(to.ways * step.below, to.passed - from.passed, step.weight)
 }
 
 proof fn part_is_in_range(part: Int, unit: Int, left: Int) {
@@ -106,12 +93,6 @@ proof fn narrows_further(
     <= part
     < below + step.below * unit + step.weight * unit
     <= below + unit * step.whole
-
-  scaling_keeps_order(step.below + step.weight, step.whole, unit)
-  numbers.cancels(next.ways * whole, from.ways * step.weight * unit, step.whole)
-  numbers.cancels((next.passed - now.passed) * whole, from.ways * step.below * unit, step.whole)
-  scaling_keeps_order(step.below, (part - below) / unit, unit)
-  scaling_keeps_order((part - below) / unit, step.below + step.weight, unit)
 }
 
 proof fn offset_stays_inside(
@@ -133,15 +114,6 @@ proof fn offset_stays_inside(
   claim 0 <= passed and 0 <= offset - passed < to.ways <= from.ways
   claim from.ways * weight % whole == 0 and from.ways * weight / whole == to.ways
   claim from.ways * below % whole == 0 and from.ways * below / whole == passed
-
-  numbers.exact_quotient(from.ways * weight, to.ways, whole)
-  numbers.exact_quotient(from.ways * below, passed, whole)
-  scaling_keeps_order(below, part, from.ways)
-  scaling_keeps_order(part + 1, below + weight, from.ways)
-  scaling_keeps_order(weight, whole, from.ways)
-  scaling_keeps_order(offset, passed, whole)
-  scaling_keeps_order(passed + to.ways, offset, whole)
-  scaling_keeps_order(from.ways, to.ways, whole)
 }
 
 proof fn guess_is_low(
@@ -162,6 +134,4 @@ proof fn guess_is_low(
   (scale, end) = (words.two_to(shift) * (1 << 63), words.place(count.size))
   scaling_keeps_order(limbs_value(count) * scale, (top_count + 1) * end, guess)
   scaling_keeps_order(guess * (top_count + 1), top_offset * whole, end)
-  scaling_keeps_order(top_offset * end, limbs_value(offset) * scale, whole)
-  scaling_keeps_order(guess * limbs_value(count), limbs_value(offset) * whole, scale)
 }

@@ -12,10 +12,6 @@ pub proof fn sums_are_bounded(weights: [Int]) {
   claim every kind in 0..=fan { 0 <= sum_below(weights, kind) <= max_exact }
   claim every weight in weights { weight <= max_exact }
   claim sum_below(weights, weights.size) == weights.sum()
-
-  prove every kind in 0..=fan {
-    sum_below(weights, kind) == weights[..min(kind, weights.size)].sum()
-  }
 }
 
 proof fn sums_rise(weights: [Int], low: Int, high: Int) {
@@ -61,11 +57,7 @@ proof fn adds_or_not(factor: F64, amount: F64, sum: F64, whole_amount: Int, whol
     == F64(if identical(factor, 1.0) { whole_amount + whole_sum } else { whole_sum })
 
   if identical(factor, 1.0) {
-    floats.times_one(amount, factor, whole_amount)
     floats.are_exact(factor * amount, sum, whole_amount, whole_sum)
-  } else {
-    floats.times_zero(amount, factor, whole_amount)
-    floats.are_exact(factor * amount, sum, 0, whole_sum)
   }
 }
 
@@ -121,19 +113,13 @@ proof fn draw_changes_sums(
   require identical(unit, 1.0), 0 <= part <= max_exact, position == F64(part)
   claim has_sums(after, changed(weights, kind, -1))
 
-  sums_are_bounded(changed(weights, kind, -1))
   prove every child in 0..fan {
     after[child] == F64(sum_below(changed(weights, kind, -1), child))
   } by {
     sum_after_change(weights, kind, -1, child)
-    if child <= kind {
-      sums_rise(weights, child, kind)
-    } else {
-      sums_rise(weights, kind + 1, child)
-    }
+    if child <= kind {} else { sums_rise(weights, kind + 1, child) }
 
     floats.times_one(before[child], unit, sum_below(weights, child))
-    floats.are_exact(before[child] * unit, position, sum_below(weights, child), part)
     floats.are_exact(before[child], 1.0, sum_below(weights, child), 1)
   }
 }

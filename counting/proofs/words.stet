@@ -5,18 +5,11 @@ proof fn next_place(number: [u64], at: Int) {
   require 0 <= at < number.size
   claim limbs_value(number[..at + 1]) == limbs_value(number[..at]) + place(at) * number[at]
   claim place(at + 1) == place(at) * (1 << 64)
-
-  big.prefix_value_step(number, at)
-  big.limb_place_value(at)
 }
 
 proof fn zeros_on_top(number: [u64], size: Int) {
   require 0 <= size <= number.size, every at in size..number.size { number[at] == 0 }
   claim limbs_value(number) == limbs_value(number[..size])
-
-  big.value_of_zeros(number[size..])
-  big.value_of_concat(number[..size], number[size..])
-  prove number[..size] + number[size..] == number
 }
 
 // The value of the limbs from this position up.
@@ -27,20 +20,11 @@ spec fn above(number: [u64], at: Int) -> Int {
 proof fn next_above(number: [u64], at: Int) {
   require at >= 0
   claim above(number, at) == above(number, at + 1) * (1 << 64) + (number.get(at) else 0)
-
-  if at < number.size { big.value_split_at_limb(number, at) }
 }
 
 proof fn above_is_close(number: [u64], at: Int) {
   require at >= 0
   claim above(number, at) * place(at) <= limbs_value(number) < (above(number, at) + 1) * place(at)
-
-  if at < number.size {
-    big.value_split_at_limb(number, at)
-  } else {
-    big.value_upper_bound(number)
-    places_rise(number.size, at)
-  }
 }
 
 proof fn places_rise(low: Int, high: Int) {
@@ -48,10 +32,7 @@ proof fn places_rise(low: Int, high: Int) {
   claim place(low) <= place(high)
   decreases high
 
-  if low < high {
-    places_rise(low, high - 1)
-    big.limb_place_value(high - 1)
-  }
+  if low < high { places_rise(low, high - 1) }
 }
 
 proof fn tops_decide(a: [u64], a_factor: Int, b: [u64], b_factor: Int, at: Int) {
@@ -61,17 +42,12 @@ proof fn tops_decide(a: [u64], a_factor: Int, b: [u64], b_factor: Int, at: Int) 
   }
 
   above_is_close(a, at)
-  above_is_close(b, at)
-  scaling_keeps_order(limbs_value(a), (above(a, at) + 1) * place(at), a_factor)
-  scaling_keeps_order(above(b, at) * place(at), limbs_value(b), b_factor)
   scaling_keeps_order((above(a, at) + 1) * a_factor, above(b, at) * b_factor, place(at))
 }
 
 pub proof fn trimmed_is_positive(number: [u64]) {
   require is_trimmed(number)
   claim (limbs_value(number) > 0) == (number.size > 0)
-
-  if number.size > 0 { big.prefix_value_step(number, number.size - 1) }
 }
 
 // A number needs a limb for each place that it reaches.
@@ -128,9 +104,7 @@ proof fn two_limbs_give_top(number: [u64], second: u64, shift: Int, top: u64) {
   highest = number[number.size - 1]
   both = highest * (1 << 64) + second
   two_to_shift(shift)
-  prove top * (1 << 65) <= both << shift and (both + 1) << shift <= (top + 1) * (1 << 65) by {
-    cases shift
-  }
+  prove top * (1 << 65) <= both << shift and (both + 1) << shift <= (top + 1) * (1 << 65)
 
   top_two_are_close(number, both)
   rounds_down(limbs_value(number), both, place(number.size), two_to(shift), top)
@@ -156,18 +130,10 @@ proof fn rounds_down(value: Int, both: Int, whole: Int, power: Int, top: Int) {
   claim top * whole <= value * power * (1 << 63) < (top + 1) * whole
 
   scaling_keeps_order(both * whole, value * (1 << 128), power)
-  scaling_keeps_order(value * (1 << 128), (both + 1) * whole, power)
-  scaling_keeps_order(top * (1 << 65), both * power, whole)
-  scaling_keeps_order((both + 1) * power, (top + 1) * (1 << 65), whole)
 }
 
 // Limbs above a number's value can be dropped.
 pub proof fn low_limbs_are_enough(number: [u64], size: Int) {
   require 0 <= size <= number.size, limbs_value(number) < place(size)
   claim limbs_value(number[..size]) == limbs_value(number)
-
-  if size < number.size {
-    big.value_split_at_limb(number, size)
-    scaling_keeps_order(1, limbs_value(number[size..]), place(size))
-  }
 }

@@ -54,12 +54,6 @@ proof fn sums_match(shape: Shape, room: [Int], whole: [Int]) {
 
   claim whole.sum() == room.sum() and whole == weights_of(shape, room)
 
-  prove every kind in 0..=room.size {
-    weights.sum_below(whole, kind) == draws.weight_below(shape, room, kind)
-  }
-
-  prove every kind in 0..=room.size { weights.sum_below(whole, kind) == whole[..kind].sum() }
-
   draws.weights_add_up(shape, room, room.size)
 }
 
@@ -89,7 +83,6 @@ proof fn passes_on(bag: Bag, room: [Int], number: Int, weight: F64) {
     draws.weight(shape, room, number),
     draws.full_room(shape)[number],
   )
-  floats.are_exact(0.0, amount, 0, moved)
   draws.weights_after_draw(shape, room, number)
 }
 
@@ -114,7 +107,6 @@ proof fn draw_leads(shape: Shape, start: [Int], kind: Int, choice: Choice) {
   )
 
   floats.are_exact(choice.below, choice.weight, below, weight)
-  draws.next_draw(shape, start, room, kind)
   draws.draw_shares(shape, room, kind)
   draws.count_is_ways(shape, start, room)
   draws.count_is_ways(shape, longer, draws.drawn(room, kind))

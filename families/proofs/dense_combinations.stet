@@ -24,5 +24,4 @@ proof fn decides(before: Selector, after: Selector, old_list: [Int], list: [Int]
     }
 
   numbers.binomial_shares(before.left, before.wanted)
-  if is_taken { binomials.next_term(before.size, before.chosen, list, taken) }
 }

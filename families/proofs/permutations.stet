@@ -24,10 +24,7 @@ proof fn takes_figure(size: Int, start: [Int], room: [Int], figures: [Int], item
   draws.distinct_ways(size, room)
   draws.weights_add_up(shape, room, item)
   numbers.cancels(shape.count_below(start, item), factorial(room.sum() - 1) * below, room.sum())
-  prove (start + [item])[..start.size] == start and (figures + [below])[..start.size] == figures
   prove shape.index_of(start + [item]) == shape.index_of(start) + factorial(room.sum() - 1) * below
-  prove radix.value_of(size, 1, figures + [below])
-    == radix.value_of(size, 1, figures) * room.sum() + below
 }
 
 spec fn marks_room(pack: u64, room: [Int]) -> Bool {
@@ -49,19 +46,12 @@ proof fn bits_below(pack: u64, room: [Int], item: Int) {
 proof fn one_more_bit(pack: u64, item: Int) {
   require 0 <= item < pack_size - 1
   claim (pack & u64((1 << (item + 1)) - 1)).count_ones()
-      == (pack & u64((1 << item) - 1)).count_ones() + Int((pack >> item) & 1) by {
-    cases item
-  }
+    == (pack & u64((1 << item) - 1)).count_ones() + Int((pack >> item) & 1)
 }
 
 proof fn bit_is_cleared(pack: u64, room: [Int], item: Int) {
   require marks_room(pack, room), 0 <= item < room.size, room[item] > 0
   claim marks_room(pack ^ (u64(1) << item), draws.drawn(room, item))
-
-  prove every other in 0..pack_size {
-    ((pack ^ (u64(1) << item)) >> other) & 1
-      == if other == item { 1 - ((pack >> other) & 1) } else { (pack >> other) & 1 }
-  } by bits
 }
 
 // True if the pack lists the items that are still in the room, in order.
@@ -76,8 +66,6 @@ spec fn lists_room(pack: [u8; pack_size], room: [Int]) -> Bool {
 proof fn all_are_listed(pack: [u8; pack_size], size: Int) {
   require 0 <= size <= pack_size, every place in 0..pack_size { pack[place] == place }
   claim lists_room(pack, shapes.ones(size))
-
-  prove every end in 0..=size { shapes.ones(size)[..end].sum() == end }
 }
 
 proof fn removal_is_listed(
@@ -97,21 +85,5 @@ proof fn removal_is_listed(
   rest = draws.drawn(room, item)
   prove every place in 0..rest.sum() {
     after[place] < rest.size and rest[after[place]] == 1 and rest[..after[place]].sum() == place
-  } by {
-    sums_rise(room, min(item, after[place]), max(item, after[place]))
-    sum_after_draw(room, item, after[place])
   }
-}
-
-proof fn sums_rise(room: [Int], low: Int, high: Int) {
-  require 0 <= low <= high <= room.size, every left in room { left >= 0 }
-  claim room[..low].sum() <= room[..high].sum()
-}
-
-proof fn sum_after_draw(room: [Int], item: Int, end: Int) {
-  require 0 <= item < room.size, 0 <= end <= room.size
-  claim draws.drawn(room, item)[..end].sum() == room[..end].sum() - Int(item < end)
-  decreases end
-
-  if end > 0 { sum_after_draw(room, item, end - 1) }
 }

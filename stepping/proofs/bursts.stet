@@ -7,19 +7,6 @@ spec fn can_count(shape: Shape, list: [Int], steps: Int) -> Bool {
     and allowed.allows(shape, list[..list.size - 1], list[list.size - 1] + steps)
 }
 
-proof fn counts_next(shape: Shape, a: [Int], b: [Int], steps: Int) {
-  require steps > 0, shape.has(a), can_count(shape, a, steps)
-  require b == a.with_item_at(a.size - 1, a[a.size - 1] + 1)
-  claim shape.is_next(a, b) and can_count(shape, b, steps - 1) and is_minor_change(shape, a, b)
-
-  last = a.size - 1
-  prove every at in 0..=last { a[..at] == b[..at] }
-  allowed.arrangement_is_allowed(shape, a, last)
-  lists.next_group(b, last)
-  prove shape.has(b)
-  allowed.raising_the_pivot(shape, a, b, last)
-}
-
 spec fn can_slide(burst: Burst, shape: Shape, list: [Int], steps: Int) -> Bool {
   (at, kind) = (burst.at, list.last() else 0)
   start = if burst.direction == 1 { at } else { at - steps }
@@ -75,11 +62,6 @@ proof fn selections_start(burst: Burst, size: Int, list: [Int], room: Int) {
   claim tails >= 1 and can_select(burst, shape, list, tails - 1)
 
   selection_script_is_right(scripts, room)
-  start = list.size - tail_size
-  prove every place in 0..tail_size { list[start + place] == size - room + place } by {
-    lists.rising_leaves_room(list, start, start + place)
-    lists.rising_leaves_room(list, start + place, list.size - 1)
-  }
 }
 
 proof fn selects_next(before: Burst, after: Burst, shape: Shape, a: [Int], b: [Int], steps: Int) {
@@ -88,9 +70,6 @@ proof fn selects_next(before: Burst, after: Burst, shape: Shape, a: [Int], b: [I
   require a.size == b.size, a[..a.size - tail_size] == b[..a.size - tail_size]
   claim shape.is_next(a, b) and can_select(after, shape, b, steps - 1)
 
-  prove is_next_selection(scripts.lines, before.at)
-
-  raised_line(shape.base(), a, b, scripts.lines[before.at], scripts.lines[after.at], before.values)
   binomials.raised_is_next(
     shape.base(),
     a,
@@ -104,26 +83,6 @@ spec fn follow_lines(a: [Int], b: [Int], from: Line, to: Line, values: [Int; win
     and ends_with_line(a, from, values)
     and ends_with_line(b, to, values)
     and a[..a.size - tail_size] == b[..a.size - tail_size]
-}
-
-proof fn by_places(list: [Int], line: Line, values: [Int; window]) {
-  require ends_with_line(list, line, values)
-
-  spec start = list.size - tail_size
-  claim every at in start..list.size { list[at] == values[line[at - start]] }
-
-  prove every at in start..list.size { list[start + (at - start)] == values[line[at - start]] } by {
-    cases at - start
-  }
-}
-
-proof fn raised_line(size: Int, a: [Int], b: [Int], from: Line, to: Line, values: [Int; window]) {
-  require follow_lines(a, b, from, to, values), is_raised(from, to)
-  require every symbol in 0..window { values[symbol] == size - window + symbol }
-  claim binomials.is_raised(size, a, b, a.size - tail_size + pivot_of(from, to))
-
-  by_places(a, from, values)
-  by_places(b, to, values)
 }
 
 // True if the line's symbols are in the same order as what they stand for.
@@ -151,33 +110,6 @@ spec fn changes_in(tail: [Int], place: Int) -> Int {
   }
 }
 
-proof fn first_line(tail: [Int], script: Int, line: Line, values: [Int; window]) {
-  require tail.size == tail_size, every place in 1..tail_size { tail[place - 1] <= tail[place] }
-  require script
-    == Int(tail[0] != tail[1])
-      + 2 * Int(tail[1] != tail[2])
-      + 4 * Int(tail[2] != tail[3])
-      + 8 * Int(tail[3] != tail[4])
-  require line[0] == 0,
-    every place in 1..tail_size { line[place] - line[place - 1] == (script >> (place - 1)) % 2 }
-  require every place in 0..tail_size {
-    0 <= changes_in(tail, place) < window and values[changes_in(tail, place)] == tail[place]
-  }
-
-  claim ends_with_line(tail, line, values) and keeps_order(line, values)
-
-  prove every place in 1..tail_size {
-    line[place] - line[place - 1] == Int(tail[place - 1] != tail[place])
-  } by {
-    cases place
-  }
-
-  prove every place in 0..tail_size { line[place] == changes_in(tail, place) }
-  prove every a in 0..tail_size {
-    every b in 0..tail_size { (line[a] < line[b]) == (tail[a] < tail[b]) }
-  }
-}
-
 proof fn orderings_start(burst: Burst, shape: Shape, list: [Int], script: Int) {
   require reordering.is_bag(shape), is_tail_free(shape, list)
 
@@ -199,7 +131,6 @@ proof fn orderings_start(burst: Burst, shape: Shape, list: [Int], script: Int) {
     and can_reorder(burst, shape, list, scripts.starts[script + 1] - burst.at - 1)
 
   ordering_script_is_right(scripts, script)
-  first_line(tail, script, scripts.lines[burst.at], burst.values)
 }
 
 spec fn symbols_of(line: Line) -> [Int] {
@@ -251,17 +182,9 @@ proof fn values_are_reordered(from: [Int], to: [Int], pivot: Int, values: [Int])
     every y in 0..to.size { (to[x] < to[y]) == (b[x] < b[y]) }
   }
 
-  permutation_map(from, to, symbol => values.get(symbol) else 0)
-  prove every symbol in to { from.has(symbol) }
-  prove every x in from {
-    every y in from { (x < y) == ((values.get(x) else 0) < (values.get(y) else 0)) }
-  }
-
   prove every x in 0..to.size {
     every y in 0..to.size { (to[x] < to[y]) == (b[x] < b[y]) }
   }
-
-  prove from.has(to[pivot])
 }
 
 proof fn end_is_reordered(a: [Int], b: [Int], start: Int, pivot: Int) {
@@ -269,13 +192,6 @@ proof fn end_is_reordered(a: [Int], b: [Int], start: Int, pivot: Int) {
   require reordering.is_reordered(a[start..], b[start..], pivot)
   claim reordering.is_reordered(a, b, start + pivot)
   claim every at in start..b.size { a[start..].has(b[at]) }
-
-  lists.permuted_end(a, b, start)
-  prove every at in start..a.size {
-    a[at] == a[start..][at - start] and b[at] == b[start..][at - start]
-  }
-
-  prove every number in b[start..] { a[start..].has(number) }
 }
 
 proof fn tail_is_line(list: [Int], line: Line, values: [Int; window]) {
@@ -306,8 +222,6 @@ proof fn reorders_next(before: Burst, after: Burst, shape: Shape, a: [Int], b: [
   require a.size == b.size, a[..a.size - tail_size] == b[..a.size - tail_size]
   claim shape.is_next(a, b) and can_reorder(after, shape, b, steps - 1)
 
-  prove is_next_ordering(scripts.lines, before.at)
-
   reordered_line(a, b, scripts.lines[before.at], scripts.lines[after.at], before.values)
   stays_free(shape, a, b)
   reordering.reordered_is_next(
@@ -329,9 +243,4 @@ proof fn stays_free(shape: Shape, a: [Int], b: [Int]) {
   require a[..start] == b[..start], every at in start..b.size { a[start..].has(b[at]) }
 
   claim shape.has(b) and is_tail_free(shape, b)
-
-  reordering.keeps_counts(shape, a, b)
-  prove is_tail_free(shape, b)
-  prove every at in 0..=start { a[..at] == b[..at] }
-  prove every at, kind in b { reordering.is_free(shape, b[..at], kind) }
 }

@@ -1,18 +1,6 @@
 // Lemmas about the pivot, and what follows it.
 part of successors
 
-proof fn reversed_end(a: [Int], b: [Int], from: Int) {
-  require 0 <= from <= a.size,
-    a.size == b.size,
-    a[..from] == b[..from],
-    b[from..] == a[from..].reversed()
-  require falls_from(a, from)
-  claim is_permutation(a, b) and rises_from(b, from)
-
-  lists.permuted_end(a, b, from)
-  prove every at in from..a.size { b[at] == a[a.size - 1 - at + from] }
-}
-
 proof fn may_take_if_free(groupings: Groupings, grouping: [Int], item: Int) {
   require groupings.is_at(grouping), 0 <= item <= grouping.size
   claim every group in 0..groupings.sizes.size {
@@ -21,29 +9,6 @@ proof fn may_take_if_free(groupings: Groupings, grouping: [Int], item: Int) {
         or not is_later_twin(groupings.sizes, group))
       == is_free(:groupings(groupings.sizes), grouping[..item], group)
   }
-}
-
-proof fn neighbor_decides(sizes: [Int], grouping: [Int], item: Int) {
-  spec shape = Shape.groupings(sizes)
-
-  require shape.has(grouping),
-    0 <= item < grouping.size - 1,
-    ends_highest(shape, grouping, item + 1)
-  require grouping[item] >= grouping[item + 1]
-    or not is_free(shape, grouping[..item], grouping[item + 1])
-
-  claim ends_highest(shape, grouping, item)
-
-  prove grouping[..item + 1] == grouping[..item] + [grouping[item]]
-  starts.arrangement_is_allowed(shape, grouping, item + 1)
-  prove every group in grouping[item] + 1..sizes.size {
-    if starts.allows(shape, grouping[..item], group) {
-      starts.allows(shape, grouping[..item + 1], group)
-    }
-  }
-
-  prove allows_none(shape, grouping[..item + 1], grouping[item + 1] + 1, sizes.size)
-  prove allows_none(shape, grouping[..item], grouping[item] + 1, sizes.size)
 }
 
 // True if the pivot can be raised to the group at `higher`, and to no lower one before `end`.
@@ -80,17 +45,9 @@ proof fn regrouped_is_next(sizes: [Int], a: [Int], b: [Int], pivot: Int, higher:
   reordering.keeps_counts(shape, a, b)
   prove every at, group in b {
     if is_later_twin(sizes, group) { b[..at].has(group - 1) }
-  } by {
-    if at <= pivot {
-      prove b[..at] == a[..at]
-    } else {
-      prove b.count_of(group - 1) == b.count_of(group)
-      prove b.has(group - 1)
-    }
   }
 
   reordering.rising_is_lowest(shape, b, pivot + 1)
-  reordering.allows_what_is_left(shape, a, pivot)
   starts.raising_the_pivot(shape, a, b, pivot)
 }
 
@@ -110,16 +67,6 @@ proof fn partition_starts(shape: Shape, partition: [Int], end: Int) {
 
   lists.groups_grow(partition, 0, end)
   lists.groups_grow(partition, end, partition.size)
-  prove every at in 0..=end { partition[..end][..at] == partition[..at] }
-}
-
-proof fn partition_goes_on(shape: Shape, partition: [Int], item: Int) {
-  require 0 <= item < partition.size, starts_partition(shape, partition[..item])
-  require starts.allows(shape, partition[..item], partition[item])
-  claim starts_partition(shape, partition[..item + 1])
-
-  lists.next_group(partition, item)
-  prove every at in 0..=item { partition[..item + 1][..at] == partition[..item][..at] }
 }
 
 // A Stepper is still up to date after a burst's step.
@@ -133,9 +80,6 @@ pub proof fn outlasts_burst(stepper: Stepper, shape: Shape, before: [Int], after
     :groupings(groupings) => {
       prove every group, item in groupings.first_items {
         if is_later_twin(groupings.sizes, group + 1) { item < before.size - bursts.tail_size }
-      } by {
-        prove before.has(group + 1)
-        if before.find(group + 1) is some(at) { prove before[..at].has(group) }
       }
     }
     :partitions(_) => prove every item in 0..before.size { before[..item] == after[..item] }
