@@ -64,8 +64,8 @@ To read an index from text, use `Nat.parse_decimal(text, max_digits)`. Its defau
 Long counts are updated by single-word multiplications and exact divisions, with as many factors in
 each pass as fit in a word. Most multiplications go eight digits at a time, by fused multiply-adds
 that lose nothing to rounding, so a target that has to emulate those will be much slower. A walk
-does one unrank, and after that only rewrites the end of its list. These times are from
-bench/main.stet, on one core of a 2.7 GHz Xeon with AVX-512.
+does one unrank, and after that needs no long arithmetic. These times are from bench/main.stet,
+on one core of a 2.7 GHz Xeon with AVX-512.
 
 | Space | Digits | Making it | Rank | Unrank | A walk's step |
 |-|-:|-:|-:|-:|-:|
@@ -77,6 +77,13 @@ bench/main.stet, on one core of a 2.7 GHz Xeon with AVX-512.
 | `selections(1_000_000_000, 400)` | 2,732 | 0.07 ms | 1.4 ms | 1.4 ms | 2 ns |
 | `groupings([5; 300])` | 2,877 | 0.2 ms | 0.03 ms | 0.07 ms | 2 ns |
 | `partitions(1_000, 1, 1_000)` | 1,928 | 8 ms | 0.03 ms | 0.05 ms | 2 ns |
+
+**Some shapes are far slower to walk.** A step searches back for the last number that can be raised,
+and rewrites the list from there, so it can take time in proportion to the length. That's usual when
+nearly all of an arrangement is forced: `selections(10_000, 9_997)`, `groupings([3, 5_000])` and
+`partitions(1_000, 998, 998)` take 1,000 to 9,000 ns a step, depending on where the walk is. For the
+first, walk `selections(10_000, 3)` as the items to leave out. For the second, walk
+`orderings_with_repeats([3, 5_000])`, which has the same lists. Both take a few nanoseconds.
 
 bench/campaign.stet times a whole test campaign on ten spaces, in 2 to 3 s and 9 MB.
 
@@ -92,22 +99,63 @@ comes from outside.
 
 ## What's proved, and what's tested
 
-Proved, for calls that return:
-- `split` gives as many ranges as were asked for. Each index below the total is in exactly one, they
-  hold nothing else, and their sizes differ by at most one. `share` gives the same ranges.
+rules/shapes.stet says which lists are arrangements, and defines totals and indexes by counting
+those lists. The claims on arrangements.stet and `Walk` are in its terms, and proved.stet has the
+rules that take several calls. The proofs are about calls that return, and rely on `big`'s claims.
+
+**Proved for every space:**
+- `has` is true of exactly the lists that the table under "The order" describes, and `rank` fails on
+  exactly the others.
 - `unrank` fails exactly when the index isn't below `total`, and `walk` exactly when the range ends
   above it.
-- `rank` fails exactly when `has` is false.
+- `split` gives as many ranges as were asked for. Each index below the total is in exactly one, they
+  hold nothing else, and their sizes differ by at most one. `share` gives the same ranges.
+- A walk visits as many arrangements as its range has indexes, and each after the first is the very
+  next in dictionary order. `rest()` holds the last indexes of the range, as many as are left.
+- `has` and `share` always end and never panic, unless `big`'s recursion runs out of stack.
 
-Only tested: that `total` and `has` are right, that ranking and unranking are inverses and follow
-the order above, that a walk visits just its range, and `normalize`, `members` and `Kinds`. Small
-spaces are compared with a list of every arrangement, longer ones with plain counting formulas, and
-twelve with thousands of digits with answers from a separate program. The vector arithmetic is
-compared with `big`, and each shortcut with a plain way to the same answer.
+**Proved except for `partitions`:** `total` counts every arrangement once, however large it is.
 
-Checked on every call: where `unrank` guesses its choices from rounded counts, it subtracts exactly
-what they pass over, and only returns them if that uses up the index.
+**Proved for the spaces below:** `rank` returns the number of arrangements that come earlier in
+dictionary order, `unrank` returns the arrangement with that rank, each undoes the other, and a walk
+starts at its range's start.
 
-Checked at run time, with a panic: a negative size or count, an empty group in `groupings`, no
-parts, a `part` that isn't below `parts`, a range that ends before it starts, and a number that
-`Kinds.items` doesn't know. The package isn't proved to be free of other panics.
+| Space | Proved when |
+|-|-|
+| `orderings` | There are 1 to 64 items. |
+| `selections` | There are at most 960 items, or fewer than 32 are chosen. |
+| `orderings_with_repeats` of two kinds | There are at most 960 items, or fewer than 32 of one kind. |
+| Other `orderings_with_repeats`, and `groupings` | There are 1 to 8 kinds or groups, at most 2^48 items, and the total is below 2^960, which has 289 digits. |
+| `partitions` | Never. |
+
+So **for nearly all indexes with thousands of digits, `rank` and `unrank` are only tested.** They
+multiply in floats there, and the prover can't show that such a product is exact. The arithmetic on
+64-bit limbs in counting/words.stet, with its multiplications and exact divisions, is proved at any
+length. So is the rule that keeps a tile's factors within a word's bits, but not the dealing out of
+those factors.
+
+**Only tested:** `rank`, `unrank` and a walk's start in all other spaces, the totals of `partitions`,
+the float arithmetic, and `normalize`, `members` and `Kinds`.
+- Small spaces are compared with a list of every arrangement, and longer ones with plain formulas.
+- test/shapes.stet compares 2,000 random shapes with a plain model, mostly at the indexes where
+  rounding matters. After changing a shortcut, build it and run `shapes FIRST_SEED COUNT SCALE` for
+  more and larger ones.
+- test/large.stet compares twelve spaces that have thousands of digits with the answers of
+  test/large_numbers.py.
+- The float arithmetic is compared with `big`, on the largest digits and words that it allows.
+
+**Checked on every call:**
+- Where `unrank` guesses its choices from rounded counts, it subtracts what they pass over, and only
+  returns them if that uses up the index. Otherwise it goes a slower way, or in `partitions` it
+  panics. Tests force wrong guesses to see that. The subtraction is float arithmetic too.
+- Each word that a long float number is multiplied by is within the bound that keeps the product
+  exact, and so are the digits in a sum of many products. Otherwise it panics. That other digits stay
+  within their bound is only tested.
+- A walk starts from a list that's an arrangement, or else it panics.
+
+**Refused with a panic:** a negative size or count, counts that add up to more than 2^56, an empty
+group in `groupings`, no parts, a `part` that isn't below `parts`, a range that ends before it
+starts, and a number that `Kinds.items` doesn't know.
+
+Apart from `has` and `share`, that a valid call ends and doesn't panic is only tested. `stet add`
+lists the guards and loops that aren't proved.
