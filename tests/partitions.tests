@@ -1,4 +1,5 @@
 import arrangements
+import big { Nat }
 import ./checks
 import ./plain { nat }
 
@@ -31,4 +32,12 @@ test "long partitions agree with a whole table" (extra: u8, bounds: [u8; 2], see
       nat(0)
     }
   })
+}
+
+test "the first partition with some start is unranked, even where its counts round badly" {
+  index = try Nat.parse_decimal("101126049877590152302359530240")
+  partition = [0, 1, 2, 2, 3, 4] + List.filled(29, 0)
+  space = arrangements.partitions(35, 1, 21)
+  expect space.rank(partition) == index
+  expect space.unrank(index) == partition
 }
