@@ -73,11 +73,6 @@ fn space_for(shape: Shape) -> Space {
   }
 }
 
-fn some_index(edit rng: Rng, total: Nat) -> Nat {
-  noise = Nat.from_limbs(List.filled_by(total.limbs.size + 1, _ => rng.next()))
-  (noise.div_rem(total) else panic("the space is empty")).remainder
-}
-
 // Makes a stretch of a typical arrangement very low or very high.
 fn skewed(edit rng: Rng, space: Space, shape: Shape, typical: [Int]) -> List<Int> {
   var list = copy typical
@@ -127,7 +122,7 @@ fn mismatch(edit rng: Rng, shape: Shape) -> Str? {
   if space.total != plain.total { return "the total" }
   if space.total.is_zero() { return none }
 
-  typical_index = some_index(edit rng, space.total)
+  typical_index = plain.some_index(edit rng)
   typical = space.unrank(typical_index)
   unusual = skewed(edit rng, space, shape, typical)
   if not plain.has(unusual) { return "normalize" }

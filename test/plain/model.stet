@@ -1,6 +1,7 @@
 // Counts arrangements one choice at a time, with nothing but `big`. It calls none of the package's
 // code, and is quick enough for totals with thousands of digits.
 import big { Nat }
+import random { Rng }
 
 // A grouping's sizes are in rising order. An ordering of distinct items has counts of 1.
 pub type Shape =
@@ -70,6 +71,11 @@ pub fn Model.new(take shape: Shape) -> Model {
       Model { shape, total: ways[size][0], ways }
     }
   }
+}
+
+pub fn Model.some_index(self, edit rng: Rng) -> Nat {
+  noise = Nat.from_limbs(List.filled_by(@total.limbs.size + 1, _ => rng.next()))
+  (noise.div_rem(@total) else panic("the space is empty")).remainder
 }
 
 pub fn Model.has(self, list: [Int]) -> Bool {
