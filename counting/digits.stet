@@ -88,9 +88,15 @@ pub inline fn used(number: [F64]) -> Size {
 }
 
 // Returns about number / base^top, which has to be under base / 4. The digits may be loose.
+//
+// It takes three digits below `top` to fill a float, since the first of them may be just 1.
 pub inline fn near(number: [F64], top: Int) -> F64 {
+  var lower = number.get(top - 3) else 0.0
+  for place in [top - 2, top - 1] {
+    lower = lower.mul_add(1.0 / base, number.get(place) else 0.0)
+  }
+
   upper = number.get(top) else 0.0
-  lower = (number.get(top - 2) else 0.0).mul_add(1.0 / base, number.get(top - 1) else 0.0)
   lower.mul_add(1.0 / base, upper - ((upper + rounder) - rounder))
 }
 

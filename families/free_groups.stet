@@ -227,7 +227,8 @@ pub simd fn Table.unrank(self, index: Nat) -> List<Int> {
   partition
 }
 
-// The offset is raised by this, which is more than all of a guess's roundings can take from it.
+// The offset is raised by this, which makes up for 32 roundings. A guess has at most 20: eight in
+// a count, two in the offset, eight as counts are taken from that, and two in finding a group.
 const nudge = 1.0 + 1.0 / F64(1 << 48)
 
 // Writes groups for the leap's items from rounded counts. They never come before the right ones.

@@ -8,7 +8,7 @@
 // A *level* is some of the counts for one m.
 import ../counting/digits { Halves, lanes, row_at, set_row }
 
-// A count is about fraction * base^used.
+// A count is fraction * base^used, to within a float's rounding.
 pub data Rough { fraction: F64, used: Int }
 
 pub inline fn Rough.of(count: [F64]) -> Rough {
