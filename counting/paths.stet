@@ -9,6 +9,10 @@ import ./words
 // With a shorter total, going step by step is quicker.
 const fewest_limbs_for_landmarks = 16
 
+// It's also quicker if a block is far longer than the total, since each batch of choices makes a
+// pass over one or the other.
+const most_block_words_per_limb = 6
+
 // Every path makes `choices` choices from `start`, and writes down `length` numbers.
 pub type Paths<C: Chooser + Copy + Owned> {
   start: C,
@@ -40,8 +44,9 @@ pub fn Paths.new(take start: C, choices: Size, length: Size, take total: Nat) ->
 
   proof words.size_shows_value(total, fewest_limbs_for_landmarks - 1)
   var shortcut: Landmarks? = none
-  if total.limbs.size >= fewest_limbs_for_landmarks {
-    shortcut = Landmarks(start, choices, length, total, landmarks.block_words_for(choices, total))
+  (limbs, block_words) = (total.limbs.size, landmarks.block_words_for(choices, total))
+  if limbs >= fewest_limbs_for_landmarks and block_words <= most_block_words_per_limb * limbs {
+    shortcut = Landmarks(start, choices, length, total, block_words)
   }
 
   Paths { start, choices, length, total, shortcut }

@@ -18,7 +18,8 @@ pub const default_table_bytes = 32 << 20
 const whole_levels = 6
 
 // The levels are in order from no items left. Once all `most` groups have begun, the rest of a
-// partition is just a number in that base.
+// partition is just a number in that base. That takes at least `most` items, so `base` only has
+// places for the others.
 pub type Table {
   size: Size,
   pub readonly fewest: Size,
@@ -70,7 +71,7 @@ pub fn Table.new(size: Size, fewest: Size, most_asked: Size, table_bytes: Size) 
   }
 
   total = digits.to_nat(sweep.counts[0])
-  Table { size, fewest, most, total, levels, base: Radix(size, max(most, 1), 0) }
+  Table { size, fewest, most, total, levels, base: Radix(size - most, max(most, 1), 0) }
 }
 
 fn bytes_in(level: Level) -> Int { 8 * level.counts.size + 16 * level.rough.size }
@@ -125,6 +126,9 @@ inline fn Table.place_items(self, try_leap: fn(Leap, Level) -> Size?) -> Size {
 // A leap is cut into at most about this many parts at once, which bounds the memory that it takes.
 const max_parts = 16
 
+// With fewer groups than this after so many items, the rest couldn't begin enough.
+inline fn Table.fewest_after(self, placed: Size) -> Int { @fewest - (@size - placed) }
+
 // Returns the levels that cut a leap into shorter ones, with the nearest last.
 fn Table.levels_within(self, leap: Leap, level: Level) -> List<Level> {
   length = leap.end - leap.start
@@ -138,7 +142,9 @@ fn Table.levels_within(self, leap: Leap, level: Level) -> List<Level> {
   for end in reverse leap.start + spacing..leap.end {
     last = @last_count_for(Leap { ..leap, end })
     sweep.add_item(last)
-    if (end - leap.start) % spacing == 0 { levels.push(sweep.level(leap.begun, last)) }
+    if (end - leap.start) % spacing == 0 {
+      levels.push(sweep.level(max(leap.begun, @fewest_after(end - spacing)), last))
+    }
   }
 
   levels
@@ -187,7 +193,7 @@ pub simd fn Table.rank(self, partition: [Int]) -> Nat {
   var index = digits.zero(digits.size_for(@total.bit_length()))
   placed = @place_items((leap, level) => @add_earlier(edit index, 1.0, partition, leap, level))
   head = digits.to_nat(index)
-  if placed == @size { head } else { head.add(@base.value(partition, placed)) }
+  if placed == @size { head } else { head.add(@base.value(partition[@most..], placed - @most)) }
 }
 
 pub simd fn Table.unrank(self, index: Nat) -> List<Int> {
@@ -215,16 +221,19 @@ pub simd fn Table.unrank(self, index: Nat) -> List<Int> {
     begun
   })
 
-  var is_used_up = rough.used == 0
-  if not is_used_up {
-    head = copy partition[..placed]
-    @base.expand(digits.to_nat(offset), edit partition)
-    is_used_up = partition[..placed].all(figure => figure == 0)
-    partition[..placed].copy_from(head)
-  }
-
+  is_used_up = rough.used == 0 or @place_rest(edit partition, placed, digits.to_nat(offset))
   if not is_used_up { panic("a guess came before the right partition") }
   partition
+}
+
+// Writes the offset's figures after the items that are placed. Returns false if they don't fit.
+fn Table.place_rest(self, edit partition: [Int], placed: Size, offset: Nat) -> Bool {
+  if offset.compare(@base.total) >= 0 { return false }
+  head = copy partition[@most..placed]
+  @base.expand(offset, edit partition[@most..])
+  fits = partition[@most..placed].all(figure => figure == 0)
+  partition[@most..placed].copy_from(head)
+  fits
 }
 
 // The offset is raised by this, which makes up for 32 roundings. A guess has at most 20: eight in
