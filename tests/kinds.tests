@@ -1,5 +1,7 @@
 import arrangements { Kinds }
 import random
+import sim
+import tasks
 import ./plain { nat }
 
 test "MISSISSIPPI's place among its anagrams" {
@@ -25,4 +27,10 @@ test "an ordering of items depends on their values, and not on which copy is whe
   index = space.rank(try kinds.numbers(names))
   expect kinds.items(space.unrank(index)) == names
   expect kinds.items(space.unrank(nat(0))) == names.sorted()
+}
+
+test "two NaNs aren't taken for two kinds" {
+  sim.allow_panics(1)
+  nans = [F64.nan(); 2]
+  expect tasks.isolated(() => Kinds<F64>.of(nans).counts) fails tasks.StopReport { .. }
 }
