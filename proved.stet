@@ -1,6 +1,6 @@
 // The rules that take several calls. A space that isn't `is_proved()` is only tested for them.
 import big { Nat }
-import ./arrangements { Range, Space }
+import ./arrangements { Kinds, Range, Space }
 import ./rules/order
 
 pub fn index_comes_back(space: Space, index: Nat) -> Nat {
@@ -75,4 +75,19 @@ pub fn walked(space: Space, range: Range) -> List<List<Int>> {
   }
 
   visited
+}
+
+// A generic claim is only proved for the types that it's used with. Floats are the hard case, since
+// a NaN isn't equal to itself.
+pub fn items_come_back(floats: [F64], numbers: [Int], texts: [Text]) -> Bool {
+  claim result
+
+  come_back(floats) and come_back(numbers) and come_back(texts)
+}
+
+fn come_back<T: Owned + Ordered + Equal + Copy>(items: [T]) -> Bool {
+  claim result
+
+  kinds = Kinds<T>.of(items)
+  kinds.numbers(items) is some(numbers) and kinds.items(numbers) == items
 }
