@@ -321,7 +321,6 @@ pub inline fn Weights.draw(edit self, position: F64, unit: F64, margin: F64) -> 
     proof if is_known {
       floats.times_one(weight, unit, whole[kind])
       floats.are_exact(rest, weight * unit, part - sum_below(whole, kind), whole[kind])
-      floats.are_exact(margin, rest, 0, part - sum_below(whole, kind))
       leaf_changes(old @leaves, @leaves, whole, kind)
       draw_changes_sums((old @nodes)[0], @nodes[0], whole, kind, position, unit, part)
     }

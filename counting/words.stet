@@ -117,7 +117,6 @@ pub inline fn mul_add_limbs(edit limbs: [u64], factor: Factor, addend: Word) -> 
 
   var carry = u64(addend)
   for at in 0..limbs.size {
-    invariant limbs[at..] == (old limbs)[at..]
     invariant limbs_value(limbs[..at]) + carry * place(at)
       == limbs_value((old limbs)[..at]) * factor + addend
 

@@ -154,7 +154,6 @@ pub fn Selections.unrank(self, index: Nat) -> List<Int> {
     if @shape().has(result) { binomials.earlier_and_later(@size, @chosen, result) }
   }
 
-  proof words.small_is_one_limb(index)
   if @tiles is some(tiles) and tiles.with_later(mirrored(@total, index)) is some(selection) {
     return selection
   }

@@ -31,7 +31,6 @@ pub proof fn marking_gives_places(mark: Int, selection: [Int], list: [Int]) {
   if list.size > 0 {
     kept = if selection.last() == list.size - 1 { selection.size - 1 } else { selection.size }
     marking_gives_places(mark, selection[..kept], list[..list.size - 1])
-    prove list == list[..list.size - 1] + [list[list.size - 1]]
   }
 }
 

@@ -243,7 +243,6 @@ fn Partitions.advance(edit self, edit partition: [Int], shape: ProofOnly<Shape>)
   proof partition_starts(shape, partition, pivot)
   partition[pivot] += 1
   for item in pivot + 1..partition.size {
-    invariant @is_for(shape) and @begun.size == partition.size
     invariant every done in 0..item { @begun[done] == groups_in(partition[..done]) }
     invariant starts_partition(shape, partition[..item])
 

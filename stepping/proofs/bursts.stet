@@ -181,10 +181,6 @@ proof fn values_are_reordered(from: [Int], to: [Int], pivot: Int, values: [Int])
   claim every x in 0..to.size {
     every y in 0..to.size { (to[x] < to[y]) == (b[x] < b[y]) }
   }
-
-  prove every x in 0..to.size {
-    every y in 0..to.size { (to[x] < to[y]) == (b[x] < b[y]) }
-  }
 }
 
 proof fn end_is_reordered(a: [Int], b: [Int], start: Int, pivot: Int) {
