@@ -65,19 +65,6 @@ pub proof fn size_shows_value(number: big.Nat, size: Int) {
   }
 }
 
-pub proof fn small_is_one_limb(number: big.Nat) {
-  claim if number.value() < 1 << 64 {
-    number.limbs.size <= 1 and (number.limbs.first() else 0) == number.value()
-  }
-
-  claim if big.bit_size(number.value()) < 64 { number.value() < 1 << 64 }
-
-  size_shows_value(number, 1)
-  big.limb_place_value(0)
-  prove number.bit_length() == big.bit_size(number.value())
-  if number.bit_length() < 64 { big.fits_in_limbs(number.value(), number.bit_length()) }
-}
-
 proof fn falls_further(top: Int, end: Int) {
   require end <= top
   claim falling(top, end - 1) == falling(top, end) * end
