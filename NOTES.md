@@ -7,6 +7,14 @@
 - **What is "the documented order"?** SPEC.md gives none. Every arrangement is a list of numbers,
   and the order is the dictionary order of those lists. Indexes start at 0.
 - **Is the total itself "beyond the total"?** It's taken to be, since indexes start at 0.
+- **How cheap is "step through cheaply"?** It's taken to mean no long arithmetic after a walk's
+  start. Most steps take a few nanoseconds, but where nearly all of an arrangement is forced, a step
+  goes over much of the list: microseconds for 10,000 numbers, and up to a millisecond for a
+  million. README.md names those shapes. Constant time would take more cases, with their proofs, in
+  the walks of three families.
+- **Are two NaNs "identical items", and are 0.0 and -0.0?** `Kinds` goes by `==`. So it refuses a
+  NaN, and the zeros are one kind, which comes back as whichever was given first. To keep every
+  float apart, a caller can number their `bits()`.
 
 ## Rules that must always hold
 1. If I unrank an index and rank the arrangement, I get my index back, and the other way round too.

@@ -92,6 +92,10 @@ times above are for those. One that's far from typical, such as the first or the
 times as long, except in `orderings`. In `partitions` it can take a hundred times as long or more,
 which is 2 to 4 ms with 1,000 items.
 
+**Choosing thousands of items from far more is slow.** Once the table below has no room, the time
+grows as the cube of the number chosen. A rank or an unrank takes 0.1 s for 2,000 of 10,000,000,
+and 2.5 s for 5,000.
+
 `selections` may keep a table of about 4 MiB. `partitions` keeps up to 32 MiB, and about three more
 counts for each item. With 4,000 items in any number of groups, it takes 1 s to make and 0.2 s to
 unrank, in about 100 MB. A size can be up to 2^56, and no call limits its work, so check one that
@@ -101,7 +105,8 @@ comes from outside.
 
 rules/shapes.stet says which lists are arrangements, and defines totals and indexes by counting
 those lists. The claims on arrangements.stet and `Walk` are in its terms, and proved.stet has the
-rules that take several calls. The proofs are about calls that return, and rely on `big`'s claims.
+rules that take several calls. The proofs rely on `big`'s claims. They're about calls that return, so
+they don't rule out a panic on a valid index.
 
 **Proved for every space:**
 - `has` is true of exactly the lists that the table under "The order" describes, and `rank` fails on
@@ -112,9 +117,13 @@ rules that take several calls. The proofs are about calls that return, and rely 
   hold nothing else, and their sizes differ by at most one. `share` gives the same ranges.
 - A walk visits as many arrangements as its range has indexes, and each after the first is the very
   next in dictionary order. `rest()` holds the last indexes of the range, as many as are left.
-- `has` and `share` always end and never panic, unless `big`'s recursion runs out of stack.
+- `has`, and `share` with a `part` below `parts`, always end and never panic, unless `big`'s
+  recursion runs out of stack.
 
 **Proved except for `partitions`:** `total` counts every arrangement once, however large it is.
+
+**Proved for `Kinds` of `Int`, `F64` and `Text`:** equal items have one kind, `counts` says how many
+there are of it, and the items that it was made from come back from their numbers.
 
 **Proved for the spaces below:** `rank` returns the number of arrangements that come earlier in
 dictionary order, `unrank` returns the arrangement with that rank, each undoes the other, and a walk
@@ -135,11 +144,13 @@ length. So is the rule that keeps a tile's factors within a word's bits, but not
 those factors.
 
 **Only tested:** `rank`, `unrank` and a walk's start in all other spaces, the totals of `partitions`,
-the float arithmetic, and `normalize`, `members` and `Kinds`.
+the float arithmetic, `normalize`, `members`, and `Kinds` of other types.
 - Small spaces are compared with a list of every arrangement, and longer ones with plain formulas.
 - test/shapes.stet compares 2,000 random shapes with a plain model, mostly at the indexes where
   rounding matters. After changing a shortcut, build it and run `shapes FIRST_SEED COUNT SCALE` for
   more and larger ones.
+- test/partition_edges.stet makes round trips on both sides of a million choices in partitions.
+- test/growth.stet checks that where a total stays short, time doesn't grow as the length's square.
 - test/large.stet compares twelve spaces that have thousands of digits with the answers of
   test/large_numbers.py.
 - The float arithmetic is compared with `big`, on the largest digits and words that it allows.
@@ -147,7 +158,9 @@ the float arithmetic, and `normalize`, `members` and `Kinds`.
 **Checked on every call:**
 - Where `unrank` guesses its choices from rounded counts, it subtracts what they pass over, and only
   returns them if that uses up the index. Otherwise it goes a slower way, or in `partitions` it
-  panics. Tests force wrong guesses to see that. The subtraction is float arithmetic too.
+  panics. Tests force wrong guesses to see that. The subtraction is float arithmetic too. Long
+  `orderings`, and a partition's items after all `most` groups have begun, come from a rounded
+  fraction and have no such check. Nor does any `rank`.
 - Each word that a long float number is multiplied by is within the bound that keeps the product
   exact, and so are the digits in a sum of many products. Otherwise it panics. That other digits stay
   within their bound is only tested.
@@ -155,7 +168,8 @@ the float arithmetic, and `normalize`, `members` and `Kinds`.
 
 **Refused with a panic:** a negative size or count, counts that add up to more than 2^56, an empty
 group in `groupings`, no parts, a `part` that isn't below `parts`, a range that ends before it
-starts, and a number that `Kinds.items` doesn't know.
+starts, an item for `Kinds.of` that is or holds a NaN, and a number that `Kinds.items` doesn't
+know.
 
 Apart from `has` and `share`, that a valid call ends and doesn't panic is only tested. `stet add`
 lists the guards and loops that aren't proved.
