@@ -149,7 +149,7 @@ the float arithmetic, `normalize`, `members`, and `Kinds` of other types.
 - test/shapes.stet compares 2,000 random shapes with a plain model, mostly at the indexes where
   rounding matters. After changing a shortcut, build it and run `shapes FIRST_SEED COUNT SCALE` for
   more and larger ones.
-- test/partition_edges.stet makes round trips on both sides of a million choices in partitions.
+- test/partition_edges.stet makes round trips on both sides of 430,000 choices in partitions.
 - test/growth.stet checks that where a total stays short, time doesn't grow as the length's square.
 - test/large.stet compares twelve spaces that have thousands of digits with the answers of
   test/large_numbers.py.

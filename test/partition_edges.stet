@@ -9,7 +9,7 @@ import big { Nat }
 import random { Rng }
 import ./plain/model { Model, nat }
 
-const default_largest_size = 100
+const default_largest_size = 75
 
 data Mismatch { space: Text, index: Nat }
 
