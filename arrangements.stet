@@ -82,7 +82,7 @@ spec fn is_small_bag(counts: [Int], total: Nat) -> Bool {
   1 <= counts.size <= 8 and counts.sum() <= Size.max_items() and total.value() < words.two_to(960)
 }
 
-// The indexes from `start` up to but not including `end`.
+// The indexes or positions from `start` up to but not including `end`.
 pub type Range = ranges.Range
 
 // Goes through a range's arrangements in order. See `Space.walk`.

@@ -4,6 +4,8 @@ import big { Nat }
 import random
 import ./plain { nat }
 
+pub fn range(start: Int, end: Int) -> Range { Range { start: nat(start), end: nat(end) } }
+
 // Tries every list of `length` numbers below `base`, and expects the space to hold just those that
 // pass `belongs`, in the same order.
 pub fn expect_exactly(space: Space, length: Int, base: Int, belongs: fn([Int]) -> Bool) {

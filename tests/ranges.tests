@@ -1,8 +1,9 @@
 import arrangements { Range }
 import big { Nat }
+import sim
+import tasks
+import ./checks { range }
 import ./plain { nat }
-
-fn range(start: Int, end: Int) -> Range { Range { start: nat(start), end: nat(end) } }
 
 test "ten selections are split among three workers" {
   expect arrangements.selections(5, 2).split(3) == [range(0, 3), range(3, 6), range(6, 10)]
@@ -31,4 +32,38 @@ test "one share of very many needs none of the others" {
   space = arrangements.orderings(100)
   last = space.share(Size.largest() - 1, Size.largest())
   expect last.end == space.total and last.size() == space.total.shr(56)
+}
+
+test "any range can be split" {
+  expect range(10, 20).split(3) == [range(10, 13), range(13, 16), range(16, 20)]
+  expect range(5, 7).split(4) == [range(5, 5), range(5, 6), range(6, 6), range(6, 7)]
+  expect range(5, 5).split(2) == [range(5, 5), range(5, 5)]
+}
+
+test "a share of a range is counted from its start" {
+  start = nat(10).pow(30)
+  end = start.add(nat(10))
+  expect Range { start, end }.share(2, 3) == Range { start: start.add(nat(6)), end }
+}
+
+test "a range's parts meet end to end, and are even" (low: [u64; 3], high: [u64; 3], extra: u8) {
+  start = Nat.from_limbs(low)
+  whole = Range { start, end: start.add(Nat.from_limbs(high)) }
+  parts = 1 + Int(extra)
+  smallest = plain.quotient(whole.size(), nat(parts))
+  var covered = start
+  for part, share in whole.split(parts) {
+    expect share == whole.share(part, parts) and share.start == covered
+    expect share.size() == smallest or share.size() == smallest.add(nat(1))
+    covered = share.end
+  }
+
+  expect covered == whole.end
+}
+
+test "no parts are refused, and so is a part that isn't below their number" {
+  sim.allow_panics(3)
+  expect tasks.isolated(() => range(10, 20).split(0)) fails tasks.StopReport { .. }
+  expect tasks.isolated(() => range(10, 20).share(0, 0)) fails tasks.StopReport { .. }
+  expect tasks.isolated(() => range(10, 20).share(3, 3)) fails tasks.StopReport { .. }
 }
