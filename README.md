@@ -59,6 +59,48 @@ named groups, use `orderings_with_repeats(sizes)`.
 
 To read an index from text, use `Nat.parse_decimal(text, max_digits)`. Its default is 5,000 digits.
 
+## The shuffle's recipe
+
+Which index a position holds depends only on the seed and the total, and no later version will
+change it. The numbers below the total fill a grid, row by row. Each round reflects every row and
+then every column, about a point that comes from a hash. It isn't meant to keep a secret.
+
+This Python is the definition. Its integers have no limit, `//` rounds down, and `%` is never
+negative. To go from an index to its position, make the same reflections in the opposite order.
+
+```python
+def mix(seed, n):  # Output number n of SplitMix64, counting from 0.
+    z = (seed + (n + 1) * 0x9E3779B97F4A7C15) % 2**64
+    z = (z ^ (z >> 30)) * 0xBF58476D1CE4E5B9 % 2**64
+    z = (z ^ (z >> 27)) * 0x94D049BB133111EB % 2**64
+    return z ^ (z >> 31)
+
+def hash(seed, number):  # Mixes in its 64-bit words, from the lowest. The number 0 has none.
+    while number > 0:
+        seed, number = mix(seed, number % 2**64), number >> 64
+    return seed
+
+def noise(seed, words):
+    return sum(mix(seed, n) << (64 * n) for n in range(words))
+
+def index_at(seed, total, position):
+    key = hash(mix(0, seed), total)
+    bits = total.bit_length()
+    column_bits = max(bits // 2, bits - 32)
+    full_width = 2**column_bits
+    full_rows, last_width = divmod(total, full_width)
+    row, column = divmod(position, full_width)
+    for r in range(4 + 32 // bits):
+        width = full_width if row < full_rows else last_width
+        column = (noise(mix(mix(key, 2 * r), row), column_bits // 64 + 2) - column) % width
+        height = full_rows + 1 if column < last_width else full_rows
+        row = (hash(mix(key, 2 * r + 1), column) - row) % height
+    return row * full_width + column
+```
+
+With seed 0 and a total of 24, the first positions hold the indexes 6, 20, 22, 2, 13 and 23. With
+seed 2^64 − 1 and a total of 10^30, position 0 holds 411210655774098483226495030813.
+
 ## Speed
 
 Long counts are updated by single-word multiplications and exact divisions, with as many factors in

@@ -1,0 +1,91 @@
+// Shuffles the numbers below a total, by the recipe in README.md, which can't change.
+//
+// The numbers fill a grid row by row, and its last row is short or empty. Each round reflects every
+// row, and then every column, about a point that's a hash of which one it is. That's a Feistel
+// network, but no number ever leaves the grid, so none has to be tried again. A reflection undoes
+// itself, so the way back is the same reflections in the opposite order.
+import big { Nat }
+import ./hashes { hash, mix, noise }
+
+// A row's number is this short, so that a word taken modulo a column's height is close to uniform.
+const max_row_bits = 32
+
+pub type Grid {
+  key: u64,
+  rounds: Size,
+  column_bits: Size,
+  full_width: Nat,
+  full_rows: Size,
+  last_width: Nat,
+}
+
+type Cell { row: Size, column: Nat }
+
+pub fn Grid.new(seed: u64, total: Nat) -> Grid {
+  bits = max(total.bit_length(), 1)
+  column_bits = max(bits / 2, bits - max_row_bits)
+  Grid {
+    key: hash(mix(0, seed), total),
+    // In a small grid, two numbers often stay in line through a round, so it takes more to mix.
+    rounds: 4 + 32 / bits,
+    column_bits,
+    full_width: Nat.from_u64(1).shl(column_bits),
+    full_rows: row_of(total, column_bits),
+    last_width: total.low_bits(column_bits),
+  }
+}
+
+pub fn Grid.index_at(self, position: Nat) -> Nat {
+  var cell = @cell_of(position)
+  for round in 0..@rounds {
+    cell.column = @reflect_row(round, cell)
+    cell.row = @reflect_column(round, cell)
+  }
+
+  @number_in(cell)
+}
+
+pub fn Grid.position_of(self, index: Nat) -> Nat {
+  var cell = @cell_of(index)
+  for round in reverse 0..@rounds {
+    cell.row = @reflect_column(round, cell)
+    cell.column = @reflect_row(round, cell)
+  }
+
+  @number_in(cell)
+}
+
+fn row_of(number: Nat, column_bits: Size) -> Size {
+  Int(number.shr(column_bits).to_u64() else panic("the number is beyond the grid"))
+}
+
+fn Grid.cell_of(self, number: Nat) -> Cell {
+  Cell { row: row_of(number, @column_bits), column: number.low_bits(@column_bits) }
+}
+
+fn Grid.number_in(self, cell: Cell) -> Nat {
+  Nat.from_u64(u64(cell.row)).shl(@column_bits).add(cell.column)
+}
+
+// Returns the column that the cell moves to.
+fn Grid.reflect_row(self, round: Size, cell: Cell) -> Nat {
+  draw = noise(mix(mix(@key, u64(2 * round)), u64(cell.row)), @column_bits / 64 + 2)
+  if cell.row < @full_rows {
+    return reflect(cell.column, draw.low_bits(@column_bits), @full_width)
+  }
+
+  division = draw.div_rem(@last_width) else panic("the cell is in an empty row")
+  reflect(cell.column, division.remainder, @last_width)
+}
+
+// Returns (sum - number) modulo `size`, which both have to be below.
+fn reflect(number: Nat, sum: Nat, size: Nat) -> Nat {
+  sum.checked_sub(number) else sum.add(size).checked_sub(number) else panic("it's beyond the row")
+}
+
+// Returns the row that the cell moves to.
+fn Grid.reflect_column(self, round: Size, cell: Cell) -> Size {
+  height = @full_rows + Int(cell.column.compare(@last_width) < 0)
+  sum = Int(hash(mix(@key, u64(2 * round + 1)), cell.column) % u64(height))
+  if cell.row <= sum { sum - cell.row } else { sum + height - cell.row }
+}
