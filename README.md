@@ -1,7 +1,7 @@
 # arrangements
 
 A Stet package that converts permutations, selections and groupings to and from their exact
-positions in order, even when those run to thousands of digits. Use it to share out an astronomical
+indexes in order, even when those run to thousands of digits. Use it to share out an astronomical
 list of test cases, or to reproduce one from a single number.
 
 Add it to a project with `stet add DIR local/arrangements`, where DIR is this folder.
@@ -52,6 +52,7 @@ named groups, use `orderings_with_repeats(sizes)`.
 | `space.rank(list)` | Returns the index, or fails with `NotAnArrangement`. `space.has(list)` just asks. |
 | `space.split(parts)` | Returns even `Range`s, each from `start` up to but not including `end`. |
 | `space.share(part, parts)` | Returns one of those, counting from 0, without making the others. |
+| `range.split(parts)`, `range.share(part, parts)` | The same for any range. Part p of n starts at `start + size × p / n`, rounded down. |
 | `space.walk(range)` | Starts a `Walk`, or fails with `IndexOutOfRange`. Call `advance()`, and while it's true read `current`. `rest()` is the range that's left. |
 | `space.normalize(list)` | Sorts a selection, or renumbers groups, into the form that `rank` accepts. |
 | `members(list)` | Lists the items in each group of a grouping or a partition. |
@@ -59,7 +60,21 @@ named groups, use `orderings_with_repeats(sizes)`.
 
 To read an index from text, use `Nat.parse_decimal(text, max_digits)`. Its default is 5,000 digits.
 
-## The shuffle's recipe
+## Shuffles
+
+In dictionary order, a walk through a huge space only sees near copies of its first arrangement.
+`space.shuffle(seed)`, for any `u64`, holds every arrangement once in a well mixed order, at the
+**positions** 0 to `total - 1`. An **index** still means the place in dictionary order.
+
+| Call | What it does |
+|-|-|
+| `shuffle.arrangement_at(position)`, `shuffle.index_at(position)` | Returns what a position holds, or fails with `IndexOutOfRange`. |
+| `shuffle.position_of(list)` | Returns the list's position, or fails with `NotAnArrangement`. |
+| `shuffle.position_of_index(index)` | Returns the index's position, or fails with `IndexOutOfRange`. |
+| `shuffle.sample(n)` | Returns the `Range` of the first `n` positions, or of all if there are fewer. So a larger sample goes on from a smaller one. |
+| `shuffle.space`, `shuffle.seed` | What it was made from. It shares the space's tables, and doesn't copy them. |
+
+### The recipe
 
 Which index a position holds depends only on the seed and the total, and no later version will
 change it. The numbers below the total fill a grid, row by row. Each round reflects every row and

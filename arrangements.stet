@@ -1,7 +1,8 @@
-// Converts permutations, selections and groupings to and from their exact positions in order.
+// Converts permutations, selections and groupings to and from their exact places in order.
 //
 // Every arrangement is a list of numbers. A Space holds all the arrangements of one shape, in
-// dictionary order, and gives them the indexes from 0 up to but not including its total.
+// dictionary order, and gives them the indexes from 0 up to but not including its total. A
+// Shuffle holds the same arrangements in a seeded order, at as many positions.
 
 pub module
 
@@ -21,6 +22,7 @@ import ./items/groups
 import ./items/kinds
 import ./rules/binomials
 import ./rules/shapes
+import ./shuffling/shuffles
 import ./stepping/successors
 import ./stepping/walks
 
@@ -58,7 +60,7 @@ pub type Shape = shapes.Shape
 
 // All the arrangements of one shape. Each is a list of `length` numbers.
 pub type Space {
-  family: Family,
+  family: Frozen<Family>,  // Copies of a space, such as a shuffle's, share its tables.
   pub readonly shape: ProofOnly<Shape>,
   pub readonly length: Size,
   pub readonly total: Nat,
@@ -88,10 +90,13 @@ pub type Range = ranges.Range
 // Goes through a range's arrangements in order. See `Space.walk`.
 pub type Walk = walks.Walk
 
+// A space's arrangements in a shuffled order. See `Space.shuffle`.
+pub type Shuffle = shuffles.Shuffle
+
 // Numbers a caller's own items, giving equal ones the same number, for `orderings_with_repeats`.
 pub type Kinds<T: Owned + Ordered + Equal + Copy> = kinds.Kinds<T>
 
-// An index isn't below the space's total.
+// An index, or a position in a shuffle, isn't below the space's total.
 pub data IndexOutOfRange {}
 
 IndexOutOfRange is Shown {
@@ -115,7 +120,7 @@ pub fn orderings(size: Size) -> Space {
     shape: proof_only(:orderings(shapes.ones(size))),
     length: size,
     total: base.total,
-    family: :orderings(base),
+    family: Frozen.of(:orderings(base)),
   }
 }
 
@@ -136,7 +141,7 @@ pub fn orderings_with_repeats(counts: [Int]) -> Space {
       shape: proof_only(shape),
       length: zeros + ones,
       total: two.places.total,
-      family: :two_kinds(two),
+      family: Frozen.of(:two_kinds(two)),
     }
   }
 
@@ -145,7 +150,7 @@ pub fn orderings_with_repeats(counts: [Int]) -> Space {
     shape: proof_only(shape),
     length: counts.sum(),
     total: all.total,
-    family: :repeats(copy counts, all),
+    family: Frozen.of(:repeats(copy counts, all)),
   }
 }
 
@@ -161,7 +166,7 @@ pub fn selections(size: Size, chosen: Size) -> Space {
     shape: proof_only(:selections(size, chosen)),
     length: chosen,
     total: all.total,
-    family: :selections(all),
+    family: Frozen.of(:selections(all)),
   }
 }
 
@@ -179,7 +184,7 @@ pub fn groupings(sizes: [Int]) -> Space {
     shape: proof_only(:groupings(rising)),
     length: rising.sum(),
     total: all.total,
-    family: :groupings(rising, all),
+    family: Frozen.of(:groupings(rising, all)),
   }
 }
 
@@ -194,7 +199,7 @@ pub fn partitions(size: Size, fewest: Size, most: Size) -> Space {
     shape: proof_only(:partitions(size, fewest, most)),
     length: size,
     total: counts.total,
-    family: :partitions(counts),
+    family: Frozen.of(:partitions(counts)),
   }
 }
 
@@ -255,7 +260,7 @@ pub fn Space.unrank(self, index: Nat) -> List<Int> fails IndexOutOfRange {
   }
 }
 
-// Returns the range that `split(parts)` has at position `part`, without working out the others.
+// Returns one of the ranges of `split(parts)`, counting from 0, without working out the others.
 pub fn Space.share(self, part: Size, parts: Size) -> Range {
   require part < parts
   claim never panics except ["deep recursion"]
@@ -333,6 +338,10 @@ pub fn Space.walk(self, range: Range) -> Walk fails IndexOutOfRange {
 
   walks.over(@shape, range, stepper, first)
 }
+
+// Puts the arrangements in a well mixed order, which depends only on the seed and the total. It
+// lists none of them, so it's quick for any space.
+pub fn Space.shuffle(self, seed: u64) -> Shuffle { shuffles.of(self, seed) }
 
 // Returns the items in each group of a grouping or a partition, with the groups in the order of
 // their first items. For [1, 0, 1], that's [[0, 2], [1]].
