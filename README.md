@@ -72,7 +72,11 @@ In dictionary order, a walk through a huge space only sees near copies of its fi
 | `shuffle.position_of(list)` | Returns the list's position, or fails with `NotAnArrangement`. |
 | `shuffle.position_of_index(index)` | Returns the index's position, or fails with `IndexOutOfRange`. |
 | `shuffle.sample(n)` | Returns the `Range` of the first `n` positions, or of all if there are fewer. So a larger sample goes on from a smaller one. |
+| `shuffle.walk(range)` | Starts a `ShuffledWalk` through a range of positions, or fails with `IndexOutOfRange`. Call `advance()`, and while it's true read `current`, `position` and `index`. `rest()` is the range that's left. |
 | `shuffle.space`, `shuffle.seed` | What it was made from. It shares the space's tables, and doesn't copy them. |
+
+Several threads can use one shuffle at once, each with its own walk. A `Range` doesn't know whether
+it holds positions or indexes, so give a shuffled walk's `rest()` to a shuffle with the same seed.
 
 ### The recipe
 

@@ -93,6 +93,9 @@ pub type Walk = walks.Walk
 // A space's arrangements in a shuffled order. See `Space.shuffle`.
 pub type Shuffle = shuffles.Shuffle
 
+// Goes through a range of a shuffle's positions. See `Shuffle.walk`.
+pub type ShuffledWalk = shuffles.ShuffledWalk
+
 // Numbers a caller's own items, giving equal ones the same number, for `orderings_with_repeats`.
 pub type Kinds<T: Owned + Ordered + Equal + Copy> = kinds.Kinds<T>
 

@@ -42,3 +42,36 @@ pub fn Shuffle.sample(self, size: Nat) -> Range {
     end: if size.compare(@space.total) <= 0 { size } else { @space.total },
   }
 }
+
+// Goes through a range of positions in order. It owns all that it needs, so it can be given to
+// another thread. Read its fields after `advance` has returned true.
+pub type ShuffledWalk {
+  shuffle: Shuffle,
+  unvisited: Range,
+  pub readonly current: List<Int> = [],
+  pub readonly position: Nat = Nat.zero(),
+  pub readonly index: Nat = Nat.zero(),
+}
+
+// Starts a walk through a range of positions. Each step costs an unrank.
+//
+//     var walk = shuffle.walk(range)
+//     while walk.advance() { try_out(walk.current) }
+pub fn Shuffle.walk(self, range: Range) -> ShuffledWalk fails IndexOutOfRange {
+  if range.end.compare(@space.total) > 0 { fail IndexOutOfRange {} }
+  ShuffledWalk { shuffle: self, unvisited: range }
+}
+
+// Moves to the range's next position, which on the first call is its first. Returns false, and
+// changes nothing, once the range is done.
+pub fn ShuffledWalk.advance(edit self) -> Bool {
+  if @unvisited.start.compare(@unvisited.end) == 0 { return false }
+  @position = @unvisited.start
+  @index = @shuffle.grid.index_at(@position)
+  @current = @shuffle.space.unrank(@index) catch _ { panic("an index is beyond the total") }
+  @unvisited.start = @position.add(Nat.from_u64(1))
+  true
+}
+
+// Returns the positions that haven't been visited yet, which another walk could take over.
+pub fn ShuffledWalk.rest(self) -> Range { @unvisited }

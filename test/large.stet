@@ -38,6 +38,13 @@ fn mismatch(space: Space, expected: Expected) -> Str? {
     if walk.current != space.unrank(first.add(steps)) { return "a walk" }
   }
 
+  shuffle = space.shuffle(u64.max_value())
+  for number in [Nat.zero(), start, last] {
+    var walk = shuffle.walk(Range { start: number, end: number.add(Nat.from_u64(1)) })
+    if not walk.advance() or shuffle.position_of(walk.current) != number { return "a position" }
+    if shuffle.index_at(shuffle.position_of_index(number)) != number { return "a shuffled index" }
+  }
+
   none
 }
 

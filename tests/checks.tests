@@ -31,6 +31,15 @@ pub fn expect_exactly(space: Space, length: Int, base: Int, belongs: fn([Int]) -
   for parts in [1, 3, index + 1] {
     expect space.split(parts).flat_map(range => walked(space, range)) == listed
   }
+
+  shuffle = space.shuffle(u64(length + base))
+  var walk = shuffle.walk(shuffle.sample(nat(index + 1))), shuffled = List<List<Int>>()
+  while walk.advance() {
+    expect shuffle.position_of(walk.current) == nat(shuffled.size)
+    shuffled.push(walk.current)
+  }
+
+  expect shuffled.sorted() == listed
 }
 
 fn walked(space: Space, range: Range) -> List<List<Int>> {
