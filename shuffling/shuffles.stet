@@ -47,7 +47,8 @@ pub fn Shuffle.sample(self, size: Nat) -> Range {
 // another thread. Read its fields after `advance` has returned true.
 pub type ShuffledWalk {
   shuffle: Shuffle,
-  unvisited: Range,
+  next: Nat,
+  end: Nat,
   pub readonly current: List<Int> = [],
   pub readonly position: Nat = Nat.zero(),
   pub readonly index: Nat = Nat.zero(),
@@ -59,19 +60,19 @@ pub type ShuffledWalk {
 //     while walk.advance() { try_out(walk.current) }
 pub fn Shuffle.walk(self, range: Range) -> ShuffledWalk fails IndexOutOfRange {
   if range.end.compare(@space.total) > 0 { fail IndexOutOfRange {} }
-  ShuffledWalk { shuffle: self, unvisited: range }
+  ShuffledWalk { shuffle: self, next: range.start, end: range.end }
 }
 
 // Moves to the range's next position, which on the first call is its first. Returns false, and
 // changes nothing, once the range is done.
 pub fn ShuffledWalk.advance(edit self) -> Bool {
-  if @unvisited.start.compare(@unvisited.end) == 0 { return false }
-  @position = @unvisited.start
+  if @next.compare(@end) == 0 { return false }
+  @position = @next
   @index = @shuffle.grid.index_at(@position)
   @current = @shuffle.space.unrank(@index) catch _ { panic("an index is beyond the total") }
-  @unvisited.start = @position.add(Nat.from_u64(1))
+  @next = @position.add(Nat.from_u64(1))
   true
 }
 
 // Returns the positions that haven't been visited yet, which another walk could take over.
-pub fn ShuffledWalk.rest(self) -> Range { @unvisited }
+pub fn ShuffledWalk.rest(self) -> Range { Range { start: @next, end: @end } }
