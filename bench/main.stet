@@ -21,6 +21,20 @@ fn nanoseconds_per_step(space: Space, start: Nat) -> F64 {
   F64(elapsed.micros()) * 1000.0 / F64(walk_steps)
 }
 
+fn microseconds_per_shuffled_step(space: Space) -> F64 {
+  shuffle = space.shuffle(1)
+  var walk = shuffle.walk(shuffle.sample(space.total)), steps = 0
+  started = Clock.monotonic()
+  while Clock.monotonic() - started < 200ms {
+    // A short step takes little longer than reading the clock, so it's read once for several.
+    for _ in 0..16 { steps += Int(walk.advance()) }
+  }
+
+  elapsed = Clock.monotonic() - started
+  if not space.has(walk.current) { panic("the walk left its space") }
+  F64(elapsed.micros()) / F64(steps)
+}
+
 fn print_row(name: Str, cells: [Text]) {
   Console.print(name.pad_end(32) + cells.map(cell => cell.pad_start(11)).join(""))
 }
@@ -45,11 +59,12 @@ fn measure(name: Str, make: fn() -> Space) {
     microseconds(report, "rank").to_fixed(1),
     microseconds(report, "unrank").to_fixed(1),
     nanoseconds_per_step(space, indexes[0]).to_fixed(1),
+    microseconds_per_shuffled_step(space).to_fixed(1),
   ])
 }
 
 fn main() {
-  print_row("", ["digits", "setup us", "rank us", "unrank us", "step ns"])
+  print_row("", ["digits", "setup us", "rank us", "unrank us", "step ns", "shuffle us"])
   for size in [52, 1_000, 3_000, 30_000] {
     measure("orderings of {size}", () => arrangements.orderings(size))
   }
