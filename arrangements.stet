@@ -344,7 +344,11 @@ pub fn Space.walk(self, range: Range) -> Walk fails IndexOutOfRange {
 
 // Puts the arrangements in a well mixed order, which depends only on the seed and the total. It
 // lists none of them, so it's quick for any space.
-pub fn Space.shuffle(self, seed: u64) -> Shuffle { shuffles.of(self, seed) }
+pub fn Space.shuffle(self, seed: u64) -> Shuffle {
+  claim identical(result.space, self) and result.seed == seed
+
+  shuffles.of(self, seed)
+}
 
 // Returns the items in each group of a grouping or a partition, with the groups in the order of
 // their first items. For [1, 0, 1], that's [[0, 2], [1]].

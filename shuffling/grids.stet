@@ -5,6 +5,7 @@
 // network, but no number ever leaves the grid, so none has to be tried again. A reflection undoes
 // itself, so the way back is the same reflections in the opposite order.
 import big { Nat }
+import ../rules/recipe
 import ./hashes { hash, mix, noise }
 
 // A row's number is this short, so that a word taken modulo a column's height is close to uniform.
@@ -18,10 +19,25 @@ pub type Grid {
   full_rows: Size,
   last_width: Nat,
 }
+  claim @full_width.value() == @exact().full_width()
+
+pub spec fn Grid.exact(self) -> recipe.Grid {
+  recipe.Grid {
+    key: @key,
+    rounds: @rounds,
+    column_bits: @column_bits,
+    full_rows: @full_rows,
+    last_width: @last_width.value(),
+  }
+}
 
 type Cell { row: Size, column: Nat }
 
+spec fn Cell.exact(self) -> recipe.Cell { recipe.Cell { row: @row, column: @column.value() } }
+
 pub fn Grid.new(seed: u64, total: Nat) -> Grid {
+  claim result.exact() == recipe.grid(seed, total.value())
+
   bits = max(total.bit_length(), 1)
   column_bits = max(bits / 2, bits - max_row_bits)
   Grid {
@@ -36,8 +52,13 @@ pub fn Grid.new(seed: u64, total: Nat) -> Grid {
 }
 
 pub fn Grid.index_at(self, position: Nat) -> Nat {
+  spec start = @exact().cell_of(position.value())
+  claim result.value() == @exact().number_in(@exact().after(@rounds, start))
+
   var cell = @cell_of(position)
   for round in 0..@rounds {
+    invariant cell.exact() == @exact().after(round, start)
+
     cell.column = @reflect_row(round, cell)
     cell.row = @reflect_column(round, cell)
   }
@@ -46,8 +67,13 @@ pub fn Grid.index_at(self, position: Nat) -> Nat {
 }
 
 pub fn Grid.position_of(self, index: Nat) -> Nat {
+  spec end = @exact().cell_of(index.value())
+  claim result.value() == @exact().number_in(@exact().before(@rounds, end))
+
   var cell = @cell_of(index)
   for round in reverse 0..@rounds {
+    invariant @exact().before(round, cell.exact()) == @exact().before(@rounds, end)
+
     cell.row = @reflect_column(round, cell)
     cell.column = @reflect_row(round, cell)
   }
@@ -69,6 +95,8 @@ fn Grid.number_in(self, cell: Cell) -> Nat {
 
 // Returns the column that the cell moves to.
 fn Grid.reflect_row(self, round: Size, cell: Cell) -> Nat {
+  claim result.value() == @exact().reflect_row(round, cell.exact()).column
+
   draw = noise(mix(mix(@key, u64(2 * round)), u64(cell.row)), @column_bits / 64 + 2)
   if cell.row < @full_rows {
     return reflect(cell.column, draw.low_bits(@column_bits), @full_width)
@@ -85,6 +113,8 @@ fn reflect(number: Nat, sum: Nat, size: Nat) -> Nat {
 
 // Returns the row that the cell moves to.
 fn Grid.reflect_column(self, round: Size, cell: Cell) -> Size {
+  claim result == @exact().reflect_column(round, cell.exact()).row
+
   height = @full_rows + Int(cell.column.compare(@last_width) < 0)
   sum = Int(hash(mix(@key, u64(2 * round + 1)), cell.column) % u64(height))
   if cell.row <= sum { sum - cell.row } else { sum + height - cell.row }

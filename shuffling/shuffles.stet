@@ -2,41 +2,75 @@
 import big { Nat }
 import ../arrangements { IndexOutOfRange, NotAnArrangement, Space }
 import ../counting/ranges { Range }
+import ../rules/recipe
 import ./grids { Grid }
 
 // Each position below the space's total holds a different arrangement. Nothing changes a shuffle,
 // so any number of threads can use one at once.
 pub type Shuffle { pub readonly space: Space, pub readonly seed: u64, grid: Grid }
+  claim @grid.exact() == recipe.grid(@seed, @space.total.value())
+
+// The index that README.md's recipe puts at a position.
+pub spec fn Shuffle.exact_index(self, position: Int) -> Int {
+  recipe.index_at(@seed, @space.total.value(), position)
+}
+
+// The position at which the recipe puts an index.
+pub spec fn Shuffle.exact_position(self, index: Int) -> Int {
+  recipe.position_of(@seed, @space.total.value(), index)
+}
 
 pub fn of(take space: Space, seed: u64) -> Shuffle {
+  claim identical(result.space, old space) and result.seed == seed
+
   grid = Grid(seed, space.total)
   Shuffle { space, seed, grid }
 }
 
 // Returns the index, in dictionary order, of the arrangement at a position.
 pub fn Shuffle.index_at(self, position: Nat) -> Nat fails IndexOutOfRange {
+  claim fails == (position.value() >= @space.total.value())
+  claim if succeeds { result.value() == @exact_index(position.value()) }
+
   if position.compare(@space.total) >= 0 { fail IndexOutOfRange {} }
   @grid.index_at(position)
 }
 
 // Returns the position that holds the arrangement with this index.
 pub fn Shuffle.position_of_index(self, index: Nat) -> Nat fails IndexOutOfRange {
+  claim fails == (index.value() >= @space.total.value())
+  claim if succeeds { result.value() == @exact_position(index.value()) }
+
   if index.compare(@space.total) >= 0 { fail IndexOutOfRange {} }
   @grid.position_of(index)
 }
 
 // Returns the arrangement at a position.
 pub fn Shuffle.arrangement_at(self, position: Nat) -> List<Int> fails IndexOutOfRange {
-  @space.unrank(@index_at(position))
+  claim fails == (position.value() >= @space.total.value())
+  claim if succeeds and @space.is_proved() {
+    @space.shape.is_at(result, @exact_index(position.value()))
+  }
+
+  index = @index_at(position)
+  proof recipe.is_one_to_one(@seed, @space.total.value(), position.value())
+  @space.unrank(index)
 }
 
 // Returns the position that holds an arrangement.
 pub fn Shuffle.position_of(self, arrangement: [Int]) -> Nat fails NotAnArrangement {
+  claim fails == not @space.shape.has(arrangement)
+  claim if succeeds and @space.is_proved() {
+    result.value() == @exact_position(@space.shape.index_of(arrangement))
+  }
+
   @grid.position_of(@space.rank(arrangement))
 }
 
 // Returns the first `size` positions, or all of them if there are fewer.
 pub fn Shuffle.sample(self, size: Nat) -> Range {
+  claim result.start.value() == 0 and result.end.value() == min(size.value(), @space.total.value())
+
   Range {
     start: Nat.zero(),
     end: if size.compare(@space.total) <= 0 { size } else { @space.total },
@@ -46,19 +80,33 @@ pub fn Shuffle.sample(self, size: Nat) -> Range {
 // Goes through a range of positions in order. It owns all that it needs, so it can be given to
 // another thread. Read its fields after `advance` has returned true.
 pub type ShuffledWalk {
-  shuffle: Shuffle,
+  pub readonly shuffle: Shuffle,
   next: Nat,
   end: Nat,
   pub readonly current: List<Int> = [],
   pub readonly position: Nat = Nat.zero(),
   pub readonly index: Nat = Nat.zero(),
 }
+  claim @next.value() <= @end.value() <= @shuffle.space.total.value()
+
+// The position that comes next.
+pub spec fn ShuffledWalk.upcoming(self) -> Int { @next.value() }
+
+// The position at which the range ends.
+pub spec fn ShuffledWalk.end_position(self) -> Int { @end.value() }
 
 // Starts a walk through a range of positions. Each step costs an unrank.
 //
 //     var walk = shuffle.walk(range)
 //     while walk.advance() { try_out(walk.current) }
 pub fn Shuffle.walk(self, range: Range) -> ShuffledWalk fails IndexOutOfRange {
+  claim fails == (range.end.value() > @space.total.value())
+  claim if succeeds {
+    identical(result.shuffle, self)
+      and result.upcoming() == range.start.value()
+      and result.end_position() == range.end.value()
+  }
+
   if range.end.compare(@space.total) > 0 { fail IndexOutOfRange {} }
   ShuffledWalk { shuffle: self, next: range.start, end: range.end }
 }
@@ -66,6 +114,20 @@ pub fn Shuffle.walk(self, range: Range) -> ShuffledWalk fails IndexOutOfRange {
 // Moves to the range's next position, which on the first call is its first. Returns false, and
 // changes nothing, once the range is done.
 pub fn ShuffledWalk.advance(edit self) -> Bool {
+  claim result == ((old self).upcoming() < @end_position())
+  claim identical(@shuffle, old @shuffle) and @end_position() == (old self).end_position()
+  claim if result {
+    @position.value() == (old self).upcoming()
+      and @upcoming() == @position.value() + 1
+      and @index.value() == @shuffle.exact_index(@position.value())
+  } else {
+    identical(self, old self)
+  }
+
+  claim if result and @shuffle.space.is_proved() {
+    @shuffle.space.shape.is_at(@current, @index.value())
+  }
+
   if @next.compare(@end) == 0 { return false }
   @position = @next
   @index = @shuffle.grid.index_at(@position)
@@ -75,4 +137,8 @@ pub fn ShuffledWalk.advance(edit self) -> Bool {
 }
 
 // Returns the positions that haven't been visited yet, which another walk could take over.
-pub fn ShuffledWalk.rest(self) -> Range { Range { start: @next, end: @end } }
+pub fn ShuffledWalk.rest(self) -> Range {
+  claim result.start.value() == @upcoming() and result.end.value() == @end_position()
+
+  Range { start: @next, end: @end }
+}
