@@ -1,7 +1,8 @@
 // The rules that take several calls. A space that isn't `is_proved()` is only tested for them.
 import big { Nat }
-import ./arrangements { Kinds, Range, Space }
+import ./arrangements { Kinds, Range, Shuffle, Space }
 import ./rules/order
+import ./rules/recipe
 
 pub fn index_comes_back(space: Space, index: Nat) -> Nat {
   claim if space.is_proved() and index.value() < space.total.value() {
@@ -72,6 +73,82 @@ pub fn walked(space: Space, range: Range) -> List<List<Int>> {
     }
 
     visited.push(walk.current)
+  }
+
+  visited
+}
+
+// In any space, no two positions hold the same index, and none holds one that's rejected.
+pub fn position_comes_back(space: Space, seed: u64, position: Nat) -> Nat {
+  spec is_valid = position.value() < space.total.value()
+  claim if is_valid { succeeds and result.value() == position.value() }
+
+  proof if is_valid {
+    recipe.is_one_to_one(seed, space.total.value(), position.value())
+  }
+
+  shuffle = space.shuffle(seed)
+  shuffle.position_of_index(shuffle.index_at(position))
+}
+
+// In any space, every index is at some position.
+pub fn shuffled_index_comes_back(space: Space, seed: u64, index: Nat) -> Nat {
+  spec is_valid = index.value() < space.total.value()
+  claim if is_valid { succeeds and result.value() == index.value() }
+
+  proof if is_valid {
+    recipe.is_one_to_one(seed, space.total.value(), index.value())
+  }
+
+  shuffle = space.shuffle(seed)
+  shuffle.index_at(shuffle.position_of_index(index))
+}
+
+pub fn position_comes_back_from_arrangement(shuffle: Shuffle, position: Nat) -> Nat {
+  spec is_known = shuffle.space.is_proved() and position.value() < shuffle.space.total.value()
+  claim if is_known { succeeds and result.value() == position.value() }
+
+  proof if is_known {
+    recipe.is_one_to_one(shuffle.seed, shuffle.space.total.value(), position.value())
+  }
+
+  shuffle.position_of(shuffle.arrangement_at(position))
+}
+
+pub fn shuffled_arrangement_comes_back(shuffle: Shuffle, list: [Int]) -> List<Int> {
+  spec shape = shuffle.space.shape
+  spec is_known = shuffle.space.is_proved() and shape.has(list)
+  claim if is_known { succeeds and result == list }
+
+  proof if is_known {
+    order.every_index_is_below_the_count(shape, list)
+    recipe.is_one_to_one(shuffle.seed, shuffle.space.total.value(), shape.index_of(list))
+  }
+
+  found = shuffle.arrangement_at(shuffle.position_of(list))
+  proof if is_known { order.indexes_follow_dictionary_order(shape, list, found) }
+  found
+}
+
+// Wherever a shuffled walk stops, it and the walk that takes over visit each position once.
+pub fn handed_on(shuffle: Shuffle, range: Range, steps: Size) -> List<Nat> {
+  claim fails == (range.end.value() > shuffle.space.total.value())
+  claim if succeeds {
+    result.size == range.exact_size()
+      and every step, position in result { position.value() == range.start.value() + step }
+  }
+
+  var walk = shuffle.walk(range), visited = List<Nat>()
+  while walk.advance() {
+    invariant walk.end_position() == range.end.value()
+    invariant walk.upcoming() == range.start.value() + visited.size
+    invariant every step, position in visited { position.value() == range.start.value() + step }
+
+    visited.push(walk.position)
+    if visited.size == steps {
+      rest = walk.rest()
+      walk = shuffle.walk(rest)
+    }
   }
 
   visited

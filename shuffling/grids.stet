@@ -53,13 +53,16 @@ pub fn Grid.new(seed: u64, total: Nat) -> Grid {
 
 pub fn Grid.index_at(self, position: Nat) -> Nat {
   spec start = @exact().cell_of(position.value())
+  proved require @exact().has(start)
   claim result.value() == @exact().number_in(@exact().after(@rounds, start))
 
   var cell = @cell_of(position)
   for round in 0..@rounds {
-    invariant cell.exact() == @exact().after(round, start)
+    invariant cell.exact() == @exact().after(round, start) and @exact().has(cell.exact())
 
+    proof recipe.reflections_undo_themselves(@exact(), round, cell.exact())
     cell.column = @reflect_row(round, cell)
+    proof recipe.reflections_undo_themselves(@exact(), round, cell.exact())
     cell.row = @reflect_column(round, cell)
   }
 
@@ -68,13 +71,17 @@ pub fn Grid.index_at(self, position: Nat) -> Nat {
 
 pub fn Grid.position_of(self, index: Nat) -> Nat {
   spec end = @exact().cell_of(index.value())
+  proved require @exact().has(end)
   claim result.value() == @exact().number_in(@exact().before(@rounds, end))
 
   var cell = @cell_of(index)
   for round in reverse 0..@rounds {
     invariant @exact().before(round, cell.exact()) == @exact().before(@rounds, end)
+    invariant @exact().has(cell.exact())
 
+    proof recipe.reflections_undo_themselves(@exact(), round, cell.exact())
     cell.row = @reflect_column(round, cell)
+    proof recipe.reflections_undo_themselves(@exact(), round, cell.exact())
     cell.column = @reflect_row(round, cell)
   }
 
@@ -95,6 +102,7 @@ fn Grid.number_in(self, cell: Cell) -> Nat {
 
 // Returns the column that the cell moves to.
 fn Grid.reflect_row(self, round: Size, cell: Cell) -> Nat {
+  proved require @exact().has(cell.exact())
   claim result.value() == @exact().reflect_row(round, cell.exact()).column
 
   draw = noise(mix(mix(@key, u64(2 * round)), u64(cell.row)), @column_bits / 64 + 2)
@@ -113,6 +121,7 @@ fn reflect(number: Nat, sum: Nat, size: Nat) -> Nat {
 
 // Returns the row that the cell moves to.
 fn Grid.reflect_column(self, round: Size, cell: Cell) -> Size {
+  proved require @exact().has(cell.exact())
   claim result == @exact().reflect_column(round, cell.exact()).row
 
   height = @full_rows + Int(cell.column.compare(@last_width) < 0)

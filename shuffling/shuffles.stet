@@ -2,6 +2,7 @@
 import big { Nat }
 import ../arrangements { IndexOutOfRange, NotAnArrangement, Space }
 import ../counting/ranges { Range }
+import ../rules/order
 import ../rules/recipe
 import ./grids { Grid }
 
@@ -31,8 +32,11 @@ pub fn of(take space: Space, seed: u64) -> Shuffle {
 pub fn Shuffle.index_at(self, position: Nat) -> Nat fails IndexOutOfRange {
   claim fails == (position.value() >= @space.total.value())
   claim if succeeds { result.value() == @exact_index(position.value()) }
+  claim never panics except ["deep recursion"]
+  claim terminates
 
   if position.compare(@space.total) >= 0 { fail IndexOutOfRange {} }
+  proof recipe.number_has_cell(@seed, @space.total.value(), position.value())
   @grid.index_at(position)
 }
 
@@ -40,8 +44,11 @@ pub fn Shuffle.index_at(self, position: Nat) -> Nat fails IndexOutOfRange {
 pub fn Shuffle.position_of_index(self, index: Nat) -> Nat fails IndexOutOfRange {
   claim fails == (index.value() >= @space.total.value())
   claim if succeeds { result.value() == @exact_position(index.value()) }
+  claim never panics except ["deep recursion"]
+  claim terminates
 
   if index.compare(@space.total) >= 0 { fail IndexOutOfRange {} }
+  proof recipe.number_has_cell(@seed, @space.total.value(), index.value())
   @grid.position_of(index)
 }
 
@@ -64,7 +71,12 @@ pub fn Shuffle.position_of(self, arrangement: [Int]) -> Nat fails NotAnArrangeme
     result.value() == @exact_position(@space.shape.index_of(arrangement))
   }
 
-  @grid.position_of(@space.rank(arrangement))
+  index = @space.rank(arrangement)
+  proof if @space.is_proved() {
+    order.every_index_is_below_the_count(@space.shape, arrangement)
+  }
+
+  @position_of_index(index) catch _ { panic("a rank is beyond the total") }
 }
 
 // Returns the first `size` positions, or all of them if there are fewer.
@@ -124,13 +136,15 @@ pub fn ShuffledWalk.advance(edit self) -> Bool {
     identical(self, old self)
   }
 
+  // In any space, the index alone reproduces the arrangement.
+  claim if result { @current == @shuffle.space.unrank(@index) }
   claim if result and @shuffle.space.is_proved() {
     @shuffle.space.shape.is_at(@current, @index.value())
   }
 
   if @next.compare(@end) == 0 { return false }
   @position = @next
-  @index = @shuffle.grid.index_at(@position)
+  @index = @shuffle.index_at(@position) catch _ { panic("a position is beyond the total") }
   @current = @shuffle.space.unrank(@index) catch _ { panic("an index is beyond the total") }
   @next = @position.add(Nat.from_u64(1))
   true
