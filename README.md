@@ -2,7 +2,7 @@
 
 A Stet package that converts permutations, selections and groupings to and from their exact
 indexes in order, even when those run to thousands of digits. Use it to share out an astronomical
-list of test cases, or to reproduce one from a single number.
+list of test cases, to sample it in a shuffled order, or to reproduce one from a single number.
 
 Add it to a project with `stet add DIR local/arrangements`, where DIR is this folder.
 
@@ -66,6 +66,34 @@ In dictionary order, a walk through a huge space only sees near copies of its fi
 `space.shuffle(seed)`, for any `u64`, holds every arrangement once in a well mixed order, at the
 **positions** 0 to `total - 1`. An **index** still means the place in dictionary order.
 
+```stet
+import big { Nat }
+import local/arrangements
+
+fn main() {
+  orders = arrangements.orderings(52)
+  shuffle = orders.shuffle(2027)
+
+  // Worker 1 of 4 tries its share of a sample of 200, which is the positions 50 to 99.
+  var walk = shuffle.walk(shuffle.sample(Nat.from_u64(200)).share(1, 4))
+  while walk.advance() {
+    if suite_fails(walk.current) {
+      Console.print("Position {walk.position} fails. Its index is {walk.index}.")  // Position 94
+
+      // Anyone can reproduce it from the index, without the seed.
+      Console.print("Fails again: {suite_fails(orders.unrank(walk.index))}")  // true
+    }
+  }
+}
+
+// Test 7 fails if it runs directly after test 31.
+fn suite_fails(order: [Int]) -> Bool {
+  any at in 1..order.size { order[at - 1] == 31 and order[at] == 7 }
+}
+```
+
+demo/sample.stet runs all four workers in parallel.
+
 | Call | What it does |
 |-|-|
 | `shuffle.arrangement_at(position)`, `shuffle.index_at(position)` | Returns what a position holds, or fails with `IndexOutOfRange`. |
@@ -124,9 +152,9 @@ seed 2^64 − 1 and a total of 10^30, position 0 holds 4112106557740984832264950
 
 Long counts are updated by single-word multiplications and exact divisions, with as many factors in
 each pass as fit in a word. Most multiplications go eight digits at a time, by fused multiply-adds
-that lose nothing to rounding, so a target that has to emulate those will be much slower. A walk
-does one unrank, and after that needs no long arithmetic. These times are from bench/main.stet,
-on one core of a 2.7 GHz Xeon with AVX-512.
+that lose nothing to rounding, so a target that has to emulate those will be much slower. A walk in
+dictionary order does one unrank, and after that needs no long arithmetic. These times are from
+bench/main.stet, on one core of a 2.7 GHz Xeon with AVX-512.
 
 | Space | Digits | Making it | Rank | Unrank | A walk's step |
 |-|-:|-:|-:|-:|-:|
@@ -145,6 +173,22 @@ nearly all of an arrangement is forced: `selections(10_000, 9_997)`, `groupings(
 `partitions(1_000, 998, 998)` take 1,000 to 9,000 ns a step, depending on where the walk is. For the
 first, walk `selections(10_000, 3)` as the items to leave out. For the second, walk
 `orderings_with_repeats([3, 5_000])`, which has the same lists. Both take a few nanoseconds.
+
+**A shuffled step** is an unrank, and some passes over the index to find it. A walk keeps nothing of
+the positions that it has visited. These are from one run of bench/main.stet, on a shared Xeon.
+
+| Space | Digits | Unrank | A shuffled step |
+|-|-:|-:|-:|
+| `selections(49, 6)` | 8 | 0.1 µs | 0.5 µs |
+| `orderings(52)` | 68 | 0.3 µs | 0.7 µs |
+| `orderings(1_000)` | 2,568 | 20 µs | 26 µs |
+| `orderings(30_000)` | 121,288 | 12 ms | 18 ms |
+| `orderings_with_repeats([1_250; 4])` | 3,005 | 131 µs | 139 µs |
+| `selections(10_000, 5_000)` | 3,009 | 233 µs | 237 µs |
+| `selections(1_000_000_000, 400)` | 2,732 | 1.8 ms | 2.2 ms |
+| `groupings([5; 300])` | 2,877 | 92 µs | 102 µs |
+| `partitions(3_000, 10, 10)` | 2,994 | 14 µs | 27 µs |
+| `partitions(1_000, 1, 1_000)` | 1,928 | 58 µs | 74 µs |
 
 bench/campaign.stet times a whole test campaign on ten spaces, in 2 to 3 s and 9 MB.
 
