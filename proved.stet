@@ -142,7 +142,6 @@ pub fn handed_on(shuffle: Shuffle, range: Range, steps: Size) -> List<Nat> {
   while walk.advance() {
     invariant walk.end_position() == range.end.value()
     invariant walk.upcoming() == range.start.value() + visited.size
-    invariant every step, position in visited { position.value() == range.start.value() + step }
 
     visited.push(walk.position)
     if visited.size == steps {

@@ -53,7 +53,6 @@ pub fn Range.split(self, parts: Size) -> List<Range> {
   prove every part, range in shares {
     @start.value() <= range.start.value() and range.end.value() <= @end.value()
   } by {
-    boundaries_rise(@exact_size(), 0, part, parts)
     boundaries_rise(@exact_size(), part + 1, parts, parts)
   }
 

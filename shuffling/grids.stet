@@ -62,7 +62,6 @@ pub fn Grid.index_at(self, position: Nat) -> Nat {
 
     proof recipe.reflections_undo_themselves(@exact(), round, cell.exact())
     cell.column = @reflect_row(round, cell)
-    proof recipe.reflections_undo_themselves(@exact(), round, cell.exact())
     cell.row = @reflect_column(round, cell)
   }
 
@@ -79,9 +78,7 @@ pub fn Grid.position_of(self, index: Nat) -> Nat {
     invariant @exact().before(round, cell.exact()) == @exact().before(@rounds, end)
     invariant @exact().has(cell.exact())
 
-    proof recipe.reflections_undo_themselves(@exact(), round, cell.exact())
     cell.row = @reflect_column(round, cell)
-    proof recipe.reflections_undo_themselves(@exact(), round, cell.exact())
     cell.column = @reflect_row(round, cell)
   }
 

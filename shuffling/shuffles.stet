@@ -2,7 +2,6 @@
 import big { Nat }
 import ../arrangements { IndexOutOfRange, NotAnArrangement, Space }
 import ../counting/ranges { Range }
-import ../rules/order
 import ../rules/recipe
 import ./grids { Grid }
 
@@ -72,10 +71,6 @@ pub fn Shuffle.position_of(self, arrangement: [Int]) -> Nat fails NotAnArrangeme
   }
 
   index = @space.rank(arrangement)
-  proof if @space.is_proved() {
-    order.every_index_is_below_the_count(@space.shape, arrangement)
-  }
-
   @position_of_index(index) catch _ { panic("a rank is beyond the total") }
 }
 

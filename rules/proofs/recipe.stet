@@ -10,11 +10,13 @@ pub proof fn is_one_to_one(seed: u64, total: Int, number: Int) {
 
   all = grid(seed, total)
   cell = all.cell_of(number)
+
+  // The number has a cell, and the rounds move it to another, whose number is below the total too.
   number_has_cell(seed, total, number)
   rounds_are_undone(all, all.rounds, cell)
   rounds_are_redone(all, all.rounds, cell)
   cell_has_number(seed, total, all.after(all.rounds, cell))
-  cell_has_number(seed, total, all.before(all.rounds, cell))
+  cell_has_number(seed, total, all.before(all.rounds, cell))  // It's the same on the way back.
 }
 
 pub proof fn number_has_cell(seed: u64, total: Int, number: Int) {
@@ -29,8 +31,6 @@ proof fn cell_has_number(seed: u64, total: Int, cell: Cell) {
 
   spec all = grid(seed, total)
   claim 0 <= all.number_in(cell) < total and all.cell_of(all.number_in(cell)) == cell
-
-  big.division_is_unique(all.number_in(cell), all.full_width(), cell.row, cell.column)
 }
 
 pub proof fn reflections_undo_themselves(all: Grid, round: Int, cell: Cell) {
@@ -48,7 +48,6 @@ proof fn rounds_are_undone(all: Grid, rounds: Int, cell: Cell) {
   if rounds > 0 {
     start = all.after(rounds - 1, cell)
     rounds_are_undone(all, rounds - 1, cell)
-    reflections_undo_themselves(all, rounds - 1, start)
     reflections_undo_themselves(all, rounds - 1, all.reflect_row(rounds - 1, start))
   }
 }
@@ -60,7 +59,6 @@ proof fn rounds_are_redone(all: Grid, rounds: Int, cell: Cell) {
 
   if rounds > 0 {
     halfway = all.reflect_column(rounds - 1, cell)
-    reflections_undo_themselves(all, rounds - 1, cell)
     reflections_undo_themselves(all, rounds - 1, halfway)
     rounds_are_redone(all, rounds - 1, all.reflect_row(rounds - 1, halfway))
   }
