@@ -209,21 +209,30 @@ comes from outside.
 ## What's proved, and what's tested
 
 rules/shapes.stet says which lists are arrangements, and defines totals and indexes by counting
-those lists. The claims on arrangements.stet and `Walk` are in its terms, and proved.stet has the
-rules that take several calls. The proofs rely on `big`'s claims. They're about calls that return, so
-they don't rule out a panic on a valid index.
+those lists. The claims on arrangements.stet, the walks and `Shuffle` are in its terms,
+rules/recipe.stet restates the shuffle's recipe, and proved.stet has the rules that take several
+calls. The proofs rely on `big`'s claims. They're about calls that return, so they don't rule out a
+panic on a valid index.
 
 **Proved for every space:**
 - `has` is true of exactly the lists that the table under "The order" describes, and `rank` fails on
   exactly the others.
 - `unrank` fails exactly when the index isn't below `total`, and `walk` exactly when the range ends
   above it.
-- `split` gives as many ranges as were asked for. Each index below the total is in exactly one, they
-  hold nothing else, and their sizes differ by at most one. `share` gives the same ranges.
-- A walk visits as many arrangements as its range has indexes, and each after the first is the very
-  next in dictionary order. `rest()` holds the last indexes of the range, as many as are left.
-- `has`, and `share` with a `part` below `parts`, always end and never panic, unless `big`'s
-  recursion runs out of stack.
+- `split` gives as many ranges as were asked for. Each index below the total, or each number of the
+  range that's split, is in exactly one, they hold nothing else, and their sizes differ by at most
+  one. `share` gives the same ranges.
+- A `Walk` visits as many arrangements as its range has indexes, and each after the first is the
+  very next in dictionary order. `rest()` holds the last indexes of the range, as many as are left.
+- Whatever the seed, and however long the total, a shuffle has every index at exactly one position.
+  `index_at` and `position_of_index` undo each other, and follow the recipe, which uses only the
+  seed and the total. The proof takes `mix` as it's written in the code.
+- A shuffle rejects exactly the positions and indexes that aren't below the total, the lists that
+  aren't arrangements, and the ranges that end above the total. `sample` is as described above.
+- A `ShuffledWalk` visits each position of its range once, in order, even if it stops and another
+  takes over its `rest()`. Its `index` is the position's, and `current` is what unranking that gives.
+- `has`, `index_at`, `position_of_index`, and `share` with a `part` below `parts`, always end and
+  never panic, unless `big`'s recursion runs out of stack.
 
 **Proved except for `partitions`:** `total` counts every arrangement once, however large it is.
 
@@ -231,8 +240,9 @@ they don't rule out a panic on a valid index.
 there are of it, and the items that it was made from come back from their numbers.
 
 **Proved for the spaces below:** `rank` returns the number of arrangements that come earlier in
-dictionary order, `unrank` returns the arrangement with that rank, each undoes the other, and a walk
-starts at its range's start.
+dictionary order, `unrank` returns the arrangement with that rank, each undoes the other, and a `Walk`
+starts at its range's start. A shuffle holds each arrangement exactly once, and `arrangement_at` and
+`position_of` undo each other.
 
 | Space | Proved when |
 |-|-|
@@ -242,14 +252,14 @@ starts at its range's start.
 | Other `orderings_with_repeats`, and `groupings` | There are 1 to 8 kinds or groups, at most 2^48 items, and the total is below 2^960, which has 289 digits. |
 | `partitions` | Never. |
 
-So **for nearly all indexes with thousands of digits, `rank` and `unrank` are only tested.** They
-multiply in floats there, and the prover can't show that such a product is exact. The arithmetic on
-64-bit limbs in counting/words.stet, with its multiplications and exact divisions, is proved at any
-length. So is the rule that keeps a tile's factors within a word's bits, but not the dealing out of
-those factors.
+So **for nearly all indexes with thousands of digits, `rank` and `unrank` are only tested,** and so
+is a shuffle's last step, from an index to its arrangement and back. They multiply in floats there,
+and the prover can't show that such a product is exact. The arithmetic on 64-bit limbs in
+counting/words.stet, with its multiplications and exact divisions, is proved at any length. So is
+the rule that keeps a tile's factors within a word's bits, but not the dealing out of those factors.
 
 **Only tested:** `rank`, `unrank` and a walk's start in all other spaces, the totals of `partitions`,
-the float arithmetic, `normalize`, `members`, and `Kinds` of other types.
+the float arithmetic, `normalize`, `members`, `Kinds` of other types, and how well a shuffle mixes.
 - Small spaces are compared with a list of every arrangement, and longer ones with plain formulas.
 - test/shapes.stet compares 2,000 random shapes with a plain model, mostly at the indexes where
   rounding matters. After changing a shortcut, build it and run `shapes FIRST_SEED COUNT SCALE` for
@@ -257,7 +267,10 @@ the float arithmetic, `normalize`, `members`, and `Kinds` of other types.
 - test/partition_edges.stet makes round trips on both sides of 430,000 choices in partitions.
 - test/growth.stet checks that where a total stays short, time doesn't grow as the length's square.
 - test/large.stet compares twelve spaces that have thousands of digits with the answers of
-  test/large_numbers.py.
+  test/large_numbers.py, and makes round trips in their shuffles.
+- Shuffles of 2 arrangements up to thousands of digits are tested for even counts, and for unrelated
+  neighboring positions and seeds. test/shuffle_recipe.py runs the Python on this page, and the
+  package has to give the same numbers.
 - The float arithmetic is compared with `big`, on the largest digits and words that it allows.
 
 **Checked on every call:**
@@ -269,12 +282,13 @@ the float arithmetic, `normalize`, `members`, and `Kinds` of other types.
 - Each word that a long float number is multiplied by is within the bound that keeps the product
   exact, and so are the digits in a sum of many products. Otherwise it panics. That other digits stay
   within their bound is only tested.
-- A walk starts from a list that's an arrangement, or else it panics.
+- `position_of` panics if `rank` gives an index that isn't below the total.
+- A `Walk` starts from a list that's an arrangement, or else it panics.
 
 **Refused with a panic:** a negative size or count, counts that add up to more than 2^56, an empty
 group in `groupings`, no parts, a `part` that isn't below `parts`, a range that ends before it
 starts, an item for `Kinds.of` that is or holds a NaN, and a number that `Kinds.items` doesn't
 know.
 
-Apart from `has` and `share`, that a valid call ends and doesn't panic is only tested. `stet add`
-lists the guards and loops that aren't proved.
+Apart from `has`, `share`, `index_at` and `position_of_index`, that a valid call ends and doesn't
+panic is only tested. `stet add` lists the guards and loops that aren't proved.
