@@ -101,10 +101,12 @@ demo/sample.stet runs all four workers in parallel.
 | `shuffle.position_of_index(index)` | Returns the index's position, or fails with `IndexOutOfRange`. |
 | `shuffle.sample(n)` | Returns the `Range` of the first `n` positions, or of all if there are fewer. So a larger sample goes on from a smaller one. |
 | `shuffle.walk(range)` | Starts a `ShuffledWalk` through a range of positions, or fails with `IndexOutOfRange`. Call `advance()`, and while it's true read `current`, `position` and `index`. `rest()` is the range that's left. |
-| `shuffle.space`, `shuffle.seed` | What it was made from. It shares the space's tables, and doesn't copy them. |
+| `shuffle.space`, `shuffle.seed` | What it was made from. |
 
-Several threads can use one shuffle at once, each with its own walk. A `Range` doesn't know whether
-it holds positions or indexes, so give a shuffled walk's `rest()` to a shuffle with the same seed.
+Several threads can use one shuffle at once, each with its own walk. A shuffle borrows its space,
+and a shuffled walk borrows its shuffle, so no tables are copied. To resume later or elsewhere, keep
+the seed and the walk's `rest()`. A `Range` doesn't know whether it holds positions or indexes, so
+give that to a shuffle with the same seed.
 
 ### The recipe
 

@@ -60,7 +60,7 @@ pub type Shape = shapes.Shape
 
 // All the arrangements of one shape. Each is a list of `length` numbers.
 pub type Space {
-  family: Frozen<Family>,  // Copies of a space, such as a shuffle's, share its tables.
+  family: Family,
   pub readonly shape: ProofOnly<Shape>,
   pub readonly length: Size,
   pub readonly total: Nat,
@@ -123,7 +123,7 @@ pub fn orderings(size: Size) -> Space {
     shape: proof_only(:orderings(shapes.ones(size))),
     length: size,
     total: base.total,
-    family: Frozen.of(:orderings(base)),
+    family: :orderings(base),
   }
 }
 
@@ -144,7 +144,7 @@ pub fn orderings_with_repeats(counts: [Int]) -> Space {
       shape: proof_only(shape),
       length: zeros + ones,
       total: two.places.total,
-      family: Frozen.of(:two_kinds(two)),
+      family: :two_kinds(two),
     }
   }
 
@@ -153,7 +153,7 @@ pub fn orderings_with_repeats(counts: [Int]) -> Space {
     shape: proof_only(shape),
     length: counts.sum(),
     total: all.total,
-    family: Frozen.of(:repeats(copy counts, all)),
+    family: :repeats(copy counts, all),
   }
 }
 
@@ -169,7 +169,7 @@ pub fn selections(size: Size, chosen: Size) -> Space {
     shape: proof_only(:selections(size, chosen)),
     length: chosen,
     total: all.total,
-    family: Frozen.of(:selections(all)),
+    family: :selections(all),
   }
 }
 
@@ -187,7 +187,7 @@ pub fn groupings(sizes: [Int]) -> Space {
     shape: proof_only(:groupings(rising)),
     length: rising.sum(),
     total: all.total,
-    family: Frozen.of(:groupings(rising, all)),
+    family: :groupings(rising, all),
   }
 }
 
@@ -202,7 +202,7 @@ pub fn partitions(size: Size, fewest: Size, most: Size) -> Space {
     shape: proof_only(:partitions(size, fewest, most)),
     length: size,
     total: counts.total,
-    family: Frozen.of(:partitions(counts)),
+    family: :partitions(counts),
   }
 }
 
@@ -343,7 +343,7 @@ pub fn Space.walk(self, range: Range) -> Walk fails IndexOutOfRange {
 }
 
 // Puts the arrangements in a well mixed order, which depends only on the seed and the total. It
-// lists none of them, so it's quick for any space.
+// lists none of them, and borrows the space, so it's quick however large that is.
 pub fn Space.shuffle(self, seed: u64) -> Shuffle {
   claim identical(result.space, self) and result.seed == seed
 

@@ -7,7 +7,7 @@ import ./grids { Grid }
 
 // Each position below the space's total holds a different arrangement. Nothing changes a shuffle,
 // so any number of threads can use one at once.
-pub type Shuffle { pub readonly space: Space, pub readonly seed: u64, grid: Grid }
+pub type Shuffle { pub readonly space: read Space, pub readonly seed: u64, grid: Grid }
   claim @grid.exact() == recipe.grid(@seed, @space.total.value())
 
 // The index that README.md's recipe puts at a position.
@@ -20,8 +20,8 @@ pub spec fn Shuffle.exact_position(self, index: Int) -> Int {
   recipe.position_of(@seed, @space.total.value(), index)
 }
 
-pub fn of(take space: Space, seed: u64) -> Shuffle {
-  claim identical(result.space, old space) and result.seed == seed
+pub fn of(space: Space, seed: u64) -> Shuffle {
+  claim identical(result.space, space) and result.seed == seed
 
   grid = Grid(seed, space.total)
   Shuffle { space, seed, grid }
@@ -84,10 +84,10 @@ pub fn Shuffle.sample(self, size: Nat) -> Range {
   }
 }
 
-// Goes through a range of positions in order. It owns all that it needs, so it can be given to
-// another thread. Read its fields after `advance` has returned true.
+// Goes through a range of positions in order. It borrows its shuffle. Read its fields after
+// `advance` has returned true.
 pub type ShuffledWalk {
-  pub readonly shuffle: Shuffle,
+  pub readonly shuffle: read Shuffle,
   next: Nat,
   end: Nat,
   pub readonly current: List<Int> = [],
@@ -107,6 +107,7 @@ pub spec fn ShuffledWalk.end_position(self) -> Int { @end.value() }
 //     var walk = shuffle.walk(range)
 //     while walk.advance() { try_out(walk.current) }
 pub fn Shuffle.walk(self, range: Range) -> ShuffledWalk fails IndexOutOfRange {
+  from self
   claim fails == (range.end.value() > @space.total.value())
   claim if succeeds {
     identical(result.shuffle, self)

@@ -3,6 +3,8 @@ import big { Nat }
 import ./checks { range }
 import ./plain { nat }
 
+const poker_hands = arrangements.selections(52, 5)
+
 fn first_arrangements(shuffle: Shuffle, count: Int) -> List<List<Int>> {
   List.filled_by(count, position => shuffle.arrangement_at(nat(position)))
 }
@@ -42,6 +44,11 @@ test "a sample stops at the total" {
 
   hands = arrangements.selections(52, 5).shuffle(7)
   expect hands.sample(nat(3_000_000)) == range(0, 2_598_960)
+}
+
+test "a space can be a constant, and be shuffled" {
+  shuffle = poker_hands.shuffle(7)
+  expect shuffle.position_of(shuffle.arrangement_at(nat(1_000))) == nat(1_000)
 }
 
 test "spaces with the same total have the same index at each position" {
