@@ -48,6 +48,8 @@ proof fn rounds_are_undone(all: Grid, rounds: Int, cell: Cell) {
   if rounds > 0 {
     start = all.after(rounds - 1, cell)
     rounds_are_undone(all, rounds - 1, cell)
+
+    // The way back begins by repeating the last reflection.
     reflections_undo_themselves(all, rounds - 1, all.reflect_row(rounds - 1, start))
   }
 }
@@ -59,6 +61,8 @@ proof fn rounds_are_redone(all: Grid, rounds: Int, cell: Cell) {
 
   if rounds > 0 {
     halfway = all.reflect_column(rounds - 1, cell)
+
+    // The last round repeats the reflections that the way back began with.
     reflections_undo_themselves(all, rounds - 1, halfway)
     rounds_are_redone(all, rounds - 1, all.reflect_row(rounds - 1, halfway))
   }
