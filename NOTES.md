@@ -1,7 +1,13 @@
 # Notes
 
 ## Open questions about the spec
-There are none.
+1. Should a listed arrangement come again in the seed's order? The ticket "Try chosen arrangements
+   first" has the usual order follow the list "from its beginning". Taken to the letter, that holds
+   each listed arrangement twice, against rule 6. So the usual order passes over the listed ones,
+   and a shuffle still has as many positions as the total. All of the ticket's cases hold.
+2. What if the list has an index twice? The ticket gives k indexes the positions 0 to k − 1, which
+   is against rule 6 too. So it counts once, where it's first listed, and the list 5, 9, 5, 2 is the
+   same as 5, 9, 2. It isn't rejected, since the order as written may also be one that failed before.
 
 ## Rules that must always hold
 1. If I unrank an index and rank the arrangement, I get my index back, and the other way round too.
@@ -12,11 +18,14 @@ There are none.
    arrangement. None of them is ever answered with some other arrangement, index or position.
 5. However I split a range, or stop a walk and hand on the rest, each index or position in it is
    visited exactly once. The parts of one split differ in size by at most one.
-6. Whatever the seed, a shuffle holds every arrangement exactly once. Going from a position to its
-   arrangement and back gives that position, and the other way round too.
-7. Which index a position holds depends only on the seed and the total, on every machine and in
-   every later version.
+6. Whatever the seed and the list, a shuffle holds every arrangement exactly once. Going from a
+   position to its arrangement and back gives that position, and the other way round too.
+7. Which index a position holds depends only on the seed, the total and any list, on every machine
+   and in every later version.
 8. All of this is exact, even when the indexes run to thousands of digits.
+9. The arrangements that I list come first, in my order, whatever the seed.
+10. A shuffle with no list, or an empty one, gives the answers that it gave before there were lists,
+    and as fast.
 
 ## Other rules
 - "Divisions into groups" are both `groupings`, whose sizes are given, and `partitions`, whose sizes
@@ -32,8 +41,13 @@ There are none.
 - Part p of n starts at the range's start plus size × p / n, rounded down. With more parts than the
   range has numbers, some are empty.
 - An empty range can be walked if it doesn't end above the total. It visits nothing.
-- A shuffle is well mixed at every size: neighboring positions, and neighboring seeds, give
-  arrangements as unrelated as random draws. It needn't be secret.
-- The sample of n is the first n positions, or all of them if the total is less than n.
+- Apart from its list, a shuffle is well mixed at every size: neighboring positions, and neighboring
+  seeds, give arrangements as unrelated as random draws. It needn't be secret.
+- The sample of n is the first n positions, or all of them if the total is less than n. Listed
+  arrangements count toward it.
+- After a shuffle's list, the other arrangements come in the seed's usual order.
+- A list with an index that isn't below the total is rejected, and no shuffle is made.
+- A list may have thousands of indexes with thousands of digits. A step costs about the same with it
+  as without, and any position is reached directly.
 - A shuffled walk's memory doesn't grow with the positions that it visits. With thousands of digits,
   a step costs about one or two unranks.
