@@ -1,0 +1,46 @@
+// Moves some positions of a seed's usual order to the front, and closes the gaps that they leave.
+//
+// One that isn't moved ends up later by one for each moved one that used to come after it. The gaps
+// are kept sorted, so a binary search counts those, in either direction.
+import big { Nat }
+
+pub type Front {
+  moved: List<Nat>,  // The usual position that each of the first positions holds.
+  gaps: List<Gap>,   // One for each of those, in the usual order.
+}
+
+type Gap {
+  moved_to: Size,
+  closed_at: Nat,  // The positions from here on hold what usually comes after the gap.
+}
+
+// No position may be given twice.
+pub fn Front.new(take moved: List<Nat>) -> Front {
+  var order = List.filled_by(moved.size, at => at)
+  order.sort_with((a, b) => moved[a].compare(moved[b]) < 0)
+  gaps = List.filled_by(order.size, at => Gap {
+    moved_to: order[at],
+    closed_at: moved[order[at]].add(Nat.from_u64(u64(order.size - at))),
+  })
+
+  Front { moved, gaps }
+}
+
+// Returns the usual position of what a position now holds.
+pub fn Front.usual_at(self, position: Nat) -> Nat {
+  if position.to_u64() is some(at) and at < u64(@moved.size) { return @moved[Int(at)] }
+  passed = @gaps.partition_point(gap => gap.closed_at.compare(position) <= 0)
+  position.checked_sub(@gaps_after(passed)) else panic("the position is in the front")
+}
+
+// Returns the position that now holds what's usually at this one.
+pub fn Front.position_of(self, usual: Nat) -> Nat {
+  passed = @gaps.partition_point(gap => @moved[gap.moved_to].compare(usual) < 0)
+  if @gaps.get(passed) is some(gap) and @moved[gap.moved_to].compare(usual) == 0 {
+    return Nat.from_u64(u64(gap.moved_to))
+  }
+
+  usual.add(@gaps_after(passed))
+}
+
+fn Front.gaps_after(self, passed: Size) -> Nat { Nat.from_u64(u64(@gaps.size - passed)) }
