@@ -350,6 +350,13 @@ pub fn Space.shuffle(self, seed: u64) -> Shuffle {
   shuffles.of(self, seed)
 }
 
+// Makes a shuffle whose first positions hold these indexes, in this order. All the others follow,
+// in the order that `shuffle(seed)` has them. An index that's listed again keeps its first place.
+pub fn Space.shuffle_starting_with(self, seed: u64, indexes: [Nat]) -> Shuffle
+    fails IndexOutOfRange {
+  shuffles.starting_with(self, seed, indexes)
+}
+
 // Returns the items in each group of a grouping or a partition, with the groups in the order of
 // their first items. For [1, 0, 1], that's [[0, 2], [1]].
 pub fn members(arrangement: [Int]) -> List<List<Int>> { groups.by_name(arrangement) }

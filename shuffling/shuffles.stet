@@ -3,11 +3,18 @@ import big { Nat }
 import ../arrangements { IndexOutOfRange, NotAnArrangement, Space }
 import ../counting/ranges { Range }
 import ../rules/recipe
+import ./fronts { Front }
 import ./grids { Grid }
 
 // Each position below the space's total holds a different arrangement. Nothing changes a shuffle,
 // so any number of threads can use one at once.
-pub type Shuffle { pub readonly space: read Space, pub readonly seed: u64, grid: Grid }
+pub type Shuffle {
+  pub readonly space: read Space,
+  pub readonly seed: u64,
+  pub readonly listed: List<Nat>,  // The indexes that come first, each once.
+  grid: Grid,
+  front: Front,
+}
   claim @grid.exact() == recipe.grid(@seed, @space.total.value())
 
 // The index that README.md's recipe puts at a position.
@@ -24,7 +31,15 @@ pub fn of(space: Space, seed: u64) -> Shuffle {
   claim identical(result.space, space) and result.seed == seed
 
   grid = Grid(seed, space.total)
-  Shuffle { space, seed, grid }
+  Shuffle { space, seed, listed: [], grid, front: Front([]) }
+}
+
+pub fn starting_with(space: Space, seed: u64, indexes: [Nat]) -> Shuffle fails IndexOutOfRange {
+  if indexes.any(index => index.compare(space.total) >= 0) { fail IndexOutOfRange {} }
+  grid = Grid(seed, space.total)
+  listed = Set.of(indexes).keys()
+  front = Front(listed.map(index => grid.position_of(index)))
+  Shuffle { space, seed, listed, grid, front }
 }
 
 // Returns the index, in dictionary order, of the arrangement at a position.
@@ -36,7 +51,10 @@ pub fn Shuffle.index_at(self, position: Nat) -> Nat fails IndexOutOfRange {
 
   if position.compare(@space.total) >= 0 { fail IndexOutOfRange {} }
   proof recipe.number_has_cell(@seed, @space.total.value(), position.value())
-  @grid.index_at(position)
+
+  // Going through an empty front would only copy the number.
+  if @listed.is_empty() { return @grid.index_at(position) }
+  @grid.index_at(@front.usual_at(position))
 }
 
 // Returns the position that holds the arrangement with this index.
@@ -48,7 +66,8 @@ pub fn Shuffle.position_of_index(self, index: Nat) -> Nat fails IndexOutOfRange 
 
   if index.compare(@space.total) >= 0 { fail IndexOutOfRange {} }
   proof recipe.number_has_cell(@seed, @space.total.value(), index.value())
-  @grid.position_of(index)
+  usual = @grid.position_of(index)
+  if @listed.is_empty() { usual } else { @front.position_of(usual) }
 }
 
 // Returns the arrangement at a position.

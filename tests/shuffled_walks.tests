@@ -1,5 +1,4 @@
 import arrangements { IndexOutOfRange, Range, Shuffle }
-import big { Nat }
 import parallel
 import ./checks { range }
 import ./plain { nat }

@@ -1,5 +1,4 @@
 import arrangements { IndexOutOfRange, NotAnArrangement, Shuffle }
-import big { Nat }
 import ./checks { range }
 import ./plain { nat }
 
