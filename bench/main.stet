@@ -1,10 +1,11 @@
 // Times each family on spaces whose totals have thousands of digits, on two small ones, and on
 // some that are slow to walk.
-import arrangements { Range, Space }
+import arrangements { Range, Shuffle, Space }
 import big { Nat }
 import extra/timing
 
 const walk_steps = 1_000_000
+const listed_indexes = 5_000
 
 fn microseconds(report: timing.Report, name: Str) -> F64 {
   (report.get(name) else panic("{name} wasn't timed")).median() / 1000.0
@@ -21,9 +22,10 @@ fn nanoseconds_per_step(space: Space, start: Nat) -> F64 {
   F64(elapsed.micros()) * 1000.0 / F64(walk_steps)
 }
 
-fn microseconds_per_shuffled_step(space: Space) -> F64 {
-  shuffle = space.shuffle(1)
-  var walk = shuffle.walk(shuffle.sample(space.total)), steps = 0
+// The walk starts halfway, where it has a list's gaps on both sides.
+fn microseconds_per_shuffled_step(shuffle: Shuffle) -> F64 {
+  space = shuffle.space
+  var walk = shuffle.walk(space.share(1, 2)), steps = 0
   started = Clock.monotonic()
   while Clock.monotonic() - started < 200ms {
     // A short step takes little longer than reading the clock, so it's read once for several.
@@ -53,18 +55,22 @@ fn measure(name: Str, make: fn() -> Space) {
     bench.time("unrank", index_inputs, index => space.unrank(index))
   })
 
+  listed = List.filled_by(listed_indexes, at => space.share(at, listed_indexes).start)
   print_row(name, [
     "{space.total.decimal().size}",
     "{setup.micros()}",
     microseconds(report, "rank").to_fixed(1),
     microseconds(report, "unrank").to_fixed(1),
     nanoseconds_per_step(space, indexes[0]).to_fixed(1),
-    microseconds_per_shuffled_step(space).to_fixed(1),
+    microseconds_per_shuffled_step(space.shuffle(1)).to_fixed(1),
+    microseconds_per_shuffled_step(space.shuffle_starting_with(1, listed)).to_fixed(1),
   ])
 }
 
 fn main() {
-  print_row("", ["digits", "setup us", "rank us", "unrank us", "step ns", "shuffle us"])
+  print_row("", [
+    "digits", "setup us", "rank us", "unrank us", "step ns", "shuffle us", "listed us",
+  ])
   for size in [52, 1_000, 3_000, 30_000] {
     measure("orderings of {size}", () => arrangements.orderings(size))
   }

@@ -6,6 +6,7 @@ import big { Nat }
 
 const prime = 1_000_000_007
 const walk_steps = 1_000
+const listed_indexes = 5_000
 
 data Expected { digits: Int, total: Int, arrangement: Int }
 data Mismatch { space: Text, what: Text }
@@ -54,6 +55,32 @@ fn try_space(name: Str, space: Space, digits: Int, total: Int, arrangement: Int)
   }
 }
 
+fn plus(number: Nat, more: Int) -> Nat { number.add(Nat.from_u64(u64(more))) }
+
+// Lists every other index of a stretch of the usual order, backward, and walks through what's left.
+fn try_long_list(name: Str, space: Space) {
+  usual = space.shuffle(1)
+  start = space.share(3_141, 10_007).start
+  listed = List.filled_by(listed_indexes, at => usual.index_at(plus(start, 2 * at))).reversed()
+  shuffle = space.shuffle_starting_with(1, listed + listed)
+  for at, index in listed {
+    position = Nat.from_u64(u64(at))
+    if shuffle.index_at(position) != index or shuffle.position_of_index(index) != position {
+      fail Mismatch { space: name, what: "a listed index" }
+    }
+  }
+
+  left = Range { start: plus(start, listed_indexes), end: plus(start, 2 * listed_indexes) }
+  var walk = shuffle.walk(left)
+  for at in 0..listed_indexes {
+    if not walk.advance()
+        or walk.index != usual.index_at(plus(start, 2 * at + 1))
+        or shuffle.position_of(walk.current) != walk.position {
+      fail Mismatch { space: name, what: "an index between listed ones" }
+    }
+  }
+}
+
 fn main() {
   try_space("3000 items", arrangements.orderings(3_000), 9_131, 341_406_877, 291_673_230)
   try_space("30000 items", arrangements.orderings(30_000), 121_288, 548_996_970, 174_061_805)
@@ -75,4 +102,6 @@ fn main() {
 
   try_space("10 groups", arrangements.partitions(3_000, 10, 10), 2_994, 469_338_962, 161_176_640)
   try_space("any groups", arrangements.partitions(1_200, 1, 1_200), 2_391, 89_571_704, 970_678_765)
+
+  try_long_list("3000 items", arrangements.orderings(3_000))
 }
