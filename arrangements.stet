@@ -21,6 +21,7 @@ import ./families/two_kinds { TwoKinds }
 import ./items/groups
 import ./items/kinds
 import ./rules/binomials
+import ./rules/listing
 import ./rules/shapes
 import ./shuffling/shuffles
 import ./stepping/successors
@@ -345,7 +346,7 @@ pub fn Space.walk(self, range: Range) -> Walk fails IndexOutOfRange {
 // Puts the arrangements in a well mixed order, which depends only on the seed and the total. It
 // lists none of them, and borrows the space, so it's quick however large that is.
 pub fn Space.shuffle(self, seed: u64) -> Shuffle {
-  claim identical(result.space, self) and result.seed == seed
+  claim identical(result.space, self) and result.seed == seed and result.listed.is_empty()
 
   shuffles.of(self, seed)
 }
@@ -354,6 +355,13 @@ pub fn Space.shuffle(self, seed: u64) -> Shuffle {
 // in the order that `shuffle(seed)` has them. An index that's listed again keeps its first place.
 pub fn Space.shuffle_starting_with(self, seed: u64, indexes: [Nat]) -> Shuffle
     fails IndexOutOfRange {
+  claim fails == any index in indexes { index.value() >= @total.value() }
+  claim if succeeds {
+    identical(result.space, self)
+      and result.seed == seed
+      and result.listed == listing.without_repeats(indexes)
+  }
+
   shuffles.starting_with(self, seed, indexes)
 }
 

@@ -1,6 +1,7 @@
 // The rules that take several calls. A space that isn't `is_proved()` is only tested for them.
 import big { Nat }
 import ./arrangements { Kinds, Range, Shuffle, Space }
+import ./rules/listing
 import ./rules/order
 import ./rules/recipe
 
@@ -79,28 +80,20 @@ pub fn walked(space: Space, range: Range) -> List<List<Int>> {
 }
 
 // In any space, no two positions hold the same index, and none holds one that's rejected.
-pub fn position_comes_back(space: Space, seed: u64, position: Nat) -> Nat {
-  spec is_valid = position.value() < space.total.value()
+pub fn position_comes_back(shuffle: Shuffle, position: Nat) -> Nat {
+  spec is_valid = position.value() < shuffle.space.total.value()
   claim if is_valid { succeeds and result.value() == position.value() }
 
-  proof if is_valid {
-    recipe.is_one_to_one(seed, space.total.value(), position.value())
-  }
-
-  shuffle = space.shuffle(seed)
+  proof if is_valid { shuffle.is_one_to_one(position.value()) }
   shuffle.position_of_index(shuffle.index_at(position))
 }
 
 // In any space, every index is at some position.
-pub fn shuffled_index_comes_back(space: Space, seed: u64, index: Nat) -> Nat {
-  spec is_valid = index.value() < space.total.value()
+pub fn shuffled_index_comes_back(shuffle: Shuffle, index: Nat) -> Nat {
+  spec is_valid = index.value() < shuffle.space.total.value()
   claim if is_valid { succeeds and result.value() == index.value() }
 
-  proof if is_valid {
-    recipe.is_one_to_one(seed, space.total.value(), index.value())
-  }
-
-  shuffle = space.shuffle(seed)
+  proof if is_valid { shuffle.is_one_to_one(index.value()) }
   shuffle.index_at(shuffle.position_of_index(index))
 }
 
@@ -108,10 +101,7 @@ pub fn position_comes_back_from_arrangement(shuffle: Shuffle, position: Nat) -> 
   spec is_known = shuffle.space.is_proved() and position.value() < shuffle.space.total.value()
   claim if is_known { succeeds and result.value() == position.value() }
 
-  proof if is_known {
-    recipe.is_one_to_one(shuffle.seed, shuffle.space.total.value(), position.value())
-  }
-
+  proof if is_known { shuffle.is_one_to_one(position.value()) }
   shuffle.position_of(shuffle.arrangement_at(position))
 }
 
@@ -122,12 +112,49 @@ pub fn shuffled_arrangement_comes_back(shuffle: Shuffle, list: [Int]) -> List<In
 
   proof if is_known {
     order.every_index_is_below_the_count(shape, list)
-    recipe.is_one_to_one(shuffle.seed, shuffle.space.total.value(), shape.index_of(list))
+    shuffle.is_one_to_one(shape.index_of(list))
   }
 
   found = shuffle.arrangement_at(shuffle.position_of(list))
   proof if is_known { order.indexes_follow_dictionary_order(shape, list, found) }
   found
+}
+
+// Whatever the seed, the listed indexes come first, in their order.
+pub fn listed_come_first(space: Space, seed: u64, indexes: [Nat], at: Size) -> Nat {
+  spec listed = listing.without_repeats(indexes)
+  spec is_valid = at < listed.size
+    and every index in indexes { index.value() < space.total.value() }
+  claim if is_valid { succeeds and result.value() == listed[at].value() }
+  claim if is_valid and indexes.all_distinct(index => index) {
+    succeeds and result.value() == indexes[at].value()
+  }
+
+  shuffle = space.shuffle_starting_with(seed, indexes)
+  proof if is_valid {
+    recipe.is_one_to_one(seed, space.total.value(), listed[at].value())
+    listing.is_one_to_one(shuffle.moved(), space.total.value(), shuffle.moved()[at])
+  }
+
+  shuffle.index_at(Nat.from_u64(u64(at)))
+}
+
+// Two indexes that aren't listed come in the same order as they do without the list.
+pub fn others_keep_their_order(shuffle: Shuffle, a: Nat, b: Nat) -> Bool {
+  spec is_valid = max(a.value(), b.value()) < shuffle.space.total.value()
+    and not (shuffle.listed.has(a) or shuffle.listed.has(b))
+  claim if is_valid { succeeds and result }
+
+  proof if is_valid {
+    shuffle.unlisted_keep_their_order(a, b)
+    shuffle.unlisted_keep_their_order(b, a)
+  }
+
+  comes_before(shuffle, a, b) == comes_before(shuffle.space.shuffle(shuffle.seed), a, b)
+}
+
+fn comes_before(shuffle: Shuffle, a: Nat, b: Nat) -> Bool {
+  shuffle.position_of_index(a).compare(shuffle.position_of_index(b)) < 0
 }
 
 // Wherever a shuffled walk stops, it and the walk that takes over visit each position once.

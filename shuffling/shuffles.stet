@@ -2,9 +2,12 @@
 import big { Nat }
 import ../arrangements { IndexOutOfRange, NotAnArrangement, Space }
 import ../counting/ranges { Range }
+import ../rules/listing
 import ../rules/recipe
 import ./fronts { Front }
 import ./grids { Grid }
+
+part proofs/shuffles
 
 // Each position below the space's total holds a different arrangement. Nothing changes a shuffle,
 // so any number of threads can use one at once.
@@ -16,41 +19,79 @@ pub type Shuffle {
   front: Front,
 }
   claim @grid.exact() == recipe.grid(@seed, @space.total.value())
+  claim @front.exact() == @moved() and listing.are_positions(@moved(), @space.total.value())
+  claim every index in @listed { index.value() < @space.total.value() }
 
-// The index that README.md's recipe puts at a position.
-pub spec fn Shuffle.exact_index(self, position: Int) -> Int {
-  recipe.index_at(@seed, @space.total.value(), position)
+// The positions that the listed indexes have in the seed's usual order.
+pub spec fn Shuffle.moved(self) -> [Int] { usual_positions(@seed, @space.total.value(), @listed) }
+
+pub spec fn usual_positions(seed: u64, total: Int, indexes: [Nat]) -> [Int] {
+  indexes.map(index => recipe.position_of(seed, total, index.value()))
 }
 
-// The position at which the recipe puts an index.
+// The index that the list and README.md's recipe put at a position.
+pub spec fn Shuffle.exact_index(self, position: Int) -> Int {
+  recipe.index_at(@seed, @space.total.value(), listing.usual_at(@moved(), position))
+}
+
+// The position at which they put an index.
 pub spec fn Shuffle.exact_position(self, index: Int) -> Int {
-  recipe.position_of(@seed, @space.total.value(), index)
+  listing.position_of(@moved(), recipe.position_of(@seed, @space.total.value(), index))
 }
 
 pub fn of(space: Space, seed: u64) -> Shuffle {
-  claim identical(result.space, space) and result.seed == seed
+  claim identical(result.space, space) and result.seed == seed and result.listed.is_empty()
 
   grid = Grid(seed, space.total)
   Shuffle { space, seed, listed: [], grid, front: Front([]) }
 }
 
 pub fn starting_with(space: Space, seed: u64, indexes: [Nat]) -> Shuffle fails IndexOutOfRange {
+  claim fails == any index in indexes { index.value() >= space.total.value() }
+  claim if succeeds {
+    identical(result.space, space)
+      and result.seed == seed
+      and result.listed == listing.without_repeats(indexes)
+  }
+
   if indexes.any(index => index.compare(space.total) >= 0) { fail IndexOutOfRange {} }
   grid = Grid(seed, space.total)
-  listed = Set.of(indexes).keys()
+  listed = without_repeats(indexes)
+  proof listed_have_positions(seed, space.total.value(), listed)
   front = Front(listed.map(index => grid.position_of(index)))
   Shuffle { space, seed, listed, grid, front }
+}
+
+fn without_repeats(indexes: [Nat]) -> List<Nat> {
+  claim result == listing.without_repeats(indexes)
+
+  var seen = Set<Nat>(), listed = List<Nat>()
+  for at, index in indexes {
+    invariant listed == listing.without_repeats(indexes[..at])
+    invariant every other: Nat { seen.has(other) == listed.has(other) }
+
+    if seen.add(index) { listed.push(index) }
+  }
+
+  listed
 }
 
 // Returns the index, in dictionary order, of the arrangement at a position.
 pub fn Shuffle.index_at(self, position: Nat) -> Nat fails IndexOutOfRange {
   claim fails == (position.value() >= @space.total.value())
   claim if succeeds { result.value() == @exact_index(position.value()) }
+  claim if succeeds and @listed.is_empty() {
+    result.value() == recipe.index_at(@seed, @space.total.value(), position.value())
+  }
+
   claim never panics except ["deep recursion"]
   claim terminates
 
   if position.compare(@space.total) >= 0 { fail IndexOutOfRange {} }
-  proof recipe.number_has_cell(@seed, @space.total.value(), position.value())
+  spec usual = listing.usual_at(@moved(), position.value())
+  proof listing.is_one_to_one(@moved(), @space.total.value(), position.value())
+  proof listing.nothing_moved(position.value())
+  proof recipe.number_has_cell(@seed, @space.total.value(), usual)
 
   // Going through an empty front would only copy the number.
   if @listed.is_empty() { return @grid.index_at(position) }
@@ -61,6 +102,10 @@ pub fn Shuffle.index_at(self, position: Nat) -> Nat fails IndexOutOfRange {
 pub fn Shuffle.position_of_index(self, index: Nat) -> Nat fails IndexOutOfRange {
   claim fails == (index.value() >= @space.total.value())
   claim if succeeds { result.value() == @exact_position(index.value()) }
+  claim if succeeds and @listed.is_empty() {
+    result.value() == recipe.position_of(@seed, @space.total.value(), index.value())
+  }
+
   claim never panics except ["deep recursion"]
   claim terminates
 
@@ -78,7 +123,7 @@ pub fn Shuffle.arrangement_at(self, position: Nat) -> List<Int> fails IndexOutOf
   }
 
   index = @index_at(position)
-  proof recipe.is_one_to_one(@seed, @space.total.value(), position.value())
+  proof @is_one_to_one(position.value())
   @space.unrank(index)
 }
 
