@@ -66,8 +66,7 @@ fn without_repeats(indexes: [Nat]) -> List<Nat> {
   claim result == listing.without_repeats(indexes)
 
   var seen = Set<Nat>(), listed = List<Nat>()
-  for at, index in indexes {
-    invariant listed == listing.without_repeats(indexes[..at])
+  for index in indexes {
     invariant every other: Nat { seen.has(other) == listed.has(other) }
 
     if seen.add(index) { listed.push(index) }

@@ -9,7 +9,6 @@ pub proof fn is_one_to_one(moved: [Int], total: Int, number: Int) {
   claim usual_at(moved, position_of(moved, number)) == number
 
   if number >= moved.size { finds_unmoved(moved, 0, number - moved.size) }
-  overtaking_falls(moved, -1, total - 1)
   if not moved.has(number) {
     overtaking_falls(moved, number, total - 1)
     unmoved_comes_back(moved, number)
@@ -35,7 +34,6 @@ pub proof fn unmoved_keep_their_order(moved: [Int], low: Int, high: Int) {
   claim position_of(moved, low) < position_of(moved, high)
 
   overtaking_falls(moved, low, high - 1)
-  overtaking_step(moved, high)
 }
 
 pub proof fn nothing_moved(number: Int) {
@@ -54,7 +52,6 @@ proof fn finds_unmoved(moved: [Int], start: Int, skip: Int) {
 
   decreases skip + overtaking(moved, start - 1)
 
-  overtaking_step(moved, start)
   if moved.has(start) {
     finds_unmoved(moved, start + 1, skip)
   } else if skip > 0 {
@@ -88,6 +85,6 @@ pub proof fn sorted_counts(moved: [Int], sorted: [Int], passed: Int, usual: Int)
   claim not moved.has(usual) and overtaking(moved, usual) == sorted.size - passed
 
   prove every other in sorted[..passed] { other < usual }
-  prove every other in sorted[passed..] { other > usual }
+  prove every other in sorted[passed..] { other > usual }  // Just these overtake it.
   prove overtaking(sorted, usual) == sorted.size - passed
 }

@@ -38,6 +38,7 @@ proof fn unlisted_is_unmoved(seed: u64, total: Int, listed: [Nat], index: Nat) {
   prove every other in listed {
     recipe.position_of(seed, total, other.value()) != recipe.position_of(seed, total, index.value())
   } by {
+    // One position can't lead back to two indexes.
     recipe.is_one_to_one(seed, total, other.value())
     index.equals_by_value(other)
   }
