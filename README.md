@@ -101,18 +101,58 @@ demo/sample.stet runs all four workers in parallel.
 | `shuffle.position_of_index(index)` | Returns the index's position, or fails with `IndexOutOfRange`. |
 | `shuffle.sample(n)` | Returns the `Range` of the first `n` positions, or of all if there are fewer. So a larger sample goes on from a smaller one. |
 | `shuffle.walk(range)` | Starts a `ShuffledWalk` through a range of positions, or fails with `IndexOutOfRange`. Call `advance()`, and while it's true read `current`, `position` and `index`. `rest()` is the range that's left. |
-| `shuffle.space`, `shuffle.seed` | What it was made from. |
+| `shuffle.space`, `shuffle.seed`, `shuffle.listed` | What it was made from. `listed` has the indexes that come first, if any. |
 
 Several threads can use one shuffle at once, each with its own walk. A shuffle borrows its space,
 and a shuffled walk borrows its shuffle, so no tables are copied. To resume later or elsewhere, keep
-the seed and the walk's `rest()`. A `Range` doesn't know whether it holds positions or indexes, so
-give that to a shuffle with the same seed.
+the seed, any list and the walk's `rest()`. A `Range` doesn't know whether it holds positions or
+indexes, so give that to a shuffle with the same seed and list.
+
+### Trying chosen arrangements first
+
+`space.shuffle_starting_with(seed, indexes)` makes a shuffle whose first positions hold those
+indexes, in the order given. It fails with `IndexOutOfRange` if one isn't below the total. All the
+calls above work on it, and the listed arrangements count toward a sample.
+
+```stet
+import big { Nat }
+import local/arrangements
+
+fn main() {
+  orders = arrangements.orderings(4)
+
+  // An order that failed last night, the order as written, and its reverse.
+  first = [orders.rank([1, 3, 2, 0]), orders.rank([0, 1, 2, 3]), orders.rank([3, 2, 1, 0])]
+  shuffle = orders.shuffle_starting_with(0, first)
+  var walk = shuffle.walk(shuffle.sample(Nat.from_u64(9)))
+  for _ in 0..2 {
+    if walk.advance() { Console.print("{walk.index}") }  // 11 and 0
+  }
+
+  // The seed, the list and what's left are enough to carry on, later or elsewhere.
+  again = orders.shuffle_starting_with(shuffle.seed, shuffle.listed)
+  var resumed = again.walk(walk.rest())
+  while resumed.advance() { Console.print("{resumed.index}") }  // 23, then 6, 20, 22, 2, 13 and 10
+}
+```
+
+It still holds every arrangement exactly once:
+- After the list, the seed's usual order follows from its beginning, **passing over the listed
+  indexes.** Above, 23 would usually come between 13 and 10.
+- **An index that's listed twice keeps only its first place,** so 5, 9, 5, 2 is the same as 5, 9, 2.
+  `shuffle.listed` has each once, and its size is the number of positions that the list takes.
+
+**To resume such a walk, keep the seed, the whole list in its order, and `rest()`,** as well as the
+space's shape. The list is needed even once the walk is past it, since it shifts the later
+positions. With another list, the same range can miss some arrangements and repeat others, so save
+new failures for the next run. An index alone still reproduces its arrangement.
 
 ### The recipe
 
-Which index a position holds depends only on the seed and the total, and no later version will
-change it. The numbers below the total fill a grid, row by row. Each round reflects every row and
-then every column, about a point that comes from a hash. It isn't meant to keep a secret.
+Which index a position holds depends only on the seed, the total and any list, and no later version
+will change it. This is the seed's usual order, which a list changes as described above. The numbers
+below the total fill a grid, row by row. Each round reflects every row and then every column, about
+a point that comes from a hash. It isn't meant to keep a secret.
 
 This Python is the definition. Its integers have no limit, `//` rounds down, and `%` is never
 negative. To go from an index to its position, make the same reflections in the opposite order.
@@ -192,6 +232,10 @@ the positions that it has visited. These are from one run of bench/main.stet, on
 | `partitions(3_000, 10, 10)` | 2,994 | 14 µs | 27 µs |
 | `partitions(1_000, 1, 1_000)` | 1,928 | 58 µs | 74 µs |
 
+A list adds a binary search to each step, which is about 0.1 µs for 5,000 indexes. Making the
+shuffle takes a `position_of_index` for each, and it keeps three numbers for each. For 5,000 long
+indexes in `orderings(1_000)`, that's about 50 ms and 20 MB, so make it once and share it.
+
 bench/campaign.stet times a whole test campaign on ten spaces, in 2 to 3 s and 9 MB.
 
 **Make a space once, and share it.** It keeps the counts that typical arrangements need, and the
@@ -212,9 +256,9 @@ comes from outside.
 
 rules/shapes.stet says which lists are arrangements, and defines totals and indexes by counting
 those lists. The claims on arrangements.stet, the walks and `Shuffle` are in its terms,
-rules/recipe.stet restates the shuffle's recipe, and proved.stet has the rules that take several
-calls. The proofs rely on `big`'s claims. They're about calls that return, so they don't rule out a
-panic on a valid index.
+rules/recipe.stet restates the shuffle's recipe, rules/listing.stet says what a list does to it, and
+proved.stet has the rules that take several calls. The proofs rely on `big`'s claims. They're about
+calls that return, so they don't rule out a panic on a valid index.
 
 **Proved for every space:**
 - `has` is true of exactly the lists that the table under "The order" describes, and `rank` fails on
@@ -226,9 +270,13 @@ panic on a valid index.
   one. `share` gives the same ranges.
 - A `Walk` visits as many arrangements as its range has indexes, and each after the first is the
   very next in dictionary order. `rest()` holds the last indexes of the range, as many as are left.
-- Whatever the seed, and however long the total, a shuffle has every index at exactly one position.
-  `index_at` and `position_of_index` undo each other, and follow the recipe, which uses only the
-  seed and the total. The proof takes `mix` as it's written in the code.
+- Whatever the seed and the list, and however long the total, a shuffle has every index at exactly
+  one position. `index_at` and `position_of_index` undo each other, and depend only on the seed, the
+  total and the list. With no list, or an empty one, they follow the recipe. The proof takes `mix`
+  as it's written in the code.
+- The listed indexes come first, in the order in which they're first listed, and the others keep the
+  order that they have without a list. A list is rejected exactly when it has an index that isn't
+  below the total.
 - A shuffle rejects exactly the positions and indexes that aren't below the total, the lists that
   aren't arrangements, and the ranges that end above the total. `sample` is as described above.
 - A `ShuffledWalk` visits each position of its range once, in order, even if it stops and another
@@ -269,7 +317,8 @@ the float arithmetic, `normalize`, `members`, `Kinds` of other types, and how we
 - test/partition_edges.stet makes round trips on both sides of 430,000 choices in partitions.
 - test/growth.stet checks that where a total stays short, time doesn't grow as the length's square.
 - test/large.stet compares twelve spaces that have thousands of digits with the answers of
-  test/large_numbers.py, and makes round trips in their shuffles.
+  test/large_numbers.py, and makes round trips in their shuffles. It also tries a shuffle that
+  starts with 5,000 long indexes.
 - Shuffles of 2 arrangements up to thousands of digits are tested for even counts, and for unrelated
   neighboring positions and seeds. test/shuffle_recipe.py runs the Python on this page, and the
   package has to give the same numbers.
