@@ -355,6 +355,7 @@ pub fn Space.shuffle(self, seed: u64) -> Shuffle {
 // in the order that `shuffle(seed)` has them. An index that's listed again keeps its first place.
 pub fn Space.shuffle_starting_with(self, seed: u64, indexes: [Nat]) -> Shuffle
     fails IndexOutOfRange {
+  from self
   claim fails == any index in indexes { index.value() >= @total.value() }
   claim if succeeds {
     identical(result.space, self)

@@ -47,6 +47,7 @@ pub fn of(space: Space, seed: u64) -> Shuffle {
 }
 
 pub fn starting_with(space: Space, seed: u64, indexes: [Nat]) -> Shuffle fails IndexOutOfRange {
+  from space
   claim fails == any index in indexes { index.value() >= space.total.value() }
   claim if succeeds {
     identical(result.space, space)

@@ -130,3 +130,13 @@ test "several threads share out a sample that starts with last night's failures"
 
   expect visited.flat_map(indexes => indexes) == plain_order(space, 3, failures, 400)
 }
+
+fn nightly(space: Space, seed: u64) -> Shuffle {
+  as_written = List.filled_by(space.length, item => item)
+  indexes = [as_written, as_written.reversed()].map(order => space.rank(order))
+  space.shuffle_starting_with(seed, indexes)
+}
+
+test "a shuffle outlives the list that it was made from" {
+  expect first_indexes(nightly(arrangements.orderings(4), 0), 3) == nats([0, 23, 6])
+}
