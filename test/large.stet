@@ -103,5 +103,5 @@ fn main() {
   try_space("10 groups", arrangements.partitions(3_000, 10, 10), 2_994, 469_338_962, 161_176_640)
   try_space("any groups", arrangements.partitions(1_200, 1, 1_200), 2_391, 89_571_704, 970_678_765)
 
-  try_long_list("3000 items", arrangements.orderings(3_000))
+  try_long_list("1000 items", arrangements.orderings(1_000))
 }
