@@ -254,11 +254,15 @@ comes from outside.
 
 ## What's proved, and what's tested
 
-rules/shapes.stet says which lists are arrangements, and defines totals and indexes by counting
-those lists. The claims on arrangements.stet, the walks and `Shuffle` are in its terms,
-rules/recipe.stet restates the shuffle's recipe, rules/listing.stet says what a list does to it, and
-proved.stet has the rules that take several calls. The proofs rely on `big`'s claims. They're about
-calls that return, so they don't rule out a panic on a valid index.
+In short, splitting, stepping and a shuffle's order are proved at any size. `rank`, `unrank` and
+where a walk starts are proved for some smaller spaces, and tested for the rest.
+
+The proofs say that a call's answer is right if it returns. **That a valid call ends and doesn't
+panic is only tested,** except where the list below says so. `stet add` lists the guards and loops
+that aren't proved.
+
+The claims use the definitions in rules/, and rely on `big`'s claims. Those that take several calls
+are in proved.stet.
 
 **Proved for every space:**
 - `has` is true of exactly the lists that the table under "The order" describes, and `rank` fails on
@@ -272,8 +276,8 @@ calls that return, so they don't rule out a panic on a valid index.
   very next in dictionary order. `rest()` holds the last indexes of the range, as many as are left.
 - Whatever the seed and the list, and however long the total, a shuffle has every index at exactly
   one position. `index_at` and `position_of_index` undo each other, and depend only on the seed, the
-  total and the list. With no list, or an empty one, they follow the recipe. The proof takes `mix`
-  as it's written in the code.
+  total and the list. With no list, or an empty one, they follow the recipe as rules/recipe.stet
+  restates it, with the code's own `mix`. That this matches the Python above is only tested.
 - The listed indexes come first, in the order in which they're first listed, and the others keep the
   order that they have without a list. A list is rejected exactly when it has an index that isn't
   below the total.
@@ -287,7 +291,8 @@ calls that return, so they don't rule out a panic on a valid index.
 **Proved except for `partitions`:** `total` counts every arrangement once, however large it is.
 
 **Proved for `Kinds` of `Int`, `F64` and `Text`:** equal items have one kind, `counts` says how many
-there are of it, and the items that it was made from come back from their numbers.
+there are of it, and each item's number gives back an equal item. Since 0.0 equals -0.0, both come
+back as the same one.
 
 **Proved for the spaces below:** `rank` returns the number of arrangements that come earlier in
 dictionary order, `unrank` returns the arrangement with that rank, each undoes the other, and a `Walk`
@@ -298,15 +303,16 @@ starts at its range's start. A shuffle holds each arrangement exactly once, and 
 |-|-|
 | `orderings` | There are 1 to 64 items. |
 | `selections` | There are at most 960 items, or fewer than 32 are chosen. |
-| `orderings_with_repeats` of two kinds | There are at most 960 items, or fewer than 32 of one kind. |
-| Other `orderings_with_repeats`, and `groupings` | There are 1 to 8 kinds or groups, at most 2^48 items, and the total is below 2^960, which has 289 digits. |
+| `orderings_with_repeats` with two counts | They add up to at most 960, or one is below 32. |
+| `orderings_with_repeats` with one count, or 3 to 8 | There are at most 2^48 items, and the total is below 2^960, which has 289 digits. A count of 0 is still one of the counts. |
+| `groupings` | There are 1 to 8 groups, at most 2^48 items, and the total is below 2^960. |
 | `partitions` | Never. |
 
-So **for nearly all indexes with thousands of digits, `rank` and `unrank` are only tested,** and so
-is a shuffle's last step, from an index to its arrangement and back. They multiply in floats there,
-and the prover can't show that such a product is exact. The arithmetic on 64-bit limbs in
-counting/words.stet, with its multiplications and exact divisions, is proved at any length. So is
-the rule that keeps a tile's factors within a word's bits, but not the dealing out of those factors.
+No total in that table reaches 500 digits. So **with thousands of digits, take `rank` and `unrank`
+as only tested,** along with whatever uses them: where a walk starts, and a shuffle's step from an
+index to its arrangement and back. Most such spaces multiply in floats, and the prover can't show
+that those products are exact. The multiplications and exact divisions by 64-bit words, in
+counting/words.stet, are proved at any length.
 
 **Only tested:** `rank`, `unrank` and a walk's start in all other spaces, the totals of `partitions`,
 the float arithmetic, `normalize`, `members`, `Kinds` of other types, and how well a shuffle mixes.
@@ -325,14 +331,13 @@ the float arithmetic, `normalize`, `members`, `Kinds` of other types, and how we
 - The float arithmetic is compared with `big`, on the largest digits and words that it allows.
 
 **Checked on every call:**
-- Where `unrank` guesses its choices from rounded counts, it subtracts what they pass over, and only
-  returns them if that uses up the index. Otherwise it goes a slower way, or in `partitions` it
-  panics. Tests force wrong guesses to see that. The subtraction is float arithmetic too. Long
-  `orderings`, and a partition's items after all `most` groups have begun, come from a rounded
-  fraction and have no such check. Nor does any `rank`.
-- Each word that a long float number is multiplied by is within the bound that keeps the product
-  exact, and so are the digits in a sum of many products. Otherwise it panics. That other digits stay
-  within their bound is only tested.
+- In a large space, `unrank` may guess an arrangement from rounded counts. It then checks the guess
+  against the index, with the same float arithmetic. After a wrong guess it goes a slower way, or in
+  `partitions` it may panic. Tests force wrong guesses to see that.
+- **That check doesn't cover** any `rank`, `unrank` in `orderings`, or a partition's items after all
+  `most` groups have begun.
+- The float arithmetic panics if a multiplier, or a digit in a sum of many products, is too large
+  for the answer to be exact. That its other digits stay small enough is only tested.
 - `position_of` panics if `rank` gives an index that isn't below the total.
 - A `Walk` starts from a list that's an arrangement, or else it panics.
 
@@ -340,6 +345,3 @@ the float arithmetic, `normalize`, `members`, `Kinds` of other types, and how we
 group in `groupings`, no parts, a `part` that isn't below `parts`, a range that ends before it
 starts, an item for `Kinds.of` that is or holds a NaN, and a number that `Kinds.items` doesn't
 know.
-
-Apart from `has`, `share`, `index_at` and `position_of_index`, that a valid call ends and doesn't
-panic is only tested. `stet add` lists the guards and loops that aren't proved.
