@@ -37,3 +37,45 @@ from a shared machine.
      faster, as NOTES.md allows.
 4. **Should `Kinds` keep 0.0 and -0.0 apart?** `[0.0, -0.0, 1.0]` comes back as `[0.0, 0.0, 1.0]`,
    as NOTES.md says. So a test of float code would never be given the -0.0, and nothing warns of it.
+
+## 2027-01-08, of 4f6f7c0, where the last review didn't look
+
+**No bug found.** No valid call gave a wrong answer or panicked.
+
+What I tried, from a separate project that added the package, in plain builds, `--no-avx512` builds
+and a release:
+- 62 shapes, with lists of up to 400,000 and up to 1.3 million digits, whose ranks I checked modulo a
+  prime in Python. They took in 4,097 and 32,769 kinds or equal groups, thousands of zero counts,
+  partitions of up to 100,000 items, and selections on both sides of where tiles stop.
+- Indexes chosen for their digits: powers of 2^48, 2^64 and 10, 48-bit digits that are all at a
+  carry's edge, simple fractions of the total, and each of those counted back from the end.
+- 55,000 shapes in sweeps, with exact totals and 440,000 round trips: every `chosen` for seven sizes
+  from 961 to 2,048, sizes where a selection's method changes, and every number of groups for 58
+  sizes of partition up to 400.
+- 3,000 random shapes of 200 to 10,000 digits, looking for a slow one. They had 35,000 round trips,
+  many of them on arrangements made of lowest and highest runs, and a short walk each.
+- Spaces of all five families, and some arrangements, made as constants at build time.
+- How well shuffles mix for 164 totals from 2^15 to 2^56, in 2,460 chi-squared tests of neighboring
+  seeds, neighboring positions, the last two positions, and two in one column. None stood out.
+- A copied walk, long shuffles on parallel threads, `Kinds` of a record and of no items, `normalize`
+  with extreme names, and saving a walk's seed, list and `rest()` as JSON.
+
+I didn't run a JavaScript, Wasm or ARM build. So rule 7's "on every machine" was only tried on x86-64.
+
+For the owner to decide, beside the last review's four. The times are from a shared machine.
+1. **Should README.md warn that a long walk can be saved as JSON, and then not read back?** A record
+   with a shuffle's list and a `Range` comes back from `orderings(1_700)`. From `orderings(2_000)`,
+   which has 5,736 digits, it's encoded, but decoding fails with "must be a whole number, 0 or more".
+   README.md gives `big`'s limit of 5,000 digits only for `parse_decimal`, which can still read them.
+2. **Should `members` keep the groups' numbers?** It lists groups by their first items, as its
+   comment says and README.md doesn't. In `groupings([3, 1, 2])`, `members([2, 1, 1, 2, 0, 2])` is
+   `[[0, 3, 5], [1, 2], [4]]`, so its item 0 is group 2. README.md sends named groups to
+   `orderings_with_repeats`, and there `members` gives `[0, 0, 1, 1]` and `[1, 1, 0, 0]` one answer.
+3. **Should a partition that can't be met be quick to make?** With `fewest` above `most`, the time
+   can grow as the square of the size, though the total is 0. `partitions(100_000, 50_001, 50_000)`
+   takes 10 s, and twice that shape takes 39 s. I don't count it as a bug, since the shapes beside it
+   that can be met are far too large to use.
+4. **Is it all right that partitions into thousands of groups take seconds for each call?** README.md
+   gives times up to 4,000 items. `partitions(10_000, 1, 10_000)` takes 40 s to make, 4 s for a rank
+   or an unrank, and 470 MB. `partitions(31_383, 29_740, 31_383)` has under 10,000 digits, and takes
+   14 s, 2 to 11 s, and 630 MB.
