@@ -368,4 +368,16 @@ pub fn Space.shuffle_starting_with(self, seed: u64, indexes: [Nat]) -> Shuffle
 
 // Returns the items in each group of a grouping or a partition, with the groups in the order of
 // their first items. For [1, 0, 1], that's [[0, 2], [1]].
-pub fn members(arrangement: [Int]) -> List<List<Int>> { groups.by_name(arrangement) }
+pub fn members(arrangement: [Int]) -> List<List<Int>> {
+  claim result.size == (arrangement.max() else -1) + 1
+
+  // An item is among a group's members exactly when the list has that group for it.
+  claim every group, items in result {
+    every item: Int { items.has(item) == (arrangement.get(item) == group) }
+  }
+
+  claim every item, group in arrangement { 0 <= group < result.size and result[group].has(item) }
+  claim every items in result { shapes.is_rising(items) }
+
+  groups.by_name(arrangement)
+}
