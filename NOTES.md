@@ -26,6 +26,7 @@
 9. The arrangements that I list come first, in my order, whatever the seed.
 10. A shuffle with no list, or an empty one, gives the answers that it gave before there were lists,
     and as fast.
+11. Item i is among the members at place g exactly when the list has g for item i.
 
 ## Other rules
 - "Divisions into groups" are both `groupings`, whose sizes are given, and `partitions`, whose sizes

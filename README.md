@@ -41,7 +41,7 @@ order**, at the indexes 0 to `total - 1`. Totals and indexes are `big.Nat`s.
 
 Groups have no names, so each division appears once. A partition numbers its groups in the order of
 their first items. A grouping numbers them from the smallest up, and then by their first items. For
-named groups, use `orderings_with_repeats(sizes)`.
+named groups, use `orderings_with_repeats(sizes)`, whose numbers `members` keeps.
 
 ## Calls
 
@@ -55,7 +55,7 @@ named groups, use `orderings_with_repeats(sizes)`.
 | `range.split(parts)`, `range.share(part, parts)` | The same for any range. Part p of n starts at `start + size × p / n`, rounded down. |
 | `space.walk(range)` | Starts a `Walk`, or fails with `IndexOutOfRange`. Call `advance()`, and while it's true read `current`. `rest()` is the range that's left. |
 | `space.normalize(list)` | Sorts a selection, or renumbers groups, into the form that `rank` accepts. |
-| `members(list)` | Lists the items in each group of a grouping or a partition. |
+| `members(list)` | Lists the items of group g at place g, in rising order, for each g from 0 to the largest in the list. A number that no item has gets an empty group. |
 | `Kinds<T>.of(items)` | Numbers your own items, with equal ones alike. It has `counts`, `numbers(items)` and `items(numbers)`. |
 
 To read an index from text, use `Nat.parse_decimal(text, max_digits)`. Its default is 5,000 digits.
@@ -290,6 +290,9 @@ are in proved.stet.
 
 **Proved except for `partitions`:** `total` counts every arrangement once, however large it is.
 
+**Proved for `members`:** item i is among the members at place g exactly when the list has g for
+item i. Each group is in rising order, and the last is that of the largest number.
+
 **Proved for `Kinds` of `Int`, `F64` and `Text`:** equal items have one kind, `counts` says how many
 there are of it, and each item's number gives back an equal item. Since 0.0 equals -0.0, both come
 back as the same one.
@@ -315,7 +318,7 @@ that those products are exact. The multiplications and exact divisions by 64-bit
 counting/words.stet, are proved at any length.
 
 **Only tested:** `rank`, `unrank` and a walk's start in all other spaces, the totals of `partitions`,
-the float arithmetic, `normalize`, `members`, `Kinds` of other types, and how well a shuffle mixes.
+the float arithmetic, `normalize`, `Kinds` of other types, and how well a shuffle mixes.
 - Small spaces are compared with a list of every arrangement, and longer ones with plain formulas.
 - test/shapes.stet compares 2,000 random shapes with a plain model, mostly at the indexes where
   rounding matters. After changing a shortcut, build it and run `shapes FIRST_SEED COUNT SCALE` for
@@ -343,5 +346,5 @@ the float arithmetic, `normalize`, `members`, `Kinds` of other types, and how we
 
 **Refused with a panic:** a negative size or count, counts that add up to more than 2^56, an empty
 group in `groupings`, no parts, a `part` that isn't below `parts`, a range that ends before it
-starts, an item for `Kinds.of` that is or holds a NaN, and a number that `Kinds.items` doesn't
-know.
+starts, a negative number for `members`, an item for `Kinds.of` that is or holds a NaN, and a number
+that `Kinds.items` doesn't know.

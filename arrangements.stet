@@ -366,9 +366,10 @@ pub fn Space.shuffle_starting_with(self, seed: u64, indexes: [Nat]) -> Shuffle
   shuffles.starting_with(self, seed, indexes)
 }
 
-// Returns the items in each group of a grouping or a partition, with the groups in the order of
-// their first items. For [1, 0, 1], that's [[0, 2], [1]].
+// Returns the items of each group from 0 to the largest in the list, with group g at place g. For
+// [2, 0, 2], that's [[1], [], [0, 2]].
 pub fn members(arrangement: [Int]) -> List<List<Int>> {
+  require arrangement.all(group => group >= 0)
   claim result.size == (arrangement.max() else -1) + 1
 
   // An item is among a group's members exactly when the list has that group for it.
@@ -379,5 +380,7 @@ pub fn members(arrangement: [Int]) -> List<List<Int>> {
   claim every item, group in arrangement { 0 <= group < result.size and result[group].has(item) }
   claim every items in result { shapes.is_rising(items) }
 
-  groups.by_name(arrangement)
+  var found = List.filled((arrangement.max() else -1) + 1, List<Int>())
+  for item, group in arrangement { found[group].push(item) }
+  found
 }
