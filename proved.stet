@@ -1,5 +1,6 @@
 // The rules that take several calls. A space that isn't `is_proved()` is only tested for them.
 import big { Nat }
+import json { Json }
 import ./arrangements { Kinds, Range, Shuffle, Space }
 import ./rules/listing
 import ./rules/order
@@ -178,6 +179,18 @@ pub fn handed_on(shuffle: Shuffle, range: Range, steps: Size) -> List<Nat> {
   }
 
   visited
+}
+
+// The record that README.md saves a walk in.
+data Saved is Json { seed: u64, listed: List<Nat>, rest: Range }
+
+// What's saved reads back exactly, however many digits it has.
+pub fn saved_walk_comes_back(seed: u64, listed: [Nat], rest: Range) -> (u64, List<Nat>, Range)? {
+  claim result is some(loaded) and loaded.0 == seed and loaded.1 == listed and loaded.2 == rest
+
+  text = json.encode(Saved { seed, listed: copy listed, rest })
+  saved = try json.try_decode<Saved>(text)
+  (saved.seed, saved.listed, saved.rest)
 }
 
 // A generic claim is only proved for the types that it's used with. Floats are the hard case, since

@@ -1,6 +1,7 @@
 import arrangements { Range }
 import big { Nat }
 import json { Json }
+import ./checks
 import ./plain { nat }
 
 // All that it takes to resume a shuffled walk.
@@ -29,4 +30,15 @@ test "a long walk is saved and resumed" {
   expect resumed.advance() and walk.advance()
   expect resumed.position == plain.quotient(orders.total, nat(4)).add(nat(1))
   expect resumed.current == walk.current
+}
+
+// Returns a number of up to 65,535 bits, which is nearly 20,000 digits.
+fn some_number(bits: u16, seed: u64) -> Nat { checks.some_index(nat(1).shl(bits), Int(seed >> 1)) }
+
+test "whatever is saved reads back exactly" (seed: u64, bits: [u16; 4], count: u8) {
+  listed = bits[..count % 3].map(length => some_number(length, seed))
+  start = some_number(bits[2], seed)
+  rest = Range { start, end: start.add(some_number(bits[3], seed)) }
+  progress = Progress { seed, listed, rest }
+  expect load(save(progress)) == progress
 }
