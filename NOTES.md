@@ -27,6 +27,8 @@
 10. A shuffle with no list, or an empty one, gives the answers that it gave before there were lists,
     and as fast.
 11. Item i is among the members at place g exactly when the list has g for item i.
+12. What I save in README.md's way reads back exactly, however many digits it has. Damaged text
+    gives an error that I can handle, and no panic.
 
 ## Other rules
 - "Divisions into groups" are both `groupings`, whose sizes are given, and `partitions`, whose sizes

@@ -59,6 +59,7 @@ named groups, use `orderings_with_repeats(sizes)`, whose numbers `members` keeps
 | `Kinds<T>.of(items)` | Numbers your own items, with equal ones alike. It has `counts`, `numbers(items)` and `items(numbers)`. |
 
 To read an index from text, use `Nat.parse_decimal(text, max_digits)`. Its default is 5,000 digits.
+To keep an index or a range in JSON, see "Saving a walk as JSON".
 
 ## Shuffles
 
@@ -146,6 +147,50 @@ It still holds every arrangement exactly once:
 space's shape. The list is needed even once the walk is past it, since it shifts the later
 positions. With another list, the same range can miss some arrangements and repeat others, so save
 new failures for the next run. An index alone still reproduces its arrangement.
+
+### Saving a walk as JSON
+
+**A plain `Nat` in JSON can only be read back up to 5,000 digits,** and so can the ends of a `Range`.
+A longer one is written with no complaint, and then reading fails with "must be a whole number, 0 or
+more". Orderings reach that at 1,776 items. So save each index or position as a `LongNat`, and each
+range as a `LongRange`, which read back at any length.
+
+```stet
+import json { Json }
+import local/arrangements { LongNat, LongRange }
+
+data Saved is Json { seed: u64, listed: List<LongNat>, rest: LongRange }
+
+fn main() {
+  orders = arrangements.orderings(2_000)  // The total has 5,736 digits.
+  reversed = List.filled_by(2_000, at => 1_999 - at)
+  shuffle = orders.shuffle_starting_with(1, [orders.rank(reversed)])
+  var walk = shuffle.walk(orders.share(1, 4))
+  _ = walk.advance()
+
+  listed = shuffle.listed.map(index => LongNat(index))
+  text = json.encode(Saved { seed: shuffle.seed, listed, rest: LongRange(walk.rest()) })
+
+  // Later, or elsewhere.
+  saved = json.decode<Saved>(text) catch e {
+    Log.line("the saved walk is damaged: {e}")
+    return
+  }
+
+  again = orders.shuffle_starting_with(saved.seed, saved.listed.map(index => index.number))
+  var resumed = again.walk(saved.rest.range())
+  if resumed.advance() and walk.advance() {
+    Console.print("The same next order: {resumed.current == walk.current}")  // true
+  }
+}
+```
+
+- A walk in dictionary order only needs the `LongRange` of its `rest()`.
+- They're written just as a `Nat` and a `Range` are. So to read a record that you saved with those,
+  even one that was too long, change its fields' types.
+- `json.decode` fails with a `json.Error` if the text is cut short, a number has something that's no
+  digit, or a range ends before it starts. It can't tell if one digit was changed to another.
+- The time to read a number grows faster than its digits, so limit the size of text from outside.
 
 ### The recipe
 
@@ -290,6 +335,10 @@ are in proved.stet.
 
 **Proved except for `partitions`:** `total` counts every arrangement once, however large it is.
 
+**Proved for saving:** a record like the `Saved` above reads back from JSON with the seed, the list
+and the range that were put in it, however many digits they have. That damaged text gives an error
+is only tested.
+
 **Proved for `members`:** item i is among the members at place g exactly when the list has g for
 item i. Each group is in rising order, and the last is that of the largest number.
 
@@ -327,7 +376,8 @@ the float arithmetic, `normalize`, `Kinds` of other types, and how well a shuffl
 - test/growth.stet checks that where a total stays short, time doesn't grow as the length's square.
 - test/large.stet compares twelve spaces that have thousands of digits with the answers of
   test/large_numbers.py, and makes round trips in their shuffles. It also tries a shuffle that
-  starts with 5,000 long indexes.
+  starts with 5,000 long indexes, and saves and resumes a walk whose numbers have 121,288 digits.
+- test/saving_example.py runs this page's example of saving a walk.
 - Shuffles of 2 arrangements up to thousands of digits are tested for even counts, and for unrelated
   neighboring positions and seeds. test/shuffle_recipe.py runs the Python on this page, and the
   package has to give the same numbers.

@@ -10,6 +10,7 @@ import big { Nat }
 import ./counting/paths { Paths }
 import ./counting/radix { Radix }
 import ./counting/ranges
+import ./counting/saving
 import ./counting/words
 import ./families/bags { Bag }
 import ./families/combinations { Selections }
@@ -87,6 +88,12 @@ spec fn is_small_bag(counts: [Int], total: Nat) -> Bool {
 
 // The indexes or positions from `start` up to but not including `end`.
 pub type Range = ranges.Range
+
+// An index or a position to save. A plain Nat only reads back from JSON up to 5,000 digits.
+pub type LongNat = saving.LongNat
+
+// A Range to save, whose ends read back from JSON at any length.
+pub type LongRange = saving.LongRange
 
 // Goes through a range's arrangements in order. See `Space.walk`.
 pub type Walk = walks.Walk

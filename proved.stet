@@ -1,7 +1,7 @@
 // The rules that take several calls. A space that isn't `is_proved()` is only tested for them.
 import big { Nat }
 import json { Json }
-import ./arrangements { Kinds, Range, Shuffle, Space }
+import ./arrangements { Kinds, LongNat, LongRange, Range, Shuffle, Space }
 import ./rules/listing
 import ./rules/order
 import ./rules/recipe
@@ -182,15 +182,16 @@ pub fn handed_on(shuffle: Shuffle, range: Range, steps: Size) -> List<Nat> {
 }
 
 // The record that README.md saves a walk in.
-data Saved is Json { seed: u64, listed: List<Nat>, rest: Range }
+data Saved is Json { seed: u64, listed: List<LongNat>, rest: LongRange }
 
 // What's saved reads back exactly, however many digits it has.
 pub fn saved_walk_comes_back(seed: u64, listed: [Nat], rest: Range) -> (u64, List<Nat>, Range)? {
   claim result is some(loaded) and loaded.0 == seed and loaded.1 == listed and loaded.2 == rest
 
-  text = json.encode(Saved { seed, listed: copy listed, rest })
+  text =
+    json.encode(Saved { seed, listed: listed.map(index => LongNat(index)), rest: LongRange(rest) })
   saved = try json.try_decode<Saved>(text)
-  (saved.seed, saved.listed, saved.rest)
+  (saved.seed, saved.listed.map(index => index.number), saved.rest.range())
 }
 
 // A generic claim is only proved for the types that it's used with. Floats are the hard case, since

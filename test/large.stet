@@ -1,8 +1,9 @@
 // Tries every family on totals with thousands of digits.
 //
 // The expected numbers come from large_numbers.py. They're kept modulo a prime, to be short.
-import arrangements { Range, Space }
+import arrangements { LongNat, LongRange, Range, Space }
 import big { Nat }
+import json { Json }
 
 const prime = 1_000_000_007
 const walk_steps = 1_000
@@ -81,6 +82,30 @@ fn try_long_list(name: Str, space: Space) {
   }
 }
 
+data Saved is Json { seed: u64, listed: List<LongNat>, rest: LongRange }
+
+// Stops a walk after one step, and resumes it from JSON.
+fn try_saving(name: Str, space: Space) {
+  last = space.total.checked_sub(Nat.from_u64(1)) else panic("the space is empty")
+  shuffle = space.shuffle_starting_with(1, [last])
+  var walk = shuffle.walk(space.share(1, 4))
+  _ = walk.advance()
+  text = json.encode(Saved { seed: 1, listed: [LongNat(last)], rest: LongRange(walk.rest()) })
+  saved = json.decode<Saved>(text)
+  listed = saved.listed.map(index => index.number)
+  if saved.seed != 1 or listed != [last] or saved.rest.range() != walk.rest() {
+    fail Mismatch { space: name, what: "what was saved" }
+  }
+
+  again = space.shuffle_starting_with(saved.seed, listed)
+  var resumed = again.walk(saved.rest.range())
+  if not (resumed.advance() and walk.advance())
+      or resumed.position != plus(space.total.shr(2), 1)
+      or resumed.current != walk.current {
+    fail Mismatch { space: name, what: "a resumed walk" }
+  }
+}
+
 fn main() {
   try_space("3000 items", arrangements.orderings(3_000), 9_131, 341_406_877, 291_673_230)
   try_space("30000 items", arrangements.orderings(30_000), 121_288, 548_996_970, 174_061_805)
@@ -104,4 +129,5 @@ fn main() {
   try_space("any groups", arrangements.partitions(1_200, 1, 1_200), 2_391, 89_571_704, 970_678_765)
 
   try_long_list("1000 items", arrangements.orderings(1_000))
+  try_saving("30000 items", arrangements.orderings(30_000))
 }
