@@ -1,0 +1,65 @@
+// Two ways to ask for the same thing should take about as long as each other.
+import arrangements { Space }
+import big { Nat }
+import unix { Process }
+
+// This leaves room for caches and a busy machine.
+const max_slowdown = 3.0
+const tries = 3
+
+data TooSlow { what: Text, slowdown: F64 }
+data Mismatch { what: Text }
+
+// Returns the processor's time, so that other programs don't count.
+fn nanoseconds<E>(work: fn() fails E) -> F64 {
+  started = Process.read_clock(:thread)
+  work()
+  F64(Process.read_clock(:thread) - started)
+}
+
+fn expect_as_quick<E>(what: Str, work: fn() fails E, yardstick: fn() fails E) {
+  var slowdown = 0.0
+  for _ in 0..tries {
+    slowdown = nanoseconds(work) / nanoseconds(yardstick)
+    Log.line("{what}: {slowdown.to_fixed(1)} times the time")
+    if slowdown <= max_slowdown { return }
+  }
+
+  fail TooSlow { what, slowdown }
+}
+
+fn expect_digits(number: Nat, digits: Int, start: Str, end: Str) {
+  text = number.decimal()
+  if not (text.size == digits and text.starts_with(start) and text.ends_with(end)) {
+    fail Mismatch { what: "the number that begins {start}" }
+  }
+}
+
+fn last_index(space: Space) -> Nat {
+  space.total.checked_sub(Nat.from_u64(1)) else panic("the space is empty")
+}
+
+fn round_trip(space: Space, index: Nat) {
+  if space.rank(space.unrank(index)) != index { fail Mismatch { what: "a round trip" } }
+}
+
+fn try_all_but_a_thousand() {
+  selections = arrangements.selections(10_000_000, 9_999_000)
+  spread = List.filled_by(9_999_000, at => at + at / 9_999 + 1)  // All but 0, 10,000 and so on.
+  index = selections.rank(spread)
+  expect_digits(index, 4_433, "236392993353", "105422990727")
+  if selections.unrank(index) != spread
+      or selections.unrank(Nat.zero()) != List.filled_by(9_999_000, at => at)
+      or selections.unrank(last_index(selections)) != List.filled_by(9_999_000, at => at + 1_000) {
+    fail Mismatch { what: "a selection of all but 1000" }
+  }
+
+  marks = arrangements.orderings_with_repeats([9_999_000, 1_000])
+  expect_as_quick(
+    "all but 1000",
+    () => round_trip(selections, index),
+    () => round_trip(marks, index),
+  )
+}
+
+fn main() { try_all_but_a_thousand() }
