@@ -1,11 +1,13 @@
 // Two ways to ask for the same thing should take about as long as each other.
 import arrangements { Space }
 import big { Nat }
+import random { Rng }
 import unix { Process }
 
 // This leaves room for caches and a busy machine.
 const max_slowdown = 3.0
 const tries = 3
+const drawn_shapes = 12
 
 data TooSlow { what: Text, slowdown: F64 }
 data Mismatch { what: Text }
@@ -62,4 +64,24 @@ fn try_all_but_a_thousand() {
   )
 }
 
-fn main() { try_all_but_a_thousand() }
+// A selection is also an ordering, with a 0 for each item that's taken and a 1 for each other. The
+// two have the same index, and that space only works on the few that are left out.
+fn try_all_but_a_few(edit rng: Rng) {
+  size = 100_000 + rng.below(2_000_000)
+  few = 10 + rng.below(size / 2_000)
+  name = "all but {few} of {size}"
+  selections = arrangements.selections(size, size - few)
+  marks = arrangements.orderings_with_repeats([size - few, few])
+  for index in [marks.share(rng.below(10_007), 10_007).start, Nat.zero(), last_index(marks)] {
+    var ordering = List.filled(size, 1)
+    for item in selections.unrank(index) { ordering[item] = 0 }
+    if ordering != marks.unrank(index) { fail Mismatch { what: name } }
+    expect_as_quick(name, () => round_trip(selections, index), () => round_trip(marks, index))
+  }
+}
+
+fn main() {
+  var rng = random.new(0)
+  for _ in 0..drawn_shapes { try_all_but_a_few(edit rng) }
+  try_all_but_a_thousand()
+}
