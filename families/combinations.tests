@@ -1,3 +1,4 @@
+import random
 import ../tests/checks
 
 // The package picks one way for each shape, so this is where both are tried on the same ones.
@@ -10,4 +11,26 @@ test "going by the gaps agrees with going item by item" (size: u8, pick: u8, see
   expect sparse_combinations.with_later(size, chosen, mirrored(count, index)) == selection
   expect sparse_combinations.count_later(size, selection) == mirrored(count, index)
   expect dense.rank(selection) == index
+}
+
+// With this many items, a term is worked out from the one before if the gap between them is short.
+test "items that are close together agree with going item by item" (pick: u8, seed: u32) {
+  var rng = random.new(seed), selection: List<Int> = [rng.below(20)]
+  while selection.size < 130 + Int(pick) {
+    gap = if rng.chance(0.7) { 0 } else { rng.below(40) }
+    selection.push(selection[selection.size - 1] + 1 + gap)
+  }
+
+  size = selection[selection.size - 1] + each(1, 2, 500)
+  count = binomial(size, selection.size)
+  dense = Selections {
+    size,
+    chosen: selection.size,
+    total: count,
+    method: by_item(size, selection.size, count),
+  }
+
+  later = mirrored(count, dense.rank(selection))
+  expect sparse_combinations.count_later(size, selection) == later
+  expect sparse_combinations.with_later(size, selection.size, later) == selection
 }
