@@ -292,6 +292,10 @@ which is 2 to 4 ms with 1,000 items.
 grows as the cube of the number chosen. A rank or an unrank takes 0.1 s for 2,000 of 10,000,000,
 and 2.5 s for 5,000.
 
+**Choosing all but a few** costs about what choosing the few does, plus reading or writing the list.
+A rank or an unrank takes 0.05 s for 9,999,000 of 10,000,000. But such a space keeps no table, so
+where a table helps most, the few are quicker: 0.2 ms for 500 of 100,000, and 2 ms for all but 500.
+
 `selections` may keep a table of about 4 MiB. `partitions` keeps up to 32 MiB, and about three more
 counts for each item. With 4,000 items in any number of groups, it takes 1 s to make and 0.2 s to
 unrank, in about 100 MB. A size can be up to 2^56, and no call limits its work, so check one that
@@ -374,6 +378,7 @@ the float arithmetic, `normalize`, `Kinds` of other types, and how well a shuffl
   more and larger ones.
 - test/partition_edges.stet makes round trips on both sides of 430,000 choices in partitions.
 - test/growth.stet checks that where a total stays short, time doesn't grow as the length's square.
+- test/waits.stet checks that choosing all but a few takes about as long as ordering two kinds.
 - test/large.stet compares twelve spaces that have thousands of digits with the answers of
   test/large_numbers.py, and makes round trips in their shuffles. It also tries a shuffle that
   starts with 5,000 long indexes, and saves and resumes a walk whose numbers have 121,288 digits.

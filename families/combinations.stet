@@ -4,6 +4,7 @@ import ../counting/paths { Paths }
 import ../counting/steps { Ranker, Step }
 import ../counting/words
 import ../rules/binomials
+import ../rules/marks
 import ../rules/numbers
 import ../rules/shapes { Shape }
 import ./dense_combinations { Selector }
@@ -12,7 +13,7 @@ import ./sparse_combinations
 import ./tiled_combinations { Tiles }
 
 // The quickest way to rank and unrank depends on the shape.
-type Method = by_table(Terms) | by_item(Paths<Selector>) | by_gap
+type Method = by_table(Terms) | by_item(Paths<Selector>) | by_gap | by_left_out
 
 pub type Selections {
   pub readonly size: Size,
@@ -51,6 +52,8 @@ pub fn Selections.new(size: Size, chosen: Size) -> Selections {
     :by_table(Terms(size, chosen))
   } else if is_sparse(size, chosen) {
     :by_gap
+  } else if is_nearly_all(size, chosen) {
+    :by_left_out
   } else {
     by_item(size, chosen, total)
   }
@@ -126,6 +129,32 @@ pub fn has(size: Size, selection: [Int]) -> Bool {
 // chosen^2 / 2 cheaper steps, and a few passes for each chosen item. They take the same time here.
 fn is_sparse(size: Size, chosen: Size) -> Bool { size / (chosen / 8 + 20) >= chosen }
 
+// True if it's quicker to go by the gaps between the items that are left out. It asks for twice
+// the room that `is_sparse` does, since short of that, landmarks can make going by item quicker.
+fn is_nearly_all(size: Size, chosen: Size) -> Bool {
+  chosen <= size and is_sparse(size / 2, size - chosen)
+}
+
+// Returns the items that aren't in a selection, in rising order.
+fn others(size: Size, selection: [Int]) -> List<Int> {
+  spec is_valid = Shape.selections(size, selection.size).has(selection)
+  claim if is_valid { marks.are_opposites(size, selection, result) }
+
+  var rest = List<Int>(), seen = 0
+  rest.reserve_exact(size - selection.size)
+  for item in 0..size {
+    invariant if is_valid {
+      0 <= seen <= selection.size
+        and (selection.get(seen) else size) >= item
+        and marks.are_opposites(item, selection[..seen], rest)
+    }
+
+    if selection.get(seen) == item { seen += 1 } else { rest.push(item) }
+  }
+
+  rest
+}
+
 // Turns a count of the earlier selections into a count of the later ones, or back.
 pub fn mirrored(total: Nat, index: Nat) -> Nat {
   claim result.value() == total.value() - 1 - index.value()
@@ -145,6 +174,11 @@ pub fn Selections.rank(self, selection: [Int]) -> Nat {
     :by_table(terms) => Nat.from_u64(@mirrored_word(u64(terms.count_later(selection))))
     :by_item(all) => all.rank(selection)
     :by_gap => mirrored(@total, sparse_combinations.count_later(@size, selection))
+    :by_left_out => {
+      left_out = others(@size, selection)
+      proof marks.opposites_are_mirrored(@size, selection, left_out)
+      sparse_combinations.count_later(@size, left_out)
+    }
   }
 }
 
@@ -162,5 +196,12 @@ pub fn Selections.unrank(self, index: Nat) -> List<Int> {
     :by_table(terms) => terms.with_later(Int(@mirrored_word(index.limbs.first() else 0)))
     :by_item(all) => all.unrank(index)
     :by_gap => sparse_combinations.with_later(@size, @chosen, mirrored(@total, index))
+    :by_left_out => {
+      proof numbers.binomial_is_symmetric(@size, @chosen)
+      left_out = sparse_combinations.with_later(@size, @size - @chosen, index)
+      selection = others(@size, left_out)
+      proof marks.opposites_are_mirrored(@size, selection, left_out)
+      selection
+    }
   }
 }

@@ -34,3 +34,13 @@ test "items that are close together agree with going item by item" (pick: u8, se
   expect sparse_combinations.count_later(size, selection) == later
   expect sparse_combinations.with_later(size, selection.size, later) == selection
 }
+
+test "going by what's left out agrees with going item by item" (size: u8, pick: u8, seed: u32) {
+  chosen = Int(pick) * size / 255
+  count = binomial(size, chosen)
+  dense = Selections { size, chosen, total: count, method: by_item(size, chosen, count) }
+  opposite = Selections { size, chosen, total: count, method: :by_left_out }
+  index = each(Nat.zero(), mirrored(count, Nat.zero()), checks.some_index(count, seed))
+  selection = dense.unrank(index)
+  expect opposite.unrank(index) == selection and opposite.rank(selection) == index
+}

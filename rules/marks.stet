@@ -48,6 +48,27 @@ pub proof fn indexes_match(mark: Int, size: Int, chosen: Int, list: [Int]) {
   binomials.earlier_and_later(size, chosen, places_of(list, mark))
 }
 
+// True if these are two selections, and each item is in just one of them.
+pub spec fn are_opposites(size: Int, taken: [Int], left_out: [Int]) -> Bool {
+  Shape.selections(size, taken.size).has(taken)
+    and Shape.selections(size, size - taken.size).has(left_out)
+    and every item in 0..size { taken.has(item) != left_out.has(item) }
+}
+
+// Selections come in the opposite order from what they leave out.
+pub proof fn opposites_are_mirrored(size: Int, taken: [Int], left_out: [Int]) {
+  require are_opposites(size, taken, left_out)
+  claim Shape.selections(size, taken.size).index_of(taken)
+    == count_later(size, left_out.size, left_out)
+
+  list = range_list(0, size).map(item => if taken.has(item) { 0 } else { 1 })
+  marking_gives_places(0, taken, list)
+  marking_gives_places(1, left_out, list)
+  indexes_match(0, size, taken.size, list)
+  indexes_match(1, size, left_out.size, list)
+  binomials.earlier_and_later(size, left_out.size, left_out)
+}
+
 proof fn starts_match(mark: Int, size: Int, chosen: Int, list: [Int], end: Int) {
   spec shape = Shape.orderings(counts_for(mark, size, chosen))
 
