@@ -1,0 +1,25 @@
+import arrangements { IndexOutOfRange, NotAnArrangement }
+import ./checks
+import ./plain { nat }
+
+// Each way in which a shape can't be met.
+type Unmet = more_chosen_than_items | more_groups_than_items | fewest_above_most | no_groups
+
+// Any work for each item or group would never end at the larger sizes.
+test "a shape that can't be met is made at once, whatever its size" (picks: [Size; 3]) {
+  [low, middle, high] = picks.sorted() else panic("three picks")
+  if low == high { return }
+  space = match each(Unmet.all) {
+    :more_chosen_than_items => arrangements.selections(low, high)
+    :more_groups_than_items => arrangements.partitions(low, high, each(0, middle, Size.largest()))
+    :fewest_above_most => arrangements.partitions(each(middle, Size.largest()), high, low)
+    :no_groups => arrangements.partitions(high, 0, 0)
+  }
+
+  expect space.total == nat(0)
+  expect space.unrank(nat(0)) fails IndexOutOfRange {}
+  expect space.rank([0]) fails NotAnArrangement {}
+  expect space.shuffle(1).arrangement_at(nat(0)) fails IndexOutOfRange {}
+  var walk = space.walk(checks.range(0, 0))
+  expect not walk.advance()
+}
