@@ -37,8 +37,8 @@
 - A step in dictionary order is cheap enough if its time grows no faster than the list's length.
 - `Kinds` refuses a NaN. 0.0 and -0.0 are one kind, which comes back as whichever was given first.
 - `Kinds` numbers its items in sorted order, so orderings of them are in the items' dictionary order.
-- A shape that can't be met, such as 3 of 2 items, isn't an error. Its total is 0, and it rejects
-  every index and position.
+- A shape that can't be met, such as 3 of 2 items, isn't an error. It's made at once, whatever its
+  size. Its total is 0, and it rejects every index and position.
 - No items have one arrangement, the empty list, unless `partitions` is asked for at least one group.
 - A count of 0 in `orderings_with_repeats` is allowed, and that number never appears.
 - Part p of n starts at the range's start plus size × p / n, rounded down. With more parts than the

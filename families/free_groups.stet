@@ -47,6 +47,12 @@ pub fn Table.new(size: Size, fewest: Size, most_asked: Size, table_bytes: Size) 
   claim result.fewest == fewest and result.most == min(most_asked, size)
 
   most = min(most_asked, size)
+
+  // If there are no partitions, nothing is ever ranked or unranked, so no counts are needed.
+  if fewest > most or (most == 0 and size > 0) {
+    return Table { size, fewest, most, total: Nat.zero(), levels: [], base: Radix(0, 1, 0) }
+  }
+
   typical = Typical(size, fewest, most)
   var sweep = Sweep(fewest, most), levels = List<Level>(), next_whole = 0, bytes = 0
   while sweep.left < size {
