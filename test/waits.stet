@@ -80,8 +80,21 @@ fn try_all_but_a_few(edit rng: Rng) {
   }
 }
 
+fn try_a_large_count_anywhere() {
+  last: List<Int> = [50, 50, 100_000_000]
+  for counts in [[100_000_000, 50, 50], [50, 100_000_000, 50]] {
+    expect_as_quick("{counts}", () => expect_672_digits(counts), () => expect_672_digits(last))
+  }
+}
+
+fn expect_672_digits(counts: [Int]) {
+  total = arrangements.orderings_with_repeats(counts).total
+  expect_digits(total, 672, "108111573158", "452924997256")
+}
+
 fn main() {
   var rng = random.new(0)
   for _ in 0..drawn_shapes { try_all_but_a_few(edit rng) }
   try_all_but_a_thousand()
+  try_a_large_count_anywhere()
 }
