@@ -92,9 +92,35 @@ fn expect_672_digits(counts: [Int]) {
   expect_digits(total, 672, "108111573158", "452924997256")
 }
 
+// Whatever their order, counts give the same total as quickly as they do when they rise.
+fn try_any_order(edit rng: Rng, lowest: Int, make: pure fn([Int]) -> Space) {
+  var counts = List.filled_by(2 + rng.below(20), _ => lowest + rng.below(1 << rng.below(8)))
+  counts.push(500_000 + rng.below(2_000_000))
+  rising = counts.sorted()
+  total = make(rising).total
+  rng.shuffle(edit counts)
+  for order in [counts, rising.reversed()] {
+    name = "the counts {order}"
+    expect_as_quick(
+      name,
+      () => expect_total(name, make(order), total),
+      () => expect_total(name, make(rising), total),
+    )
+  }
+}
+
+fn expect_total(name: Str, space: Space, total: Nat) {
+  if space.total != total { fail Mismatch { what: name } }
+}
+
 fn main() {
   var rng = random.new(0)
-  for _ in 0..drawn_shapes { try_all_but_a_few(edit rng) }
+  for _ in 0..drawn_shapes {
+    try_all_but_a_few(edit rng)
+    try_any_order(edit rng, 0, counts => arrangements.orderings_with_repeats(counts))
+    try_any_order(edit rng, 1, sizes => arrangements.groupings(sizes))
+  }
+
   try_all_but_a_thousand()
   try_a_large_count_anywhere()
 }
