@@ -378,7 +378,8 @@ the float arithmetic, `normalize`, `Kinds` of other types, and how well a shuffl
   more and larger ones.
 - test/partition_edges.stet makes round trips on both sides of 430,000 choices in partitions.
 - test/growth.stet checks that where a total stays short, time doesn't grow as the length's square.
-- test/waits.stet checks that choosing all but a few takes about as long as ordering two kinds.
+- test/waits.stet checks that choosing all but a few takes about as long as ordering two kinds, and
+  that the order of the counts or sizes doesn't change how long a space takes to make.
 - test/large.stet compares twelve spaces that have thousands of digits with the answers of
   test/large_numbers.py, and makes round trips in their shuffles. It also tries a shuffle that
   starts with 5,000 long indexes, and saves and resumes a walk whose numbers have 121,288 digits.

@@ -9,7 +9,8 @@ import ../rules/draws
 import ../rules/shapes { Shape }
 import ./bags { Bag }
 
-// Goes through the first ordering from its end.
+// Goes through the first ordering from its end. Each item takes a pass over the count so far, so
+// it's quickest if the counts rise.
 fn total(counts: [Int]) -> Nat {
   spec shape = Shape.orderings(counts)
   proved require every count in counts { count >= 0 }
@@ -57,10 +58,13 @@ pub fn paths_for(counts: [Int]) -> Paths<Bag> {
   claim result.shape() == :orderings(counts)
   claim if bags.is_small(counts) and result.total.value() < words.two_to(960) { result.is_proved() }
 
+  // There may be millions of zeros, which would take longer to sort than all the rest takes.
+  rising = counts.filter(count => count > 0).sorted()
+  proof draws.order_is_ignored(counts, rising)
   Paths<Bag>(
     Bag(counts, counts, proof_only(:orderings(counts))),
     counts.sum(),
     counts.sum(),
-    total(counts),
+    total(rising),
   )
 }

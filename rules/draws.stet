@@ -193,6 +193,36 @@ pub proof fn distinct_ways(size: Int, room: [Int]) {
   prove every end in 0..=room.size { swaps(shape, room, end) == 1 }
 }
 
+// Neither the order of the counts nor their zeros change the number of orderings.
+pub proof fn order_is_ignored(a: [Int], b: [Int]) {
+  require is_permutation(a.filter(count => count > 0), b), every count in a { count >= 0 }
+  claim Shape.orderings(a).count([]) == Shape.orderings(b).count([])
+
+  prove a.sum() == b.sum() by {
+    permutation_sum(a.filter(count => count > 0), b, count => count)
+  }
+
+  orderings_formula(a)
+  orderings_formula(b)
+  numbers.factorials_without_zeros(a)
+  numbers.reordered_factorials(a.filter(count => count > 0), b)
+  numbers.cancels(Shape.orderings(a).count([]), Shape.orderings(b).count([]), numbers.factorials(a))
+}
+
+proof fn orderings_formula(counts: [Int]) {
+  spec shape = Shape.orderings(counts)
+
+  require every count in counts { count >= 0 }
+
+  claim shape.count([]) * numbers.factorials(counts) == factorial(counts.sum())
+
+  count_is_ways(shape, [], counts)
+  ways_formula(shape, counts)
+  prove every end in 0..=counts.size {
+    swaps(shape, counts, end) == numbers.factorials(counts[..end])
+  }
+}
+
 // True if drawing these numbers is allowed, and leaves this room.
 pub spec fn leaves(shape: Shape, start: [Int], room: [Int]) -> Bool {
   is_room(shape, room)

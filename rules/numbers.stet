@@ -6,6 +6,38 @@ pub spec fn factorial(n: Int) -> Int {
   if n <= 0 { 1 } else { factorial(n - 1) * n }
 }
 
+// The product of these numbers' factorials.
+pub spec fn factorials(list: [Int]) -> Int {
+  claim result >= 1
+
+  last = list.last() else return 1
+  factorials(list[..list.size - 1]) * factorial(last)
+}
+
+proof fn factorials_without(list: [Int], at: Int) {
+  require 0 <= at < list.size
+  claim factorials(list) == factorials(list[..at] + list[at + 1..]) * factorial(list[at])
+
+  if at < list.size - 1 { factorials_without(list[..list.size - 1], at) }
+}
+
+pub proof fn factorials_without_zeros(list: [Int]) {
+  claim factorials(list.filter(number => number > 0)) == factorials(list)
+
+  if list.size > 0 { factorials_without_zeros(list[..list.size - 1]) }
+}
+
+pub proof fn reordered_factorials(a: [Int], b: [Int]) {
+  require is_permutation(a, b)
+  claim factorials(a) == factorials(b)
+  decreases a.size
+
+  if a.last() is some(last) and b.find(last) is some(at) {
+    factorials_without(b, at)
+    reordered_factorials(a[..a.size - 1], b[..at] + b[at + 1..])
+  }
+}
+
 pub spec fn binomial(n: Int, k: Int) -> Int {
   claim result >= 0 and (result > 0) == (0 <= k <= n)
   decreases max(n, 0)
