@@ -1,13 +1,10 @@
 # Notes
 
 ## Open questions about the spec
-1. Should a listed arrangement come again in the seed's order? The ticket "Try chosen arrangements
-   first" has the usual order follow the list "from its beginning". Taken to the letter, that holds
-   each listed arrangement twice, against rule 6. So the usual order passes over the listed ones,
-   and a shuffle still has as many positions as the total. All of the ticket's cases hold.
-2. What if the list has an index twice? The ticket gives k indexes the positions 0 to k − 1, which
-   is against rule 6 too. So it counts once, where it's first listed, and the list 5, 9, 5, 2 is the
-   same as 5, 9, 2. It isn't rejected, since the order as written may also be one that failed before.
+1. May choosing all but a few be slower to make, so that its calls are as quick as choosing the few?
+   The few keep a table, which takes 15 ms to make for 500 of 100,000, and makes a call ten times as
+   quick. All but 500 is made in 0.1 ms without one. No shape was to get slower, so it keeps none.
+   With millions of items, the table makes little difference to a call.
 
 ## Rules that must always hold
 1. If I unrank an index and rank the arrangement, I get my index back, and the other way round too.
@@ -41,6 +38,9 @@
   size. Its total is 0, and it rejects every index and position.
 - No items have one arrangement, the empty list, unless `partitions` is asked for at least one group.
 - A count of 0 in `orderings_with_repeats` is allowed, and that number never appears.
+- The order of the counts doesn't change how long `orderings_with_repeats` takes to make.
+- Choosing thousands of items from far more, partitions into thousands of groups, and steps in nearly
+  forced shapes may be slow.
 - Part p of n starts at the range's start plus size × p / n, rounded down. With more parts than the
   range has numbers, some are empty.
 - An empty range can be walked if it doesn't end above the total. It visits nothing.
@@ -48,7 +48,8 @@
   seeds, give arrangements as unrelated as random draws. It needn't be secret.
 - The sample of n is the first n positions, or all of them if the total is less than n. Listed
   arrangements count toward it.
-- After a shuffle's list, the other arrangements come in the seed's usual order.
+- After a shuffle's list, the other arrangements come in the seed's usual order, which passes over
+  the listed ones. An index that's listed twice keeps only its first place.
 - A list with an index that isn't below the total is rejected, and no shuffle is made.
 - A list may have thousands of indexes with thousands of digits. A step costs about the same with it
   as without, and any position is reached directly.
