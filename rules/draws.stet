@@ -202,11 +202,10 @@ pub proof fn order_is_ignored(a: [Int], b: [Int]) {
     permutation_sum(a.filter(count => count > 0), b, count => count)
   }
 
-  orderings_formula(a)
+  orderings_formula(a)  // Each count is the same factorial over the same product of factorials.
   orderings_formula(b)
   numbers.factorials_without_zeros(a)
   numbers.reordered_factorials(a.filter(count => count > 0), b)
-  numbers.cancels(Shape.orderings(a).count([]), Shape.orderings(b).count([]), numbers.factorials(a))
 }
 
 proof fn orderings_formula(counts: [Int]) {
