@@ -39,8 +39,8 @@
 - No items have one arrangement, the empty list, unless `partitions` is asked for at least one group.
 - A count of 0 in `orderings_with_repeats` is allowed, and that number never appears.
 - The order of the counts doesn't change how long `orderings_with_repeats` takes to make.
-- Choosing thousands of items from far more, partitions into thousands of groups, and steps in nearly
-  forced shapes may be slow.
+- Choosing thousands of items from far more, partitions into thousands of groups, and steps in
+  nearly forced shapes may be slow.
 - Part p of n starts at the range's start plus size × p / n, rounded down. With more parts than the
   range has numbers, some are empty.
 - An empty range can be walked if it doesn't end above the total. It visits nothing.

@@ -150,10 +150,10 @@ new failures for the next run. An index alone still reproduces its arrangement.
 
 ### Saving a walk as JSON
 
-**A plain `Nat` in JSON can only be read back up to 5,000 digits,** and so can the ends of a `Range`.
+**A plain `Nat` in JSON can only be read back up to 5,000 digits,** and so can a `Range`'s ends.
 A longer one is written with no complaint, and then reading fails with "must be a whole number, 0 or
-more". Orderings reach that at 1,776 items. So save each index or position as a `LongNat`, and each
-range as a `LongRange`, which read back at any length.
+more". Orderings pass that length at 1,776 items. So save each index or position as a `LongNat`, and
+each range as a `LongRange`, which read back at any length.
 
 ```stet
 import json { Json }
