@@ -23,3 +23,11 @@ test "a shape that can't be met is made at once, whatever its size" (picks: [Siz
   var walk = space.walk(checks.range(0, 0))
   expect not walk.advance()
 }
+
+test "a shape that can't be met still has a length, and can be split and normalize a list" {
+  space = arrangements.partitions(5, 4, 3)
+  expect space.length == 5 and space.total == nat(0)
+  expect space.rank(each([0, 1, 2, 3, 0], [0, 1, 2, 0, 0])) fails NotAnArrangement {}
+  expect space.split(2) == [checks.range(0, 0), checks.range(0, 0)]
+  expect space.normalize([7, 7, 3, 9, 3]) == [0, 0, 1, 2, 1]
+}

@@ -1,4 +1,6 @@
 import arrangements
+import sim
+import tasks
 import ./checks
 import ./plain { nat }
 
@@ -14,6 +16,18 @@ test "four items make three sets of pairs" {
 test "the order that the sizes are given in doesn't matter" {
   space = arrangements.groupings(each([2, 1, 2], [2, 2, 1], [1, 2, 2]))
   expect space.total == nat(15) and space.unrank(nat(0)) == [0, 1, 1, 2, 2]
+}
+
+test "groups are numbered from the smallest up" {
+  space = arrangements.groupings([3, 2, 2, 1])
+  grouping = space.unrank(nat(500))
+  expect space.total == nat(840) and grouping == [1, 3, 3, 2, 1, 3, 2, 0]
+  expect arrangements.members(grouping) == [[7], [0, 4], [3, 6], [1, 2, 5]]
+}
+
+test "an empty group is refused" {
+  sim.allow_panics(1)
+  expect tasks.isolated(() => arrangements.groupings([2, 0, 2]).total) fails tasks.StopReport { .. }
 }
 
 test "every small space of groupings holds each one once, in order" {

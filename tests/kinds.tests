@@ -34,3 +34,16 @@ test "two NaNs aren't taken for two kinds" {
   nans = [F64.nan(); 2]
   expect tasks.isolated(() => Kinds<F64>.of(nans).counts) fails tasks.StopReport { .. }
 }
+
+test "0.0 and -0.0 are one kind, and their bits keep them apart" {
+  floats = [-0.0, 1.5, 0.0]
+  kinds = Kinds<F64>.of(floats)
+  expect kinds.counts == [2, 1] and kinds.items([0])[0].bits() == u64(1) << 63
+  expect Kinds<u64>.of(floats.map(float => float.bits())).counts == [1, 1, 1]
+}
+
+test "a number that stands for no kind is refused" {
+  sim.allow_panics(1)
+  kinds = Kinds<Int>.of([7, 7, 9])
+  expect tasks.isolated(() => kinds.items([2])) fails tasks.StopReport { .. }
+}

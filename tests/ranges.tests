@@ -9,6 +9,13 @@ test "ten selections are split among three workers" {
   expect arrangements.selections(5, 2).split(3) == [range(0, 3), range(3, 6), range(6, 10)]
 }
 
+test "a space and the range from 0 to its total give the same three parts" {
+  space = arrangements.partitions(10, 3, 5)
+  thirds = [range(0, 28_653), range(28_653, 57_306), range(57_306, 85_960)]
+  expect space.total == nat(85_960)
+  expect space.split(3) == thirds and range(0, 85_960).split(3) == thirds
+}
+
 test "with more workers than arrangements, some get none" {
   expect arrangements.orderings(2).split(3) == [range(0, 0), range(0, 1), range(1, 2)]
   expect arrangements.selections(1, 2).split(2) == [range(0, 0), range(0, 0)]
@@ -66,4 +73,11 @@ test "no parts are refused, and so is a part that isn't below their number" {
   expect tasks.isolated(() => range(10, 20).split(0)) fails tasks.StopReport { .. }
   expect tasks.isolated(() => range(10, 20).share(0, 0)) fails tasks.StopReport { .. }
   expect tasks.isolated(() => range(10, 20).share(3, 3)) fails tasks.StopReport { .. }
+}
+
+test "a space refuses those too" {
+  sim.allow_panics(2)
+  space = arrangements.partitions(10, 3, 5)
+  expect tasks.isolated(() => space.split(0)) fails tasks.StopReport { .. }
+  expect tasks.isolated(() => space.share(3, 3)) fails tasks.StopReport { .. }
 }

@@ -1,4 +1,6 @@
 import arrangements
+import sim
+import tasks
 import ./checks
 import ./plain { nat }
 
@@ -6,6 +8,21 @@ test "the orderings of two zeros and a one" {
   space = arrangements.orderings_with_repeats([2, 1])
   expect space.total == nat(3)
   expect [0, 1, 2].map(index => space.unrank(nat(index))) == [[0, 0, 1], [0, 1, 0], [1, 0, 0]]
+}
+
+test "a count may be 0, and the counts needn't rise" {
+  space = arrangements.orderings_with_repeats([3, 0, 2, 2, 1, 0])
+  ordering = space.unrank(nat(500))
+  expect space.total == nat(1_680) and ordering == [0, 3, 3, 2, 2, 4, 0, 0]
+  expect arrangements.members(ordering) == [[0, 6, 7], [], [3, 4], [1, 2], [5]]
+}
+
+test "a negative count is refused, and so are counts that add up to too many" {
+  sim.allow_panics(1)
+  counts: List<Int> = each([2, -1, 1], [2, -1], [1 << 56, 1])
+  expect tasks.isolated(
+    () => arrangements.orderings_with_repeats(counts).total
+  ) fails tasks.StopReport { .. }
 }
 
 test "every small space with repeats holds each ordering once, in order" {

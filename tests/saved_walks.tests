@@ -40,6 +40,20 @@ test "a long walk is saved and resumed" {
   expect resumed.current == walk.current
 }
 
+data LongRest is Json { rest: LongRange }
+
+test "a walk in dictionary order is resumed from just its rest" {
+  hands = arrangements.selections(52, 5)
+  var walk = hands.walk(hands.share(2, 8))
+  for _ in 0..1_000 { expect walk.advance() }
+  expect walk.current == [2, 18, 37, 41, 44]
+
+  text = json.encode(LongRest { rest: LongRange(walk.rest()) })
+  expect text == `{"rest":{"start":"650740","end":"974610"}}`
+  var resumed = hands.walk(json.decode<LongRest>(text).rest.range())
+  expect resumed.advance() and resumed.current == [2, 18, 37, 41, 45]
+}
+
 // Returns a number of up to 65,535 bits, which is nearly 20,000 digits.
 fn some_number(bits: u16, seed: u64) -> Nat { checks.some_index(nat(1).shl(bits), Int(seed >> 1)) }
 

@@ -55,6 +55,31 @@ test "selections from a vast number of items are exact" (size: Size, pick: u8, s
   expect index.add(later) == last
 }
 
+// Expects the selection's index to have this many digits and these ends, and to give it back.
+fn expect_index(size: Int, selection: [Int], digits: Int, start: Str, end: Str) {
+  space = arrangements.selections(size, selection.size)
+  index = space.rank(selection)
+  text = index.decimal()
+  expect text.size == digits and text.starts_with(start) and text.ends_with(end)
+  expect space.unrank(index) == selection
+}
+
+fn without_fifties(size: Int) -> List<Int> {
+  List.filled_by(size, item => item).filter(item => item % 50 != 0)
+}
+
+test "all but 40 items have their index, just before and after going by what's left out" {
+  expect_index(1_999, without_fifties(1_999), 84, "880607623164", "245056762544")
+  expect_index(2_000, without_fifties(2_000), 84, "898588382952", "332132873229")
+}
+
+test "32 items have their index, where the proofs end and where the tiles begin" {
+  selection = List.filled_by(32, at => 7 + 30 * at)
+  expect_index(960, selection, 60, "139506165804", "132172951580")
+  expect_index(961, selection, 60, "144170595860", "699378039279")
+  expect_index(1_024, selection, 61, "107012203749", "027309444768")
+}
+
 // After the long gap, so few selections are left that a float can't tell item 1064 from 1065.
 test "a selection that's too close to call is still exact" {
   selection: List<Int> = [
