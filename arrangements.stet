@@ -271,6 +271,8 @@ pub fn Space.unrank(self, index: Nat) -> List<Int> fails IndexOutOfRange {
   }
 }
 
+fn Space.indexes(self) -> Range { Range { start: Nat.zero(), end: @total } }
+
 // Returns one of the ranges of `split(parts)`, counting from 0, without working out the others.
 pub fn Space.share(self, part: Size, parts: Size) -> Range {
   require part < parts
@@ -279,7 +281,7 @@ pub fn Space.share(self, part: Size, parts: Size) -> Range {
   claim result.start.value() == ranges.boundary(@total.value(), part, parts)
   claim result.end.value() == ranges.boundary(@total.value(), part + 1, parts)
 
-  ranges.share(@total, part, parts)
+  @indexes().share(part, parts)
 }
 
 // Cuts the indexes into `parts` ranges, in order. If there are more parts than arrangements, some
@@ -288,33 +290,9 @@ pub fn Space.split(self, parts: Size) -> List<Range> {
   require parts >= 1
   claim result.size == parts
   claim every part, range in result { range == @share(part, parts) }
+  claim ranges.is_even_split(result, 0, @total.value())
 
-  // Every index is in some range, and no range has anything else.
-  claim every index: Int {
-    (0 <= index < @total.value()) == any range in result { range.holds(index) }
-  }
-
-  // No index is in two, since each range ends before any later one starts.
-  claim every later in 0..parts {
-    every earlier in 0..later { result[earlier].end.value() <= result[later].start.value() }
-  }
-
-  claim every a in result {
-    every b in result { a.exact_size() <= b.exact_size() + 1 }
-  }
-
-  shares = List.filled_by(parts, part => @share(part, parts))
-  prove every index in 0..@total.value() {
-    any range in shares { range.holds(index) }
-  } by {
-    ranges.no_gaps(shares, index)
-  }
-
-  prove every part, range in shares { 0 <= range.exact_size() - @total.value() / parts <= 1 } by {
-    ranges.share_is_even(@total.value(), part, parts)
-  }
-
-  shares
+  @indexes().split(parts)
 }
 
 // Starts a walk through the range's arrangements. That costs one unrank, and each step after it

@@ -21,18 +21,12 @@ test "with more workers than arrangements, some get none" {
   expect arrangements.selections(1, 2).split(2) == [range(0, 0), range(0, 0)]
 }
 
-test "ranges meet end to end, and differ in size by at most one" (size: u8, extra: u8) {
+test "a space splits just as the range from 0 to its total does" (size: u8, extra: u8) {
   space = arrangements.orderings(size)
+  whole = Range { start: nat(0), end: space.total }
   parts = 1 + Int(extra)
-  smallest = plain.quotient(space.total, nat(parts))
-  var covered = Nat.zero()
-  for part, share in space.split(parts) {
-    expect share == space.share(part, parts) and share.start == covered
-    expect share.size() == smallest or share.size() == smallest.add(nat(1))
-    covered = share.end
-  }
-
-  expect covered == space.total
+  expect space.split(parts) == whole.split(parts)
+  expect List.filled_by(parts, part => space.share(part, parts)) == whole.split(parts)
 }
 
 test "one share of very many needs none of the others" {
@@ -53,9 +47,9 @@ test "a share of a range is counted from its start" {
   expect Range { start, end }.share(2, 3) == Range { start: start.add(nat(6)), end }
 }
 
-test "a range's parts meet end to end, and are even" (low: [u64; 3], high: [u64; 3], extra: u8) {
-  start = Nat.from_limbs(low)
-  whole = Range { start, end: start.add(Nat.from_limbs(high)) }
+test "parts meet end to end, and are even" (low: [u64; 3], high: [u64; 3], items: u8, extra: u8) {
+  start = each(nat(0), Nat.from_limbs(low))
+  whole = Range { start, end: start.add(each(plain.factorial(items), Nat.from_limbs(high))) }
   parts = 1 + Int(extra)
   smallest = plain.quotient(whole.size(), nat(parts))
   var covered = start
