@@ -13,11 +13,11 @@ import ./counting/ranges
 import ./counting/saving
 import ./counting/words
 import ./families/bags { Bag }
-import ./families/combinations { Selections }
-import ./families/free_groups
-import ./families/permutations
+import ./families/groupings
+import ./families/orderings
+import ./families/partitions
 import ./families/repeats
-import ./families/sized_groups
+import ./families/selections { Selections }
 import ./families/two_kinds { TwoKinds }
 import ./items/groups
 import ./items/kinds
@@ -34,12 +34,12 @@ type Family =
   | two_kinds(TwoKinds)
   | selections(Selections)
   | groupings(List<Int>, Paths<Bag>)
-  | partitions(free_groups.Table)
+  | partitions(partitions.PartitionTable)
 
 spec fn Family.is_for(self, shape: Shape, total: Nat) -> Bool {
   match self {
     :orderings(base) => shape == :orderings(shapes.ones(base.places))
-      and permutations.is_base_for(base, base.places)
+      and orderings.is_base_for(base, base.places)
       and total == base.total
     :repeats(counts, all) =>
       shape == :orderings(counts) and all.shape() == shape and all.total == total
@@ -74,7 +74,7 @@ pub type Space {
 // True if `rank` and `unrank` are proved for this space. Each function that makes one says when.
 pub spec fn Space.is_proved(self) -> Bool {
   match @family {
-    :orderings(base) => permutations.is_proved(base)
+    :orderings(base) => orderings.is_proved(base)
     :two_kinds(two) => two.places.is_proved()
     :selections(all) => all.is_proved()
     :repeats(_, all) | :groupings(_, all) => all.is_proved()
@@ -126,7 +126,7 @@ pub fn orderings(size: Size) -> Space {
   claim result.shape == :orderings(shapes.ones(size))
   claim if 1 <= size <= 64 { result.is_proved() }
 
-  base = permutations.factorial_base(size)
+  base = orderings.factorial_base(size)
   Space {
     shape: proof_only(:orderings(shapes.ones(size))),
     length: size,
@@ -190,7 +190,7 @@ pub fn groupings(sizes: [Int]) -> Space {
   claim if is_small_bag(sizes, result.total) { result.is_proved() }
 
   rising = sizes.sorted()
-  all = sized_groups.paths_for(rising)
+  all = groupings.paths_for(rising)
   Space {
     shape: proof_only(:groupings(rising)),
     length: rising.sum(),
@@ -205,7 +205,7 @@ pub fn groupings(sizes: [Int]) -> Space {
 pub fn partitions(size: Size, fewest: Size, most: Size) -> Space {
   claim result.shape == :partitions(size, fewest, most)
 
-  counts = free_groups.Table(size, fewest, most, free_groups.default_table_bytes)
+  counts = partitions.PartitionTable(size, fewest, most, partitions.default_table_bytes)
   Space {
     shape: proof_only(:partitions(size, fewest, most)),
     length: size,
@@ -221,11 +221,11 @@ pub fn Space.has(self, arrangement: [Int]) -> Bool {
   claim terminates
 
   arrangement.size == @length and match @family {
-    :orderings(_) => permutations.has(arrangement)
+    :orderings(_) => orderings.has(arrangement)
     :repeats(counts, _) => repeats.has(counts, arrangement)
     :two_kinds(two) => two.has(arrangement)
-    :selections(all) => combinations.has(all.size, arrangement)
-    :groupings(sizes, _) => sized_groups.has(sizes, arrangement)
+    :selections(all) => selections.has(all.size, arrangement)
+    :groupings(sizes, _) => groupings.has(sizes, arrangement)
     :partitions(counts) => counts.has(arrangement)
   }
 }
@@ -248,7 +248,7 @@ pub fn Space.rank(self, arrangement: [Int]) -> Nat fails NotAnArrangement {
 
   if not @has(arrangement) { fail NotAnArrangement {} }
   match @family {
-    :orderings(base) => permutations.rank(base, arrangement)
+    :orderings(base) => orderings.rank(base, arrangement)
     :repeats(_, all) | :groupings(_, all) => all.rank(arrangement)
     :two_kinds(two) => two.rank(arrangement)
     :selections(all) => all.rank(arrangement)
@@ -263,7 +263,7 @@ pub fn Space.unrank(self, index: Nat) -> List<Int> fails IndexOutOfRange {
 
   if index.compare(@total) >= 0 { fail IndexOutOfRange {} }
   match @family {
-    :orderings(base) => permutations.unrank(base, @length, index)
+    :orderings(base) => orderings.unrank(base, @length, index)
     :repeats(_, all) | :groupings(_, all) => all.unrank(index)
     :two_kinds(two) => two.unrank(index)
     :selections(all) => all.unrank(index)

@@ -1,5 +1,5 @@
 import ../families/bags { Bag }
-import ../families/dense_combinations { Selector }
+import ../families/selections/by_item { Selector }
 import ../tests/checks
 import ../tests/plain { nat }
 import ./choices { Choice }

@@ -6,7 +6,7 @@ import ../rules/lists
 import ../rules/marks
 import ../rules/numbers
 import ../rules/shapes { Shape }
-import ./combinations { Selections }
+import ./selections { Selections }
 
 pub type TwoKinds { rare: Int, pub readonly places: Selections }
   claim 0 <= @rare <= 1 and @places.chosen <= @places.size
@@ -17,7 +17,7 @@ pub spec fn TwoKinds.shape(self) -> Shape {
 
 pub fn TwoKinds.new(zeros: Size, ones: Size) -> TwoKinds {
   claim result.shape() == :orderings([zeros, ones])
-  claim if combinations.is_modest(zeros + ones, min(zeros, ones)) { result.places.is_proved() }
+  claim if selections.is_modest(zeros + ones, min(zeros, ones)) { result.places.is_proved() }
   claim result.places.total.value() == result.shape().count([]) by {
     draws.count_is_ways(:orderings([zeros, ones]), [], [zeros, ones])
     draws.two_kinds_ways([zeros, ones], zeros, ones)
@@ -38,7 +38,7 @@ pub simd fn TwoKinds.has(self, ordering: [Int]) -> Bool {
 
 // An ordering comes sooner if its zeros do, but later if its ones do.
 fn TwoKinds.oriented(self, index: Nat) -> Nat {
-  if @rare == 0 { index } else { combinations.mirrored(@places.total, index) }
+  if @rare == 0 { index } else { selections.mirrored(@places.total, index) }
 }
 
 pub fn TwoKinds.rank(self, ordering: [Int]) -> Nat {

@@ -2,7 +2,7 @@
 //
 // Each family raises the last number that can be raised, the *pivot*, by as little as it can, and
 // makes all that follows as low as it can. There has to be a next arrangement.
-import ../families/sized_groups
+import ../families/groupings
 import ../rules/binomials
 import ../rules/lists
 import ../rules/reordering { falls_from, is_free, rises_from }
@@ -149,7 +149,7 @@ pub fn for_groupings(sizes: [Int], grouping: [Int]) -> Stepper {
 
 // A group can't begin before its earlier twin has.
 inline fn Groupings.may_take(self, group: Int, item: Int) -> Bool {
-  group == 0 or @first_items[group - 1] < item or not sized_groups.follows_twin(@sizes, group)
+  group == 0 or @first_items[group - 1] < item or not groupings.follows_twin(@sizes, group)
 }
 
 // Returns true if every ordering of the tail is a grouping too.

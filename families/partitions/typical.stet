@@ -2,7 +2,7 @@
 // which counts are worth keeping, so no answer depends on it.
 //
 // A random partition is much like throwing the items at random into the right number of urns.
-import ../counting/digits { to_int }
+import ../../counting/digits { to_int }
 
 // The range of groups reaches this many standard deviations from the mean.
 const reach = 3.0

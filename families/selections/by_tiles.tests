@@ -1,6 +1,6 @@
 import random
-import ../tests/checks
-import ../tests/plain { nat }
+import ../../tests/checks
+import ../../tests/plain { nat }
 
 fn plain_later(size: Int, selection: [Int]) -> Nat {
   var later = nat(0)

@@ -7,8 +7,8 @@ import ../tests/plain { nat }
 test "dropping levels changes no answer" (extra: u8, bounds: [u8; 2], seed: u32) {
   size = 20 + Int(extra)
   [fewest, most] = bounds.map(bound => 1 + Int(bound) % size).sorted() else panic("two bounds")
-  full = Table(size, fewest, most, default_table_bytes)
-  thinned = Table(size, fewest, most, each(0, 5_000, 15_000))
+  full = PartitionTable(size, fewest, most, default_table_bytes)
+  thinned = PartitionTable(size, fewest, most, each(0, 5_000, 15_000))
 
   index = checks.some_index(full.total, seed)
   partition = full.unrank(index)
@@ -17,10 +17,12 @@ test "dropping levels changes no answer" (extra: u8, bounds: [u8; 2], seed: u32)
 }
 
 test "a table keeps what fits in its bytes, and always its whole levels" {
-  whole = Table(120, 1, 120, 0).levels
+  whole = PartitionTable(120, 1, 120, 0).levels
   expect whole.size == whole_levels
-  expect 10_000 < Table(120, 1, 120, 20_000).levels.sum(bytes_in) - whole.sum(bytes_in) <= 20_000
-  expect Table(120, 1, 120, default_table_bytes).levels.size >= 120 / lanes
+  expect 10_000
+    < PartitionTable(120, 1, 120, 20_000).levels.sum(bytes_in) - whole.sum(bytes_in)
+    <= 20_000
+  expect PartitionTable(120, 1, 120, default_table_bytes).levels.size >= 120 / lanes
 }
 
 // A run of lowest or highest groups puts the index at the very edge of a choice.
@@ -52,7 +54,7 @@ test "partitions that are far from typical agree with a whole table" (
     begun = max(begun, group + 1)
   }
 
-  counted = Table(size, fewest, most, default_table_bytes)
+  counted = PartitionTable(size, fewest, most, default_table_bytes)
   expect counted.rank(partition) == index and counted.unrank(index) == partition
 }
 
@@ -64,7 +66,7 @@ fn some_bound(edit rng: random.Rng, low: Int, high: Int) -> Int {
 // Counts that seem too large make the guesses too low, which leaves some of the index over.
 test "a guess that's too low is never returned" {
   sim.allow_panics(1)
-  var counted = Table(30, each(1, 3), each(3, 30), default_table_bytes)
+  var counted = PartitionTable(30, each(1, 3), each(3, 30), default_table_bytes)
   for edit level in counted.levels {
     for edit count in level.rough { count.fraction *= 2.0 }
   }

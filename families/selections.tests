@@ -8,8 +8,8 @@ test "going by the gaps agrees with going item by item" (size: u8, pick: u8, see
   dense = Selections { size, chosen, total: count, method: by_item(size, chosen, count) }
   index = each(Nat.zero(), mirrored(count, Nat.zero()), checks.some_index(count, seed))
   selection = dense.unrank(index)
-  expect sparse_combinations.with_later(size, chosen, mirrored(count, index)) == selection
-  expect sparse_combinations.count_later(size, selection) == mirrored(count, index)
+  expect by_gap.with_later(size, chosen, mirrored(count, index)) == selection
+  expect by_gap.count_later(size, selection) == mirrored(count, index)
   expect dense.rank(selection) == index
 }
 
@@ -31,8 +31,8 @@ test "items that are close together agree with going item by item" (pick: u8, se
   }
 
   later = mirrored(count, dense.rank(selection))
-  expect sparse_combinations.count_later(size, selection) == later
-  expect sparse_combinations.with_later(size, selection.size, later) == selection
+  expect by_gap.count_later(size, selection) == later
+  expect by_gap.with_later(size, selection.size, later) == selection
 }
 
 test "going by what's left out agrees with going item by item" (size: u8, pick: u8, seed: u32) {

@@ -1,5 +1,5 @@
 // Why taking or passing over an item keeps its share of the selections.
-part of dense_combinations
+part of by_item
 
 proof fn decides(before: Selector, after: Selector, old_list: [Int], list: [Int], is_taken: Bool) {
   spec taken = before.chosen - before.wanted

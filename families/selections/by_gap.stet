@@ -5,9 +5,9 @@
 // and the sum of those terms is the number of later selections. Each term is kept multiplied by
 // wanted!, so that working it out takes only multiplications.
 import big { Nat, limbs_value }
-import ../counting/words { Factor }
-import ../rules/binomials
-import ../rules/numbers { binomial }
+import ../../counting/words { Factor }
+import ../../rules/binomials
+import ../../rules/numbers { binomial }
 
 // A term, multiplied by wanted!.
 spec fn scaled_term(after: Int, wanted: Int) -> Int {

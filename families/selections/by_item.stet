@@ -2,15 +2,15 @@
 //
 // With m items left, of which r are still to be taken, r/m of the selections take the next one, and
 // those come first.
-import ../counting/choices { Choice, Chooser, Progress }
-import ../counting/digits { to_int }
-import ../counting/factorials { Factorials }
-import ../rules/binomials
-import ../rules/floats { max_exact }
-import ../rules/numbers { binomial }
-import ../rules/shapes { Shape }
+import ../../counting/choices { Choice, Chooser, Progress }
+import ../../counting/digits { to_int }
+import ../../counting/factorials { Factorials }
+import ../../rules/binomials
+import ../../rules/floats { max_exact }
+import ../../rules/numbers { binomial }
+import ../../rules/shapes { Shape }
 
-part proofs/dense_combinations
+part proofs/by_item
 
 pub type Selector { size: Size, chosen: Size, left: Int, wanted: Int }
 

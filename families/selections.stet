@@ -7,10 +7,10 @@ import ../rules/binomials
 import ../rules/marks
 import ../rules/numbers
 import ../rules/shapes { Shape }
-import ./dense_combinations { Selector }
-import ./small_combinations { Terms }
-import ./sparse_combinations
-import ./tiled_combinations { Tiles }
+import ./selections/by_gap
+import ./selections/by_item { Selector }
+import ./selections/by_table { Terms }
+import ./selections/by_tiles { Tiles }
 
 // The quickest way to rank and unrank depends on the shape.
 type Method = by_table(Terms) | by_item(Paths<Selector>) | by_gap | by_left_out
@@ -48,7 +48,7 @@ pub fn Selections.new(size: Size, chosen: Size) -> Selections {
   claim if is_modest(size, chosen) { result.is_proved() }
 
   total = binomial(size, chosen)
-  method: Method = if total.bit_length() < 64 and small_combinations.has_room(size, chosen) {
+  method: Method = if total.bit_length() < 64 and by_table.has_room(size, chosen) {
     :by_table(Terms(size, chosen))
   } else if is_sparse(size, chosen) {
     :by_gap
@@ -58,13 +58,7 @@ pub fn Selections.new(size: Size, chosen: Size) -> Selections {
     by_item(size, chosen, total)
   }
 
-  Selections {
-    size,
-    chosen,
-    total,
-    method,
-    tiles: tiled_combinations.for_shape(size, chosen, total),
-  }
+  Selections { size, chosen, total, method, tiles: by_tiles.for_shape(size, chosen, total) }
 }
 
 fn by_item(size: Size, chosen: Size, total: Nat) -> Method {
@@ -173,11 +167,11 @@ pub fn Selections.rank(self, selection: [Int]) -> Nat {
   match @method {
     :by_table(terms) => Nat.from_u64(@mirrored_word(u64(terms.count_later(selection))))
     :by_item(all) => all.rank(selection)
-    :by_gap => mirrored(@total, sparse_combinations.count_later(@size, selection))
+    :by_gap => mirrored(@total, by_gap.count_later(@size, selection))
     :by_left_out => {
       left_out = others(@size, selection)
       proof marks.opposites_are_mirrored(@size, selection, left_out)
-      sparse_combinations.count_later(@size, left_out)
+      by_gap.count_later(@size, left_out)
     }
   }
 }
@@ -195,10 +189,10 @@ pub fn Selections.unrank(self, index: Nat) -> List<Int> {
   match @method {
     :by_table(terms) => terms.with_later(Int(@mirrored_word(index.limbs.first() else 0)))
     :by_item(all) => all.unrank(index)
-    :by_gap => sparse_combinations.with_later(@size, @chosen, mirrored(@total, index))
+    :by_gap => by_gap.with_later(@size, @chosen, mirrored(@total, index))
     :by_left_out => {
       proof numbers.binomial_is_symmetric(@size, @chosen)
-      left_out = sparse_combinations.with_later(@size, @size - @chosen, index)
+      left_out = by_gap.with_later(@size, @size - @chosen, index)
       selection = others(@size, left_out)
       proof marks.opposites_are_mirrored(@size, selection, left_out)
       selection

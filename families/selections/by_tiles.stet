@@ -1,4 +1,4 @@
-// Works out the terms of sparse_combinations from nearby ones that are kept in a table.
+// Works out the terms of by_gap.stet from nearby ones that are kept in a table.
 //
 // A term is C(a, r) = a! / ((a - r)! r!), where `a` items are above a chosen one and `r` are still
 // wanted. A *tile* covers a few values of each, and holds the smallest a! over the largest (a - r)!
@@ -8,9 +8,9 @@
 // There are only tiles near the terms that typical selections have. Any other term starts from
 // 1 / r!, and needs all r of its factors.
 import big { Nat }
-import ../counting/digits { Row, lane_numbers, lanes, to_int }
-import ../counting/factorials { Batched }
-import ../counting/words
+import ../../counting/digits { Row, lane_numbers, lanes, to_int }
+import ../../counting/factorials { Batched }
+import ../../counting/words
 
 // A strip is the tiles for this many values of r.
 const height = 16

@@ -1,5 +1,5 @@
 // Why an ordering's figures give its index, and how a pack keeps track of the unused items.
-part of permutations
+part of orderings
 
 spec fn distinct(size: Int) -> Shape { :orderings(shapes.ones(size)) }
 

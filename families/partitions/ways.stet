@@ -6,7 +6,7 @@
 //     ways(m, j) = j * ways(m - 1, j) + ways(m - 1, j + 1)
 //
 // A *level* is some of the counts for one m.
-import ../counting/digits { Halves, lanes, row_at, set_row }
+import ../../counting/digits { Halves, lanes, row_at, set_row }
 
 // A count is fraction * base^used, to within a float's rounding.
 pub data Rough { fraction: F64, used: Int }

@@ -1,10 +1,10 @@
 // Selections that are few enough for every term of their indexes to be looked up.
 //
-// The terms are those of sparse_combinations. An item's *slack* is how many unchosen items are
+// The terms are those of by_gap.stet. An item's *slack* is how many unchosen items are
 // above it.
-import ../rules/binomials
-import ../rules/lists
-import ../rules/numbers { binomial }
+import ../../rules/binomials
+import ../../rules/lists
+import ../../rules/numbers { binomial }
 
 // A larger table wouldn't stay in the processor's nearest cache.
 const max_terms = 4_096

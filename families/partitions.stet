@@ -1,16 +1,16 @@
 // Divisions into groups of any sizes. A partition lists each item's group, and the groups are
 // numbered in the order of their first items.
 //
-// No small fraction links the counts in ways.stet, so they come from a table. A whole table can
-// take gigabytes. But a *leap* places several items with just the level that it ends on, and of
-// most levels only the counts that typical partitions need are kept. For any other partition,
-// they're worked out again from one of a few whole levels.
+// No small fraction links the counts in partitions/ways.stet, so they come from a table. A whole
+// table can take gigabytes. But a *leap* places several items with just the level that it ends on,
+// and of most levels only the counts that typical partitions need are kept. For any other
+// partition, they're worked out again from one of a few whole levels.
 import big { Nat }
 import ../counting/digits { Row, lane_numbers, lanes, to_int }
 import ../counting/radix { Radix }
 import ../rules/shapes { Shape, groups_in }
-import ./typical_partitions { Typical }
-import ./ways { Level, Rough, Sweep }
+import ./partitions/typical { Typical }
+import ./partitions/ways { Level, Rough, Sweep }
 
 // This trades memory for time, and is no limit on a space: the whole levels are always kept.
 pub const default_table_bytes = 32 << 20
@@ -20,7 +20,7 @@ const whole_levels = 6
 // The levels are in order from no items left. Once all `most` groups have begun, the rest of a
 // partition is just a number in that base. That takes at least `most` items, so `base` only has
 // places for the others.
-pub type Table {
+pub type PartitionTable {
   size: Size,
   pub readonly fewest: Size,
   pub readonly most: Size,
@@ -43,14 +43,26 @@ inline fn longest_leap(begun: Size) -> Size {
   length
 }
 
-pub fn Table.new(size: Size, fewest: Size, most_asked: Size, table_bytes: Size) -> Table {
+pub fn PartitionTable.new(
+  size: Size,
+  fewest: Size,
+  most_asked: Size,
+  table_bytes: Size,
+) -> PartitionTable {
   claim result.fewest == fewest and result.most == min(most_asked, size)
 
   most = min(most_asked, size)
 
   // If there are no partitions, nothing is ever ranked or unranked, so no counts are needed.
   if fewest > most or (most == 0 and size > 0) {
-    return Table { size, fewest, most, total: Nat.zero(), levels: [], base: Radix(0, 1, 0) }
+    return PartitionTable {
+      size,
+      fewest,
+      most,
+      total: Nat.zero(),
+      levels: [],
+      base: Radix(0, 1, 0),
+    }
   }
 
   typical = Typical(size, fewest, most)
@@ -77,12 +89,12 @@ pub fn Table.new(size: Size, fewest: Size, most_asked: Size, table_bytes: Size) 
   }
 
   total = digits.to_nat(sweep.counts[0])
-  Table { size, fewest, most, total, levels, base: Radix(size - most, max(most, 1), 0) }
+  PartitionTable { size, fewest, most, total, levels, base: Radix(size - most, max(most, 1), 0) }
 }
 
 fn bytes_in(level: Level) -> Int { 8 * level.counts.size + 16 * level.rough.size }
 
-pub fn Table.has(self, partition: [Int]) -> Bool {
+pub fn PartitionTable.has(self, partition: [Int]) -> Bool {
   claim result == Shape.partitions(partition.size, @fewest, @most).has(partition)
 
   var begun = 0
@@ -101,13 +113,13 @@ data Leap { start: Size, end: Size, begun: Size }
 
 // A partition that comes before another has an item that joins a group where they first differ. So
 // a leap never needs the count in which all of its items begin one.
-inline fn Table.last_count_for(self, leap: Leap) -> Size {
+inline fn PartitionTable.last_count_for(self, leap: Leap) -> Size {
   min(leap.begun + leap.end - leap.start - 1, @most)
 }
 
 // Leaps through the items until all the groups have begun, and returns how many it has placed.
 // `try_leap` returns how many groups have then begun, or none to ask for one item at a time.
-inline fn Table.place_items(self, try_leap: fn(Leap, Level) -> Size?) -> Size {
+inline fn PartitionTable.place_items(self, try_leap: fn(Leap, Level) -> Size?) -> Size {
   var placed = 0, begun = 0, nearer = List<Level>()
   for kept in reverse @levels {
     while placed < @size - kept.left {
@@ -133,10 +145,10 @@ inline fn Table.place_items(self, try_leap: fn(Leap, Level) -> Size?) -> Size {
 const max_parts = 16
 
 // With fewer groups than this after so many items, the rest couldn't begin enough.
-inline fn Table.fewest_after(self, placed: Size) -> Int { @fewest - (@size - placed) }
+inline fn PartitionTable.fewest_after(self, placed: Size) -> Int { @fewest - (@size - placed) }
 
 // Returns the levels that cut a leap into shorter ones, with the nearest last.
-fn Table.levels_within(self, leap: Leap, level: Level) -> List<Level> {
+fn PartitionTable.levels_within(self, leap: Leap, level: Level) -> List<Level> {
   length = leap.end - leap.start
   spacing = if length <= longest_leap(leap.begun) {
     1
@@ -158,7 +170,7 @@ fn Table.levels_within(self, leap: Leap, level: Level) -> List<Level> {
 
 // Adds sign * the number of partitions that first differ from this one in the leap, and come before
 // it. Returns how many groups have begun after the leap.
-inline fn Table.add_earlier(
+inline fn PartitionTable.add_earlier(
   self,
   edit sum: [F64],
   sign: F64,
@@ -195,14 +207,14 @@ inline fn Table.add_earlier(
   begun
 }
 
-pub simd fn Table.rank(self, partition: [Int]) -> Nat {
+pub simd fn PartitionTable.rank(self, partition: [Int]) -> Nat {
   var index = digits.zero(digits.size_for(@total.bit_length()))
   placed = @place_items((leap, level) => @add_earlier(edit index, 1.0, partition, leap, level))
   head = digits.to_nat(index)
   if placed == @size { head } else { head.add(@base.value(partition[@most..], placed - @most)) }
 }
 
-pub simd fn Table.unrank(self, index: Nat) -> List<Int> {
+pub simd fn PartitionTable.unrank(self, index: Nat) -> List<Int> {
   var partition = List.filled(@size, 0)
   var offset = digits.from_limbs(index.limbs, digits.size_for(@total.bit_length()))
   var rough = Rough.of(offset)
@@ -233,7 +245,7 @@ pub simd fn Table.unrank(self, index: Nat) -> List<Int> {
 }
 
 // Writes the offset's figures after the items that are placed. Returns false if they don't fit.
-fn Table.place_rest(self, edit partition: [Int], placed: Size, offset: Nat) -> Bool {
+fn PartitionTable.place_rest(self, edit partition: [Int], placed: Size, offset: Nat) -> Bool {
   if offset.compare(@base.total) >= 0 { return false }
   head = copy partition[@most..placed]
   @base.expand(offset, edit partition[@most..])
@@ -247,7 +259,13 @@ fn Table.place_rest(self, edit partition: [Int], placed: Size, offset: Nat) -> B
 const nudge = 1.0 + 1.0 / F64(1 << 48)
 
 // Writes groups for the leap's items from rounded counts. They never come before the right ones.
-inline fn Table.guess(self, edit partition: [Int], offset: Rough, leap: Leap, level: Level) {
+inline fn PartitionTable.guess(
+  self,
+  edit partition: [Int],
+  offset: Rough,
+  leap: Leap,
+  level: Level,
+) {
   // after[i][n] is the number of ways to finish after the leap's item i, if n more groups have
   // begun.
   var after = [[0.0; lanes]; lanes]

@@ -11,7 +11,7 @@ import ../rules/numbers { factorial }
 import ../rules/shapes { Shape }
 import ../rules/starts
 
-part proofs/permutations
+part proofs/orderings
 
 // Items are kept track of in packs, each of which has a word of bits or a vector of bytes.
 const pack_size = 64
