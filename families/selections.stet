@@ -4,23 +4,30 @@ import ../counting/paths { Paths }
 import ../counting/steps { Ranker, Step }
 import ../counting/words
 import ../rules/binomials
-import ../rules/marks
 import ../rules/numbers
 import ../rules/shapes { Shape }
 import ./selections/by_gap
 import ./selections/by_item { Selector }
+import ./selections/by_left_out
 import ./selections/by_table { Terms }
 import ./selections/by_tiles { Tiles }
 
-// The quickest way to rank and unrank depends on the shape.
-type Method = by_table(Terms) | by_item(Paths<Selector>) | by_gap | by_left_out
+// The ways to rank and unrank. Each has a file in selections/, and `quickest_method` picks one.
+type Method =
+  | by_table(Terms)
+  | by_tiles(Tiles, Fallback)
+  | by_gap
+  | by_left_out
+  | by_item(Paths<Selector>)
+
+// Tiles can't unrank every index, and leave the rest to one of these.
+type Fallback = by_gap | by_item(Paths<Selector>)
 
 pub type Selections {
   pub readonly size: Size,
   pub readonly chosen: Size,
   pub readonly total: Nat,
   method: Method,
-  tiles: Tiles? = none,  // These are quicker than the method, but can't unrank every index.
 }
   claim @total.value() == numbers.binomial(@size, @chosen)
   claim if @method is :by_table(terms) {
@@ -34,10 +41,11 @@ pub spec fn Selections.shape(self) -> Shape { :selections(@size, @chosen) }
 
 // True if ranking and unranking take a way that's proved.
 pub spec fn Selections.is_proved(self) -> Bool {
-  @tiles is none
-    and if @method is :by_item(all) {
-      all.is_proved() and all.shape() == @shape() and all.total == @total
-    }
+  match @method {
+    :by_table(_) | :by_gap | :by_left_out => true
+    :by_tiles(_, _) => false
+    :by_item(all) => all.is_proved() and all.shape() == @shape() and all.total == @total
+  }
 }
 
 // Shapes like these never take a shortcut that's in floats.
@@ -48,28 +56,43 @@ pub fn Selections.new(size: Size, chosen: Size) -> Selections {
   claim if is_modest(size, chosen) { result.is_proved() }
 
   total = binomial(size, chosen)
-  method: Method = if total.bit_length() < 64 and by_table.has_room(size, chosen) {
+  Selections { size, chosen, total, method: quickest_method(size, chosen, total) }
+}
+
+fn quickest_method(size: Size, chosen: Size, total: Nat) -> Method {
+  if total.bit_length() < 64 and by_table.has_room(size, chosen) {
     :by_table(Terms(size, chosen))
+  } else if by_tiles.for_shape(size, chosen, total) is some(tiles) {
+    :by_tiles(
+      tiles,
+      if is_sparse(size, chosen) { :by_gap } else { :by_item(item_paths(size, chosen, total)) },
+    )
   } else if is_sparse(size, chosen) {
     :by_gap
   } else if is_nearly_all(size, chosen) {
     :by_left_out
   } else {
-    by_item(size, chosen, total)
+    :by_item(item_paths(size, chosen, total))
   }
-
-  Selections { size, chosen, total, method, tiles: by_tiles.for_shape(size, chosen, total) }
 }
 
-fn by_item(size: Size, chosen: Size, total: Nat) -> Method {
-  claim result is :by_item(all)
-    and all.shape() == :selections(size, chosen)
-    and all.total == total
-    and if size <= 960 and total.value() == numbers.binomial(size, chosen) { all.is_proved() }
+// Going item by item costs a step for each of the `size` items. Going by the gaps costs about
+// chosen^2 / 2 cheaper steps, and a few passes for each chosen item. They take the same time here.
+fn is_sparse(size: Size, chosen: Size) -> Bool { size / (chosen / 8 + 20) >= chosen }
+
+// True if it's quicker to go by the gaps between the items that are left out. It asks for twice
+// the room that `is_sparse` does, since short of that, landmarks can make going by item quicker.
+fn is_nearly_all(size: Size, chosen: Size) -> Bool {
+  chosen <= size and is_sparse(size / 2, size - chosen)
+}
+
+fn item_paths(size: Size, chosen: Size, total: Nat) -> Paths<Selector> {
+  claim result.shape() == :selections(size, chosen) and result.total == total
+  claim if size <= 960 and total.value() == numbers.binomial(size, chosen) { result.is_proved() }
 
   proof binomials.count_is_binomial(size, chosen, [])
   proof if size <= 960 { binomial_is_below(size, chosen, 960) }
-  :by_item(Paths<Selector>(Selector(size, chosen), size, chosen, total))
+  Paths<Selector>(Selector(size, chosen), size, chosen, total)
 }
 
 fn binomial(size: Size, chosen: Size) -> Nat {
@@ -119,36 +142,6 @@ pub fn has(size: Size, selection: [Int]) -> Bool {
   true
 }
 
-// Going item by item costs a step for each of the `size` items. Going by the gaps costs about
-// chosen^2 / 2 cheaper steps, and a few passes for each chosen item. They take the same time here.
-fn is_sparse(size: Size, chosen: Size) -> Bool { size / (chosen / 8 + 20) >= chosen }
-
-// True if it's quicker to go by the gaps between the items that are left out. It asks for twice
-// the room that `is_sparse` does, since short of that, landmarks can make going by item quicker.
-fn is_nearly_all(size: Size, chosen: Size) -> Bool {
-  chosen <= size and is_sparse(size / 2, size - chosen)
-}
-
-// Returns the items that aren't in a selection, in rising order.
-fn others(size: Size, selection: [Int]) -> List<Int> {
-  spec is_valid = Shape.selections(size, selection.size).has(selection)
-  claim if is_valid { marks.are_opposites(size, selection, result) }
-
-  var rest = List<Int>(), seen = 0
-  rest.reserve_exact(size - selection.size)
-  for item in 0..size {
-    invariant if is_valid {
-      0 <= seen <= selection.size
-        and (selection.get(seen) else size) >= item
-        and marks.are_opposites(item, selection[..seen], rest)
-    }
-
-    if selection.get(seen) == item { seen += 1 } else { rest.push(item) }
-  }
-
-  rest
-}
-
 // Turns a count of the earlier selections into a count of the later ones, or back.
 pub fn mirrored(total: Nat, index: Nat) -> Nat {
   claim result.value() == total.value() - 1 - index.value()
@@ -163,16 +156,12 @@ pub fn Selections.rank(self, selection: [Int]) -> Nat {
   claim if @is_proved() { result.value() == @shape().index_of(selection) }
 
   proof binomials.earlier_and_later(@size, @chosen, selection)
-  if @tiles is some(tiles) { return mirrored(@total, tiles.count_later(selection)) }
   match @method {
     :by_table(terms) => Nat.from_u64(@mirrored_word(u64(terms.count_later(selection))))
-    :by_item(all) => all.rank(selection)
+    :by_tiles(tiles, _) => mirrored(@total, tiles.count_later(selection))
     :by_gap => mirrored(@total, by_gap.count_later(@size, selection))
-    :by_left_out => {
-      left_out = others(@size, selection)
-      proof marks.opposites_are_mirrored(@size, selection, left_out)
-      by_gap.count_later(@size, left_out)
-    }
+    :by_left_out => by_left_out.rank(@size, selection)
+    :by_item(all) => all.rank(selection)
   }
 }
 
@@ -182,20 +171,17 @@ pub fn Selections.unrank(self, index: Nat) -> List<Int> {
     if @shape().has(result) { binomials.earlier_and_later(@size, @chosen, result) }
   }
 
-  if @tiles is some(tiles) and tiles.with_later(mirrored(@total, index)) is some(selection) {
-    return selection
-  }
-
   match @method {
     :by_table(terms) => terms.with_later(Int(@mirrored_word(index.limbs.first() else 0)))
-    :by_item(all) => all.unrank(index)
-    :by_gap => by_gap.with_later(@size, @chosen, mirrored(@total, index))
-    :by_left_out => {
-      proof numbers.binomial_is_symmetric(@size, @chosen)
-      left_out = by_gap.with_later(@size, @size - @chosen, index)
-      selection = others(@size, left_out)
-      proof marks.opposites_are_mirrored(@size, selection, left_out)
-      selection
+    :by_tiles(tiles, fallback) => {
+      later = mirrored(@total, index)
+      tiles.with_later(later) else match fallback {
+        :by_gap => by_gap.with_later(@size, @chosen, later)
+        :by_item(all) => all.unrank(index)
+      }
     }
+    :by_gap => by_gap.with_later(@size, @chosen, mirrored(@total, index))
+    :by_left_out => by_left_out.unrank(@size, @chosen, index)
+    :by_item(all) => all.unrank(index)
   }
 }

@@ -1,11 +1,16 @@
 import random
 import ../tests/checks
 
+fn item_by_item(size: Size, chosen: Size) -> Selections {
+  total = binomial(size, chosen)
+  Selections { size, chosen, total, method: :by_item(item_paths(size, chosen, total)) }
+}
+
 // The package picks one way for each shape, so this is where both are tried on the same ones.
 test "going by the gaps agrees with going item by item" (size: u8, pick: u8, seed: u32) {
   chosen = Int(pick) * size / 255
   count = binomial(size, chosen)
-  dense = Selections { size, chosen, total: count, method: by_item(size, chosen, count) }
+  dense = item_by_item(size, chosen)
   index = each(Nat.zero(), mirrored(count, Nat.zero()), checks.some_index(count, seed))
   selection = dense.unrank(index)
   expect by_gap.with_later(size, chosen, mirrored(count, index)) == selection
@@ -23,13 +28,7 @@ test "items that are close together agree with going item by item" (pick: u8, se
 
   size = selection[selection.size - 1] + each(1, 2, 500)
   count = binomial(size, selection.size)
-  dense = Selections {
-    size,
-    chosen: selection.size,
-    total: count,
-    method: by_item(size, selection.size, count),
-  }
-
+  dense = item_by_item(size, selection.size)
   later = mirrored(count, dense.rank(selection))
   expect by_gap.count_later(size, selection) == later
   expect by_gap.with_later(size, selection.size, later) == selection
@@ -38,7 +37,7 @@ test "items that are close together agree with going item by item" (pick: u8, se
 test "going by what's left out agrees with going item by item" (size: u8, pick: u8, seed: u32) {
   chosen = Int(pick) * size / 255
   count = binomial(size, chosen)
-  dense = Selections { size, chosen, total: count, method: by_item(size, chosen, count) }
+  dense = item_by_item(size, chosen)
   opposite = Selections { size, chosen, total: count, method: :by_left_out }
   index = each(Nat.zero(), mirrored(count, Nat.zero()), checks.some_index(count, seed))
   selection = dense.unrank(index)
