@@ -11,7 +11,6 @@ import ./counting/paths { Paths }
 import ./counting/radix { Radix }
 import ./counting/ranges
 import ./counting/saving
-import ./counting/words
 import ./families/bags { Bag }
 import ./families/groupings
 import ./families/orderings
@@ -22,6 +21,7 @@ import ./families/two_kinds { TwoKinds }
 import ./items/groups
 import ./items/kinds
 import ./rules/binomials
+import ./rules/bounds
 import ./rules/listing
 import ./rules/shapes
 import ./shuffling/shuffles
@@ -83,7 +83,7 @@ pub spec fn Space.is_proved(self) -> Bool {
 }
 
 spec fn is_small_bag(counts: [Int], total: Nat) -> Bool {
-  1 <= counts.size <= 8 and counts.sum() <= Size.max_items() and total.value() < words.two_to(960)
+  1 <= counts.size <= 8 and counts.sum() <= Size.max_items() and bounds.is_short(total.value())
 }
 
 // The indexes or positions from `start` up to but not including `end`.
@@ -141,7 +141,7 @@ pub fn orderings_with_repeats(counts: [Int]) -> Space {
   require counts.all(count => count >= 0)
   claim result.shape == :orderings(counts)
   claim if counts.size != 2 and is_small_bag(counts, result.total) { result.is_proved() }
-  claim if counts is [zeros, ones] and (zeros + ones <= 960 or min(zeros, ones) < 32) {
+  claim if counts is [zeros, ones] and bounds.is_modest(zeros + ones, min(zeros, ones)) {
     result.is_proved()
   }
 
@@ -169,7 +169,7 @@ pub fn orderings_with_repeats(counts: [Int]) -> Space {
 // for 2 of 3, they're [0, 1], [0, 2] and [1, 2].
 pub fn selections(size: Size, chosen: Size) -> Space {
   claim result.shape == :selections(size, chosen)
-  claim if size <= 960 or chosen < 32 { result.is_proved() }
+  claim if bounds.is_modest(size, chosen) { result.is_proved() }
 
   proof binomials.count_is_binomial(size, chosen, [])
   all = Selections(size, chosen)

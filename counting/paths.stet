@@ -1,12 +1,14 @@
 // Numbers the arrangements that a Chooser can make. Each is a *path* of choices.
 import big { Nat }
+import ../rules/bounds
 import ../rules/shapes { Shape }
 import ./choices { Chooser }
 import ./landmarks { Landmarks }
 import ./steps
 import ./words
 
-// With a shorter total, going step by step is quicker.
+// With a shorter total, going step by step is quicker. A bound in rules/bounds.stet follows from
+// this.
 const fewest_limbs_for_landmarks = 16
 
 // It's also quicker if a block is far longer than the total, since each batch of choices makes a
@@ -38,7 +40,7 @@ pub fn Paths.new(take start: C, choices: Size, length: Size, take total: Nat) ->
   claim if (old start).is_start(choices)
       and length == shape.length()
       and (old total).value() == shape.count([])
-      and shape.count([]) < words.two_to(960) {
+      and bounds.is_short(shape.count([])) {
     result.is_proved()
   }
 

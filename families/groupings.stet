@@ -8,7 +8,7 @@
 import big { Nat }
 import ../counting/paths { Paths }
 import ../counting/steps { Ranker, Step }
-import ../counting/words
+import ../rules/bounds
 import ../rules/draws
 import ../rules/shapes { Shape }
 import ./bags { Bag }
@@ -97,7 +97,7 @@ pub fn paths_for(sizes: [Int]) -> Paths<Bag> {
   proved require every size in sizes { size >= 1 }
   claim result.total.value() == Shape.groupings(sizes).count([])
   claim result.shape() == :groupings(sizes)
-  claim if bags.is_small(sizes) and result.total.value() < words.two_to(960) { result.is_proved() }
+  claim if bags.is_small(sizes) and bounds.is_short(result.total.value()) { result.is_proved() }
 
   Paths<Bag>(
     Bag(sizes, starting_weights(sizes), proof_only(:groupings(sizes))),

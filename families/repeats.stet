@@ -4,7 +4,7 @@
 import big { Nat }
 import ../counting/paths { Paths }
 import ../counting/steps { Ranker, Step }
-import ../counting/words
+import ../rules/bounds
 import ../rules/draws
 import ../rules/shapes { Shape }
 import ./bags { Bag }
@@ -56,7 +56,7 @@ pub fn paths_for(counts: [Int]) -> Paths<Bag> {
   proved require every count in counts { count >= 0 }
   claim result.total.value() == Shape.orderings(counts).count([])
   claim result.shape() == :orderings(counts)
-  claim if bags.is_small(counts) and result.total.value() < words.two_to(960) { result.is_proved() }
+  claim if bags.is_small(counts) and bounds.is_short(result.total.value()) { result.is_proved() }
 
   // There may be millions of zeros, which would take longer to sort than all the rest takes.
   rising = counts.filter(count => count > 0).sorted()

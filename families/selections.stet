@@ -4,6 +4,7 @@ import ../counting/paths { Paths }
 import ../counting/steps { Ranker, Step }
 import ../counting/words
 import ../rules/binomials
+import ../rules/bounds
 import ../rules/numbers
 import ../rules/shapes { Shape }
 import ./selections/by_gap
@@ -48,12 +49,9 @@ pub spec fn Selections.is_proved(self) -> Bool {
   }
 }
 
-// Shapes like these never take a shortcut that's in floats.
-pub spec fn is_modest(size: Int, chosen: Int) -> Bool { size <= 960 or chosen < 32 }
-
 pub fn Selections.new(size: Size, chosen: Size) -> Selections {
   claim result.size == size and result.chosen == chosen
-  claim if is_modest(size, chosen) { result.is_proved() }
+  claim if bounds.is_modest(size, chosen) { result.is_proved() }
 
   total = binomial(size, chosen)
   Selections { size, chosen, total, method: quickest_method(size, chosen, total) }
@@ -88,10 +86,15 @@ fn is_nearly_all(size: Size, chosen: Size) -> Bool {
 
 fn item_paths(size: Size, chosen: Size, total: Nat) -> Paths<Selector> {
   claim result.shape() == :selections(size, chosen) and result.total == total
-  claim if size <= 960 and total.value() == numbers.binomial(size, chosen) { result.is_proved() }
+  claim if size <= bounds.short_total_bits and total.value() == numbers.binomial(size, chosen) {
+    result.is_proved()
+  }
 
   proof binomials.count_is_binomial(size, chosen, [])
-  proof if size <= 960 { binomial_is_below(size, chosen, 960) }
+  proof if size <= bounds.short_total_bits {
+    binomial_is_below(size, chosen, bounds.short_total_bits)
+  }
+
   Paths<Selector>(Selector(size, chosen), size, chosen, total)
 }
 

@@ -1,6 +1,7 @@
 // Orderings of zeros and ones. Each is a selection of the places that have the rarer kind, so if
 // that's very rare, the other places cost almost nothing.
 import big { Nat }
+import ../rules/bounds
 import ../rules/draws
 import ../rules/lists
 import ../rules/marks
@@ -17,7 +18,7 @@ pub spec fn TwoKinds.shape(self) -> Shape {
 
 pub fn TwoKinds.new(zeros: Size, ones: Size) -> TwoKinds {
   claim result.shape() == :orderings([zeros, ones])
-  claim if selections.is_modest(zeros + ones, min(zeros, ones)) { result.places.is_proved() }
+  claim if bounds.is_modest(zeros + ones, min(zeros, ones)) { result.places.is_proved() }
   claim result.places.total.value() == result.shape().count([]) by {
     draws.count_is_ways(:orderings([zeros, ones]), [], [zeros, ones])
     draws.two_kinds_ways([zeros, ones], zeros, ones)

@@ -11,8 +11,9 @@ import big { Nat }
 import ../../counting/digits { Row, lane_numbers, lanes, to_int }
 import ../../counting/factorials { Batched }
 import ../../counting/words
+import ../../rules/bounds
 
-// A strip is the tiles for this many values of r.
+// A strip is the tiles for this many values of r. A bound in rules/bounds.stet follows from this.
 const height = 16
 
 // This trades memory for time. Tiles are made wider until they fit.
@@ -40,7 +41,7 @@ pub type Tiles {
 
 // Returns the tiles for this shape, or none if they wouldn't be the quickest way.
 pub fn for_shape(size: Size, chosen: Size, total: Nat) -> Tiles? {
-  claim if size <= 960 or chosen < 32 { result is none }
+  claim if bounds.is_modest(size, chosen) { result is none }
 
   if chosen < 2 * height or chosen > size { return none }
 
