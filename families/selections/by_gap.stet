@@ -2,8 +2,11 @@
 //
 // Say that an item has `after` items above it, and that `wanted` are still to be taken, counting
 // itself. Then C(after, wanted) selections first differ from this one by passing over that item,
-// and the sum of those terms is the number of later selections. Each term is kept multiplied by
-// wanted!, so that working it out takes only multiplications.
+// and the sum of those terms is the number of later selections.
+//
+// Each term is kept multiplied by wanted!, which makes it a *falling product*, of `wanted` factors
+// from `after` down. That's either multiplied out, or made from the term before by multiplying and
+// dividing by the few factors in which they differ.
 import big { Nat, limbs_value }
 import ../../counting/words { Factor }
 import ../../rules/binomials
@@ -22,17 +25,17 @@ proof fn neighboring_terms(after: Int, wanted: Int) {
   numbers.binomial_shares(after, wanted)
 }
 
-// Returns top * (top - 1) * …, with `count` factors.
-fn falling_product(top: Int, count: Int) -> List<u64> {
-  proved require count >= 0
-  claim limbs_value(result) == scaled_term(top, count)
+// Returns after * (after - 1) * …, with `wanted` factors.
+fn falling_product(after: Int, wanted: Int) -> List<u64> {
+  proved require wanted >= 0
+  claim limbs_value(result) == scaled_term(after, wanted)
 
-  if top < count { return [] }
+  if after < wanted { return [] }
   var product: List<u64> = [1], batch: Factor = 1
-  for factor in top - count + 1..top + 1 {
-    invariant limbs_value(product) * batch == scaled_term(factor - 1, factor - 1 - (top - count))
+  for factor in after - wanted + 1..after + 1 {
+    invariant limbs_value(product) * batch == scaled_term(factor - 1, factor - 1 - (after - wanted))
 
-    proof neighboring_terms(factor, factor - (top - count))
+    proof neighboring_terms(factor, factor - (after - wanted))
     batch = words.joined(batch, factor) else {
       words.mul_add(edit product, batch, 0)
       factor
@@ -43,9 +46,9 @@ fn falling_product(top: Int, count: Int) -> List<u64> {
   product
 }
 
-// The falling product of `count` factors from `top` down.
-type Term { top: Int = 0, count: Int = 0, product: List<u64> = [1] }
-  claim @count >= 0 and limbs_value(@product) == scaled_term(@top, @count)
+// A falling product, kept so that the next one can be made from it.
+type Term { after: Int = 0, wanted: Int = 0, product: List<u64> = [1] }
+  claim @wanted >= 0 and limbs_value(@product) == scaled_term(@after, @wanted)
 
 // Swapping a factor for another costs about as much as multiplying by this many afresh.
 const swap_cost = 8
@@ -54,41 +57,41 @@ const swap_cost = 8
 const fewest_to_swap = 128
 
 // Returns another falling product. If it has nearly the same factors, this only swaps the others.
-inline fn Term.product_near(self, top: Int, count: Int) -> List<u64> {
-  proved require count >= 0
-  claim limbs_value(result) == scaled_term(top, count)
+inline fn Term.product_near(self, after: Int, wanted: Int) -> List<u64> {
+  proved require wanted >= 0
+  claim limbs_value(result) == scaled_term(after, wanted)
 
-  if count < fewest_to_swap { return falling_product(top, count) }
-  (high, low) = (max(top, @top), min(top - count, @top - @count))
-  if low < 0 or high - low - count > (count - fewest_to_swap) / swap_cost {
-    return falling_product(top, count)
+  if wanted < fewest_to_swap { return falling_product(after, wanted) }
+  (high, low) = (max(after, @after), min(after - wanted, @after - @wanted))
+  if low < 0 or high - low - wanted > (wanted - fewest_to_swap) / swap_cost {
+    return falling_product(after, wanted)
   }
 
-  all = Nat { limbs: copy @product }.mul(factors_around(@top, @count, high, low))
-  (all.div_rem(factors_around(top, count, high, low)) else panic("a factor is 0")).quotient.limbs
+  all = Nat { limbs: copy @product }.mul(factors_around(@after, @wanted, high, low))
+  (all.div_rem(factors_around(after, wanted, high, low)) else panic("a factor is 0")).quotient.limbs
 }
 
 // Multiplies the numbers above `low` and up to `high` that a falling product doesn't have.
-fn factors_around(top: Int, count: Int, high: Int, low: Int) -> Nat {
-  proved require 0 <= low <= top - count <= top <= high
-  claim result.value() * scaled_term(top, count) == scaled_term(high, high - low)
+fn factors_around(after: Int, wanted: Int, high: Int, low: Int) -> Nat {
+  proved require 0 <= low <= after - wanted <= after <= high
+  claim result.value() * scaled_term(after, wanted) == scaled_term(high, high - low)
 
-  proof terms_join(high, high - top, top - low)
-  proof terms_join(top, count, top - count - low)
-  above = Nat { limbs: falling_product(high, high - top) }
-  above.mul(Nat { limbs: falling_product(top - count, top - count - low) })
+  proof terms_join(high, high - after, after - low)
+  proof terms_join(after, wanted, after - wanted - low)
+  above = Nat { limbs: falling_product(high, high - after) }
+  above.mul(Nat { limbs: falling_product(after - wanted, after - wanted - low) })
 }
 
-proof fn terms_join(top: Int, first: Int, second: Int) {
-  require first >= 0, second >= 0, first + second <= top
-  claim scaled_term(top, first + second)
-    == scaled_term(top, first) * scaled_term(top - first, second)
+proof fn terms_join(after: Int, first: Int, second: Int) {
+  require first >= 0, second >= 0, first + second <= after
+  claim scaled_term(after, first + second)
+    == scaled_term(after, first) * scaled_term(after - first, second)
   decreases first
 
   if first > 0 {
-    terms_join(top - 1, first - 1, second)
-    neighboring_terms(top, first)
-    neighboring_terms(top, first + second)
+    terms_join(after - 1, first - 1, second)
+    neighboring_terms(after, first)
+    neighboring_terms(after, first + second)
   }
 }
 
@@ -111,7 +114,7 @@ pub fn count_later(size: Size, selection: [Int]) -> Nat {
 
     wanted = selection.size - at
     after = size - 1 - item
-    term = Term { top: after, count: wanted, product: term.product_near(after, wanted) }
+    term = Term { after, wanted, product: term.product_near(after, wanted) }
     words.mul_add(edit scaled, wanted, 0)
     words.add_multiple(edit scaled, term.product, 1)
   }
@@ -137,7 +140,7 @@ pub fn with_later(size: Size, chosen: Size, later: Nat) -> List<Int> {
 
     wanted = chosen - at
     term = largest_term(scaled, wanted, term)
-    after = term.top
+    after = term.after
     proof if is_valid {
       binomials.largest_term_leads(size, chosen, later.value(), selection, rest, after)
     }
@@ -152,42 +155,49 @@ pub fn with_later(size: Size, chosen: Size, later: Nat) -> List<Int> {
   selection
 }
 
-// Returns the largest falling product of `count` factors that's at most `limit`. The limit is a
-// multiple of count!.
-fn largest_term(limit: [u64], count: Int, previous: Term) -> Term {
-  proved require count >= 1
-  claim result.count == count
-  claim scaled_term(result.top, count) <= limbs_value(limit) < scaled_term(result.top + 1, count)
+// Returns the largest falling product of `wanted` factors that's at most `limit`. The limit is a
+// multiple of wanted!.
+fn largest_term(limit: [u64], wanted: Int, previous: Term) -> Term {
+  proved require wanted >= 1
+  claim result.wanted == wanted
+  claim scaled_term(result.after, wanted)
+    <= limbs_value(limit)
+    < scaled_term(result.after + 1, wanted)
 
-  if limit.is_empty() { return Term { top: count - 1, count, product: [] } }
+  if limit.is_empty() { return Term { after: wanted - 1, wanted, product: [] } }
 
   // The factors' mean is about the root. That's only a guess, which the loops make exact.
-  var top = max(rough_root(limit, count) + (count - 1) / 2, count)
-  var product = previous.product_near(top, count)
+  var after = max(rough_root(limit, wanted) + (wanted - 1) / 2, wanted)
+  var product = previous.product_near(after, wanted)
   while words.is_product_less(limit, 1, product, 1) {
-    invariant top >= count and limbs_value(product) == scaled_term(top, count)
+    invariant after >= wanted and limbs_value(product) == scaled_term(after, wanted)
 
-    proof neighboring_terms(top, count)
+    proof neighboring_terms(after, wanted)
     proof numbers.exact_quotient(
-      limbs_value(product) * (top - count),
-      scaled_term(top - 1, count),
-      top,
+      limbs_value(product) * (after - wanted),
+      scaled_term(after - 1, wanted),
+      after,
     )
-    words.scale(edit product, top - count, top)
-    top -= 1
+    words.scale(edit product, after - wanted, after)
+    after -= 1
   }
 
-  while not words.is_product_less(limit, top + 1 - count, product, top + 1) {
-    invariant top >= count and scaled_term(top, count) == limbs_value(product) <= limbs_value(limit)
+  while not words.is_product_less(limit, after + 1 - wanted, product, after + 1) {
+    invariant after >= wanted
+      and scaled_term(after, wanted) == limbs_value(product) <= limbs_value(limit)
 
-    top += 1
-    proof neighboring_terms(top, count)
-    proof numbers.exact_quotient(limbs_value(product) * top, scaled_term(top, count), top - count)
-    words.scale(edit product, top, top - count)
+    after += 1
+    proof neighboring_terms(after, wanted)
+    proof numbers.exact_quotient(
+      limbs_value(product) * after,
+      scaled_term(after, wanted),
+      after - wanted,
+    )
+    words.scale(edit product, after, after - wanted)
   }
 
-  proof neighboring_terms(top + 1, count)
-  Term { top, count, product }
+  proof neighboring_terms(after + 1, wanted)
+  Term { after, wanted, product }
 }
 
 fn rough_root(number: [u64], degree: Int) -> Int {

@@ -1,7 +1,7 @@
 // Makes a selection by taking or passing over each item in turn.
 //
-// With m items left, of which r are still to be taken, r/m of the selections take the next one, and
-// those come first.
+// With `left` items to go, of which `wanted` are still to be taken, wanted/left of the selections
+// take the next one, and those come first.
 import ../../counting/choices { Choice, Chooser, Progress }
 import ../../counting/digits { to_int }
 import ../../counting/factorials { Factorials }

@@ -1,19 +1,20 @@
 // Works out the terms of by_gap.stet from nearby ones that are kept in a table.
 //
-// A term is C(a, r) = a! / ((a - r)! r!), where `a` items are above a chosen one and `r` are still
-// wanted. A *tile* covers a few values of each, and holds the smallest a! over the largest (a - r)!
-// and r!. So any of its terms is that times a few dozen small factors. The tile's quotient needn't
-// be whole, and is kept as words.divide_by_odd leaves it.
+// A term is C(after, wanted) = after! / ((after - wanted)! wanted!). A *tile* covers a few values
+// of each, and holds the smallest after! over the largest (after - wanted)! and wanted!. So any of
+// its terms is that times a few dozen small factors. The tile's quotient needn't be whole, and is
+// kept as words.divide_by_odd leaves it.
 //
 // There are only tiles near the terms that typical selections have. Any other term starts from
-// 1 / r!, and needs all r of its factors.
+// 1 / wanted!, and needs all `wanted` of its factors.
 import big { Nat }
 import ../../counting/digits { Row, lane_numbers, lanes, to_int }
 import ../../counting/factorials { Batched }
 import ../../counting/words
 import ../../rules/bounds
 
-// A strip is the tiles for this many values of r. A bound in rules/bounds.stet follows from this.
+// A strip is the tiles for this many values of `wanted`. A bound in rules/bounds.stet follows from
+// this.
 const height = 16
 
 // This trades memory for time. Tiles are made wider until they fit.
@@ -22,13 +23,19 @@ pub const default_table_bytes = 4 << 20
 // A strip's tiles reach this many standard deviations beyond the means of its terms.
 const reach = 2.2
 
-// `top` is the largest r, and `inverse` is 1 / top!. Tile t starts at a = (first + t) * width, and
-// has `size` digits, which `tiles` holds as limbs. Its terms all have the `shared` factors from
-// that `a` down.
-data Strip { top: Size, inverse: List<u64>, shared: Int, first: Size, size: Size, tiles: List<u64> }
+// `inverse` is 1 / most_wanted!. Tile t starts where `after` is (first + t) * width, and has `size`
+// digits, which `tiles` holds as limbs. Its terms all have the `shared` factors from there down.
+data Strip {
+  most_wanted: Size,
+  inverse: List<u64>,
+  shared: Int,
+  first: Size,
+  size: Size,
+  tiles: List<u64>,
+}
 
 // A word holds `per_word` factors up to `size`, beside one up to `chosen`. The root in
-// `guess_above` needs log2(r!) for each r.
+// `guess_after` needs log2(wanted!) for each value of `wanted`.
 pub type Tiles {
   size: Size,
   chosen: Size,
@@ -56,26 +63,26 @@ fn width_for(size: Size, chosen: Size, total: Nat, table_bytes: Size) -> Size {
   claim result >= height
 
   var span = 0.0
-  for bottom in 1..=chosen by height {
-    (lowest, highest) = typical_range(size, chosen, bottom)
+  for fewest_wanted in 1..=chosen by height {
+    (lowest, highest) = typical_range(size, chosen, fewest_wanted)
     span += F64(highest - lowest)
   }
 
   max(height, to_int(span * F64(4 * total.limbs.size + 24) / F64(table_bytes)))
 }
 
-// Returns the lowest and highest `a` that the strip with this lowest r should have tiles for.
-fn typical_range(size: Size, chosen: Size, bottom: Size) -> (Int, Int) {
-  low = F64(bottom) / F64(chosen + 1)
-  high = F64(min(bottom + height - 1, chosen)) / F64(chosen + 1)
+// Returns the lowest and highest `after` that a strip should have tiles for.
+fn typical_range(size: Size, chosen: Size, fewest_wanted: Size) -> (Int, Int) {
+  low = F64(fewest_wanted) / F64(chosen + 1)
+  high = F64(min(fewest_wanted + height - 1, chosen)) / F64(chosen + 1)
   middle = (low + high) / 2.0
   margin = reach * (middle * (1.0 - middle) / F64(chosen + 2)).sqrt()
   (to_int(F64(size) * max(low - margin, 0.0)), to_int(F64(size) * min(high + margin, 1.0)))
 }
 
-// Returns enough digits for C(a, r), and for any term whose `a` and `r` are no larger.
-fn size_for_terms(a: Size, r: Size) -> Size {
-  digits.size_for(to_int(F64(r) * (2.72 * F64(max(a, r)) / F64(r)).log2()) + 1)
+// Returns enough digits for C(after, wanted), and for any term whose numbers are no larger.
+fn size_for_terms(after: Size, wanted: Size) -> Size {
+  digits.size_for(to_int(F64(wanted) * (2.72 * F64(max(after, wanted)) / F64(wanted)).log2()) + 1)
 }
 
 pub fn Tiles.new(size: Size, chosen: Size, width: Size) -> Tiles {
@@ -83,15 +90,15 @@ pub fn Tiles.new(size: Size, chosen: Size, width: Size) -> Tiles {
 
   var strips = List<Strip>(), logs: List<F64> = [0.0]
   var inverse = Nat.from_u64(1).low_limbs(digits.limbs_for(size_for_terms(size, chosen)))
-  for bottom in 1..=chosen by height {
-    top = min(bottom + height - 1, chosen)
-    for r in bottom..=top { logs.push(logs[r - 1] + F64(r).log2()) }
-    _ = words.divide_by_odd(edit inverse, odd_parts(bottom - 1, top).words)
-    own_inverse = inverse[..digits.limbs_for(size_for_terms(size, top))]
-    shared = bottom + 1 - width
-    var strip = Strip { top, inverse: own_inverse, shared, first: 0, size: 0, tiles: [] }
+  for fewest_wanted in 1..=chosen by height {
+    most_wanted = min(fewest_wanted + height - 1, chosen)
+    for wanted in fewest_wanted..=most_wanted { logs.push(logs[wanted - 1] + F64(wanted).log2()) }
+    _ = words.divide_by_odd(edit inverse, odd_parts(fewest_wanted - 1, most_wanted).words)
+    own_inverse = inverse[..digits.limbs_for(size_for_terms(size, most_wanted))]
+    shared = fewest_wanted + 1 - width
+    var strip = Strip { most_wanted, inverse: own_inverse, shared, first: 0, size: 0, tiles: [] }
     if shared >= height / 2 {
-      (lowest, highest) = typical_range(size, chosen, bottom)
+      (lowest, highest) = typical_range(size, chosen, fewest_wanted)
       strip.lay_tiles(max(lowest, shared + width) / width, highest / width, width)
     }
 
@@ -104,7 +111,7 @@ pub fn Tiles.new(size: Size, chosen: Size, width: Size) -> Tiles {
 
 fn Strip.lay_tiles(edit self, first: Size, last: Size, width: Size) {
   @first = first
-  @size = min(size_for_terms((last + 1) * width, @top), digits.size_of_limbs(@inverse.size))
+  @size = min(size_for_terms((last + 1) * width, @most_wanted), digits.size_of_limbs(@inverse.size))
   var tile = copy @inverse[..digits.limbs_for(@size)]
   @tiles.reserve_exact(max(last + 1 - first, 0) * tile.size)
   multiply(edit tile, odd_parts(first * width - @shared, first * width))
@@ -163,60 +170,68 @@ inline fn Factors.dealt(self, first_word: Int, count: Int, per_word: Int) -> Row
 }
 
 // Returns the limbs of the tile that covers a term, which are empty if there's none.
-inline fn Tiles.tile(self, a: Size, r: Size) -> [u64] {
-  strip = @strips[(r - 1) / height]
+inline fn Tiles.tile(self, after: Size, wanted: Size) -> [u64] {
+  strip = @strips[(wanted - 1) / height]
   limbs = digits.limbs_for(strip.size)
-  at = (a / @width - strip.first) * limbs
+  at = (after / @width - strip.first) * limbs
   strip.tiles.slice(at, at + limbs) else []
 }
 
-// Returns enough digits for any term in this r's strip.
-inline fn Tiles.size_for_strip(self, r: Size) -> Size {
-  digits.size_of_limbs(@strips[(r - 1) / height].inverse.size)
+// Returns enough digits for any term in the strip that has `wanted`.
+inline fn Tiles.size_for_strip(self, wanted: Size) -> Size {
+  digits.size_of_limbs(@strips[(wanted - 1) / height].inverse.size)
 }
 
-// Adds sign * C(a, r), which mustn't be 0. The sum has to be no larger than such a term can be.
-inline fn Tiles.add_term(self, edit sum: [F64], sign: F64, a: Size, r: Size, edit scratch: [F64]) {
-  strip = @strips[(r - 1) / height]
-  tile = @tile(a, r)
+// Adds sign * C(after, wanted), which mustn't be 0. The sum has to be no larger than such a term
+// can be.
+inline fn Tiles.add_term(
+  self,
+  edit sum: [F64],
+  sign: F64,
+  after: Size,
+  wanted: Size,
+  edit scratch: [F64],
+) {
+  strip = @strips[(wanted - 1) / height]
+  tile = @tile(after, wanted)
   (limbs, start, shared) = if tile.is_empty() {
-    (strip.inverse[..], a, 0)
+    (strip.inverse[..], after, 0)
   } else {
-    (tile, a - a % @width, strip.shared)
+    (tile, after - after % @width, strip.shared)
   }
 
   edit term = scratch[..digits.size_of_limbs(limbs.size)]
   digits.load(edit term, limbs)
 
-  // Each carry in adding r to a - r puts one two in the term, by Kummer's theorem.
+  // By Kummer's theorem, the term has a two for each carry in wanted + (after - wanted).
   factors = Factors {
-    power: F64(1 << (r.count_ones() + (a - r).count_ones() - a.count_ones())),
-    upper: Run.between(start, a),
-    lower: Run.between(a - r, start - shared),
-    small: Run.between(r, strip.top),
+    power: F64(1 << (wanted.count_ones() + (after - wanted).count_ones() - after.count_ones())),
+    upper: Run.between(start, after),
+    lower: Run.between(after - wanted, start - shared),
+    small: Run.between(wanted, strip.most_wanted),
   }
 
-  count = max((r - shared) / @per_word + 1, strip.top - r)
+  count = max((wanted - shared) / @per_word + 1, strip.most_wanted - wanted)
   for first in 0..count by lanes {
     row = factors.dealt(first, count, @per_word)
     digits.multiply_by_all(edit term, row.first_items(count - first))
   }
 
   digits.tighten(edit term)
-  digits.add(edit sum[..@size_for_strip(r)], term, sign)
+  digits.add(edit sum[..@size_for_strip(wanted)], term, sign)
 }
 
 // Returns the number of selections that come after this one.
 pub simd fn Tiles.count_later(self, selection: [Int]) -> Nat {
   var later = digits.zero(size_for_terms(@size, @chosen)), scratch = digits.zero(later.size)
   for at, item in reverse selection {
-    (a, r) = (@size - 1 - item, @chosen - at)
+    (after, wanted) = (@size - 1 - item, @chosen - at)
     if at > 0 {
-      next = @tile(@size - 1 - selection[at - 1], r + 1)
+      next = @tile(@size - 1 - selection[at - 1], wanted + 1)
       for limb in 0..next.size by 8 { next.prefetch(limb) }
     }
 
-    if a >= r { @add_term(edit later, 1.0, a, r, edit scratch) }
+    if after >= wanted { @add_term(edit later, 1.0, after, wanted, edit scratch) }
   }
 
   digits.to_nat(later)
@@ -231,35 +246,35 @@ pub simd fn Tiles.with_later(self, later: Nat) -> List<Int>? {
   var selection = List.filled_by(@chosen, at => @size - @chosen + at)
   var scratch = digits.zero(rest.size), previous = @size
   for at, edit item in selection {
-    r = @chosen - at
-    used = digits.used(rest[..@size_for_strip(min(r + 1, @chosen))])
+    wanted = @chosen - at
+    used = digits.used(rest[..@size_for_strip(min(wanted + 1, @chosen))])
     if used == 0 { break }
     if rest[used - 1] < 0.0 { return none }
 
     // If an earlier guess was too low, more is left than any item could use up.
-    guess = max(@guess_above(rest, used, r), F64(r))
+    guess = max(@guess_after(rest, used, wanted), F64(wanted))
     if guess >= F64(previous) { return none }
-    a = to_int(guess)
-    @add_term(edit rest, -1.0, a, r, edit scratch)
-    item = @size - 1 - a
-    previous = a
+    after = to_int(guess)
+    @add_term(edit rest, -1.0, after, wanted, edit scratch)
+    item = @size - 1 - after
+    previous = after
   }
 
   if digits.used(rest) == 0 { selection } else { none }
 }
 
-// Estimates the `a` at which C(a, r) reaches the limit, whose digits end at `used`.
-inline fn Tiles.guess_above(self, limit: [F64], used: Size, r: Size) -> F64 {
+// Estimates the `after` at which C(after, wanted) reaches the limit, whose digits end at `used`.
+inline fn Tiles.guess_after(self, limit: [F64], used: Size, wanted: Size) -> F64 {
   // Adding a half puts a small limit well away from any term that's equal to it.
-  top = digits.near(limit, used) + (if used == 1 { 0.5 / digits.base } else { 0.0 })
-  log = top.log2() + F64(used * digits.bits) + @logs[r]
+  leading = digits.near(limit, used) + (if used == 1 { 0.5 / digits.base } else { 0.0 })
+  log = leading.log2() + F64(used * digits.bits) + @logs[wanted]
 
-  // The r factors of a! / (a - r)! have this geometric mean, and a series gives their middle.
-  mean = (log / F64(r)).exp2()
-  spread = F64(r * r - 1) / 24.0
-  second = spread * (F64(3 * r * r - 7) / 40.0 - 1.5 * spread)
+  // The falling product's factors have this geometric mean, and a series gives their middle.
+  mean = (log / F64(wanted)).exp2()
+  spread = F64(wanted * wanted - 1) / 24.0
+  second = spread * (F64(3 * wanted * wanted - 7) / 40.0 - 1.5 * spread)
   middle = mean + (spread + second / (mean * mean)) / mean
 
   // A limit that's just under a term is common, since that's where a run of selections begins.
-  middle * (1.0 - 1.0 / F64(1 << 45)) + F64(r - 1) / 2.0
+  middle * (1.0 - 1.0 / F64(1 << 45)) + F64(wanted - 1) / 2.0
 }
