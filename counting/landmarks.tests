@@ -1,7 +1,8 @@
 import ../families/bags { Bag }
 import ../families/selections/by_item { Selector }
+import ../test/helpers/nats { nat }
 import ../tests/checks
-import ../tests/plain { nat }
+import ../tests/plain
 import ./choices { Choice }
 import ./steps
 

@@ -1,5 +1,5 @@
 import random
-import ../tests/plain { nat }
+import ../test/helpers/nats { nat }
 
 test "a tally is exact, even with the largest words" (spread: u8, seed: u32) {
   var rng = random.new(seed), tally = Tally {}, index = nat(0), count = nat(1)

@@ -1,6 +1,5 @@
 import big { Nat }
-
-fn nat(word: Word) -> Nat { Nat.from_u64(u64(word)) }
+import ../test/helpers/nats { nat }
 
 test "mul_add agrees with big" (limbs: List<u64>, factor: Factor, addend: Word) {
   var number = copy limbs

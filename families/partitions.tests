@@ -1,8 +1,9 @@
 import random
 import sim
 import tasks
+import ../test/helpers/nats { nat }
 import ../tests/checks
-import ../tests/plain { nat }
+import ../tests/plain
 
 test "dropping levels changes no answer" (extra: u8, bounds: [u8; 2], seed: u32) {
   size = 20 + Int(extra)

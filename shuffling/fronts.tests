@@ -1,4 +1,4 @@
-fn nat(n: Int) -> Nat { Nat.from_u64(u64(n)) }
+import ../test/helpers/nats { nat }
 
 // Expects the moved ones and then the rest, of `size` numbers that begin at `start`.
 fn expect_moved(moved: [Int], start: Nat, size: Int) {

@@ -1,5 +1,6 @@
+import ../test/helpers/nats { last_index, nat }
 import ../tests/checks
-import ../tests/plain { nat }
+import ../tests/plain
 
 fn small(number: Nat) -> Int { Int(number.to_u64() else panic("the number is too large")) }
 
@@ -25,7 +26,7 @@ test "long numbers come back, from the first row and the last" (seed: u64, extra
   power = nat(1).shl(each(32, 63, 64, 65, 95, 96, 128, 160, 8_000))
   total = (try power.checked_sub(nat(2))).add(nat(extra))
   grid = Grid(seed, total)
-  for number in [nat(0), checks.some_index(total, extra), try total.checked_sub(nat(1))] {
+  for number in [nat(0), checks.some_index(total, extra), last_index(total)] {
     index = grid.index_at(number)
     position = grid.position_of(number)
     expect index.compare(total) < 0 and grid.position_of(index) == number
@@ -85,9 +86,8 @@ fn fingerprint(base: Nat) -> Int {
   var sum = 0
   for extra in 1..=40 {
     total = base.add(nat(extra))
-    last = base.add(nat(extra - 1))
     for seed in [0, 1, u64.max_value()] {
-      for position in [nat(0), total.shr(2), total.shr(1), last] {
+      for position in [nat(0), total.shr(2), total.shr(1), last_index(total)] {
         index = Grid(seed, total).index_at(position)
         division = index.add(nat(sum * 31)).div_rem(nat(1_000_000_007)) else panic("it's 0")
         sum = small(division.remainder)

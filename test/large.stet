@@ -4,6 +4,7 @@
 import arrangements { LongNat, LongRange, Range, Space }
 import big { Nat }
 import json { Json }
+import ./helpers/nats { last_index, nat }
 
 const prime = 1_000_000_007
 const walk_steps = 1_000
@@ -20,29 +21,29 @@ fn fingerprint(arrangement: [Int]) -> Int {
 
 // Returns what's wrong with the space, if anything.
 fn mismatch(space: Space, expected: Expected) -> Str? {
-  division = space.total.div_rem(Nat.from_u64(prime)) else panic("the prime is 0")
+  division = space.total.div_rem(nat(prime)) else panic("the prime is 0")
   if space.total.decimal().size != expected.digits { return "the total's length" }
-  if division.remainder != Nat.from_u64(u64(expected.total)) { return "the total" }
+  if division.remainder != nat(expected.total) { return "the total" }
 
   start = space.share(3_141, 10_007).start
   if fingerprint(space.unrank(start)) != expected.arrangement { return "the arrangement" }
 
-  last = space.total.checked_sub(Nat.from_u64(1)) else return "an empty space"
+  last = last_index(space.total)
   for index in [Nat.zero(), start, last] {
     if space.rank(space.unrank(index)) != index { return "a round trip" }
   }
 
   // Each walk has to end just where unranking says, even the one that runs up to the total.
-  steps = Nat.from_u64(walk_steps)
+  steps = nat(walk_steps)
   for first in [Nat.zero(), start, last.checked_sub(steps) else return "a small space"] {
-    var walk = space.walk(Range { start: first, end: first.add(steps).add(Nat.from_u64(1)) })
+    var walk = space.walk(Range { start: first, end: first.add(steps).add(nat(1)) })
     while walk.advance() {}
     if walk.current != space.unrank(first.add(steps)) { return "a walk" }
   }
 
   shuffle = space.shuffle(u64.max_value())
   for number in [Nat.zero(), start, last] {
-    var walk = shuffle.walk(Range { start: number, end: number.add(Nat.from_u64(1)) })
+    var walk = shuffle.walk(Range { start: number, end: number.add(nat(1)) })
     if not walk.advance() or shuffle.position_of(walk.current) != number { return "a position" }
     if shuffle.index_at(shuffle.position_of_index(number)) != number { return "a shuffled index" }
   }
@@ -56,7 +57,7 @@ fn try_space(name: Str, space: Space, digits: Int, total: Int, arrangement: Int)
   }
 }
 
-fn plus(number: Nat, more: Int) -> Nat { number.add(Nat.from_u64(u64(more))) }
+fn plus(number: Nat, more: Int) -> Nat { number.add(nat(more)) }
 
 // Lists every other index of a stretch of the usual order, backward, and walks through what's left.
 fn try_long_list(name: Str, space: Space) {
@@ -65,7 +66,7 @@ fn try_long_list(name: Str, space: Space) {
   listed = List.filled_by(listed_indexes, at => usual.index_at(plus(start, 2 * at))).reversed()
   shuffle = space.shuffle_starting_with(1, listed + listed)
   for at, index in listed {
-    position = Nat.from_u64(u64(at))
+    position = nat(at)
     if shuffle.index_at(position) != index or shuffle.position_of_index(index) != position {
       fail Mismatch { space: name, what: "a listed index" }
     }
@@ -86,7 +87,7 @@ data Saved is Json { seed: u64, listed: List<LongNat>, rest: LongRange }
 
 // Stops a walk after one step, and resumes it from JSON.
 fn try_saving(name: Str, space: Space) {
-  last = space.total.checked_sub(Nat.from_u64(1)) else panic("the space is empty")
+  last = last_index(space.total)
   shuffle = space.shuffle_starting_with(1, [last])
   var walk = shuffle.walk(space.share(1, 4))
   _ = walk.advance()

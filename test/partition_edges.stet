@@ -7,7 +7,8 @@
 import arrangements
 import big { Nat }
 import random { Rng }
-import ./plain/model { Model, nat }
+import ./helpers/nats { nat }
+import ./plain/model { Model }
 
 const default_largest_size = 75
 

@@ -8,7 +8,8 @@
 import arrangements { Range, Space }
 import big { Nat }
 import random { Rng }
-import ./plain/model { Model, Shape, minus, nat }
+import ./helpers/nats { last_index, nat }
+import ./plain/model { Model, Shape, minus }
 
 const default_count = 2_000
 
@@ -128,7 +129,7 @@ fn mismatch(edit rng: Rng, shape: Shape) -> Str? {
   if not plain.has(unusual) { return "normalize" }
 
   var indexes: List<Nat> = [typical_index, plain.count_before(unusual), nat(0)]
-  indexes.push(minus(space.total, nat(1)))
+  indexes.push(last_index(space.total))
   for list in [typical, unusual] {
     edge = plain.count_before(list[..rng.below(list.size + 1)])
     indexes.push(edge)

@@ -3,6 +3,7 @@ import arrangements { Space }
 import big { Nat }
 import random { Rng }
 import unix { Process }
+import ./helpers/nats { last_index }
 
 // This leaves room for caches and a busy machine.
 const max_slowdown = 3.0
@@ -37,10 +38,6 @@ fn expect_digits(number: Nat, digits: Int, start: Str, end: Str) {
   }
 }
 
-fn last_index(space: Space) -> Nat {
-  space.total.checked_sub(Nat.from_u64(1)) else panic("the space is empty")
-}
-
 fn round_trip(space: Space, index: Nat) {
   if space.rank(space.unrank(index)) != index { fail Mismatch { what: "a round trip" } }
 }
@@ -52,7 +49,8 @@ fn try_all_but_a_thousand() {
   expect_digits(index, 4_433, "236392993353", "105422990727")
   if selections.unrank(index) != spread
       or selections.unrank(Nat.zero()) != List.filled_by(9_999_000, at => at)
-      or selections.unrank(last_index(selections)) != List.filled_by(9_999_000, at => at + 1_000) {
+      or selections.unrank(last_index(selections.total))
+        != List.filled_by(9_999_000, at => at + 1_000) {
     fail Mismatch { what: "a selection of all but 1000" }
   }
 
@@ -72,7 +70,7 @@ fn try_all_but_a_few(edit rng: Rng) {
   name = "all but {few} of {size}"
   selections = arrangements.selections(size, size - few)
   marks = arrangements.orderings_with_repeats([size - few, few])
-  for index in [marks.share(rng.below(10_007), 10_007).start, Nat.zero(), last_index(marks)] {
+  for index in [marks.share(rng.below(10_007), 10_007).start, Nat.zero(), last_index(marks.total)] {
     var ordering = List.filled(size, 1)
     for item in selections.unrank(index) { ordering[item] = 0 }
     if ordering != marks.unrank(index) { fail Mismatch { what: name } }

@@ -2,7 +2,8 @@
 import arrangements { IndexOutOfRange, NotAnArrangement, Range, Space }
 import big { Nat }
 import random
-import ./plain { nat }
+import ../test/helpers/nats { nat }
+import ./plain
 
 pub fn range(start: Int, end: Int) -> Range { Range { start: nat(start), end: nat(end) } }
 

@@ -1,6 +1,6 @@
 import arrangements { IndexOutOfRange, NotAnArrangement }
+import ../test/helpers/nats { nat }
 import ./checks
-import ./plain { nat }
 
 // Each way in which a shape can't be met.
 type Unmet = more_chosen_than_items | more_groups_than_items | fewest_above_most | no_groups

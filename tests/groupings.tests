@@ -1,8 +1,9 @@
 import arrangements
 import sim
 import tasks
+import ../test/helpers/nats { nat }
 import ./checks
-import ./plain { nat }
+import ./plain
 
 test "four items make three sets of pairs" {
   space = arrangements.groupings([2, 2])

@@ -2,7 +2,7 @@ import arrangements { Kinds }
 import random
 import sim
 import tasks
-import ./plain { nat }
+import ../test/helpers/nats { nat }
 
 test "MISSISSIPPI's place among its anagrams" {
   letters = Kinds<u8>.of("MISSISSIPPI")

@@ -2,8 +2,8 @@
 import arrangements { IndexOutOfRange, NotAnArrangement, Shuffle, Space }
 import big { Nat }
 import parallel
+import ../test/helpers/nats { last_index, nat }
 import ./checks { range }
-import ./plain { nat }
 
 fn nats(numbers: [Int]) -> List<Nat> { numbers.map(number => nat(number)) }
 
@@ -79,7 +79,7 @@ test "with any list, each index is at one position" (seed: u64, size: u8, number
 
 test "the order as written and its reverse come first, and count toward a sample" {
   space = arrangements.orderings(52)
-  shuffle = space.shuffle_starting_with(2027, [nat(0), try space.total.checked_sub(nat(1))])
+  shuffle = space.shuffle_starting_with(2027, [nat(0), last_index(space.total)])
   rising = List.filled_by(52, item => item)
   expect shuffle.arrangement_at(nat(0)) == rising
   expect shuffle.arrangement_at(nat(1)) == rising.reversed()

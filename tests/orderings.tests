@@ -1,7 +1,8 @@
 import arrangements
 import random
+import ../test/helpers/nats { last_index, nat }
 import ./checks
-import ./plain { nat }
+import ./plain
 
 test "the millionth ordering of the ten digits" {
   expect arrangements.orderings(10).unrank(nat(999_999)) == [2, 7, 8, 3, 9, 1, 5, 4, 6, 0]
@@ -30,7 +31,7 @@ test "the first and last orderings go up and down" {
   size = each(0..=130)
   space = arrangements.orderings(size)
   rising = List.filled_by(size, item => item)
-  last = try space.total.checked_sub(nat(1))
+  last = last_index(space.total)
   expect space.unrank(nat(0)) == rising and space.rank(rising) == nat(0)
   expect space.unrank(last) == rising.reversed() and space.rank(rising.reversed()) == last
 }

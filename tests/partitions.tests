@@ -1,7 +1,8 @@
 import arrangements
 import big { Nat }
+import ../test/helpers/nats { nat }
 import ./checks
-import ./plain { nat }
+import ./plain
 
 test "the partitions of three items" {
   space = arrangements.partitions(3, 1, 3)

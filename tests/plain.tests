@@ -1,7 +1,6 @@
 // Slow and obvious versions, written from the definitions. They call none of the package's code.
 import big { Nat }
-
-pub fn nat(n: Int) -> Nat { Nat.from_u64(u64(n)) }
+import ../test/helpers/nats { nat }
 
 // Returns every list of `length` numbers below `base`, in dictionary order.
 pub fn all_lists(length: Int, base: Int) -> List<List<Int>> {

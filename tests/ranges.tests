@@ -2,8 +2,9 @@ import arrangements { Range }
 import big { Nat }
 import sim
 import tasks
+import ../test/helpers/nats { nat }
 import ./checks { range }
-import ./plain { nat }
+import ./plain
 
 test "ten selections are split among three workers" {
   expect arrangements.selections(5, 2).split(3) == [range(0, 3), range(3, 6), range(6, 10)]

@@ -1,8 +1,9 @@
 import arrangements
 import sim
 import tasks
+import ../test/helpers/nats { nat }
 import ./checks
-import ./plain { nat }
+import ./plain
 
 test "the orderings of two zeros and a one" {
   space = arrangements.orderings_with_repeats([2, 1])

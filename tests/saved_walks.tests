@@ -1,8 +1,9 @@
 import arrangements { LongNat, LongRange, Range }
 import big { Nat }
 import json { Json }
+import ../test/helpers/nats { last_index, nat }
 import ./checks
-import ./plain { nat }
+import ./plain
 
 // All that it takes to resume a shuffled walk.
 data Progress { seed: u64, listed: List<Nat>, rest: Range }
@@ -26,7 +27,7 @@ test "a long walk is saved and resumed" {
   orders = arrangements.orderings(size)
   expect orders.total.decimal().size == digits
 
-  shuffle = orders.shuffle_starting_with(1, [try orders.total.checked_sub(nat(1))])
+  shuffle = orders.shuffle_starting_with(1, [last_index(orders.total)])
   var walk = shuffle.walk(orders.share(1, 4))
   expect walk.advance()
   progress = Progress { seed: shuffle.seed, listed: shuffle.listed, rest: walk.rest() }

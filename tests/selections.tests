@@ -1,6 +1,7 @@
 import arrangements
+import ../test/helpers/nats { last_index, nat }
 import ./checks
-import ./plain { nat }
+import ./plain
 
 test "the selections of two items from four" {
   space = arrangements.selections(4, 2)
@@ -37,7 +38,7 @@ test "selections from a vast number of items are exact" (size: Size, pick: u8, s
   space = arrangements.selections(items, chosen)
   expect space.total == plain.binomial(items, chosen)
 
-  last = try space.total.checked_sub(nat(1))
+  last = last_index(space.total)
   expect space.unrank(nat(0)) == List.filled_by(chosen, at => at)
   expect space.unrank(last) == List.filled_by(chosen, at => items - chosen + at)
 

@@ -1,7 +1,7 @@
 import arrangements { IndexOutOfRange, Range, Shuffle }
 import parallel
+import ../test/helpers/nats { nat }
 import ./checks { range }
-import ./plain { nat }
 
 data Stint { visited: List<List<Int>>, rest: Range }
 

@@ -1,6 +1,7 @@
 import arrangements { IndexOutOfRange, NotAnArrangement, Shuffle }
+import ../test/helpers/nats { last_index, nat }
 import ./checks { range }
-import ./plain { nat }
+import ./plain
 
 const poker_hands = arrangements.selections(52, 5)
 
@@ -88,7 +89,7 @@ test "a sample puts each item in each place about as often, and soon after each 
 test "positions with thousands of digits come back from their arrangements" {
   space = arrangements.orderings(1_000)
   shuffle = space.shuffle(1)
-  position = each(nat(0), nat(1), nat(10).pow(2_000), try space.total.checked_sub(nat(1)))
+  position = each(nat(0), nat(1), nat(10).pow(2_000), last_index(space.total))
   expect shuffle.position_of(shuffle.arrangement_at(position)) == position
 }
 

@@ -1,7 +1,7 @@
 import arrangements { IndexOutOfRange, Range, Space }
 import big { Nat }
+import ../test/helpers/nats { nat }
 import ./checks
-import ./plain { nat }
 
 test "a walk stops at the end of its range, and stays there" {
   var walk = arrangements.orderings(3).walk(Range { start: nat(1), end: nat(3) })

@@ -1,6 +1,7 @@
 import random
+import ../../test/helpers/nats { nat }
 import ../../tests/checks
-import ../../tests/plain { nat }
+import ../../tests/plain
 
 fn plain_later(size: Int, selection: [Int]) -> Nat {
   var later = nat(0)

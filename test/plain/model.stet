@@ -2,6 +2,7 @@
 // code, and is quick enough for totals with thousands of digits.
 import big { Nat }
 import random { Rng }
+import ../helpers/nats { nat }
 
 // A grouping's sizes are in rising order. An ordering of distinct items has counts of 1.
 pub type Shape =
@@ -12,8 +13,6 @@ pub type Shape =
 
 // For partitions, ways[m][j] counts the ways to place the last m items once j groups have begun.
 pub type Model { pub readonly shape: Shape, pub readonly total: Nat, ways: List<List<Nat>> = [] }
-
-pub fn nat(n: Int) -> Nat { Nat.from_u64(u64(n)) }
 
 pub fn minus(a: Nat, b: Nat) -> Nat { a.checked_sub(b) else panic("a count is negative") }
 
