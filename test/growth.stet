@@ -1,34 +1,25 @@
 // Where the total stays short, making a space and a round trip in it should take time in proportion
 // to an arrangement's length, and not to its square.
 import arrangements { Space }
-import unix { Process }
+import ./helpers/timing
 
 const stretch = 16
 
 // This is midway between `stretch` and its square, which leaves room for caches and a busy machine.
-const max_slowdown = 4 * stretch
-const tries = 3
+const max_slowdown = F64(4 * stretch)
 
-data TooSlow { space: Text, slowdown: Int }
-
-// Returns the processor's time, so that other programs don't count.
-fn nanoseconds(length: Int, make: fn(Int) -> Space) -> Int {
-  started = Process.read_clock(:thread)
-  space = make(length)
+fn round_trip(space: Space) {
   index = space.share(3_141, 10_007).start
   if space.rank(space.unrank(index)) != index { panic("an index didn't come back") }
-  Process.read_clock(:thread) - started
 }
 
-fn try_shape(name: Str, length: Int, make: fn(Int) -> Space) {
-  var slowdown = 0
-  for _ in 0..tries {
-    slowdown = nanoseconds(stretch * length, make) / nanoseconds(length, make)
-    Log.line("{name}: {slowdown} times the time for {stretch} times the length")
-    if slowdown <= max_slowdown { return }
-  }
-
-  fail TooSlow { space: name, slowdown }
+fn try_shape(name: Str, length: Int, make: pure fn(Int) -> Space) {
+  timing.expect_within(
+    "{name}, at {stretch} times the length",
+    max_slowdown,
+    () => round_trip(make(stretch * length)),
+    () => round_trip(make(length)),
+  )
 }
 
 fn main() {

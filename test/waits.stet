@@ -2,33 +2,17 @@
 import arrangements { Space }
 import big { Nat }
 import random { Rng }
-import unix { Process }
 import ./helpers/nats { last_index }
+import ./helpers/timing
 
 // This leaves room for caches and a busy machine.
 const max_slowdown = 3.0
-const tries = 3
 const drawn_shapes = 12
 
-data TooSlow { what: Text, slowdown: F64 }
 data Mismatch { what: Text }
 
-// Returns the processor's time, so that other programs don't count.
-fn nanoseconds<E>(work: fn() fails E) -> F64 {
-  started = Process.read_clock(:thread)
-  work()
-  F64(Process.read_clock(:thread) - started)
-}
-
 fn expect_as_quick<E>(what: Str, work: fn() fails E, yardstick: fn() fails E) {
-  var slowdown = 0.0
-  for _ in 0..tries {
-    slowdown = nanoseconds(work) / nanoseconds(yardstick)
-    Log.line("{what}: {slowdown.to_fixed(1)} times the time")
-    if slowdown <= max_slowdown { return }
-  }
-
-  fail TooSlow { what, slowdown }
+  timing.expect_within(what, max_slowdown, work, yardstick)
 }
 
 fn expect_digits(number: Nat, digits: Int, start: Str, end: Str) {
