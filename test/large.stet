@@ -1,10 +1,10 @@
 // Tries every family on totals with thousands of digits.
 //
 // The expected numbers come from large_numbers.py. They're kept modulo a prime, to be short.
-import arrangements { LongNat, LongRange, Range, Space }
+import arrangements { Range, Space }
 import big { Nat }
-import json { Json }
 import ./helpers/nats { last_index, nat }
+import ./helpers/saving
 
 const prime = 1_000_000_007
 const walk_steps = 1_000
@@ -83,28 +83,8 @@ fn try_long_list(name: Str, space: Space) {
   }
 }
 
-data Saved is Json { seed: u64, listed: List<LongNat>, rest: LongRange }
-
-// Stops a walk after one step, and resumes it from JSON.
 fn try_saving(name: Str, space: Space) {
-  last = last_index(space.total)
-  shuffle = space.shuffle_starting_with(1, [last])
-  var walk = shuffle.walk(space.share(1, 4))
-  _ = walk.advance()
-  text = json.encode(Saved { seed: 1, listed: [LongNat(last)], rest: LongRange(walk.rest()) })
-  saved = json.decode<Saved>(text)
-  listed = saved.listed.map(index => index.number)
-  if saved.seed != 1 or listed != [last] or saved.rest.range() != walk.rest() {
-    fail Mismatch { space: name, what: "what was saved" }
-  }
-
-  again = space.shuffle_starting_with(saved.seed, listed)
-  var resumed = again.walk(saved.rest.range())
-  if not (resumed.advance() and walk.advance())
-      or resumed.position != plus(space.total.shr(2), 1)
-      or resumed.current != walk.current {
-    fail Mismatch { space: name, what: "a resumed walk" }
-  }
+  if saving.mismatch_on_resuming(space) is some(what) { fail Mismatch { space: name, what } }
 }
 
 fn main() {

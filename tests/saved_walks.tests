@@ -1,44 +1,15 @@
-import arrangements { LongNat, LongRange, Range }
+import arrangements { LongRange, Range }
 import big { Nat }
 import json { Json }
-import ../test/helpers/nats { last_index, nat }
+import ../test/helpers/nats { nat }
+import ../test/helpers/saving { Progress, load, save }
 import ./checks
-import ./plain
-
-// All that it takes to resume a shuffled walk.
-data Progress { seed: u64, listed: List<Nat>, rest: Range }
-
-// This is README.md's way to save it.
-data Saved is Json { seed: u64, listed: List<LongNat>, rest: LongRange }
-
-fn save(progress: Progress) -> Text {
-  listed = progress.listed.map(index => LongNat(index))
-  json.encode(Saved { seed: progress.seed, listed, rest: LongRange(progress.rest) })
-}
-
-fn load(text: Str) -> Progress {
-  saved = json.decode<Saved>(text)
-  listed = saved.listed.map(index => index.number)
-  Progress { seed: saved.seed, listed, rest: saved.rest.range() }
-}
 
 test "a long walk is saved and resumed" {
   (size, digits) = each((1_775, 4_999), (1_776, 5_002), (2_000, 5_736))
   orders = arrangements.orderings(size)
   expect orders.total.decimal().size == digits
-
-  shuffle = orders.shuffle_starting_with(1, [last_index(orders.total)])
-  var walk = shuffle.walk(orders.share(1, 4))
-  expect walk.advance()
-  progress = Progress { seed: shuffle.seed, listed: shuffle.listed, rest: walk.rest() }
-  loaded = load(save(progress))
-  expect loaded == progress
-
-  again = orders.shuffle_starting_with(loaded.seed, loaded.listed)
-  var resumed = again.walk(loaded.rest)
-  expect resumed.advance() and walk.advance()
-  expect resumed.position == plain.quotient(orders.total, nat(4)).add(nat(1))
-  expect resumed.current == walk.current
+  expect saving.mismatch_on_resuming(orders) is none
 }
 
 data LongRest is Json { rest: LongRange }
@@ -65,9 +36,6 @@ test "whatever is saved reads back exactly" (seed: u64, bits: [u16; 4], count: u
   progress = Progress { seed, listed, rest }
   expect load(save(progress)) == progress
 }
-
-// A record with plain numbers, as a caller may have saved one before.
-Progress is Json
 
 data JustRest is Json { rest: Range }
 
