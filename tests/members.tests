@@ -5,6 +5,7 @@ import tasks
 test "each group's members are at its number" {
   expect members([1, 1, 0, 0]) == [[2, 3], [0, 1]]
   expect members([0, 0, 1, 1]) == [[0, 1], [2, 3]]
+  expect members([1, 0, 1]) == [[1], [0, 2]]
 
   grouping = [2, 1, 1, 2, 0, 2]
   expect arrangements.groupings([3, 1, 2]).has(grouping)

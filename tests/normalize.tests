@@ -7,7 +7,6 @@ expect arrangements.groupings([2, 2, 1]).normalize([9, -4, 9, -4, 70]) == [1, 2,
 expect arrangements.partitions(5, 1, 5).normalize([9, -4, 9, -4, 70]) == [0, 1, 0, 1, 2]
 expect arrangements.orderings(3).normalize([2, 0, 1]) == [2, 0, 1]
 expect arrangements.orderings_with_repeats([1, 2]).normalize([1, 0, 1]) == [1, 0, 1]
-expect arrangements.members([1, 0, 1]) == [[1], [0, 2]]
 
 test "a list that's no arrangement in any form is still rejected" {
   selections = arrangements.selections(9, 2)

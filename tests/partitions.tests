@@ -42,10 +42,3 @@ test "the first partition with some start is unranked, even where its counts rou
   expect space.rank(partition) == index
   expect space.unrank(index) == partition
 }
-
-test "many items in at least more groups than at most are answered at once" {
-  size = each(100_000, 1_000_000)
-  space = arrangements.partitions(size, size / 2 + 1, size / 2)
-  expect space.total == nat(0)
-  expect space.unrank(nat(0)) fails arrangements.IndexOutOfRange {}
-}

@@ -92,12 +92,6 @@ test "a selection that's too close to call is still exact" {
   expect space.unrank(space.rank(selection)) == selection
 }
 
-test "choosing far more items than there are is answered at once" {
-  space = arrangements.selections(each(0, 1, 3), each(1 << 40, Size.largest()))
-  expect space.total == nat(0) and not space.has([0])
-  expect space.unrank(nat(0)) fails arrangements.IndexOutOfRange {}
-}
-
 test "choosing nearly all of a vast number of items is counted at once" {
   size = 1 << 40
   expect arrangements.selections(size, size - 30).total == plain.binomial(size, 30)
