@@ -11,6 +11,7 @@ import ./counting/paths { Paths }
 import ./counting/radix { Radix }
 import ./counting/ranges
 import ./counting/saving
+import ./families/bag_paths
 import ./families/bags { Bag }
 import ./families/groupings
 import ./families/orderings
@@ -156,12 +157,12 @@ pub fn orderings_with_repeats(counts: [Int]) -> Space {
     }
   }
 
-  all = repeats.paths_for(counts)
+  (copies, all) = bag_paths.paths_for(counts, has_twins: false)
   Space {
     shape: proof_only(shape),
     length: counts.sum(),
     total: all.total,
-    family: :repeats(copy counts, all),
+    family: :repeats(copies, all),
   }
 }
 
@@ -189,8 +190,7 @@ pub fn groupings(sizes: [Int]) -> Space {
   claim result.shape == :groupings(sizes.sorted())
   claim if is_small_bag(sizes, result.total) { result.is_proved() }
 
-  rising = sizes.sorted()
-  all = groupings.paths_for(rising)
+  (rising, all) = bag_paths.paths_for(sizes, has_twins: true)
   Space {
     shape: proof_only(:groupings(rising)),
     length: rising.sum(),

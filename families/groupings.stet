@@ -4,14 +4,9 @@
 //
 // With m items left, a group that has begun and has room for w more gets the next item in w/m of
 // the groupings. Of the twins that haven't begun, only the first may, and it stands for all their
-// room.
-import big { Nat }
-import ../counting/paths { Paths }
-import ../counting/steps { Ranker, Step }
-import ../rules/bounds
+// room. They're counted and numbered in bag_paths.stet.
 import ../rules/draws
 import ../rules/shapes { Shape }
-import ./bags { Bag }
 import ./repeats
 
 pub fn follows_twin(sizes: [Int], group: Int) -> Bool {
@@ -19,7 +14,7 @@ pub fn follows_twin(sizes: [Int], group: Int) -> Bool {
 }
 
 // Returns each group's weight before any item is placed.
-fn starting_weights(sizes: [Int]) -> List<Int> {
+pub fn starting_weights(sizes: [Int]) -> List<Int> {
   spec shape = Shape.groupings(sizes)
   proved require every size in sizes { size >= 1 }
   claim draws.are_weights(shape, sizes, result)
@@ -43,38 +38,6 @@ fn starting_weights(sizes: [Int]) -> List<Int> {
   room
 }
 
-// Goes through the first grouping from its end.
-fn total(sizes: [Int]) -> Nat {
-  spec shape = Shape.groupings(sizes)
-  proved require every size in sizes { size >= 1 }
-  claim result.value() == shape.count([])
-
-  var ranker = Ranker(), whole = 0, twins = 0
-  proof draws.ends_start_empty(shape)
-  for group, size in reverse sizes {
-    invariant ranker.is_exact() and draws.is_end(shape, group, 0, whole, ranker.ways())
-    invariant group == sizes.size or twins == draws.twins_from(shape, group)
-
-    twins = if follows_twin(sizes, group + 1) { twins + 1 } else { 1 }
-    for room in 1..size + 1 {
-      invariant ranker.is_exact() and draws.is_end(shape, group + 1, room - 1, whole, ranker.ways())
-
-      proof draws.end_grows(shape, group + 1, room - 1, whole, ranker.ways())
-      whole += 1
-      ranker.prepend(Step {
-        below: 0,
-        weight: if room == size { twins * size } else { room },
-        whole,
-      })
-    }
-
-    proof draws.end_takes_kind(shape, group + 1, whole, ranker.ways())
-  }
-
-  proof draws.end_is_whole(shape, whole, ranker.ways())
-  ranker.total()
-}
-
 pub fn has(sizes: [Int], grouping: [Int]) -> Bool {
   claim if grouping.size == sizes.sum() { result == Shape.groupings(sizes).has(grouping) }
 
@@ -91,18 +54,4 @@ pub fn has(sizes: [Int], grouping: [Int]) -> Bool {
   }
 
   true
-}
-
-pub fn paths_for(sizes: [Int]) -> Paths<Bag> {
-  proved require every size in sizes { size >= 1 }
-  claim result.total.value() == Shape.groupings(sizes).count([])
-  claim result.shape() == :groupings(sizes)
-  claim if bags.is_small(sizes) and bounds.is_short(result.total.value()) { result.is_proved() }
-
-  Paths<Bag>(
-    Bag(sizes, starting_weights(sizes), proof_only(:groupings(sizes))),
-    sizes.sum(),
-    sizes.sum(),
-    total(sizes),
-  )
 }
