@@ -1,4 +1,4 @@
-// Exact multiplication of long numbers by single words, eight digits at a time.
+// Exact multiplication of long numbers by single *multipliers*, eight digits at a time.
 //
 // A number here is a list of 48-bit *digits*, the lowest first, that fills whole *rows* of eight.
 // Each digit is a whole number in an F64, since floats have the widest multiplication that vectors
@@ -10,7 +10,7 @@
 // function says otherwise.
 //
 // A product beyond those bounds would be rounded, and give a wrong answer with no other sign. So
-// each word is tested as it's used, and so are the digits in a sum of products.
+// each multiplier is tested as it's used, and so are the digits in a sum of products.
 //
 // Whatever is carried out of the top is dropped. So in a list as long as `size_for` says, a result
 // that fits is right even if the numbers that led to it didn't.
@@ -20,12 +20,13 @@ pub const bits = 48
 pub const base = F64(1 << bits)
 pub const lanes = 8
 const limbs_in_row = lanes * bits / 64
-pub const max_word = 1 << 47
+pub const max_multiplier = 1 << 47
 
-const max_tight = F64(max_word + 64)
+const max_tight = F64(max_multiplier + 64)
 
-// A loose digit times one of these leaves loose digits. A tight digit can serve as one.
-pub type Word = F64 where it.abs() <= max_tight
+// A loose digit times one of these leaves loose digits. A tight digit can serve as one. It's far
+// smaller than a *word*, which is what words.stet multiplies by.
+pub type Multiplier = F64 where it.abs() <= max_tight
 
 pub type Row = [F64; lanes]
 
@@ -71,10 +72,10 @@ const two_to_52 = F64(1 << 52)
 
 inline fn to_float(number: u64) -> F64 { F64.from_bits(number | two_to_52.bits()) - two_to_52 }
 
-// Divides the twos out of a word that's above 0.
-pub inline fn odd_part(word: F64) -> F64 {
-  pattern = (word + two_to_52).bits()
-  word / to_float(pattern & (0 -% pattern))
+// Divides the twos out of a multiplier that's above 0.
+pub inline fn odd_part(multiplier: F64) -> F64 {
+  pattern = (multiplier + two_to_52).bits()
+  multiplier / to_float(pattern & (0 -% pattern))
 }
 
 // Converts a whole number that was kept in an F64.
@@ -130,33 +131,35 @@ inline fn Halves.of(row: Row) -> Halves {
   halves
 }
 
-pub inline fn Halves.of_product(row: Row, word: Word) -> Halves {
+pub inline fn Halves.of_product(row: Row, multiplier: Multiplier) -> Halves {
   var halves = Halves()
   for lane in 0..lanes {
-    halves.high[lane] = row[lane].mul_add(word, rounder)
-    halves.low[lane] = row[lane].mul_add(word, rounder - halves.high[lane])
+    halves.high[lane] = row[lane].mul_add(multiplier, rounder)
+    halves.low[lane] = row[lane].mul_add(multiplier, rounder - halves.high[lane])
   }
 
   halves
 }
 
-pub inline fn Halves.of_product_plus(row: Row, word: Word, added: Row) -> Halves {
+pub inline fn Halves.of_product_plus(row: Row, multiplier: Multiplier, added: Row) -> Halves {
   var halves = Halves()
   for lane in 0..lanes {
-    halves.high[lane] = row[lane].mul_add(word, added[lane]) + rounder
-    halves.low[lane] = row[lane].mul_add(word, rounder - halves.high[lane]) + added[lane]
+    halves.high[lane] = row[lane].mul_add(multiplier, added[lane]) + rounder
+    halves.low[lane] = row[lane].mul_add(multiplier, rounder - halves.high[lane]) + added[lane]
   }
 
   halves
 }
 
-pub inline fn Halves.add_product(edit self, row: Row, word: Word) { @add_tested(row, word) }
+pub inline fn Halves.add_product(edit self, row: Row, multiplier: Multiplier) {
+  @add_tested(row, multiplier)
+}
 
-// For a long sum, whose words are quicker to test all at once beforehand.
-inline fn Halves.add_tested(edit self, row: Row, word: F64) {
+// For a long sum, whose multipliers are quicker to test all at once beforehand.
+inline fn Halves.add_tested(edit self, row: Row, multiplier: F64) {
   for lane in 0..lanes {
-    high = row[lane].mul_add(word, @high[lane])
-    @low[lane] += row[lane].mul_add(word, @high[lane] - high)
+    high = row[lane].mul_add(multiplier, @high[lane])
+    @low[lane] += row[lane].mul_add(multiplier, @high[lane] - high)
     @high[lane] = high
   }
 }
@@ -242,29 +245,33 @@ pub fn to_nat(number: [F64]) -> Nat {
   Nat { limbs }
 }
 
-// Multiplies the number by a word. Its digits may be loose, and are left loose.
-pub inline fn multiply(edit number: [F64], word: F64) {
+// Multiplies the number by a multiplier. Its digits may be loose, and are left loose.
+pub inline fn multiply(edit number: [F64], multiplier: F64) {
   var carries = [0.0; lanes], at: Size = 0
   while at + lanes <= number.size {
-    set_row(edit number, at, Halves.of_product(row_at(number, at), word).carried(edit carries))
+    set_row(
+      edit number,
+      at,
+      Halves.of_product(row_at(number, at), multiplier).carried(edit carries),
+    )
     at += lanes
   }
 }
 
-// Multiplies by each word, and two at a time, since a short number's pass has to wait for the last
-// one's stores.
-pub inline fn multiply_by_all(edit number: [F64], words: [F64]) {
-  for second in 1..words.size by 2 {
+// Multiplies by each of them, and two at a time, since a short number's pass has to wait for the
+// last one's stores.
+pub inline fn multiply_by_all(edit number: [F64], multipliers: [F64]) {
+  for second in 1..multipliers.size by 2 {
     var first_carries = [0.0; lanes], carries = [0.0; lanes], at: Size = 0
-    (first_word, word) = (words[second - 1], words[second])
+    (first_multiplier, multiplier) = (multipliers[second - 1], multipliers[second])
     while at + lanes <= number.size {
-      row = Halves.of_product(row_at(number, at), first_word).carried(edit first_carries)
-      set_row(edit number, at, Halves.of_product(row, word).carried(edit carries))
+      row = Halves.of_product(row_at(number, at), first_multiplier).carried(edit first_carries)
+      set_row(edit number, at, Halves.of_product(row, multiplier).carried(edit carries))
       at += lanes
     }
   }
 
-  if words.size % 2 == 1 { multiply(edit number, words[words.size - 1]) }
+  if multipliers.size % 2 == 1 { multiply(edit number, multipliers[multipliers.size - 1]) }
 }
 
 // Adds sign * other, where the sign is 1 or -1. Both may start loose, and `other` may be shorter.
@@ -297,17 +304,18 @@ inline fn Carries.add(edit self, edit sum: [F64], at: Int, products: Halves) {
   set_row(edit sum, at, Halves.of(row).carried(edit @small))
 }
 
-// Adds each word times its own number, in one pass. The numbers are end to end, and each has `size`
-// digits.
-pub inline fn add_multiples(edit sum: [F64], numbers: [F64], size: Size, words: [F64]) {
-  require words.size <= max_products, words.all(word => word.abs() <= max_tight)
+// Adds each multiplier times its own number, in one pass. The numbers are end to end, and each has
+// `size` digits.
+pub inline fn add_multiples(edit sum: [F64], numbers: [F64], size: Size, multipliers: [F64]) {
+  require multipliers.size <= max_products,
+    multipliers.all(multiplier => multiplier.abs() <= max_tight)
 
   var carries = Carries(), at: Size = 0
   while at + lanes <= sum.size {
     var products = Halves(), from = at
     if at < size {
-      for word in words {
-        products.add_tested(row_at(numbers, from), word)
+      for multiplier in multipliers {
+        products.add_tested(row_at(numbers, from), multiplier)
         from += size
       }
     }
@@ -327,8 +335,8 @@ pub fn Padded.reset(edit self, size: Size) { reset(edit @all, size + 2 * lanes) 
 
 pub inline fn Padded.number(self) -> edit [F64] { @all[lanes..@all.size - lanes] }
 
-// Adds long * short. Each digit of `short` is a word that `long` is multiplied by, and one pass
-// serves up to `max_products` of them.
+// Adds long * short. Each digit of `short` is a multiplier for `long`, and one pass serves up to
+// `max_products` of them.
 //
 // The product's lowest `skipped` digits aren't worked out, and the sum starts above them. What they
 // would have carried is lost, which is less than short.size * base.
@@ -338,15 +346,15 @@ pub fn add_product(edit sum: [F64], long: Padded, short: [F64], skipped: Int = 0
   lowest = short.find_where(digit => digit != 0.0) else return
   end = min(used(short), skipped + sum.size)
   for first in lowest..end by max_products {
-    words = short[first..min(first + max_products, end)]
-    add_shifted(edit sum, long.all, words, Shift(first - skipped))
+    multipliers = short[first..min(first + max_products, end)]
+    add_shifted(edit sum, long.all, multipliers, DigitShift(first - skipped))
   }
 }
 
-type Shift = Int where -Size.largest() <= it <= Size.largest()
+type DigitShift = Int where -Size.largest() <= it <= Size.largest()
 
 // Adds long * short * base^shift.
-simd fn add_shifted(edit sum: [F64], padded: [F64], short: [F64], shift: Shift) {
+simd fn add_shifted(edit sum: [F64], padded: [F64], short: [F64], shift: DigitShift) {
   require short.size <= max_products
 
   var carries = Carries(), at: Size = max(shift, 0) / lanes * lanes
@@ -356,16 +364,16 @@ simd fn add_shifted(edit sum: [F64], padded: [F64], short: [F64], shift: Shift) 
     start = max(0, at - shift + 2 * lanes + 1 - padded.size)
     end = min(short.size, at - shift + lanes)
     if start < end {
-      words = short[start..end]
-      window = padded[at - shift + lanes + 1 - end..][..words.size + lanes - 1]
+      multipliers = short[start..end]
+      window = padded[at - shift + lanes + 1 - end..][..multipliers.size + lanes - 1]
       var from: Size = 0
-      while from + 1 < words.size {
-        even.add_tested(row_at(window, from), words[words.size - 1 - from])
-        odd.add_tested(row_at(window, from + 1), words[words.size - 2 - from])
+      while from + 1 < multipliers.size {
+        even.add_tested(row_at(window, from), multipliers[multipliers.size - 1 - from])
+        odd.add_tested(row_at(window, from + 1), multipliers[multipliers.size - 2 - from])
         from += 2
       }
 
-      if from < words.size { even.add_tested(row_at(window, from), words[0]) }
+      if from < multipliers.size { even.add_tested(row_at(window, from), multipliers[0]) }
     }
 
     for lane in 0..lanes {

@@ -20,7 +20,7 @@ fn expect_value(number: [F64], expected: Integer, largest_digit: Int) {
   expect number.all(digit => digit.abs() <= F64(largest_digit))
 }
 
-const tight = max_word + 64
+const tight = max_multiplier + 64
 const loose = 1 << 50
 
 type Style = mixed | highest | lowest
@@ -42,15 +42,16 @@ test "limbs go to digits and back" (limbs: List<u64>, ones: u16) {
   expect_value(digits, number.to_integer(), tight)
 }
 
-test "multiplying by word after word is exact" (styles: [Style; 2], seed: u32) {
+test "multiplying by multiplier after multiplier is exact" (styles: [Style; 2], seed: u32) {
   var number = some_digits(24, styles[0], seed)
   var expected = value(number)
-  words = some_digits(41, styles[1], ~seed).map(digit => min(digit.abs(), F64(max_word)))
+  multipliers =
+    some_digits(41, styles[1], ~seed).map(digit => min(digit.abs(), F64(max_multiplier)))
   var at_once = copy number
-  multiply_by_all(edit at_once, words)
-  for word in words {
-    multiply(edit number, word)
-    expected = expected.mul(value([word]))
+  multiply_by_all(edit at_once, multipliers)
+  for multiplier in multipliers {
+    multiply(edit number, multiplier)
+    expected = expected.mul(value([multiplier]))
     expect_value(number, expected, loose)
   }
 
@@ -85,13 +86,13 @@ test "skipping a product's low digits loses only their carry" (
   expect (try value(sum).sub(expected).to_int()).abs() < short.size << bits
 }
 
-test "the loosest digits stay loose, and exact" (sign: Bool, word_sign: Bool, seed: u32) {
+test "the loosest digits stay loose, and exact" (sign: Bool, multiplier_sign: Bool, seed: u32) {
   var rng = random.new(seed)
   start = List.filled_by(16, _ => F64((loose - rng.below(3)) * (if sign { 1 } else { -1 })))
-  word = F64((tight - rng.below(3)) * (if word_sign { 1 } else { -1 }))
+  multiplier = F64((tight - rng.below(3)) * (if multiplier_sign { 1 } else { -1 }))
   var number = copy start
-  multiply(edit number, word)
-  expect_value(number, value(start).mul(value([word])), loose)
+  multiply(edit number, multiplier)
+  expect_value(number, value(start).mul(value([multiplier])), loose)
 
   number = copy start
   add(edit number, start, 1.0)
@@ -101,13 +102,13 @@ test "the loosest digits stay loose, and exact" (sign: Bool, word_sign: Bool, se
 test "add_multiples is exact, with as many products as it allows" (styles: [Style; 3], seed: u32) {
   var sum = some_digits(24, styles[0], seed)
   numbers = some_digits(16 * max_products, styles[1], seed ^ 1)
-  words = some_digits(max_products, styles[2], seed ^ 2)
+  multipliers = some_digits(max_products, styles[2], seed ^ 2)
   var expected = value(sum)
-  for at, word in words {
-    expected = expected.add(value(numbers.chunk(at, 16)).mul(value([word])))
+  for at, multiplier in multipliers {
+    expected = expected.add(value(numbers.chunk(at, 16)).mul(value([multiplier])))
   }
 
-  add_multiples(edit sum, numbers, 16, words)
+  add_multiples(edit sum, numbers, 16, multipliers)
   expect_value(sum, expected, tight)
 }
 

@@ -16,22 +16,26 @@ pub inline fn Factorials.include(edit self, n: Int, times: Int = 1) {
 // Pairing the largest with the largest leaves the fewest factors, so call this before `over`.
 pub fn Factorials.sort(edit self) { @large.sort_with((a, b) => a > b) }
 
-// Small factors, with as many in each word as fit.
-pub type Batched { pub readonly words: List<Int> = [1] }
+// Small factors, with as many in each multiplier as fit.
+pub type Batched { pub readonly multipliers: List<Int> = [1] }
 
 pub fn Batched.new() -> Batched { Batched {} }
 
 pub inline fn Batched.include(edit self, factor: Int) {
-  edit word = @words[@words.size - 1]
-  if i128(word) * factor <= digits.max_word { word *= factor } else { @words.push(factor) }
+  edit multiplier = @multipliers[@multipliers.size - 1]
+  if i128(multiplier) * factor <= digits.max_multiplier {
+    multiplier *= factor
+  } else {
+    @multipliers.push(factor)
+  }
 }
 
 // Returns the base-2 logarithm of the product, rounded down. Just beside a power of two, it may be
 // that of the other side.
 pub fn Batched.rough_bits(self) -> Int {
   var bits = 0, product = 1.0
-  for word in @words {
-    product *= F64(word)
+  for multiplier in @multipliers {
+    product *= F64(multiplier)
     if product > digits.base {
       (product, bits) = (product / digits.base, bits + digits.bits)
     }
@@ -42,8 +46,8 @@ pub fn Batched.rough_bits(self) -> Int {
 
 pub data Ratio { above: Batched, below: Batched }
 
-// Returns this product divided by the other, or none if that takes more words than `max_words`.
-pub fn Factorials.over(self, other: Factorials, max_words: Int) -> Ratio? {
+// Returns this product divided by the other, or none if that takes more than `max_multipliers`.
+pub fn Factorials.over(self, other: Factorials, max_multipliers: Int) -> Ratio? {
   var ratio = Ratio { above: Batched {}, below: Batched {} }
 
   // `surplus` is how many more of this product's factorials reach the factor than the other's do.
@@ -61,5 +65,9 @@ pub fn Factorials.over(self, other: Factorials, max_words: Int) -> Ratio? {
     for factor in own + 1..=others { ratio.below.include(factor) }
   }
 
-  if ratio.above.words.size + ratio.below.words.size <= max_words { ratio } else { none }
+  if ratio.above.multipliers.size + ratio.below.multipliers.size <= max_multipliers {
+    ratio
+  } else {
+    none
+  }
 }

@@ -29,8 +29,8 @@ data Landmark {
   used_bits: Int,
 }
 
-// A path that's more than `max_words` from a landmark is quicker to take step by step.
-pub type Landmarks { all: List<Landmark>, max_words: Int, size: Size }
+// A path that's more than `max_multipliers` from a landmark is quicker to take step by step.
+pub type Landmarks { all: List<Landmark>, max_multipliers: Int, size: Size }
 
 // Longer blocks need fewer divisions, but their fractions take longer to work out. There are never
 // more than about this many, so the landmarks' memory is in proportion to the total's.
@@ -87,7 +87,7 @@ pub fn Landmarks.new<C: Chooser>(
     })
   }
 
-  Landmarks { all, max_words: 3 * block_words, size }
+  Landmarks { all, max_multipliers: 3 * block_words, size }
 }
 
 inline fn sorted_factorials<C: Chooser>(chooser: C) -> Factorials {
@@ -99,8 +99,8 @@ inline fn sorted_factorials<C: Chooser>(chooser: C) -> Factorials {
 // A path's count is the landmark's times `ratio`. It's below 2^bits, and not far below.
 data Bearing { ratio: Ratio, bits: Int }
 
-fn Landmark.bearing(self, factorials: Factorials, max_words: Int) -> Bearing? {
-  ratio = try @factorials.over(factorials, max_words)
+fn Landmark.bearing(self, factorials: Factorials, max_multipliers: Int) -> Bearing? {
+  ratio = try @factorials.over(factorials, max_multipliers)
   Bearing { bits: @bits + ratio.above.rough_bits() - ratio.below.rough_bits() + 2, ratio }
 }
 
@@ -128,7 +128,7 @@ simd fn Block.add_to(
   size = min(digits.size_for(bearing.bits), index.size)
   @limbs.clear()
   @limbs.extend(landmark.unit[..digits.limbs_for(size)])
-  twos = landmark.twos + words.divide_by_odd(edit @limbs, bearing.ratio.below.words)
+  twos = landmark.twos + words.divide_by_odd(edit @limbs, bearing.ratio.below.multipliers)
   @unit.reset(size)
   digits.load(edit @unit.number(), @limbs)
 
@@ -137,10 +137,13 @@ simd fn Block.add_to(
   edit numerator = @fraction.index
   digits.tighten(edit numerator)
   numerator.grow_to(
-    (digits.used(numerator) + bearing.ratio.above.words.size + 2).round_up(digits.lanes),
+    (digits.used(numerator) + bearing.ratio.above.multipliers.size + 2).round_up(digits.lanes),
     0.0,
   )
-  for word in bearing.ratio.above.words { digits.multiply(edit numerator, F64(word)) }
+  for multiplier in bearing.ratio.above.multipliers {
+    digits.multiply(edit numerator, F64(multiplier))
+  }
+
   zeros = twos.ceil_div(digits.bits)
   digits.multiply(edit numerator, F64(1 << (zeros * digits.bits - twos)))
   digits.tighten(edit numerator)
@@ -154,7 +157,7 @@ simd fn Block.add_to(
 pub simd fn Landmarks.rank<C: Chooser + Copy>(self, start: C, arrangement: [Int]) -> Nat? {
   var chooser = copy start, index = digits.zero(@size), block = Block {}
   for landmark in @all {
-    bearing = try landmark.bearing(sorted_factorials(chooser), @max_words)
+    bearing = try landmark.bearing(sorted_factorials(chooser), @max_multipliers)
     block.begin()
     var batch = Batch {}, left = F64(landmark.start)
     for _ in landmark.end..landmark.start {
@@ -191,8 +194,8 @@ inline fn Guide.begin(edit self, offset: [F64], landmark: Landmark, bearing: Bea
     @tally.count[at] = landmark.count.get(low + at) else 0.0
   }
 
-  above = bearing.ratio.above.words
-  below = bearing.ratio.below.words
+  above = bearing.ratio.above.multipliers
+  below = bearing.ratio.below.multipliers
   for at in 0..max(above.size, below.size) {
     batch = Batch { weight: F64(above.get(at) else 1), whole: F64(below.get(at) else 1) }
     @tally.apply(batch, max(batch.weight, batch.whole))
@@ -233,7 +236,7 @@ pub simd fn Landmarks.unrank<C: Chooser + Copy>(
   var chooser = copy start, offset = digits.from_limbs(index.limbs, @size)
   var block = Block {}, guide = Guide {}
   for landmark in @all {
-    bearing = landmark.bearing(sorted_factorials(chooser), @max_words) else return false
+    bearing = landmark.bearing(sorted_factorials(chooser), @max_multipliers) else return false
     block.begin()
     guide.begin(offset, landmark, bearing)
     var left = F64(landmark.start)

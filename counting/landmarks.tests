@@ -32,7 +32,7 @@ fn expect_as_steps<C: Chooser + Copy>(
 ) {
   marks = Landmarks {
     ..Landmarks(start, choices, length, total, 1 + Int(seed % 40)),
-    max_words: Int.max_value(),
+    max_multipliers: Int.max_value(),
   }
 
   index = checks.some_index(total, seed)
@@ -124,7 +124,7 @@ Careless is Chooser {
 // it.
 test "a wrong guess is never returned" (seed: u32) {
   (start, total) = (Selector(200, 100), plain.binomial(200, 100))
-  marks = Landmarks { ..Landmarks(start, 200, 100, total, 4), max_words: Int.max_value() }
+  marks = Landmarks { ..Landmarks(start, 200, 100, total, 4), max_multipliers: Int.max_value() }
   for slip in 1..=12 {
     index = checks.some_index(total, Int(seed) + slip)
     var expected = List.filled(101, 0), found = copy expected

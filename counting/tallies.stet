@@ -2,10 +2,12 @@
 import ./choices { Choice }
 import ./digits { Halves, lanes, row_at, set_row }
 
-// One choice, or several in a row, as in steps.Step. Each number is at most digits.max_word.
+// One choice, or several in a row, as in steps.Step. Each number is at most digits.max_multiplier.
 pub data Batch { below: F64 = 0.0, weight: F64 = 1.0, whole: F64 = 1.0 }
 
-pub inline fn Batch.has_room(self, left: F64) -> Bool { @whole * left <= F64(digits.max_word) }
+pub inline fn Batch.has_room(self, left: F64) -> Bool {
+  @whole * left <= F64(digits.max_multiplier)
+}
 
 pub inline fn Batch.then(self, choice: Choice, left: F64) -> Batch {
   Batch {

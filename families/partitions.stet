@@ -29,14 +29,14 @@ pub type PartitionTable {
   base: Radix,
 }
 
-// Returns how many items a leap can place. The number of ways to do that has to fit in a word.
+// Returns how many items a leap can place. The ways to do that have to fit in a multiplier.
 inline fn longest_leap(begun: Size) -> Size {
   claim result >= 1
 
   var length = 1, prefixes = F64(begun + 1)
   while length < lanes {
     prefixes *= F64(begun + length + 1)
-    if prefixes > F64(digits.max_word) { break }
+    if prefixes > F64(digits.max_multiplier) { break }
     length += 1
   }
 

@@ -17,7 +17,7 @@ pub inline fn Rough.of(count: [F64]) -> Rough {
 }
 
 // Returns about count / base^place. A count that's vastly above or below that is brought nearer, so
-// that it fits in a float, and is still out of reach of any word.
+// that it fits in a float, and is still out of reach of any multiplier.
 pub inline fn Rough.over_base_to(self, place: Int) -> F64 {
   @fraction * F64.from_bits(u64(1023 + (@used - place).clamp(-12, 12) * digits.bits) << 52)
 }
@@ -79,12 +79,12 @@ fn with_room(count: [F64]) -> List<F64> {
   longer
 }
 
-inline fn multiply_and_add(edit number: [F64], word: F64, other: [F64]) {
+inline fn multiply_and_add(edit number: [F64], multiplier: F64, other: [F64]) {
   require other.size == number.size
 
   var carries = [0.0; lanes], at: Size = 0
   while at + lanes <= number.size {
-    sum = Halves.of_product_plus(row_at(number, at), word, row_at(other, at))
+    sum = Halves.of_product_plus(row_at(number, at), multiplier, row_at(other, at))
     set_row(edit number, at, sum.carried(edit carries))
     at += lanes
   }

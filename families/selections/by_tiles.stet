@@ -34,17 +34,18 @@ data Strip {
   tiles: List<u64>,
 }
 
-// A word holds `per_word` factors up to `size`, beside one up to `chosen`. The root in
+// A multiplier holds `per_multiplier` factors up to `size`, beside one up to `chosen`. The root in
 // `guess_after` needs log2(wanted!) for each value of `wanted`.
 pub type Tiles {
   size: Size,
   chosen: Size,
   width: Size,
-  per_word: Int,
+  per_multiplier: Int,
   strips: List<Strip>,
   logs: List<F64>,
 }
-  claim 1 <= @per_word and @per_word * @size.bit_width() + @chosen.bit_width() < digits.bits
+  claim 1 <= @per_multiplier
+    and @per_multiplier * @size.bit_width() + @chosen.bit_width() < digits.bits
 
 // Returns the tiles for this shape, or none if they wouldn't be the quickest way.
 pub fn for_shape(size: Size, chosen: Size, total: Nat) -> Tiles? {
@@ -93,7 +94,7 @@ pub fn Tiles.new(size: Size, chosen: Size, width: Size) -> Tiles {
   for fewest_wanted in 1..=chosen by height {
     most_wanted = min(fewest_wanted + height - 1, chosen)
     for wanted in fewest_wanted..=most_wanted { logs.push(logs[wanted - 1] + F64(wanted).log2()) }
-    _ = words.divide_by_odd(edit inverse, odd_parts(fewest_wanted - 1, most_wanted).words)
+    _ = words.divide_by_odd(edit inverse, odd_parts(fewest_wanted - 1, most_wanted).multipliers)
     own_inverse = inverse[..digits.limbs_for(size_for_terms(size, most_wanted))]
     shared = fewest_wanted + 1 - width
     var strip = Strip { most_wanted, inverse: own_inverse, shared, first: 0, size: 0, tiles: [] }
@@ -105,8 +106,8 @@ pub fn Tiles.new(size: Size, chosen: Size, width: Size) -> Tiles {
     strips.push(strip)
   }
 
-  per_word = (digits.bits - 1 - chosen.bit_width()) / size.bit_width()
-  Tiles { size, chosen, width, per_word, strips, logs }
+  per_multiplier = (digits.bits - 1 - chosen.bit_width()) / size.bit_width()
+  Tiles { size, chosen, width, per_multiplier, strips, logs }
 }
 
 fn Strip.lay_tiles(edit self, first: Size, last: Size, width: Size) {
@@ -118,12 +119,15 @@ fn Strip.lay_tiles(edit self, first: Size, last: Size, width: Size) {
   for start in first * width..=last * width by width {
     @tiles.extend(tile)
     multiply(edit tile, odd_parts(start, start + width))
-    _ = words.divide_by_odd(edit tile, odd_parts(start - @shared, start - @shared + width).words)
+    _ = words.divide_by_odd(
+      edit tile,
+      odd_parts(start - @shared, start - @shared + width).multipliers,
+    )
   }
 }
 
 fn multiply(edit limbs: [u64], factors: Batched) {
-  for word in factors.words { _ = words.mul_add_limbs(edit limbs, word, 0) }
+  for multiplier in factors.multipliers { _ = words.mul_add_limbs(edit limbs, multiplier, 0) }
 }
 
 // Returns high! / low!, apart from its twos.
@@ -147,13 +151,13 @@ inline fn Run.at(self, place: F64, otherwise: F64) -> F64 {
   if place < @length { @high - place } else { otherwise }
 }
 
-// Deals the factors out to `count` words, so that each gets a small one and `per_word` others.
-// Returns a row of those words, with only the power's twos left in them.
-inline fn Factors.dealt(self, first_word: Int, count: Int, per_word: Int) -> Row {
+// Deals the factors out to `count` multipliers, so that each gets a small one and `per_multiplier`
+// others. Returns a row of them, with only the power's twos left in them.
+inline fn Factors.dealt(self, first_multiplier: Int, count: Int, per_multiplier: Int) -> Row {
   var row = [0.0; lanes], places = [0.0; lanes]
-  for lane in 0..lanes { places[lane] = F64(first_word) + lane_numbers[lane] }
+  for lane in 0..lanes { places[lane] = F64(first_multiplier) + lane_numbers[lane] }
   for lane in 0..lanes { row[lane] = @small.at(places[lane], 1.0) }
-  for _ in 0..per_word {
+  for _ in 0..per_multiplier {
     for lane in 0..lanes {
       row[lane] *= @upper.at(places[lane], @lower.at(places[lane] - @upper.length, 1.0))
       places[lane] += F64(count)
@@ -161,7 +165,7 @@ inline fn Factors.dealt(self, first_word: Int, count: Int, per_word: Int) -> Row
   }
 
   // The very last place is left free for the power.
-  end = F64((per_word + 1) * count - 1)
+  end = F64((per_multiplier + 1) * count - 1)
   for lane in 0..lanes {
     row[lane] = digits.odd_part(row[lane]) * (if places[lane] == end { @power } else { 1.0 })
   }
@@ -211,9 +215,9 @@ inline fn Tiles.add_term(
     small: Run.between(wanted, strip.most_wanted),
   }
 
-  count = max((wanted - shared) / @per_word + 1, strip.most_wanted - wanted)
+  count = max((wanted - shared) / @per_multiplier + 1, strip.most_wanted - wanted)
   for first in 0..count by lanes {
-    row = factors.dealt(first, count, @per_word)
+    row = factors.dealt(first, count, @per_multiplier)
     digits.multiply_by_all(edit term, row.first_items(count - first))
   }
 
