@@ -11,7 +11,7 @@ import random
 import ./choices { Chooser, roughness }
 import ./digits { Padded, to_int }
 import ./factorials { Factorials, Ratio }
-import ./tallies { Batch, Tally }
+import ./tallies { ChoiceBatch, Tally }
 import ./words
 
 // The block starts with `start` choices left, and ends with `end`. The count over the product of
@@ -105,20 +105,20 @@ fn Landmark.bearing(self, factorials: Factorials, max_multipliers: Int) -> Beari
 }
 
 // `fraction.index` is the numerator of the current block's fraction. The rest is scratch space.
-type Block {
+type BlockFraction {
   fraction: Tally = Tally {},
   limbs: List<u64> = [],
   unit: Padded = Padded(),
   term: List<F64> = [],
 }
 
-fn Block.begin(edit self) {
+fn BlockFraction.begin(edit self) {
   @fraction.reset(1)
   @fraction.count[0] = 1.0
 }
 
 // Adds sign * the number of arrangements that the block's choices passed over.
-simd fn Block.add_to(
+simd fn BlockFraction.add_to(
   edit self,
   edit index: [F64],
   sign: F64,
@@ -155,15 +155,15 @@ simd fn Block.add_to(
 
 // Returns the arrangement's index, or none if it strays too far from the landmarks.
 pub simd fn Landmarks.rank<C: Chooser + Copy>(self, start: C, arrangement: [Int]) -> Nat? {
-  var chooser = copy start, index = digits.zero(@size), block = Block {}
+  var chooser = copy start, index = digits.zero(@size), block = BlockFraction {}
   for landmark in @all {
     bearing = try landmark.bearing(sorted_factorials(chooser), @max_multipliers)
     block.begin()
-    var batch = Batch {}, left = F64(landmark.start)
+    var batch = ChoiceBatch {}, left = F64(landmark.start)
     for _ in landmark.end..landmark.start {
       if not batch.has_room(left) {
         block.fraction.apply(batch, batch.whole)
-        batch = Batch {}
+        batch = ChoiceBatch {}
       }
 
       batch = batch.then(chooser.follow(arrangement), left)
@@ -197,15 +197,15 @@ inline fn Guide.begin(edit self, offset: [F64], landmark: Landmark, bearing: Bea
   above = bearing.ratio.above.multipliers
   below = bearing.ratio.below.multipliers
   for at in 0..max(above.size, below.size) {
-    batch = Batch { weight: F64(above.get(at) else 1), whole: F64(below.get(at) else 1) }
+    batch = ChoiceBatch { weight: F64(above.get(at) else 1), whole: F64(below.get(at) else 1) }
     @tally.apply(batch, max(batch.weight, batch.whole))
   }
 
   @tally.fit_to_count()
 }
 
-inline fn Guide.apply(edit self, batch: Batch) {
-  @tally.apply(Batch { ..batch, below: -batch.below }, batch.weight)
+inline fn Guide.apply(edit self, batch: ChoiceBatch) {
+  @tally.apply(ChoiceBatch { ..batch, below: -batch.below }, batch.weight)
 }
 
 // Returns how far through the count the index is, from 0 to 1, and drops the digits that the rest
@@ -234,7 +234,7 @@ pub simd fn Landmarks.unrank<C: Chooser + Copy>(
   edit arrangement: [Int],
 ) -> Bool {
   var chooser = copy start, offset = digits.from_limbs(index.limbs, @size)
-  var block = Block {}, guide = Guide {}
+  var block = BlockFraction {}, guide = Guide {}
   for landmark in @all {
     bearing = landmark.bearing(sorted_factorials(chooser), @max_multipliers) else return false
     block.begin()
@@ -245,13 +245,13 @@ pub simd fn Landmarks.unrank<C: Chooser + Copy>(
       position = guide.position(left - end) + nudge
       if not (0.0 <= position <= 1.0 + roughness) { return false }
 
-      var batch = Batch {}
+      var batch = ChoiceBatch {}
       left_before = left
       chooser.guess(position, landmark.end, edit arrangement, choice => {
         if not batch.has_room(left) {
           guide.apply(batch)
           block.fraction.apply(batch, batch.whole)
-          batch = Batch {}
+          batch = ChoiceBatch {}
         }
 
         batch = batch.then(choice, left)

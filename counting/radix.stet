@@ -15,17 +15,17 @@ const batches_in_block = 20
 const short_limbs = 6
 
 // `whole` is the product of the radixes from place `start` up to `end`.
-data Batch { start: Size, end: Size, whole: Factor }
+data PlaceBatch { start: Size, end: Size, whole: Factor }
 
 // `whole` is the product of the batches' wholes, in digits, and is below 2^bits.
-data Block { batches: List<Batch>, whole: List<F64>, bits: Int }
+data PlaceBlock { batches: List<PlaceBatch>, whole: List<F64>, bits: Int }
 
 // Place p has the radix `first - p * fall`. `reciprocal` is base^(2 * size) / total.
 pub type Radix {
   pub readonly places: Size,
   pub readonly first: Size,
   pub readonly fall: Fall,
-  blocks: List<Block>,
+  blocks: List<PlaceBlock>,
   size: Size,
   reciprocal: List<F64>,
   pub readonly total: Nat,
@@ -68,7 +68,7 @@ pub fn Radix.new(places: Size, first: Size, fall: Fall) -> Radix {
   claim result.places == places and result.first == first and result.fall == fall
   claim if 1 <= places <= 64 and first == places and fall == 1 { result.is_short() }
 
-  var batches = List<Batch>(), product: List<u64> = [1]
+  var batches = List<PlaceBatch>(), product: List<u64> = [1]
   for place in 0..places {
     invariant cover(batches, first, fall, place) and has_radixes(first, fall, place)
     invariant if first <= 64 and batches.last() is some(last) {
@@ -78,9 +78,9 @@ pub fn Radix.new(places: Size, first: Size, fall: Fall) -> Radix {
 
     radix = first - place * fall
     if edit batches.last() is some(batch) and words.joined(batch.whole, radix) is some(whole) {
-      batch = Batch { ..batch, end: place + 1, whole }
+      batch = PlaceBatch { ..batch, end: place + 1, whole }
     } else {
-      batches.push(Batch { start: place, end: place + 1, whole: radix })
+      batches.push(PlaceBatch { start: place, end: place + 1, whole: radix })
     }
   }
 
@@ -96,7 +96,7 @@ pub fn Radix.new(places: Size, first: Size, fall: Fall) -> Radix {
   division = Nat.from_u64(1).shl(2 * size * digits.bits).div_rem(total) else panic("a radix is 0")
   blocks = List.filled_by(
     batches.size.ceil_div(batches_in_block),
-    at => Block(batches.chunk_up_to(at, batches_in_block)),
+    at => PlaceBlock(batches.chunk_up_to(at, batches_in_block)),
   )
 
   proof if 1 <= places <= 64 and first == places and fall == 1 {
@@ -106,13 +106,13 @@ pub fn Radix.new(places: Size, first: Size, fall: Fall) -> Radix {
   Radix { places, first, fall, blocks, size, reciprocal: digits.from_nat(division.quotient), total }
 }
 
-fn Block.new(batches: [Batch]) -> Block {
+fn PlaceBlock.new(batches: [PlaceBatch]) -> PlaceBlock {
   claim result.batches == batches
 
   var limbs: List<u64> = [1]
   for batch in batches { words.mul_add(edit limbs, batch.whole, 0) }
   whole = Nat { limbs }
-  Block { batches: copy batches, whole: digits.from_nat(whole), bits: whole.bit_length() }
+  PlaceBlock { batches: copy batches, whole: digits.from_nat(whole), bits: whole.bit_length() }
 }
 
 inline fn Radix.at(self, place: Size) -> Int { @first - place * @fall }
@@ -144,7 +144,7 @@ pub fn Radix.value(self, figures: [Int], from: Size = 0) -> Nat {
   digits.to_nat(sum.number())
 }
 
-fn Radix.read_block(self, block: Block, figures: [Int], from: Size, edit limbs: List<u64>) {
+fn Radix.read_block(self, block: PlaceBlock, figures: [Int], from: Size, edit limbs: List<u64>) {
   spec is_whole = from == 0 and cover(block.batches, @first, @fall, figures.size)
   claim if is_whole { limbs_value(limbs) == value_of(@first, @fall, figures) }
 
@@ -234,7 +234,7 @@ pub fn Radix.expand(self, number: Nat, edit figures: [Int]) {
   }
 }
 
-inline fn Radix.write_batch(self, batch: Batch, word: u64, edit figures: [Int]) {
+inline fn Radix.write_batch(self, batch: PlaceBatch, word: u64, edit figures: [Int]) {
   spec is_valid = batch.start < batch.end
     and batch.whole == span(@first, @fall, batch.start, batch.end)
     and has_radixes(@first, @fall, batch.end)

@@ -3,14 +3,14 @@ import ./choices { Choice }
 import ./digits { Halves, lanes, row_at, set_row }
 
 // One choice, or several in a row, as in steps.Step. Each number is at most digits.max_multiplier.
-pub data Batch { below: F64 = 0.0, weight: F64 = 1.0, whole: F64 = 1.0 }
+pub data ChoiceBatch { below: F64 = 0.0, weight: F64 = 1.0, whole: F64 = 1.0 }
 
-pub inline fn Batch.has_room(self, left: F64) -> Bool {
+pub inline fn ChoiceBatch.has_room(self, left: F64) -> Bool {
   @whole * left <= F64(digits.max_multiplier)
 }
 
-pub inline fn Batch.then(self, choice: Choice, left: F64) -> Batch {
-  Batch {
+pub inline fn ChoiceBatch.then(self, choice: Choice, left: F64) -> ChoiceBatch {
+  ChoiceBatch {
     below: @below.mul_add(left, @weight * choice.below),
     weight: @weight * choice.weight,
     whole: @whole * left,
@@ -41,7 +41,7 @@ pub fn Tally.reset(edit self, bit_length: Int) {
 
 // Sets the index to index * whole + count * below, and the count to count * weight. Neither may
 // outgrow `growth` times their last bound.
-pub inline fn Tally.apply(edit self, batch: Batch, growth: F64) {
+pub inline fn Tally.apply(edit self, batch: ChoiceBatch, growth: F64) {
   @fill *= growth
   if @fill > 0.25 { @add_row() }
 

@@ -2,12 +2,12 @@
 part of radix
 
 // Where this batch starts, or where the last one ends.
-spec fn start_of(batches: [Batch], at: Int) -> Int {
+spec fn start_of(batches: [PlaceBatch], at: Int) -> Int {
   if 0 < at <= batches.size { batches[at - 1].end } else { 0 }
 }
 
 // True if the batches have each of the first `places` places once, in order.
-spec fn cover(batches: [Batch], first: Int, fall: Int, places: Int) -> Bool {
+spec fn cover(batches: [PlaceBatch], first: Int, fall: Int, places: Int) -> Bool {
   start_of(batches, batches.size) == places and every at, batch in batches {
     batch.start == start_of(batches, at)
       and batch.start < batch.end <= places
