@@ -1,6 +1,7 @@
 // What a list does to a seed's usual order, in exact numbers. These definitions follow README.md,
 // and never run. `moved` has the usual position of each listed index, in the list's order.
 import big { Nat }
+import ./shapes { is_rising }
 
 part proofs/listing
 
@@ -43,9 +44,3 @@ pub spec fn position_of(moved: [Int], usual: Int) -> Int {
 }
 
 pub spec fn overtaking(moved: [Int], usual: Int) -> Int { moved.count(other => other > usual) }
-
-pub spec fn is_rising(list: [Int]) -> Bool {
-  every later in 0..list.size {
-    every earlier in 0..later { list[earlier] < list[later] }
-  }
-}

@@ -29,6 +29,15 @@ pub proof fn rising_leaves_room(list: [Int], low: Int, high: Int) {
   if low < high { rising_leaves_room(list, low, high - 1) }
 }
 
+pub proof fn rises_throughout(list: [Int]) {
+  require is_rising(list)
+  claim every later in 0..list.size {
+    every earlier in 0..later { list[earlier] < list[later] }
+  } by {
+    rising_leaves_room(list, earlier, later)
+  }
+}
+
 pub proof fn groups_grow(list: [Int], low: Int, high: Int) {
   require 0 <= low <= high <= list.size
   claim groups_in(list[..low]) <= groups_in(list[..high])
