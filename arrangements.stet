@@ -362,10 +362,7 @@ pub fn members(arrangement: [Int]) -> List<List<Int>> {
     every item: Int { items.has(item) == (arrangement.get(item) == group) }
   }
 
-  claim every item, group in arrangement { 0 <= group < result.size and result[group].has(item) }
   claim every items in result { shapes.is_rising(items) }
 
-  var found = List.filled((arrangement.max() else -1) + 1, List<Int>())
-  for item, group in arrangement { found[group].push(item) }
-  found
+  groups.by_number(arrangement)
 }
