@@ -45,10 +45,10 @@ fn main() {
   }
 
   // The same calls work when there are far too many arrangements to list.
-  shuffles = arrangements.orderings(1_000)
+  test_orders = arrangements.orderings(1_000)
   Console.print(
-    "The number of ways to order 1000 tests has {shuffles.total.decimal().size} digits."
+    "The number of ways to order 1000 tests has {test_orders.total.decimal().size} digits."
   )
-  start = shuffles.unrank(shuffles.share(5, 1_009).start)
+  start = test_orders.unrank(test_orders.share(5, 1_009).start)
   Console.print("Machine 5 of 1009 starts with the tests {start[..6]}.")
 }

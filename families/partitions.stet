@@ -53,16 +53,11 @@ pub fn PartitionTable.new(
 
   most = min(most_asked, size)
 
-  // If there are no partitions, nothing is ever ranked or unranked, so no counts are needed.
+  // If there are no partitions, nothing is ever ranked or unranked, so it needs no counts, and a
+  // base with no places.
   if fewest > most or (most == 0 and size > 0) {
-    return PartitionTable {
-      size,
-      fewest,
-      most,
-      total: Nat.zero(),
-      levels: [],
-      base: Radix(0, 1, 0),
-    }
+    base = Radix(places: 0, first: 1, fall: 0)
+    return PartitionTable { size, fewest, most, total: Nat.zero(), levels: [], base }
   }
 
   typical = Typical(size, fewest, most)
@@ -89,7 +84,8 @@ pub fn PartitionTable.new(
   }
 
   total = digits.to_nat(sweep.counts[0])
-  PartitionTable { size, fewest, most, total, levels, base: Radix(size - most, max(most, 1), 0) }
+  base = Radix(places: size - most, first: max(most, 1), fall: 0)
+  PartitionTable { size, fewest, most, total, levels, base }
 }
 
 fn bytes_in(level: Level) -> Int { 8 * level.counts.size + 16 * level.rough.size }
