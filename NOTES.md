@@ -21,6 +21,8 @@ Each holds exactly, even when the numbers run to thousands of digits.
    handle, and no panic.
 
 ## Other rules
+These add to SPEC.md, README.md and the pages in docs/ that it links to.
+
 - A shape that can't be met, such as 3 of 2 items, isn't an error. It's made at once, whatever its
   size, and its total is 0.
 - No items have one arrangement, the empty list, unless `partitions` is asked for at least one group.
