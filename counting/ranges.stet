@@ -38,6 +38,7 @@ pub fn Range.split(self, parts: Size) -> List<Range> {
     boundaries_rise(@exact_size(), earlier + 1, later, parts)
   }
 
+  // No part reaches outside the range.
   prove every part, range in shares {
     @start.value() <= range.start.value() and range.end.value() <= @end.value()
   } by {

@@ -33,8 +33,6 @@ pub proof fn rises_throughout(list: [Int]) {
   require is_rising(list)
   claim every later in 0..list.size {
     every earlier in 0..later { list[earlier] < list[later] }
-  } by {
-    rising_leaves_room(list, earlier, later)
   }
 }
 

@@ -46,10 +46,7 @@ pub fn Front.new(take moved: List<Nat>) -> Front {
   prove is_permutation(order, range_list(0, moved.size))
   prove sorted == order.map(at => exact.get(at) else 0)
   prove exact == range_list(0, moved.size).map(at => exact.get(at) else 0)
-  prove is_permutation(sorted, exact) by {
-    permutation_map(order, range_list(0, moved.size), at => exact.get(at) else 0)
-  }
-
+  prove is_permutation(sorted, exact)
   prove shapes.is_rising(sorted)
   Front { moved, gaps }
 }
@@ -73,7 +70,6 @@ pub fn Front.position_of(self, usual: Nat) -> Nat {
 
   proof lists.rises_throughout(@sorted())
   prove @sorted().all_distinct(other => other)
-  prove @exact().all_distinct(other => other)
   passed = @gaps.partition_point(gap => @moved[gap.moved_to].compare(usual) < 0)
   if @gaps.get(passed) is some(gap) and @moved[gap.moved_to].compare(usual) == 0 {
     return Nat.from_u64(u64(gap.moved_to))

@@ -15,7 +15,6 @@ pub fn rank(size: Size, selection: [Int]) -> Nat {
   claim result.value() == shape.index_of(selection)
 
   left_out = others(size, selection)
-  proof binomials.earlier_and_later(size, selection.size, selection)
   proof marks.opposites_are_mirrored(size, selection, left_out)
   by_gap.count_later(size, left_out)
 }
@@ -23,9 +22,7 @@ pub fn rank(size: Size, selection: [Int]) -> Nat {
 pub fn unrank(size: Size, chosen: Size, index: Nat) -> List<Int> {
   spec shape = Shape.selections(size, chosen)
   proved require index.value() < numbers.binomial(size, chosen)
-  claim shape.is_at(result, index.value()) by {
-    if shape.has(result) { binomials.earlier_and_later(size, chosen, result) }
-  }
+  claim shape.is_at(result, index.value())
 
   proof numbers.binomial_is_symmetric(size, chosen)
   left_out = by_gap.with_later(size, size - chosen, index)
